@@ -1,0 +1,26 @@
+// What a scan of the library finds.
+import codec
+import ./places { Folder, Place }
+
+pub data Book { size: Size, sha256: [u8; 32] }
+
+// The books that are directly in one folder, by name.
+pub type Shelf = Map<Text, Book>
+
+// Has a shelf for every folder, even an empty one.
+pub data Catalog { shelves: Map<Folder, Shelf> = Map() }
+
+// Returns a line for each folder, followed by one for each of its books, sorted by name.
+pub fn Catalog.listing(self) -> Text {
+  var text = ""
+  for folder in @shelves.keys().sorted() {
+    text.add("{places.label_of(folder)}\n")
+    shelf = @shelves[folder]
+    for name in shelf.keys().sorted() {
+      book = shelf[name]
+      text.add("{Place { folder, name }.label()}\t{book.size}\t{codec.hex(book.sha256)}\n")
+    }
+  }
+
+  text
+}

@@ -1,0 +1,49 @@
+// Where things are in a library.
+import shlex
+
+// The names that lead from the library's top to a folder. The top itself has none.
+pub type Folder = List<Text>
+
+// Where a book is, or will be.
+pub data Place { folder: Folder, name: Text }
+
+// Hidden files and folders aren't part of the library. The keeper's own files are among them.
+pub fn is_hidden(name: Str) -> Bool { name.starts_with(".") }
+
+pub fn child(folder: Folder, name: Str) -> Folder { folder + [Text(name)] }
+
+// Returns the path below the library's top, as `io.Folder` takes it.
+pub fn path_of(folder: Folder) -> Text { folder.join("/") }
+
+pub fn Place.path(self) -> Text { path_of(child(@folder, @name)) }
+
+pub fn Place.label(self) -> Text { quoted(@path()) }
+
+// Returns a folder's path for people to read. It ends in a slash.
+pub fn label_of(folder: Folder) -> Text {
+  if folder.is_empty() { "./" } else { quoted("{path_of(folder)}/") }
+}
+
+// Quotes a path as a shell would, so that no name can break a line or control the terminal.
+fn quoted(path: Str) -> Text {
+  if not path.char_list().any(c => c.is_unsafe_to_print()) { return shlex.quote(path) }
+
+  var text = "$'"
+  for c in path.chars {
+    if c.is_unsafe_to_print() or c is '\'' | '\\' {
+      for byte in "{c}".bytes { text.add("\\x{byte.hex(2)}") }
+    } else {
+      text.push_char(c)
+    }
+  }
+
+  text + "'"
+}
+
+expect label_of([]) == "./"
+expect label_of(["Fiction", "Le Guin"]) == "'Fiction/Le Guin/'"
+expect quoted("it's\n") == `$'it\x27s\x0a'`
+
+test "a quoted path reads back as one word" (path: Text) {
+  if not path.has(0) { expect shlex.split(quoted(path)) == [path] }
+}
