@@ -2,7 +2,7 @@
 import io
 import sha256
 import ./catalog { Book, Catalog, Shelf }
-import ./places { Folder, Place }
+import ./places { Folder }
 
 // Reads every book in the library.
 pub fn scan(top: io.Folder) -> Catalog {
@@ -23,7 +23,7 @@ fn read_folder(top: io.Folder, folder: Folder) -> (Shelf, List<Text>) {
     if places.is_hidden(entry.name) { continue }
     if entry.stat.kind is :folder { subfolders.push(entry.name) }
     if entry.stat.kind is :file {
-      shelf[entry.name] = read_book(top.open(Place { folder, name: entry.name }.path()))
+      shelf[entry.name] = read_book(top.open(places.path_of(places.child(folder, entry.name))))
     }
   }
 

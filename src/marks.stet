@@ -1,0 +1,37 @@
+// Marks say which folders may differ from the saved catalog.
+import ./places { Folder }
+
+// A mark in `shelves` covers one folder's own books. One in `trees` is wide: it covers that folder
+// and every folder below it.
+pub data Marks { shelves: Set<Folder> = Set(), trees: Set<Folder> = Set() }
+
+pub fn Marks.count(self) -> Int { @shelves.size + @trees.size }
+
+pub fn Marks.covers(self, folder: Folder) -> Bool {
+  @shelves.has(folder) or @trees.any(tree => folder.starts_with(tree))
+}
+
+// Adds a mark for each of these folders that isn't covered yet.
+pub fn Marks.covering(self, folders: [Folder]) -> Marks {
+  var marks = copy self
+  for folder in folders {
+    if not marks.covers(folder) { marks.shelves.add(folder) }
+  }
+
+  marks
+}
+
+// Replaces all the marks at or below `top` with one wide mark.
+pub fn Marks.widened(self, top: Folder) -> Marks {
+  var trees = @trees.filter(tree => not tree.starts_with(top))
+  trees.add(top)
+  Marks { shelves: @shelves.filter(shelf => not shelf.starts_with(top)), trees }
+}
+
+// Returns a line for each mark.
+pub fn Marks.listing(self) -> Text {
+  var text = ""
+  for tree in @trees.keys().sorted() { text.add("tree {places.label_of(tree)}\n") }
+  for shelf in @shelves.keys().sorted() { text.add("shelf {places.label_of(shelf)}\n") }
+  text
+}
