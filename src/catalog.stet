@@ -1,4 +1,5 @@
 // What a scan of the library finds.
+import bytes { Bytes }
 import codec
 import ./places { Folder, Place }
 
@@ -9,6 +10,15 @@ pub type Shelf = Map<Text, Book>
 
 // Has a shelf for every folder, even an empty one.
 pub data Catalog { shelves: Map<Folder, Shelf> = Map() }
+
+pub Catalog is Bytes { is_saved = true }
+
+// Returns words such as "3 books in 2 folders".
+pub fn Catalog.summary(self) -> Text {
+  var books = 0
+  for _, shelf in @shelves { books += shelf.size }
+  "{books.with_noun("book", "books")} in {@shelves.size.with_noun("folder", "folders")}"
+}
 
 // Returns a line for each folder, followed by one for each of its books, sorted by name.
 pub fn Catalog.listing(self) -> Text {

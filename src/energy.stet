@@ -20,7 +20,7 @@ pub data Costs {
   power_loss_percent: Percent,  // how likely the battery is to die before a mark is cleared
 }
 
-pub Costs is Json
+pub Costs is Json { is_saved = true }
 
 pub fn Costs.of_book(self, book: Book) -> Int { @scan_book + book.size.ceil_div(1024) * @scan_kib }
 

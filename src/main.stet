@@ -1,19 +1,45 @@
 // shelves LIBRARY COMMAND
 import cli
 import io
+import ./keeper { Keeper }
 import ./library
+import ./store
 
 // Keeps the catalog of an e-reader's library, so that a flat battery costs only a small recheck.
 data Options { library: cli.File, command: Command }
 
 type Command =
-  | scan  // read every book and print what's found, without changing anything
+  | init(Init)  // set the energy costs, and make the catalog by reading every book
+  | list        // print the catalog
+  | rescan      // make the catalog again, after another program has changed the library
+  | scan        // read every book and print what's found, without using or changing the catalog
+
+data Init {
+  costs: cli.File,  // a JSON file of energy costs
+}
 
 Options is cli.Cli { library as "LIBRARY", command as "COMMAND" }
+Init is cli.Cli { costs as "--costs FILE" }
+
+fn with_lock<E>(path: Path, work: fn(io.Folder) fails E) {
+  top = io.Folder.open_to_edit(path)
+  _lock = store.lock(top)
+  work(top)
+}
+
+fn rescan(top: io.Folder) {
+  io.write_stdout("scanned {Keeper.rescan(top).catalog.summary()}\n")
+}
 
 fn run(options: Options) {
   path = options.library.path()
   match options.command {
+    :init(init) => with_lock(path, top => {
+      store.write_costs(top, store.parse_costs(init.costs.text(), io.read(init.costs.path())))
+      rescan(top)
+    })
+    :list => with_lock(path, top => io.write_stdout(Keeper.restart(top).catalog.listing()))
+    :rescan => with_lock(path, top => rescan(top))
     :scan => io.write_stdout(library.scan(io.Folder.open_to_read(path)).listing())
   }
 }

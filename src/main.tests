@@ -1,8 +1,13 @@
 // These tests run the real main on a simulated machine, whose library is the folder lib.
 import codec
 import file_details
+import json
 import sha256
-import server/scenarios { CommandResult, main_host, run_command, write_file }
+import server/scenarios {
+  CommandResult, main_host, read_file_bytes, remove_file, run_command, write_file,
+}
+import ./energy { Costs }
+import ./samples { plain_costs }
 
 const starting_files: [(Str, [u8])] = [
   ("lib/guide.txt", "guide"),
@@ -21,6 +26,18 @@ fn shelves(arguments: Str) -> Text {
   result = run_command("lib {arguments}")
   expect (result.exit_code, result.stderr) == (0, "")
   result.stdout
+}
+
+fn set_up(costs: Costs) {
+  write_file("costs.json", json.encode(costs))
+  _ = shelves("init --costs costs.json")
+}
+
+fn with_library(costs: Costs, scene: fn()) {
+  with_files(() => {
+    set_up(costs)
+    scene()
+  })
 }
 
 fn book_line(label: Str, contents: Str) -> Text {
@@ -58,5 +75,59 @@ test "a missing library is an error" with scenarios {
   with_files(() => {
     expect run_command("nowhere scan")
       == CommandResult { exit_code: 1, stderr: "shelves: \"nowhere\": no such file or folder\n" }
+  })
+}
+
+test "the catalog is saved, and only a rescan takes in what others have changed" with scenarios {
+  with_library(plain_costs, () => {
+    before = shelves("scan")
+    write_file("lib/Poetry/sonnets.epub", "sonnets")
+    expect shelves("list") == before
+    expect shelves("rescan") == "scanned 6 books in 5 folders\n"
+    expect shelves("list") == shelves("scan")
+  })
+}
+
+test "a library has to be set up, with every cost in range" with scenarios {
+  with_files(() => {
+    good = json.encode(plain_costs)
+    write_file(
+      "costs.json",
+      each(
+        good.replace(`"scan_book":10`, `"scan_book":-1`),
+        good.replace(`"scan_book":10,`, ""),
+        good.replace(`"scan_book":10`, `"scan_book":10,"scan_bok":1`),
+      ),
+    )
+
+    result = run_command("lib init --costs costs.json")
+    expect result.exit_code == 1 and result.stderr.contains("scan_bo")
+    expect run_command("lib list") == CommandResult {
+      exit_code: 1,
+      stderr: "shelves: this library isn't set up yet, so run init first\n",
+    }
+  })
+}
+
+type Damage = missing | empty | cut_short | one_bit
+
+fn damage(file: Str, how: Damage) {
+  var contents = read_file_bytes(file) else panic("the file was saved")
+  match how {
+    :missing => return remove_file(file)
+    :empty => contents.clear()
+    :cut_short => contents.truncate(contents.size - 1)
+    :one_bit => contents[contents.size / 2] ^= 1
+  }
+
+  write_file(file, contents)
+}
+
+test "a damaged catalog is made again" with scenarios {
+  with_library(plain_costs, () => {
+    damage("lib/.shelves/catalog", each(Damage.all))
+    result = run_command("lib list")
+    expect result.stdout == shelves("scan") and result.stderr.contains("missing or damaged")
+    expect shelves("list") == result.stdout
   })
 }

@@ -1,0 +1,65 @@
+// The keeper's own files, in a hidden folder at the library's top. Each is replaced in one step,
+// and is durable once its write returns.
+import bytes { Bytes }
+import crc
+import io
+import json
+import ./catalog { Catalog }
+import ./energy { Costs }
+
+const own_folder = ".shelves"
+const costs_file = ".shelves/costs.json"
+const catalog_file = ".shelves/catalog"
+
+pub type StoreError = not_set_up | in_use | bad_costs(file: Text, json.Error)
+
+pub StoreError is Shown {
+  fn text(self) -> LogLine {
+    match self {
+      :not_set_up => "this library isn't set up yet, so run init first"
+      :in_use => "another keeper is using this library"
+      :bad_costs(file, problem) => "{file}: {problem}"
+    }
+  }
+}
+
+// Keeps other keepers out until the result is dropped, or the process dies.
+pub fn lock(top: io.Folder) -> io.Lock {
+  top.lock(wait: 0s) catch io.Error { reason: :busy, .. } { fail StoreError.in_use }
+}
+
+pub fn parse_costs(file: Str, text: [u8]) -> Costs {
+  json.decode_strict<Costs>(text) catch e { fail StoreError.bad_costs(file, e) }
+}
+
+pub fn read_costs(top: io.Folder) -> Costs {
+  text = top.read(costs_file) catch io.Error { reason: :missing, .. } { fail StoreError.not_set_up }
+  parse_costs(top.name_of(costs_file), text)
+}
+
+pub fn write_costs(top: io.Folder, costs: Costs) {
+  top.make_folders(own_folder)
+  top.save(costs_file, json.pretty(json.encode(costs)) + "\n")
+}
+
+// Returns none if the catalog is missing or damaged.
+pub fn read_catalog(top: io.Folder) -> Catalog? {
+  bytes.try_decode<Catalog>(try read_checked(top, catalog_file))
+}
+
+pub fn write_catalog(top: io.Folder, catalog: Catalog) {
+  write_checked(top, catalog_file, bytes.encode(catalog))
+}
+
+// A file ends with a checksum, since cheap flash can spoil bytes that were saved correctly.
+fn write_checked(top: io.Folder, file: Str, take contents: List<u8>) {
+  contents.put_be32(crc.crc32(0, contents))
+  top.save(file, contents)
+}
+
+fn read_checked(top: io.Folder, file: Str) -> List<u8>? {
+  var contents = top.read(file) catch io.Error { reason: :missing, .. } { return none }
+  checksum = try contents.be32(contents.size - 4)
+  contents.truncate(contents.size - 4)
+  if crc.crc32(0, contents) == checksum { contents } else { none }
+}
