@@ -1,6 +1,7 @@
 // What a scan of the library finds.
 import bytes { Bytes }
 import codec
+import ./marks { Marks }
 import ./places { Folder, Place }
 
 pub data Book { size: Size, sha256: [u8; 32] }
@@ -12,6 +13,14 @@ pub type Shelf = Map<Text, Book>
 pub data Catalog { shelves: Map<Folder, Shelf> = Map() }
 
 pub Catalog is Bytes { is_saved = true }
+
+// Replaces the marked folders with what a recheck found in them.
+pub fn Catalog.rechecked(take self, marks: Marks, found: Catalog) -> Catalog {
+  var shelves = take @shelves
+  shelves.retain((folder, _) => not marks.covers(folder))
+  for folder, shelf in found.shelves { shelves[folder] = shelf }
+  Catalog { shelves }
+}
 
 // Returns words such as "3 books in 2 folders".
 pub fn Catalog.summary(self) -> Text {

@@ -2,20 +2,38 @@
 import io
 import ./catalog { Catalog }
 import ./library
+import ./marks { Marks }
 import ./store
 
-// The caller has to hold the library's lock for as long as it has one of these.
-pub type Keeper { pub readonly catalog: Catalog }
+// What a keeper had to read before it could trust its catalog.
+pub type Recovery = nothing | rechecked(summary: Text) | scanned(summary: Text)
 
-// Starts from what's saved, or from a full scan if that can't be used.
+pub fn Recovery.message(self) -> Text {
+  match self {
+    :nothing => "nothing to recheck"
+    :rechecked(summary) => "rechecked {summary}"
+    :scanned(summary) => "scanned {summary}"
+  }
+}
+
+// The caller has to hold the library's lock for as long as it has one of these.
+pub type Keeper { pub readonly catalog: Catalog, pub readonly recovery: Recovery }
+
+// Starts from the saved catalog, and rechecks the marked folders.
 pub fn Keeper.restart(top: io.Folder) -> Keeper {
   _ = store.read_costs(top)
-  catalog = store.read_catalog(top) else {
-    Log.line("shelves: the catalog is missing or damaged, so every book will be read")
+  (some(saved), some(marks)) = (store.read_catalog(top), store.read_marks(top)) else {
+    Log.line("shelves: the catalog or the marks are missing or damaged, so every book will be read")
     return Keeper.rescan(top)
   }
 
-  Keeper { catalog }
+  if marks.count() == 0 { return Keeper { catalog: saved, recovery: :nothing } }
+
+  found = library.scan_marked(top, marks)
+  library.sync_folders(top, found.shelves.keys())
+  keeper = Keeper { catalog: saved.rechecked(marks, found), recovery: :rechecked(found.summary()) }
+  keeper.save(top)
+  keeper
 }
 
 // Starts from a full scan, which also finds what other programs have changed.
@@ -25,6 +43,13 @@ pub fn Keeper.rescan(top: io.Folder) -> Keeper {
 
   // The catalog mustn't record anything that a power cut could still undo.
   top.sync_tree()
-  store.write_catalog(top, catalog)
-  Keeper { catalog }
+  keeper = Keeper { recovery: :scanned(catalog.summary()), catalog }
+  keeper.save(top)
+  keeper
+}
+
+// Saves the catalog, and only then clears the marks.
+fn Keeper.save(self, top: io.Folder) {
+  store.write_catalog(top, @catalog)
+  store.write_marks(top, Marks {})
 }

@@ -2,18 +2,55 @@
 import io
 import sha256
 import ./catalog { Book, Catalog, Shelf }
+import ./marks { Marks }
 import ./places { Folder }
 
 // Reads every book in the library.
 pub fn scan(top: io.Folder) -> Catalog {
-  var found = Catalog {}, waiting: List<Folder> = [[]]
+  var found = Catalog {}
+  scan_tree(top, [], edit found)
+  found
+}
+
+// Reads the books in the marked folders, and no others. A mark is saved before its folder is made,
+// so the folder may not be there.
+pub fn scan_marked(top: io.Folder, marks: Marks) -> Catalog {
+  var found = Catalog {}
+  for tree in marks.trees {
+    if is_folder(top, tree) { scan_tree(top, tree, edit found) }
+  }
+
+  for folder in marks.shelves {
+    if is_folder(top, folder) { found.shelves[folder] = read_folder(top, folder).0 }
+  }
+
+  found
+}
+
+// Makes these folders durable, and the names in them. A keeper that was killed may have left a
+// change that a scan can see and a power cut could still undo.
+pub fn sync_folders(top: io.Folder, folders: [Folder]) {
+  var paths = Set<Text>()
+  for folder in folders {
+    paths.add(places.path_of(folder))
+    if not folder.is_empty() { paths.add(places.path_of(folder[..folder.size - 1])) }
+  }
+
+  top.sync_all(paths.keys())
+}
+
+fn is_folder(top: io.Folder, folder: Folder) -> Bool {
+  found = top.stat(places.path_of(folder)) catch io.Error { reason: :link, .. } { return false }
+  found?.kind is some(:folder)
+}
+
+fn scan_tree(top: io.Folder, tree: Folder, edit found: Catalog) {
+  var waiting: List<Folder> = [tree]
   while waiting.pop() is some(folder) {
     (shelf, subfolders) = read_folder(top, folder)
     for name in subfolders { waiting.push(places.child(folder, name)) }
     found.shelves[folder] = shelf
   }
-
-  found
 }
 
 // Returns a folder's books, and the names of its subfolders. Links, pipes and devices are neither.

@@ -1,8 +1,10 @@
 // shelves LIBRARY COMMAND
 import cli
+import error
 import io
 import ./keeper { Keeper }
 import ./library
+import ./marks { Marks }
 import ./store
 
 // Keeps the catalog of an e-reader's library, so that a flat battery costs only a small recheck.
@@ -10,6 +12,8 @@ data Options { library: cli.File, command: Command }
 
 type Command =
   | init(Init)  // set the energy costs, and make the catalog by reading every book
+  | recover     // recheck the marked folders, save the catalog and clear the marks
+  | marks       // print the marks that are on the disk
   | list        // print the catalog
   | rescan      // make the catalog again, after another program has changed the library
   | scan        // read every book and print what's found, without using or changing the catalog
@@ -27,8 +31,13 @@ fn with_lock<E>(path: Path, work: fn(io.Folder) fails E) {
   work(top)
 }
 
-fn rescan(top: io.Folder) {
-  io.write_stdout("scanned {Keeper.rescan(top).catalog.summary()}\n")
+fn print_recovery(keeper: Keeper) { io.write_stdout("{keeper.recovery.message()}\n") }
+
+// This needs no lock, so it works while a keeper is running.
+fn read_marks(path: Path) -> Marks {
+  top = io.Folder.open_to_read(path)
+  _ = store.read_costs(top)
+  store.read_marks(top) else fail error.other("the marks are missing or damaged, so run recover")
 }
 
 fn run(options: Options) {
@@ -36,10 +45,12 @@ fn run(options: Options) {
   match options.command {
     :init(init) => with_lock(path, top => {
       store.write_costs(top, store.parse_costs(init.costs.text(), io.read(init.costs.path())))
-      rescan(top)
+      print_recovery(Keeper.rescan(top))
     })
+    :recover => with_lock(path, top => print_recovery(Keeper.restart(top)))
+    :marks => io.write_stdout(read_marks(path).listing())
     :list => with_lock(path, top => io.write_stdout(Keeper.restart(top).catalog.listing()))
-    :rescan => with_lock(path, top => rescan(top))
+    :rescan => with_lock(path, top => print_recovery(Keeper.rescan(top)))
     :scan => io.write_stdout(library.scan(io.Folder.open_to_read(path)).listing())
   }
 }

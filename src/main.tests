@@ -1,6 +1,7 @@
 // These tests run the real main on a simulated machine, whose library is the folder lib.
 import codec
 import file_details
+import io
 import json
 import sha256
 import server/scenarios {
@@ -123,11 +124,47 @@ fn damage(file: Str, how: Damage) {
   write_file(file, contents)
 }
 
-test "a damaged catalog is made again" with scenarios {
+test "a damaged catalog or file of marks leads to a full scan" with scenarios {
   with_library(plain_costs, () => {
-    damage("lib/.shelves/catalog", each(Damage.all))
+    write_file("lib/Poetry/sonnets.epub", "sonnets")
+    damage(each("lib/.shelves/catalog", "lib/.shelves/marks"), each(Damage.all))
     result = run_command("lib list")
     expect result.stdout == shelves("scan") and result.stderr.contains("missing or damaged")
     expect shelves("list") == result.stdout
+  })
+}
+
+// Leaves marks on the disk, as a keeper does when its battery dies.
+fn leave_marks(marks: Marks) {
+  main_host().run_function(() => store.write_marks(io.Folder.open_to_edit("lib"), marks))
+}
+
+test "a restart rechecks the marked folders and clears their marks" with scenarios {
+  with_library(plain_costs, () => {
+    leave_marks(Marks {}.widened(["Fiction"]).covering([["Drama"], ["Never", "Made"]]))
+    expect shelves("marks") == "tree Fiction/\nshelf Drama/\nshelf Never/Made/\n"
+    remove_file("lib/Fiction/Verne/moon.epub")
+    write_file("lib/Fiction/Austen/emma.epub", "EMMA")
+    write_file("lib/Fiction/Wells/machine.epub", "machine")
+    write_file("lib/Drama/hamlet.epub", "hamlet")
+
+    expect shelves("recover") == "rechecked 4 books in 5 folders\n"
+    expect shelves("marks") == ""
+    expect shelves("list") == shelves("scan")
+    expect shelves("recover") == "nothing to recheck\n"
+  })
+}
+
+test "a restart doesn't look at any other folder" with scenarios {
+  with_library(plain_costs, () => {
+    before = shelves("list")
+    leave_marks(Marks {}.covering([["Fiction"], ["Fiction", "Verne"]]))
+    main_host().edit_disk(disk => {
+      disk.denied = ["lib/guide.txt", "lib/Poetry", "lib/Fiction/Austen/emma.epub"]
+    })
+
+    expect run_command("lib scan").exit_code == 1
+    expect shelves("recover") == "rechecked 1 book in 2 folders\n"
+    expect shelves("list") == before
   })
 }

@@ -13,7 +13,7 @@ pub fn is_hidden(name: Str) -> Bool { name.starts_with(".") }
 pub fn child(folder: Folder, name: Str) -> Folder { folder + [Text(name)] }
 
 // Returns the path below the library's top, as `io.Folder` takes it.
-pub fn path_of(folder: Folder) -> Text { folder.join("/") }
+pub fn path_of(folder: [Text]) -> Text { folder.join("/") }
 
 pub fn Place.path(self) -> Text { path_of(child(@folder, @name)) }
 

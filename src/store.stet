@@ -6,10 +6,12 @@ import io
 import json
 import ./catalog { Catalog }
 import ./energy { Costs }
+import ./marks { Marks }
 
 const own_folder = ".shelves"
 const costs_file = ".shelves/costs.json"
 const catalog_file = ".shelves/catalog"
+const marks_file = ".shelves/marks"
 
 pub type StoreError = not_set_up | in_use | bad_costs(file: Text, json.Error)
 
@@ -49,6 +51,16 @@ pub fn read_catalog(top: io.Folder) -> Catalog? {
 
 pub fn write_catalog(top: io.Folder, catalog: Catalog) {
   write_checked(top, catalog_file, bytes.encode(catalog))
+}
+
+// Returns none if the file is missing or damaged. That never means "no marks", since a power cut
+// can lose a whole file on a FAT disk.
+pub fn read_marks(top: io.Folder) -> Marks? {
+  bytes.try_decode<Marks>(try read_checked(top, marks_file))
+}
+
+pub fn write_marks(top: io.Folder, marks: Marks) {
+  write_checked(top, marks_file, bytes.encode(marks))
 }
 
 // A file ends with a checksum, since cheap flash can spoil bytes that were saved correctly.
