@@ -14,6 +14,30 @@ pub data Catalog { shelves: Map<Folder, Shelf> = Map() }
 
 pub Catalog is Bytes { is_saved = true }
 
+pub fn Catalog.book_at(self, place: Place) -> Book? {
+  (try @shelves.get(place.folder)).get(place.name)
+}
+
+// Returns the folders that have to be made for this one to exist, outermost first.
+pub fn Catalog.missing_folders(self, folder: Folder) -> List<Folder> {
+  var missing = List<Folder>()
+  for depth in 0..folder.size + 1 {
+    if not @shelves.has(folder[..depth]) { missing.push(folder[..depth]) }
+  }
+
+  missing
+}
+
+pub fn Catalog.put(edit self, place: Place, book: Book) {
+  for folder in @missing_folders(place.folder) { @shelves[folder] = Map() }
+  @shelves[place.folder][place.name] = book
+}
+
+// The book's folder stays, even if it's now empty.
+pub fn Catalog.remove(edit self, place: Place) {
+  if edit @shelves.get(place.folder) is some(shelf) { shelf.swap_remove(place.name) }
+}
+
 // Replaces the marked folders with what a recheck found in them.
 pub fn Catalog.rechecked(take self, marks: Marks, found: Catalog) -> Catalog {
   var shelves = take @shelves

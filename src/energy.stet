@@ -1,6 +1,7 @@
 // Estimates of energy, from the costs that the user supplies. All amounts are in microjoules.
 import json { Json }
 import ./catalog { Book, Catalog, Shelf }
+import ./changes { Change }
 import ./marks { Marks }
 
 // These ranges are far beyond any battery, and keep a library's totals within an Int.
@@ -38,6 +39,16 @@ pub fn Costs.of_recheck(self, marks: Marks, catalog: Catalog) -> Int {
   }
 
   total
+}
+
+// The most that a change can add to a recheck. A move gets no credit for the place that it leaves,
+// since a power cut in the middle may leave the book in both.
+pub fn Costs.of_growth(self, catalog: Catalog, change: Change) -> Int {
+  match change {
+    :add(book, to) | :move(book, _, to) =>
+      @of_book(book) + catalog.missing_folders(to.folder).size * @scan_folder
+    :remove(_) => 0
+  }
 }
 
 pub fn Costs.of_full_scan(self, catalog: Catalog) -> Int {

@@ -1,0 +1,42 @@
+// The changes that the keeper makes, and what they do to the catalog.
+import ./catalog { Book, Catalog }
+import ./places { Folder, Place }
+
+pub type Change =
+  | add(book: Book, to: Place)
+  | move(book: Book, from: Place, to: Place)
+  | remove(from: Place)
+
+// Returns the folders that the change alters or creates.
+pub fn Change.affected_folders(self, catalog: Catalog) -> List<Folder> {
+  match self {
+    :add(_, to) => catalog.missing_folders(to.folder) + [to.folder]
+    :move(_, from, to) => catalog.missing_folders(to.folder) + [to.folder, from.folder]
+    :remove(from) => [from.folder]
+  }
+}
+
+pub fn Change.apply(self, edit catalog: Catalog) {
+  match self {
+    :add(book, to) => catalog.put(to, book)
+    :move(book, from, to) => {
+      catalog.put(to, book)
+      catalog.remove(from)
+    }
+    :remove(from) => catalog.remove(from)
+  }
+}
+
+test "a move into a new folder affects each folder that it creates" {
+  var catalog = Catalog { shelves: Map.of_pairs([([], Map()), (["a"], Map())]) }
+  book = Book { size: 1, sha256: [0; 32] }
+  from = Place { folder: [], name: "x" }
+  Change.add(book, from).apply(edit catalog)
+
+  move = Change.move(book, from, Place { folder: ["a", "b", "c"], name: "y" })
+  expect move.affected_folders(catalog).map(folder => places.path_of(folder)).sorted()
+    == ["", "a/b", "a/b/c", "a/b/c"]
+
+  move.apply(edit catalog)
+  expect catalog.summary() == "1 book in 4 folders" and catalog.book_at(from) is none
+}
