@@ -1,8 +1,12 @@
 // Keeps the catalog in step with the library.
 import io
-import ./catalog { Catalog }
+import ./catalog { Book, Catalog }
+import ./changes { Change }
+import ./energy { Costs }
 import ./library
 import ./marks { Marks }
+import ./places { Place }
+import ./policy
 import ./store
 
 // What a keeper had to read before it could trust its catalog.
@@ -16,40 +20,121 @@ pub fn Recovery.message(self) -> Text {
   }
 }
 
-// The caller has to hold the library's lock for as long as it has one of these.
-pub type Keeper { pub readonly catalog: Catalog, pub readonly recovery: Recovery }
+// Why a change wasn't begun. Each case holds the label of the book or folder that's at fault.
+pub type Refusal = no_such_book(Text) | taken(Text) | out_of_date(Text)
+
+pub Refusal is Shown {
+  fn text(self) -> Text {
+    match self {
+      :no_such_book(label) => "there's no book at {label}"
+      :taken(label) => "the name {label} is taken"
+      :out_of_date(label) => "{label} isn't as the catalog has it, so check its spelling or rescan"
+    }
+  }
+}
+
+// The caller has to hold the library's lock for as long as it has one of these. After a method
+// fails with an `io.Error`, it has to drop this one and restart.
+pub type Keeper {
+  top: read io.Folder,
+  costs: Costs,
+  pub readonly catalog: Catalog,  // It's up to date, while the saved one lags behind.
+  marks: Marks,                   // The ones that are on the disk.
+  pub readonly recovery: Recovery,
+}
 
 // Starts from the saved catalog, and rechecks the marked folders.
 pub fn Keeper.restart(top: io.Folder) -> Keeper {
-  _ = store.read_costs(top)
+  costs = store.read_costs(top)
   (some(saved), some(marks)) = (store.read_catalog(top), store.read_marks(top)) else {
     Log.line("shelves: the catalog or the marks are missing or damaged, so every book will be read")
     return Keeper.rescan(top)
   }
 
-  if marks.count() == 0 { return Keeper { catalog: saved, recovery: :nothing } }
+  if marks.count() == 0 {
+    return Keeper { top, costs, catalog: saved, marks, recovery: :nothing }
+  }
 
   found = library.scan_marked(top, marks)
   library.sync_folders(top, found.shelves.keys())
-  keeper = Keeper { catalog: saved.rechecked(marks, found), recovery: :rechecked(found.summary()) }
-  keeper.save(top)
-  keeper
+  Keeper.recovered(top, costs, saved.rechecked(marks, found), :rechecked(found.summary()))
 }
 
 // Starts from a full scan, which also finds what other programs have changed.
 pub fn Keeper.rescan(top: io.Folder) -> Keeper {
-  _ = store.read_costs(top)
+  costs = store.read_costs(top)
   catalog = library.scan(top)
 
   // The catalog mustn't record anything that a power cut could still undo.
   top.sync_tree()
-  keeper = Keeper { recovery: :scanned(catalog.summary()), catalog }
-  keeper.save(top)
-  keeper
+  recovery = Recovery.scanned(catalog.summary())
+  Keeper.recovered(top, costs, catalog, recovery)
 }
 
-// Saves the catalog, and only then clears the marks.
-fn Keeper.save(self, top: io.Folder) {
-  store.write_catalog(top, @catalog)
+fn Keeper.recovered(
+  top: io.Folder,
+  costs: Costs,
+  take catalog: Catalog,
+  take recovery: Recovery,
+) -> Keeper {
+  store.write_catalog(top, catalog)
   store.write_marks(top, Marks {})
+  Keeper { top, costs, catalog, marks: Marks {}, recovery }
+}
+
+pub fn Keeper.move(edit self, from: Place, to: Place) {
+  book = @find(from)
+  @check_free(to)
+  @make(:move(book, from, to))
+}
+
+pub fn Keeper.remove(edit self, from: Place) {
+  _ = @find(from)
+  @make(:remove(from))
+}
+
+// Saves the catalog and clears the marks, if there are any.
+pub fn Keeper.save(edit self) {
+  if @marks.count() > 0 { @save_then_mark(Marks {}) }
+}
+
+// Every change to the library goes through here.
+fn Keeper.make(edit self, change: Change) {
+  match policy.plan(@costs, @catalog, @marks, change) {
+    :go_ahead => {}
+    :mark(marks) => @mark(marks)
+    :save_then_mark(marks) => @save_then_mark(marks)
+  }
+
+  library.carry_out(@top, change)
+  change.apply(edit @catalog)
+}
+
+fn Keeper.mark(edit self, marks: Marks) {
+  store.write_marks(@top, marks)
+  @marks = marks
+}
+
+// One write both clears the old marks and sets the new ones.
+fn Keeper.save_then_mark(edit self, marks: Marks) {
+  store.write_catalog(@top, @catalog)
+  @mark(marks)
+}
+
+fn Keeper.find(self, place: Place) -> Book {
+  book = @catalog.book_at(place) else fail Refusal.no_such_book(place.label())
+  if not (@top.stat(place.path()) is some(file) and file.kind is :file and file.size == book.size) {
+    fail Refusal.out_of_date(place.label())
+  }
+
+  book
+}
+
+// Asks the disk too, since it may hold a link by that name, or ignore the case of letters.
+fn Keeper.check_free(self, place: Place) {
+  if @catalog.missing_folders(place.folder).first() is some(first_new) {
+    if @top.exists(places.path_of(first_new)) { fail Refusal.taken(places.label_of(first_new)) }
+  } else if @catalog.book_at(place) is not none or @top.exists(place.path()) {
+    fail Refusal.taken(place.label())
+  }
 }

@@ -2,8 +2,9 @@
 import io
 import sha256
 import ./catalog { Book, Catalog, Shelf }
+import ./changes { Change }
 import ./marks { Marks }
-import ./places { Folder }
+import ./places { Folder, Place }
 
 // Reads every book in the library.
 pub fn scan(top: io.Folder) -> Catalog {
@@ -27,6 +28,20 @@ pub fn scan_marked(top: io.Folder, marks: Marks) -> Catalog {
   found
 }
 
+// Makes the change, durably. It never replaces a book.
+pub fn carry_out(top: io.Folder, change: Change) {
+  match change {
+    :add(_, _) => panic("no request adds a book yet")
+    :move(_, from, to) => move_file(top, from.path(), to)
+    :remove(from) => top.remove(from.path())
+  }
+}
+
+fn move_file(top: io.Folder, file: Str, to: Place) {
+  if not is_folder(top, to.folder) { top.make_folders(places.path_of(to.folder)) }
+  top.rename_new(file, to.path())
+}
+
 // Makes these folders durable, and the names in them. A keeper that was killed may have left a
 // change that a scan can see and a power cut could still undo.
 pub fn sync_folders(top: io.Folder, folders: [Folder]) {
@@ -40,7 +55,11 @@ pub fn sync_folders(top: io.Folder, folders: [Folder]) {
 }
 
 fn is_folder(top: io.Folder, folder: Folder) -> Bool {
-  found = top.stat(places.path_of(folder)) catch io.Error { reason: :link, .. } { return false }
+  // A name that's invalid, as one that's too long is, can be marked but never made.
+  found = top.stat(places.path_of(folder)) catch io.Error { reason: :link | :invalid, .. } {
+    return false
+  }
+
   found?.kind is some(:folder)
 }
 

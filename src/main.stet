@@ -5,6 +5,7 @@ import io
 import ./keeper { Keeper }
 import ./library
 import ./marks { Marks }
+import ./session
 import ./store
 
 // Keeps the catalog of an e-reader's library, so that a flat battery costs only a small recheck.
@@ -12,6 +13,7 @@ data Options { library: cli.File, command: Command }
 
 type Command =
   | init(Init)  // set the energy costs, and make the catalog by reading every book
+  | keep        // take requests from standard input: move BOOK TO, remove BOOK, list, save
   | recover     // recheck the marked folders, save the catalog and clear the marks
   | marks       // print the marks that are on the disk
   | list        // print the catalog
@@ -25,7 +27,9 @@ data Init {
 Options is cli.Cli { library as "LIBRARY", command as "COMMAND" }
 Init is cli.Cli { costs as "--costs FILE" }
 
-fn with_lock<E>(path: Path, work: fn(io.Folder) fails E) {
+const some_request_not_done = 3
+
+fn with_lock<R: Owned, E>(path: Path, work: fn(io.Folder) -> R fails E) -> R {
   top = io.Folder.open_to_edit(path)
   _lock = store.lock(top)
   work(top)
@@ -40,23 +44,25 @@ fn read_marks(path: Path) -> Marks {
   store.read_marks(top) else fail error.other("the marks are missing or damaged, so run recover")
 }
 
-fn run(options: Options) {
+fn run(options: Options) -> u8 {
   path = options.library.path()
   match options.command {
     :init(init) => with_lock(path, top => {
       store.write_costs(top, store.parse_costs(init.costs.text(), io.read(init.costs.path())))
       print_recovery(Keeper.rescan(top))
     })
+    :keep => if not with_lock(path, top => session.run(top)) { return some_request_not_done }
     :recover => with_lock(path, top => print_recovery(Keeper.restart(top)))
     :marks => io.write_stdout(read_marks(path).listing())
     :list => with_lock(path, top => io.write_stdout(Keeper.restart(top).catalog.listing()))
     :rescan => with_lock(path, top => print_recovery(Keeper.rescan(top)))
     :scan => io.write_stdout(library.scan(io.Folder.open_to_read(path)).listing())
   }
+
+  0
 }
 
 fn main() -> u8 {
   options = cli.read<Options>("shelves") catch e { return cli.report(e) }
-  run(options) catch e { return io.report(1, "shelves: {e}") }
-  0
+  run(options) catch e { io.report(1, "shelves: {e}") }
 }

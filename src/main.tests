@@ -5,7 +5,8 @@ import io
 import json
 import sha256
 import server/scenarios {
-  CommandResult, main_host, read_file_bytes, remove_file, run_command, write_file,
+  CommandResult, HostProcess, becomes_true, power_loss, start_command, main_host, read_file_bytes,
+  remove_file, run_command, write_file,
 }
 import ./energy { Costs }
 import ./samples { plain_costs }
@@ -166,5 +167,90 @@ test "a restart doesn't look at any other folder" with scenarios {
     expect run_command("lib scan").exit_code == 1
     expect shelves("recover") == "rechecked 1 book in 2 folders\n"
     expect shelves("list") == before
+  })
+}
+
+// Starts a keeper, and leaves it running once it has done these requests.
+fn start_keeper(requests: [Str]) -> HostProcess {
+  process = start_command("lib keep")
+  for request in requests { process.type_text("{request}\n") }
+  _ = becomes_true(1m, () => process.stdout().count("\n") == requests.size)
+  expect process.stdout() == "ok\n".repeat(requests.size)
+  process
+}
+
+test "changes leave marks and an old catalog, which a restart brings up to date" with scenarios {
+  with_library(plain_costs, () => {
+    saved = read_file_bytes("lib/.shelves/catalog")
+    _ = start_keeper(["remove Poetry/odes.epub", "move guide.txt 'Help/My Reader/guide.txt'"])
+    expect shelves("marks") == "shelf ./\nshelf Help/\nshelf 'Help/My Reader/'\nshelf Poetry/\n"
+    expect read_file_bytes("lib/.shelves/catalog") == saved
+    expect run_command("lib list").stderr == "shelves: another keeper is using this library\n"
+
+    power_loss()
+    expect shelves("recover") == "rechecked 1 book in 4 folders\n"
+    expect shelves("list") == shelves("scan")
+    expect shelves("list").contains(book_line("'Help/My Reader/guide.txt'", "guide"))
+  })
+}
+
+test "a keeper saves when it's asked to, and at the end of its input" with scenarios {
+  with_library(plain_costs, () => {
+    _ = start_keeper(["remove guide.txt", "save"])
+    expect shelves("marks") == ""
+    power_loss()
+
+    result = run_command("lib keep", input: "remove Poetry/odes.epub\n\nlist\n")
+    expect result == CommandResult { stdout: "ok\n{shelves("scan")}ok\n" }
+    expect shelves("recover") == "nothing to recheck\n"
+    expect shelves("list") == shelves("scan")
+  })
+}
+
+fn expect_refusal(request: Str, reason: Str) {
+  before = shelves("scan")
+  expect run_command("lib keep", input: request)
+    == CommandResult { exit_code: 3, stdout: "refused: {reason}\n" }
+  expect shelves("scan") == before
+}
+
+test "a refused request changes nothing" with scenarios {
+  with_library(Costs { ..plain_costs, recheck_limit: 40 }, () => {
+    expect_refusal("remove Poetry", "there's no book at Poetry")
+    expect_refusal("move guide.txt Poetry/odes.epub", "the name Poetry/odes.epub is taken")
+    expect_refusal("move guide.txt guide.txt", "the name guide.txt is taken")
+    expect_refusal("move guide.txt Poetry", "the name Poetry is taken")
+    expect_refusal("move guide.txt guide.txt/a", "the name guide.txt/ is taken")
+    expect_refusal("remove 'guide.txt", "expected move BOOK TO, remove BOOK, list or save")
+    expect_refusal(
+      "remove ../costs.json",
+      "\"../costs.json\" has to be a path below the library's top, with no name that's empty or hidden",
+    )
+    expect_refusal(
+      "move guide.txt Fiction/Austen/guide.txt",
+      "this change needs a recheck_limit of at least 42, and it's set to 40",
+    )
+
+    write_file("lib/guide.txt", "a longer guide")
+    expect_refusal(
+      "remove guide.txt",
+      "guide.txt isn't as the catalog has it, so check its spelling or rescan",
+    )
+  })
+}
+
+test "a disk that ignores case can't give a folder two names" with scenarios {
+  with_library(plain_costs, () => {
+    main_host().edit_disk(disk => disk.ignores_case = true)
+    expect_refusal("move guide.txt poetry/guide.txt", "the name poetry/ is taken")
+  })
+}
+
+test "a keeper recovers from a change that fails halfway, and goes on" with scenarios {
+  with_library(plain_costs, () => {
+    result = run_command("lib keep", input: "move guide.txt New/{"x".repeat(300)}/a\nlist\n")
+    (first, rest) = result.stdout.cut('\n')
+    expect result.exit_code == 3 and first.starts_with("failed: ")
+    expect rest == "{shelves("scan")}ok\n"
   })
 }

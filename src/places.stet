@@ -1,11 +1,30 @@
 // Where things are in a library.
 import shlex
+import system
 
 // The names that lead from the library's top to a folder. The top itself has none.
 pub type Folder = List<Text>
 
 // Where a book is, or will be.
 pub data Place { folder: Folder, name: Text }
+
+pub data BadPath { path: Text }
+
+pub BadPath is Shown {
+  fn text(self) -> LogLine {
+    "{@path} has to be a path below the library's top, with no name that's empty or hidden"
+  }
+}
+
+// Reads a path such as Fiction/Austen/emma.epub.
+pub fn Place.parse(path: Str) -> Place {
+  // Two texts can stand for the same bytes, so use the one that a scan would give.
+  spelled = system.decode_file_name(system.raw_name_bytes(path))
+  var folder = spelled.split('/').map(name => Text(name))
+  if folder.any(name => name == "" or is_hidden(name) or name.has(0)) { fail BadPath { path } }
+  name = folder.pop() else panic("a split has at least one part")
+  Place { folder, name }
+}
 
 // Hidden files and folders aren't part of the library. The keeper's own files are among them.
 pub fn is_hidden(name: Str) -> Bool { name.starts_with(".") }
@@ -38,6 +57,12 @@ fn quoted(path: Str) -> Text {
   }
 
   text + "'"
+}
+
+expect Place.parse("a/b/c") == Place { folder: ["a", "b"], name: "c" }
+
+expect Place.parse(each("", "/a", "a/", "a//b", "../a", ".shelves/marks", "a\0")) fails BadPath {
+  ..,
 }
 
 expect label_of([]) == "./"
