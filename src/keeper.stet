@@ -3,6 +3,7 @@ import io
 import ./catalog { Book, Catalog }
 import ./changes { Change }
 import ./energy { Costs }
+import ./incoming
 import ./library
 import ./marks { Marks }
 import ./places { Place }
@@ -20,8 +21,12 @@ pub fn Recovery.message(self) -> Text {
   }
 }
 
-// Why a change wasn't begun. Each case holds the label of the book or folder that's at fault.
-pub type Refusal = no_such_book(Text) | taken(Text) | out_of_date(Text)
+// Why a change wasn't begun. A label names the book or folder that's at fault.
+pub type Refusal =
+  | no_such_book(label: Text)
+  | taken(label: Text)
+  | out_of_date(label: Text)
+  | not_copied(io.Error)
 
 pub Refusal is Shown {
   fn text(self) -> Text {
@@ -29,6 +34,7 @@ pub Refusal is Shown {
       :no_such_book(label) => "there's no book at {label}"
       :taken(label) => "the name {label} is taken"
       :out_of_date(label) => "{label} isn't as the catalog has it, so check its spelling or rescan"
+      :not_copied(problem) => "the book wasn't copied: {problem}"
     }
   }
 }
@@ -46,6 +52,7 @@ pub type Keeper {
 // Starts from the saved catalog, and rechecks the marked folders.
 pub fn Keeper.restart(top: io.Folder) -> Keeper {
   costs = store.read_costs(top)
+  incoming.discard(top)
   (some(saved), some(marks)) = (store.read_catalog(top), store.read_marks(top)) else {
     Log.line("shelves: the catalog or the marks are missing or damaged, so every book will be read")
     return Keeper.rescan(top)
@@ -80,6 +87,20 @@ fn Keeper.recovered(
   store.write_catalog(top, catalog)
   store.write_marks(top, Marks {})
   Keeper { top, costs, catalog, marks: Marks {}, recovery }
+}
+
+// Copies the file `source`, which is below `inbox`, into the library.
+pub fn Keeper.add(edit self, inbox: io.Folder, source: Str, to: Place) {
+  @check_free(to)
+  book = incoming.receive(@top, inbox.open(source), store.spare_bytes(@top)) catch e {
+    incoming.discard(@top)
+    fail Refusal.not_copied(e)
+  }
+
+  @make(:add(book, to)) catch policy.OverLimit(refusal) {
+    incoming.discard(@top)
+    fail refusal
+  }
 }
 
 pub fn Keeper.move(edit self, from: Place, to: Place) {

@@ -3,6 +3,7 @@ import io
 import sha256
 import ./catalog { Book, Catalog, Shelf }
 import ./changes { Change }
+import ./incoming
 import ./marks { Marks }
 import ./places { Folder, Place }
 
@@ -31,7 +32,7 @@ pub fn scan_marked(top: io.Folder, marks: Marks) -> Catalog {
 // Makes the change, durably. It never replaces a book.
 pub fn carry_out(top: io.Folder, change: Change) {
   match change {
-    :add(_, _) => panic("no request adds a book yet")
+    :add(_, to) => move_file(top, incoming.file, to)
     :move(_, from, to) => move_file(top, from.path(), to)
     :remove(from) => top.remove(from.path())
   }
@@ -79,16 +80,19 @@ fn read_folder(top: io.Folder, folder: Folder) -> (Shelf, List<Text>) {
     if places.is_hidden(entry.name) { continue }
     if entry.stat.kind is :folder { subfolders.push(entry.name) }
     if entry.stat.kind is :file {
-      shelf[entry.name] = read_book(top.open(places.path_of(places.child(folder, entry.name))))
+      file = top.open(places.path_of(places.child(folder, entry.name)))
+      shelf[entry.name] = read_book(file, _ => {})
     }
   }
 
   (shelf, subfolders)
 }
 
-fn read_book(file: io.File) -> Book {
+// Reads a book once, and passes each piece of it to `also`.
+pub fn read_book<E>(file: io.File, also: fn([u8]) fails E) -> Book {
   var hash = sha256.Sha256.new(), size: Size = 0
   file.read_with(chunk => {
+    also(chunk)
     hash.add(chunk)
     size += chunk.size
   })

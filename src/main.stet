@@ -13,7 +13,7 @@ data Options { library: cli.File, command: Command }
 
 type Command =
   | init(Init)  // set the energy costs, and make the catalog by reading every book
-  | keep        // take requests from standard input: move BOOK TO, remove BOOK, list, save
+  | keep(Keep)  // add, move and remove books, by a request on each line of standard input
   | recover     // recheck the marked folders, save the catalog and clear the marks
   | marks       // print the marks that are on the disk
   | list        // print the catalog
@@ -24,8 +24,13 @@ data Init {
   costs: cli.File,  // a JSON file of energy costs
 }
 
+data Keep {
+  inbox: cli.File?,  // the folder that new books are copied from
+}
+
 Options is cli.Cli { library as "LIBRARY", command as "COMMAND" }
 Init is cli.Cli { costs as "--costs FILE" }
+Keep is cli.Cli { inbox as "--inbox FOLDER" }
 
 const some_request_not_done = 3
 
@@ -51,7 +56,10 @@ fn run(options: Options) -> u8 {
       store.write_costs(top, store.parse_costs(init.costs.text(), io.read(init.costs.path())))
       print_recovery(Keeper.rescan(top))
     })
-    :keep => if not with_lock(path, top => session.run(top)) { return some_request_not_done }
+    :keep(keep) => {
+      inbox = keep.inbox.map(folder => io.Folder.open_to_read(folder.path()))
+      if not with_lock(path, top => session.run(top, inbox)) { return some_request_not_done }
+    }
     :recover => with_lock(path, top => print_recovery(Keeper.restart(top)))
     :marks => io.write_stdout(read_marks(path).listing())
     :list => with_lock(path, top => io.write_stdout(Keeper.restart(top).catalog.listing()))

@@ -12,12 +12,15 @@ import ./energy { Costs }
 import ./samples { plain_costs }
 
 const starting_files: [(Str, [u8])] = [
+  ("inbox/new.epub", "a new book"),
   ("lib/guide.txt", "guide"),
   ("lib/Fiction/Austen/emma.epub", "emma"),
   ("lib/Fiction/Austen/persuasion.epub", "persuasion"),
   ("lib/Fiction/Verne/moon.epub", "moon"),
   ("lib/Poetry/odes.epub", "odes"),
 ]
+
+const keep = "lib keep --inbox inbox"
 
 fn with_files(scene: fn()) {
   scenarios.run(main, autostart: false, files: starting_files, scene)
@@ -172,7 +175,7 @@ test "a restart doesn't look at any other folder" with scenarios {
 
 // Starts a keeper, and leaves it running once it has done these requests.
 fn start_keeper(requests: [Str]) -> HostProcess {
-  process = start_command("lib keep")
+  process = start_command(keep)
   for request in requests { process.type_text("{request}\n") }
   _ = becomes_true(1m, () => process.stdout().count("\n") == requests.size)
   expect process.stdout() == "ok\n".repeat(requests.size)
@@ -200,7 +203,7 @@ test "a keeper saves when it's asked to, and at the end of its input" with scena
     expect shelves("marks") == ""
     power_loss()
 
-    result = run_command("lib keep", input: "remove Poetry/odes.epub\n\nlist\n")
+    result = run_command(keep, input: "remove Poetry/odes.epub\n\nlist\n")
     expect result == CommandResult { stdout: "ok\n{shelves("scan")}ok\n" }
     expect shelves("recover") == "nothing to recheck\n"
     expect shelves("list") == shelves("scan")
@@ -209,9 +212,10 @@ test "a keeper saves when it's asked to, and at the end of its input" with scena
 
 fn expect_refusal(request: Str, reason: Str) {
   before = shelves("scan")
-  expect run_command("lib keep", input: request)
+  expect run_command(keep, input: request)
     == CommandResult { exit_code: 3, stdout: "refused: {reason}\n" }
   expect shelves("scan") == before
+  expect read_file_bytes("lib/.shelves/incoming") is none
 }
 
 test "a refused request changes nothing" with scenarios {
@@ -221,7 +225,10 @@ test "a refused request changes nothing" with scenarios {
     expect_refusal("move guide.txt guide.txt", "the name guide.txt is taken")
     expect_refusal("move guide.txt Poetry", "the name Poetry is taken")
     expect_refusal("move guide.txt guide.txt/a", "the name guide.txt/ is taken")
-    expect_refusal("remove 'guide.txt", "expected move BOOK TO, remove BOOK, list or save")
+    expect_refusal(
+      "remove 'guide.txt",
+      "expected add FILE TO, move BOOK TO, remove BOOK, list or save",
+    )
     expect_refusal(
       "remove ../costs.json",
       "\"../costs.json\" has to be a path below the library's top, with no name that's empty or hidden",
@@ -248,9 +255,52 @@ test "a disk that ignores case can't give a folder two names" with scenarios {
 
 test "a keeper recovers from a change that fails halfway, and goes on" with scenarios {
   with_library(plain_costs, () => {
-    result = run_command("lib keep", input: "move guide.txt New/{"x".repeat(300)}/a\nlist\n")
+    result = run_command(keep, input: "move guide.txt New/{"x".repeat(300)}/a\nlist\n")
     (first, rest) = result.stdout.cut('\n')
     expect result.exit_code == 3 and first.starts_with("failed: ")
     expect rest == "{shelves("scan")}ok\n"
+  })
+}
+
+test "a book is copied in, and its folders are made" with scenarios {
+  with_library(plain_costs, () => {
+    _ = start_keeper(["add new.epub Drama/Greek/new.epub"])
+    power_loss()
+    expect shelves("recover") == "rechecked 1 book in 2 folders\n"
+    expect shelves("list") == shelves("scan")
+    expect shelves("list").contains(book_line("Drama/Greek/new.epub", "a new book"))
+    expect read_file_bytes("inbox/new.epub") == "a new book".bytes
+  })
+}
+
+test "a book that can't be added leaves nothing behind" with scenarios {
+  with_library(Costs { ..plain_costs, recheck_limit: 30 }, () => {
+    expect_refusal("add new.epub guide.txt", "the name guide.txt is taken")
+    expect_refusal(
+      "add old.epub a",
+      `the book wasn't copied: "inbox/old.epub": no such file or folder`,
+    )
+    expect_refusal(
+      "add ../costs.json a",
+      `the book wasn't copied: "inbox/../costs.json (a path in a folder can't have . or .. as a name, `
+        + `an extra slash or a NUL)": the path or the operation is invalid`,
+    )
+    expect_refusal(
+      "add new.epub Fiction/Austen/a",
+      "this change needs a recheck_limit of at least 31, and it's set to 30",
+    )
+    expect run_command("lib keep", input: "add new.epub a").stdout
+      == "refused: to add books, start the keeper with --inbox\n"
+  })
+}
+
+test "a nearly full disk takes no more books, so that some can still be removed" with scenarios {
+  with_library(plain_costs, () => {
+    main_host().edit_disk(disk => disk.free_bytes = 100_000)
+    expect_refusal(
+      "add new.epub a",
+      `the book wasn't copied: "lib/.shelves/incoming": the disk is full`,
+    )
+    expect run_command(keep, input: "remove guide.txt") == CommandResult { stdout: "ok\n" }
   })
 }

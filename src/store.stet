@@ -53,6 +53,10 @@ pub fn write_catalog(top: io.Folder, catalog: Catalog) {
   write_checked(top, catalog_file, bytes.encode(catalog))
 }
 
+// The free space to keep for the next save, which needs room for a second catalog and what it has
+// gained since the last one. Without that, not even a removal could be marked.
+pub fn spare_bytes(top: io.Folder) -> Int { top.open(catalog_file).size() + (1 << 20) }
+
 // Returns none if the file is missing or damaged. That never means "no marks", since a power cut
 // can lose a whole file on a FAT disk.
 pub fn read_marks(top: io.Folder) -> Marks? {
