@@ -186,7 +186,7 @@ test "changes leave marks and an old catalog, which a restart brings up to date"
   with_library(plain_costs, () => {
     saved = read_file_bytes("lib/.shelves/catalog")
     _ = start_keeper(["remove Poetry/odes.epub", "move guide.txt 'Help/My Reader/guide.txt'"])
-    expect shelves("marks") == "shelf ./\nshelf Help/\nshelf 'Help/My Reader/'\nshelf Poetry/\n"
+    expect shelves("marks") == "tree Help/\nshelf ./\nshelf Poetry/\n"
     expect read_file_bytes("lib/.shelves/catalog") == saved
     expect run_command("lib list").stderr == "shelves: another keeper is using this library\n"
 

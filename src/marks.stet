@@ -24,6 +24,11 @@ pub fn Marks.covering(self, folders: [Folder]) -> Marks {
   marks
 }
 
+// Returns how many marks are at or below `top`.
+pub fn Marks.count_within(self, top: Folder) -> Int {
+  @shelves.count(shelf => shelf.starts_with(top)) + @trees.count(tree => tree.starts_with(top))
+}
+
 // Replaces all the marks at or below `top` with one wide mark.
 pub fn Marks.widened(self, top: Folder) -> Marks {
   var trees = @trees.filter(tree => not tree.starts_with(top))

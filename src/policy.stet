@@ -3,6 +3,7 @@ import ./catalog { Catalog }
 import ./changes { Change }
 import ./energy { Costs }
 import ./marks { Marks }
+import ./places { Folder }
 
 pub type Plan =
   | go_ahead               // The marks on the disk already cover the change.
@@ -37,7 +38,48 @@ pub fn plan(costs: Costs, catalog: Catalog, marks: Marks, change: Change) -> Pla
     return :save_then_mark(fresh)
   }
 
+  for folder in folders {
+    if marks.covers(folder) { continue }
+    if widen_above(costs, catalog, kept, folder, kept_cost - growth, growth) is some(wide) {
+      return :mark(wide)
+    }
+  }
+
   :mark(kept)
+}
+
+// Finds the outermost folder, on the way down to `folder`, whose marks are worth making into one.
+fn widen_above(
+  costs: Costs,
+  catalog: Catalog,
+  marks: Marks,
+  folder: Folder,
+  recheck_now: Int,
+  growth: Int,
+) -> Marks? {
+  for depth in 0..folder.size + 1 {
+    top = copy folder[..depth]
+    replaced = marks.count_within(top)
+    if replaced < 2 { break }
+
+    wide = marks.widened(top)
+    recheck = costs.of_recheck(wide, catalog)
+    if recheck + growth > costs.recheck_limit { continue }
+    if widening_pays(costs, replaced, recheck - recheck_now, costs.of_save(catalog)) { return wide }
+  }
+
+  none
+}
+
+// A wide mark makes later changes below it free to mark, but nobody knows how many will come. So,
+// as with renting or buying, widen once the narrow marks have cost as much as the wide one will.
+// Its extra recheck costs twice: it's done if the battery dies, and it uses up a share of the
+// limit, which brings the next save that much nearer.
+fn widening_pays(costs: Costs, replaced: Int, extra_recheck: Int, save_cost: Int) -> Bool {
+  // Both sides are multiplied by 100 times the limit, so that nothing is divided.
+  limit = i128(costs.recheck_limit)
+  spent = i128(replaced) * costs.write_marks * 100 * limit
+  spent >= i128(extra_recheck) * (limit * costs.power_loss_percent + i128(save_cost) * 100)
 }
 
 // An early save pays if it costs less than the recheck that it avoids, weighed by the chance that

@@ -61,3 +61,39 @@ test "the catalog is saved early if that's cheaper than the likely recheck" {
   expect plan(safer, three_shelves(), marks_on(["c"]), remove_from("a"))
     == :mark(marks_on(["a", "c"]))
 }
+
+// Four authors, who each cost 11 to recheck, beside a large folder.
+fn authors() -> Catalog {
+  catalog_of([("", 0), ("big", 50), ("f", 0), ("f/a", 1), ("f/b", 1), ("f/c", 1), ("f/d", 1)])
+}
+
+test "marks are widened once they've cost as much as the wide one will" {
+  // Two marks have cost 10, and f's other 23 would bring a save of 100 nearer by 23%.
+  expect plan(plain_costs, authors(), marks_on(["f/a"]), remove_from("f/b"))
+    == :mark(marks_on(["f/a", "f/b"]))
+
+  // Three have cost 15, and the other 12 would bring it nearer by 12%.
+  two = marks_on(["f/a", "f/b"])
+  wide = Marks {}.widened(["f"])
+  expect plan(plain_costs, authors(), two, remove_from("f/c")) == :mark(wide)
+  expect plan(plain_costs, authors(), wide, remove_from("f/d")) == :go_ahead
+
+  // With a risk of 25%, those 12 cost 3 more, which is a tie.
+  expect plan(Costs { ..plain_costs, power_loss_percent: 25 }, authors(), two, remove_from("f/c"))
+    == :mark(wide)
+  expect plan(Costs { ..plain_costs, power_loss_percent: 26 }, authors(), two, remove_from("f/c"))
+    == :mark(marks_on(["f/a", "f/b", "f/c"]))
+}
+
+test "however dear marks are, they're only widened as far as the limit allows" {
+  (limit, expected): (energy.Limit, Str) = each(
+    (54, "shelf f/a/\nshelf f/b/\n"),
+    (55, "tree f/\n"),
+    (556, "tree f/\n"),
+    (557, "tree ./\n"),
+  )
+
+  costs = Costs { ..limited_to(limit), write_marks: 1_000_000 }
+  expect plan(costs, authors(), marks_on(["f/a"]), add_to("f/b")) is :mark(marks)
+    and marks.listing() == expected
+}
