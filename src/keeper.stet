@@ -4,6 +4,7 @@ import ./catalog { Book, Catalog }
 import ./changes { Change }
 import ./energy { Costs }
 import ./incoming
+import ./ledger { Ledger }
 import ./library
 import ./marks { Marks }
 import ./places { Place }
@@ -46,6 +47,7 @@ pub type Keeper {
   costs: Costs,
   pub readonly catalog: Catalog,  // It's up to date, while the saved one lags behind.
   marks: Marks,                   // The ones that are on the disk.
+  ledger: Ledger,
   pub readonly recovery: Recovery,
 }
 
@@ -53,40 +55,51 @@ pub type Keeper {
 pub fn Keeper.restart(top: io.Folder) -> Keeper {
   costs = store.read_costs(top)
   incoming.discard(top)
-  (some(saved), some(marks)) = (store.read_catalog(top), store.read_marks(top)) else {
+  (some(saved), some(file)) = (store.read_catalog(top), store.read_marks(top)) else {
     Log.line("shelves: the catalog or the marks are missing or damaged, so every book will be read")
-    return Keeper.rescan(top)
+    var keeper = Keeper.from_full_scan(top, costs)
+    keeper.finish_recovery(costs.of_full_scan(keeper.catalog))
+    return keeper
   }
 
+  store.MarksFile { marks, ledger } = file
   if marks.count() == 0 {
-    return Keeper { top, costs, catalog: saved, marks, recovery: :nothing }
+    return Keeper { top, costs, catalog: saved, marks, ledger, recovery: :nothing }
   }
 
   found = library.scan_marked(top, marks)
   library.sync_folders(top, found.shelves.keys())
-  Keeper.recovered(top, costs, saved.rechecked(marks, found), :rechecked(found.summary()))
+  catalog = saved.rechecked(marks, found)
+  var keeper = Keeper { top, costs, catalog, marks, ledger, recovery: :rechecked(found.summary()) }
+  keeper.finish_recovery(costs.of_full_scan(found))
+  keeper
 }
 
-// Starts from a full scan, which also finds what other programs have changed.
+// Starts from a full scan, which also finds what other programs have changed. Any keeper would have
+// to do the same, so it stays out of the ledger.
 pub fn Keeper.rescan(top: io.Folder) -> Keeper {
-  costs = store.read_costs(top)
+  keeper = Keeper.from_full_scan(top, store.read_costs(top))
+  store.write_catalog(top, keeper.catalog)
+  store.write_marks(top, Marks {}, keeper.ledger)
+  keeper
+}
+
+// The caller has to save the catalog and clear the marks.
+fn Keeper.from_full_scan(top: io.Folder, costs: Costs) -> Keeper {
+  from top
+
   catalog = library.scan(top)
 
   // The catalog mustn't record anything that a power cut could still undo.
   top.sync_tree()
-  recovery = Recovery.scanned(catalog.summary())
-  Keeper.recovered(top, costs, catalog, recovery)
+  ledger = store.read_marks(top)?.ledger else Ledger {}
+  Keeper { top, costs, recovery: :scanned(catalog.summary()), catalog, marks: Marks {}, ledger }
 }
 
-fn Keeper.recovered(
-  top: io.Folder,
-  costs: Costs,
-  take catalog: Catalog,
-  take recovery: Recovery,
-) -> Keeper {
-  store.write_catalog(top, catalog)
-  store.write_marks(top, Marks {})
-  Keeper { top, costs, catalog, marks: Marks {}, recovery }
+fn Keeper.finish_recovery(edit self, scan_cost: Int) {
+  @ledger.recoveries.add(scan_cost)
+  @ledger.full_scans.add(@costs.of_full_scan(@catalog) + @costs.of_save(@catalog))
+  @save_then_mark(Marks {})
 }
 
 // Copies the file `source`, which is below `inbox`, into the library.
@@ -129,16 +142,19 @@ fn Keeper.make(edit self, change: Change) {
 
   library.carry_out(@top, change)
   change.apply(edit @catalog)
+  @ledger.eager_saves.add(@costs.of_save(@catalog))
 }
 
 fn Keeper.mark(edit self, marks: Marks) {
-  store.write_marks(@top, marks)
+  @ledger.marks.add(@costs.write_marks)
+  store.write_marks(@top, marks, @ledger)
   @marks = marks
 }
 
 // One write both clears the old marks and sets the new ones.
 fn Keeper.save_then_mark(edit self, marks: Marks) {
   store.write_catalog(@top, @catalog)
+  @ledger.saves.add(@costs.of_save(@catalog))
   @mark(marks)
 }
 

@@ -4,7 +4,6 @@ import error
 import io
 import ./keeper { Keeper }
 import ./library
-import ./marks { Marks }
 import ./session
 import ./store
 
@@ -16,6 +15,7 @@ type Command =
   | keep(Keep)  // add, move and remove books, by a request on each line of standard input
   | recover     // recheck the marked folders, save the catalog and clear the marks
   | marks       // print the marks that are on the disk
+  | report      // compare the estimated energy spent on marks, saves and recovery
   | list        // print the catalog
   | rescan      // make the catalog again, after another program has changed the library
   | scan        // read every book and print what's found, without using or changing the catalog
@@ -43,7 +43,7 @@ fn with_lock<R: Owned, E>(path: Path, work: fn(io.Folder) -> R fails E) -> R {
 fn print_recovery(keeper: Keeper) { io.write_stdout("{keeper.recovery.message()}\n") }
 
 // This needs no lock, so it works while a keeper is running.
-fn read_marks(path: Path) -> Marks {
+fn read_marks(path: Path) -> store.MarksFile {
   top = io.Folder.open_to_read(path)
   _ = store.read_costs(top)
   store.read_marks(top) else fail error.other("the marks are missing or damaged, so run recover")
@@ -61,7 +61,8 @@ fn run(options: Options) -> u8 {
       if not with_lock(path, top => session.run(top, inbox)) { return some_request_not_done }
     }
     :recover => with_lock(path, top => print_recovery(Keeper.restart(top)))
-    :marks => io.write_stdout(read_marks(path).listing())
+    :marks => io.write_stdout(read_marks(path).marks.listing())
+    :report => io.write_stdout(read_marks(path).ledger.report())
     :list => with_lock(path, top => io.write_stdout(Keeper.restart(top).catalog.listing()))
     :rescan => with_lock(path, top => print_recovery(Keeper.rescan(top)))
     :scan => io.write_stdout(library.scan(io.Folder.open_to_read(path)).listing())

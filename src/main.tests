@@ -9,6 +9,8 @@ import server/scenarios {
   remove_file, run_command, write_file,
 }
 import ./energy { Costs }
+import ./ledger { Ledger }
+import ./marks { Marks }
 import ./samples { plain_costs }
 
 const starting_files: [(Str, [u8])] = [
@@ -140,7 +142,7 @@ test "a damaged catalog or file of marks leads to a full scan" with scenarios {
 
 // Leaves marks on the disk, as a keeper does when its battery dies.
 fn leave_marks(marks: Marks) {
-  main_host().run_function(() => store.write_marks(io.Folder.open_to_edit("lib"), marks))
+  main_host().run_function(() => store.write_marks(io.Folder.open_to_edit("lib"), marks, Ledger {}))
 }
 
 test "a restart rechecks the marked folders and clears their marks" with scenarios {
@@ -302,5 +304,32 @@ test "a nearly full disk takes no more books, so that some can still be removed"
       `the book wasn't copied: "lib/.shelves/incoming": the disk is full`,
     )
     expect run_command(keep, input: "remove guide.txt") == CommandResult { stdout: "ok\n" }
+  })
+}
+
+test "the report adds up marks, saves and recovery across restarts" with scenarios {
+  with_library(Costs { ..plain_costs, write_marks: 2, save_entry: 1 }, () => {
+    // The second of these needs no mark, and the keeper's end saves 8 folders and books.
+    requests = "remove Fiction/Austen/emma.epub\nremove Fiction/Austen/persuasion.epub\n"
+    expect run_command(keep, input: requests).exit_code == 0
+
+    // This one is cut off, so its folder of 2 books is rechecked, and 9 entries are saved.
+    _ = start_keeper(["add new.epub Poetry/new.epub"])
+    power_loss()
+    expect shelves("recover") == "rechecked 2 books in 1 folder\n"
+    _ = shelves("rescan")
+
+    expect shelves("report") == """
+      estimated energy                       times    joules  share
+      marks                                      4  0.000008   3.3%
+      saves                                      2  0.000217  88.2%
+      recovery                                   1  0.000021   8.5%
+      total                                         0.000246
+
+      for comparison
+      a full scan and save at each recovery      1  0.000154
+      a save after each change                   2  0.000217
+
+      """
   })
 }

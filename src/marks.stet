@@ -1,12 +1,9 @@
 // Marks say which folders may differ from the saved catalog.
-import bytes { Bytes }
 import ./places { Folder }
 
 // A mark in `shelves` covers one folder's own books. One in `trees` is wide: it covers that folder
 // and every folder below it.
 pub data Marks { shelves: Set<Folder> = Set(), trees: Set<Folder> = Set() }
-
-pub Marks is Bytes { is_saved = true }
 
 pub fn Marks.count(self) -> Int { @shelves.size + @trees.size }
 

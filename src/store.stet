@@ -6,12 +6,18 @@ import io
 import json
 import ./catalog { Catalog }
 import ./energy { Costs }
+import ./ledger { Ledger }
 import ./marks { Marks }
 
 const own_folder = ".shelves"
 const costs_file = ".shelves/costs.json"
 const catalog_file = ".shelves/catalog"
 const marks_file = ".shelves/marks"
+
+// The ledger shares the marks' file, so keeping it takes no writes of its own.
+pub data MarksFile { marks: Marks, ledger: Ledger = Ledger {} }
+
+MarksFile is Bytes { is_saved = true }
 
 pub type StoreError = not_set_up | in_use | bad_costs(file: Text, json.Error)
 
@@ -59,12 +65,12 @@ pub fn spare_bytes(top: io.Folder) -> Int { top.open(catalog_file).size() + (1 <
 
 // Returns none if the file is missing or damaged. That never means "no marks", since a power cut
 // can lose a whole file on a FAT disk.
-pub fn read_marks(top: io.Folder) -> Marks? {
-  bytes.try_decode<Marks>(try read_checked(top, marks_file))
+pub fn read_marks(top: io.Folder) -> MarksFile? {
+  bytes.try_decode<MarksFile>(try read_checked(top, marks_file))
 }
 
-pub fn write_marks(top: io.Folder, marks: Marks) {
-  write_checked(top, marks_file, bytes.encode(marks))
+pub fn write_marks(top: io.Folder, marks: Marks, ledger: Ledger) {
+  write_checked(top, marks_file, bytes.encode(MarksFile { marks, ledger }))
 }
 
 // A file ends with a checksum, since cheap flash can spoil bytes that were saved correctly.
