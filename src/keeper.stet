@@ -41,7 +41,7 @@ pub Refusal is Shown {
 }
 
 // The caller has to hold the library's lock for as long as it has one of these. After a method
-// fails with an `io.Error`, it has to drop this one and restart.
+// fails with an `io.Error`, it has to call `recover` before any other.
 pub type Keeper {
   top: read io.Folder,
   costs: Costs,
@@ -74,6 +74,9 @@ pub fn Keeper.restart(top: io.Folder) -> Keeper {
   keeper.finish_recovery(costs.of_full_scan(found))
   keeper
 }
+
+// Forgets what's in memory, and restarts. If this fails too, the keeper mustn't be used again.
+pub fn Keeper.recover(edit self) { self = Keeper.restart(@top) }
 
 // Starts from a full scan, which also finds what other programs have changed. Any keeper would have
 // to do the same, so it stays out of the ledger.

@@ -4,6 +4,7 @@ import file_details
 import io
 import json
 import sha256
+import unix
 import server/scenarios {
   CommandResult, HostProcess, becomes_true, power_loss, start_command, main_host, read_file_bytes,
   remove_file, run_command, write_file,
@@ -331,5 +332,28 @@ test "the report adds up marks, saves and recovery across restarts" with scenari
       a save after each change                   2  0.000217
 
       """
+  })
+}
+
+test "a keeper that's asked to stop saves first" with scenarios {
+  with_library(plain_costs, () => {
+    process = start_keeper(["remove guide.txt"])
+    (signal, exit_code): (unix.SignalKind, Int) = each((:hup, 129), (:int, 130), (:term, 143))
+    process.signal(signal)
+    expect process.wait_for_exit(1m) == exit_code
+    power_loss()
+    expect shelves("recover") == "nothing to recheck\n"
+    expect shelves("list") == shelves("scan")
+  })
+}
+
+test "a keeper whose replies nobody reads saves and stops" with scenarios {
+  with_library(plain_costs, () => {
+    process = start_command(keep)
+    process.close_output()
+    process.type_text("remove guide.txt\nremove Poetry/odes.epub\n")
+    expect process.wait_for_exit(1m) == 3
+    expect shelves("recover") == "nothing to recheck\n"
+    expect shelves("list") == shelves("scan") and shelves("list").contains("odes")
   })
 }

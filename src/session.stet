@@ -3,7 +3,9 @@
 import io
 import printf
 import shlex
+import sockets
 import system
+import tasks
 import ./keeper { Keeper }
 import ./places { Place }
 
@@ -62,25 +64,49 @@ fn Reply.text(self) -> Text {
 
 fn answer(edit keeper: Keeper, inbox: read io.Folder?, line: [u8]) -> Reply {
   output = perform(edit keeper, inbox, parse(line)) catch e {
-    return if e is io.Error(_) { :failed("{e}") } else { :refused("{e}") }
+    if e is not io.Error(_) { return :refused("{e}") }
+
+    // After a disk error, nobody knows what was written. That's just like a crash.
+    keeper.recover()
+    return :failed("{e}")
   }
 
   :done(output)
 }
 
-// Runs until the input ends, and then saves. Returns whether every request was done.
-pub fn run(top: io.Folder, inbox: read io.Folder?) -> Bool {
-  var keeper = Keeper.restart(top), input = io.stdin(), is_all_done = true
-  while input.read_line() is some(line) {
-    if line.trim().is_empty() { continue }
-    reply = answer(edit keeper, inbox, line)
-    io.write_stdout(reply.text())
-    if reply is not :done(_) { is_all_done = false }
+// How long a keeper that's asked to stop has to finish its change and save. If it's killed after
+// that, its marks are still there.
+const time_to_stop = 30s
 
-    // After a disk error, nobody knows what was written. That's just like a crash.
-    if reply is :failed(_) { keeper = Keeper.restart(top) }
+// Runs until the input ends or a signal asks it to stop, and then saves. Returns whether every
+// request that it read was done and answered.
+pub fn run(top: io.Folder, inbox: read io.Folder?) -> Bool {
+  var keeper = Keeper.restart(top)
+  (is_all_done, signal) = sockets.until_signal([:int, :term, :hup], time_to_stop, () => {
+    is_done = serve(edit keeper, inbox)
+    tasks.uncanceled(forever, () => keeper.save())
+    is_done
+  })
+
+  if signal is some(received) { Signals.exit_with_signal(received) }
+  is_all_done
+}
+
+fn serve(edit keeper: Keeper, inbox: read io.Folder?) -> Bool {
+  var input = io.stdin(), is_all_done = true
+  while not tasks.is_canceled() {
+    next = input.read_line() catch io.Error { reason: :canceled, .. } { break }
+    line = next else break
+    if line.trim().is_empty() { continue }
+
+    // A signal doesn't cut a request short.
+    reply = tasks.uncanceled(forever, () => answer(edit keeper, inbox, line))
+    io.write_stdout(reply.text()) catch io.Error { reason: :canceled | :closed, .. } {
+      return false
+    }
+
+    if reply is not :done(_) { is_all_done = false }
   }
 
-  keeper.save()
   is_all_done
 }
