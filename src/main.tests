@@ -6,8 +6,8 @@ import json
 import sha256
 import unix
 import server/scenarios {
-  CommandResult, HostProcess, becomes_true, power_loss, start_command, main_host, read_file_bytes,
-  remove_file, run_command, write_file,
+  CommandResult, HostProcess, becomes_true, check_concurrent, read_file, power_loss, start_command,
+  main_host, read_file_bytes, remove_file, run_command, write_file,
 }
 import ./energy { Costs }
 import ./ledger { Ledger }
@@ -355,5 +355,129 @@ test "a keeper whose replies nobody reads saves and stops" with scenarios {
     expect process.wait_for_exit(1m) == 3
     expect shelves("recover") == "nothing to recheck\n"
     expect shelves("list") == shelves("scan") and shelves("list").contains("odes")
+  })
+}
+
+// Checks rules 1 and 3 on what's on the disk now, without the code's own `covers` or its costs.
+fn expect_marks_suffice(costs: Costs) {
+  (saved, marks, actual) = main_host().run_function(() => {
+    top = io.Folder.open_to_read("lib")
+    (store.read_catalog(top), store.read_marks(top)?.marks, library.scan(top))
+  })
+
+  (some(catalog), some(on_disk)) = (saved, marks) else panic("the keeper's files are damaged")
+  var recheck = 0
+  for folder in Set.of(catalog.shelves.keys() + actual.shelves.keys()) {
+    path = "/{folder.join("/")}/"
+    is_marked = on_disk.shelves.has(folder)
+      or on_disk.trees.any(tree => tree.is_empty() or path.starts_with("/{tree.join("/")}/"))
+
+    if not is_marked {
+      expect catalog.shelves.get(folder) == actual.shelves.get(folder)
+    }
+
+    if is_marked and actual.shelves.get(folder) is some(shelf) {
+      recheck += costs.scan_folder + shelf.size * costs.scan_book
+    }
+  }
+
+  expect recheck <= costs.recheck_limit
+}
+
+// Checks rule 2, and that it still holds if the power fails right after the recovery. That may
+// bring back marks whose clearing wasn't synced, which only costs their recheck again.
+fn expect_exact_recovery() {
+  expect shelves("list") == shelves("scan")
+  power_loss()
+  expect shelves("list") == shelves("scan")
+  expect shelves("marks") == ""
+}
+
+// With `tight_costs`, the second of these widens the marks on Fiction, and the fourth needs a save.
+table Errand  | request: Str                                   | from: Str?                 | to: Str?                 | contents: Str {
+  remove_emma | "remove Fiction/Austen/emma.epub"              | "Fiction/Austen/emma.epub" | none                     | "emma"
+  rename_moon | "move Fiction/Verne/moon.epub Fiction/Verne/m" | "Fiction/Verne/moon.epub"  | "Fiction/Verne/m"        | "moon"
+  add_wells   | "add new.epub Fiction/Wells/new.epub"          | none                       | "Fiction/Wells/new.epub" | "a new book"
+  move_odes   | "move Poetry/odes.epub Old/Greek/odes.epub"    | "Poetry/odes.epub"         | "Old/Greek/odes.epub"    | "odes"
+}
+
+const tight_costs = Costs { ..plain_costs, write_marks: 50, recheck_limit: 50 }
+
+// Checks rules 4 and 5 for one request, given its reply if it got one.
+fn Errand.expect_outcome(self, reply: Str?) {
+  source = @from.map(path => read_file("lib/{path}")) else none
+  target = @to.map(path => read_file("lib/{path}")) else none
+  for found in [source, target] { expect found is none or found == @contents }
+  if @from is not none and @to is not none { expect source is not none or target is not none }
+  if reply == "ok" { expect source is none and (target is none) == (@to is none) }
+  if reply is some(text) and text.starts_with("refused") {
+    expect target is none and (source is none) == (@from is none)
+  }
+}
+
+test "the errands go through a narrow mark, a wide one and a save" with scenarios {
+  with_library(tight_costs, () => {
+    (count, marks) = each(
+      (1, "shelf Fiction/Austen/\n"),
+      (2, "tree Fiction/\n"),
+      (3, "tree Fiction/\n"),
+      (4, "shelf Old/\nshelf Old/Greek/\nshelf Poetry/\n"),
+    )
+
+    _ = start_keeper(Errand.all[..count].map(errand => errand.request))
+    expect shelves("marks") == marks
+  })
+}
+
+test "whatever fails during a change, the marks cover it and no book is lost" with scenarios {
+  set_time_limit(300s)
+  with_library(tight_costs, () => {
+    // Each errand has a simulation of its own, so that faults are tried at all of its operations.
+    at = each(0..Errand.all.size)
+    process = start_keeper(Errand.all[..at].map(errand => errand.request))
+    simulate(() => {
+      process.type_text("{Errand.all[at].request}\n")
+      process.close_input()
+      _ = process.wait_for_exit(1h)
+    })
+
+    replies = process.stdout()
+    for number, errand in Errand.all { errand.expect_outcome(replies.lines().get(number)) }
+    expect_marks_suffice(tight_costs)
+    expect_exact_recovery()
+    for number, errand in Errand.all { errand.expect_outcome(replies.lines().get(number)) }
+  })
+}
+
+test "whatever fails during a recovery, the next one is exact" with scenarios {
+  set_time_limit(300s)
+  with_library(tight_costs, () => {
+    _ = start_keeper(Errand.all[..each(3, 4)].map(errand => errand.request))
+    power_loss()
+    _ = simulate(() => run_command(each("lib recover", "lib rescan")))
+    expect_marks_suffice(tight_costs)
+    expect_exact_recovery()
+  })
+}
+
+test "whatever fails during init, running it again makes the catalog" with scenarios {
+  with_files(() => {
+    write_file("costs.json", json.encode(plain_costs))
+    _ = simulate(() => run_command("lib init --costs costs.json"))
+    set_up(plain_costs)
+    expect_exact_recovery()
+  })
+}
+
+test "two keepers at once act as if one ran after the other" with scenarios {
+  with_library(tight_costs, () => {
+    check_concurrent(
+      keep,
+      each(keep, "lib rescan", "lib list"),
+      reads: ["lib list", "lib scan"],
+      busy: ["another keeper"],
+      first_input: "add new.epub Drama/a\n",
+      second_input: "move guide.txt Drama/a\n",
+    )
   })
 }
