@@ -481,3 +481,95 @@ test "two keepers at once act as if one ran after the other" with scenarios {
     )
   })
 }
+
+// Few enough paths that requests often meet.
+table Spot | path: Str {
+  guide    | "guide.txt"
+  emma     | "Fiction/Austen/emma.epub"
+  moon     | "Fiction/Verne/moon.epub"
+  odes     | "Poetry/odes.epub"
+  fiction  | "Fiction/a"
+  austen   | "Fiction/Austen/a"
+  wells    | "Fiction/Wells/a"
+  deep     | "Drama/Greek/Early/a"
+}
+
+type Step = add(Spot) | move(Spot, Spot) | remove(Spot) | save | lose_power
+type Steps = List<Step> where it.size <= 12
+type SmallLimit = Int where 20 <= it <= 100
+type SmallPrice = Int where 0 <= it <= 60
+
+fn Step.request(self) -> Text {
+  match self {
+    :add(to) => "add new.epub {to.path}"
+    :move(from, to) => "move {from.path} {to.path}"
+    :remove(from) => "remove {from.path}"
+    :save | :lose_power => "save"
+  }
+}
+
+// A plain model of the library: each book's contents, by its path. Returns false if the step makes
+// no sense there.
+fn Step.apply(self, edit books: Map<Text, List<u8>>) -> Bool {
+  match self {
+    :add(to) if not books.has(to.path) => books[to.path] = "a new book".bytes
+    :move(from, to) if books.has(from.path) and not books.has(to.path) => {
+      books[to.path] = books.swap_remove(from.path) else panic("it was just found")
+    }
+    :remove(from) if books.has(from.path) => _ = books.swap_remove(from.path)
+    :save | :lose_power => {}
+    else => return false
+  }
+
+  true
+}
+
+fn books_on_disk() -> Map<Text, List<u8>> {
+  Map.of_pairs(
+    Spot.all.filter_map(spot => (Text(spot.path), try read_file_bytes("lib/{spot.path}")))
+  )
+}
+
+fn ask(process: HostProcess, request: Str) -> Text {
+  start = process.stdout().size
+  process.type_text("{request}\n")
+  expect becomes_true(1m, () => process.stdout().size > start)
+  process.stdout()[start..]
+}
+
+test "the rules hold after every step, whatever the costs" (
+  steps: Steps,
+  recheck_limit: SmallLimit,
+  write_marks: SmallPrice,
+  save_catalog: SmallPrice,
+  power_loss_percent: energy.Percent,
+) with scenarios {
+  set_time_limit(300s)
+  costs = Costs { ..plain_costs, recheck_limit, write_marks, save_catalog, power_loss_percent }
+  with_library(costs, () => {
+    var books = books_on_disk(), process = start_command(keep)
+    for step in steps {
+      if step is :lose_power {
+        power_loss()
+        process = start_command(keep)
+      }
+
+      var changed = copy books
+      is_sensible = step.apply(edit changed)
+      reply = ask(process, step.request())
+      if is_sensible and not reply.starts_with("refused: this change needs a recheck_limit") {
+        expect reply == "ok\n"
+        books = changed
+      } else {
+        expect reply.starts_with("refused: ")
+      }
+
+      expect books_on_disk() == books
+      expect_marks_suffice(costs)
+    }
+
+    expect ask(process, "list") == "{shelves("scan")}ok\n"
+    power_loss()
+    expect_exact_recovery()
+  })
+}
