@@ -8,7 +8,12 @@ pub data Marks { shelves: Set<Folder> = Set(), trees: Set<Folder> = Set() }
 pub fn Marks.count(self) -> Int { @shelves.size + @trees.size }
 
 pub fn Marks.covers(self, folder: Folder) -> Bool {
-  @shelves.has(folder) or @trees.any(tree => folder.starts_with(tree))
+  // There may be thousands of marks, but a folder has only a few others above it.
+  for depth in 0..folder.size + 1 {
+    if @trees.has(folder[..depth]) { return true }
+  }
+
+  @shelves.has(folder)
 }
 
 // Adds a mark for each of these folders that isn't covered yet.
