@@ -27,6 +27,7 @@ pub type Refusal =
   | no_such_book(label: Text)
   | taken(label: Text)
   | out_of_date(label: Text)
+  | final_dot(label: Text)
   | not_copied(io.Error)
 
 pub Refusal is Shown {
@@ -35,6 +36,7 @@ pub Refusal is Shown {
       :no_such_book(label) => "there's no book at {label}"
       :taken(label) => "the name {label} is taken"
       :out_of_date(label) => "{label} isn't as the catalog has it, so check its spelling or rescan"
+      :final_dot(label) => "this disk would drop the dot at the end of a name in {label}"
       :not_copied(problem) => "the book wasn't copied: {problem}"
     }
   }
@@ -172,6 +174,10 @@ fn Keeper.find(self, place: Place) -> Book {
 
 // Asks the disk too, since it may hold a link by that name, or ignore the case of letters.
 fn Keeper.check_free(self, place: Place) {
+  if "{place.path()}/".contains("./") and store.drops_final_dots(@top) {
+    fail Refusal.final_dot(place.label())
+  }
+
   if @catalog.missing_folders(place.folder).first() is some(first_new) {
     if @top.exists(places.path_of(first_new)) { fail Refusal.taken(places.label_of(first_new)) }
   } else if @catalog.book_at(place) is not none or @top.exists(place.path()) {

@@ -256,6 +256,21 @@ test "a disk that ignores case can't give a folder two names" with scenarios {
   })
 }
 
+test "a name may end in a dot, unless the disk would drop it" with scenarios {
+  with_library(plain_costs, () => {
+    expect run_command(keep, input: "add new.epub Jr./a.").stdout == "ok\n"
+
+    // The simulated disk keeps such dots, so this stands in for the second name that FAT would
+    // show.
+    write_file("lib/.shelves./costs.json", "")
+    path = each("Sr./a", "a.")
+    expect_refusal(
+      "add new.epub {path}",
+      "this disk would drop the dot at the end of a name in {path}",
+    )
+  })
+}
+
 test "a keeper recovers from a change that fails halfway, and goes on" with scenarios {
   with_library(plain_costs, () => {
     result = run_command(keep, input: "move guide.txt New/{"x".repeat(300)}/a\nlist\n")

@@ -36,6 +36,9 @@ pub fn lock(top: io.Folder) -> io.Lock {
   top.lock(wait: 0s) catch io.Error { reason: :busy, .. } { fail StoreError.in_use }
 }
 
+// FAT takes "Jr." to mean "Jr". On such a disk, the keeper's own folder answers to both spellings.
+pub fn drops_final_dots(top: io.Folder) -> Bool { top.exists("{own_folder}.") }
+
 pub fn parse_costs(file: Str, text: [u8]) -> Costs {
   json.decode_strict<Costs>(text) catch e { fail StoreError.bad_costs(file, e) }
 }
