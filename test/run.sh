@@ -9,3 +9,52 @@ ln -s /etc lib/link
 
 printf './\nPoetry/\nPoetry/odes.epub\t4\t%s\n' "$(printf odes | sha256sum | cut -d' ' -f1)" > expected
 "$PROGRAM" lib scan | diff expected -
+
+cat > costs.json <<'JSON'
+{"write_marks": 5, "save_catalog": 100, "save_entry": 1, "scan_folder": 1, "scan_book": 10,
+ "scan_kib": 1, "recheck_limit": 400, "power_loss_percent": 5}
+JSON
+"$PROGRAM" lib init --costs costs.json > /dev/null
+mkdir inbox
+head -c 20000 /dev/urandom > inbox/book
+
+expect_exact_catalog() {
+  "$PROGRAM" lib scan > scanned
+  "$PROGRAM" lib list | cmp scanned -
+  [ -z "$("$PROGRAM" lib marks)" ]
+}
+
+# A name may hold any bytes, and what a listing prints can be given back in a request.
+printf '%s\n' "add book \$'odd/two\\nlines'" "add book odd/caf$(printf '\351')" "add book odd/日本語" |
+  "$PROGRAM" lib keep --inbox inbox > /dev/null
+[ -f "lib/odd/caf$(printf '\351')" ]
+expect_exact_catalog
+grep -a 'odd/.*	' scanned | cut -f1 | sed 's/^/remove /' | "$PROGRAM" lib keep > /dev/null
+[ -z "$(ls lib/odd)" ]
+
+# Nothing goes through a link, or over a pipe.
+mkdir outside
+ln -s ../outside lib/out
+code=0
+printf 'add book out/a\nadd book pipe\n' | "$PROGRAM" lib keep --inbox inbox > replies || code=$?
+[ $code = 3 ]
+printf 'refused: the name out/ is taken\nrefused: the name pipe is taken\n' | diff - replies
+
+# Kills a busy keeper at whatever point it has reached.
+for round in $(seq 1 20); do
+  for n in $(seq 1 200); do
+    echo "add book r$round/a$((n % 7))/$n"
+    echo "move r$round/a$((n % 7))/$n r$round/b$n/c/$n"
+    [ $((n % 2)) = 0 ] || echo "remove r$round/b$n/c/$n"
+  done > requests
+  "$PROGRAM" lib keep --inbox inbox < requests > replies &
+  keeper=$!
+  sleep "0.0$((round + 10))"
+  kill -KILL $keeper 2> /dev/null || true  # On a very fast disk it has finished.
+  wait $keeper || [ $? = 137 ]
+  [ -z "$(grep -vx ok replies)" ]
+  expect_exact_catalog
+done
+
+# Every copy is whole.
+[ -z "$(grep '^r.*	' scanned | grep -v "$(sha256sum < inbox/book | cut -d' ' -f1)")" ]
