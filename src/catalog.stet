@@ -1,7 +1,7 @@
 // What a scan of the library finds.
 import bytes { Bytes }
 import codec
-import ./marks { Marks }
+import ./marks { Marks, is_marked }
 import ./places { Folder, Place }
 
 pub data Book { size: Size, sha256: [u8; 32] }
@@ -20,8 +20,17 @@ pub fn Catalog.book_at(self, place: Place) -> Book? {
 
 // Returns the folders that have to be made for this one to exist, outermost first.
 pub fn Catalog.missing_folders(self, folder: Folder) -> List<Folder> {
+  claim every other: Folder {
+    result.has(other) == (folder.starts_with(other) and not @shelves.has(other))
+  }
+
   var missing = List<Folder>()
   for depth in 0..folder.size + 1 {
+    invariant every other: Folder {
+      missing.has(other)
+        == (other.size < depth and folder.starts_with(other) and not @shelves.has(other))
+    }
+
     if not @shelves.has(folder[..depth]) { missing.push(folder[..depth]) }
   }
 
@@ -38,11 +47,52 @@ pub fn Catalog.remove(edit self, place: Place) {
   if edit @shelves.get(place.folder) is some(shelf) { shelf.swap_remove(place.name) }
 }
 
+pub spec fn differs_only_under(marks: Marks, saved: Catalog, actual: Catalog) -> Bool {
+  every folder: Folder {
+    is_marked(marks, folder) or identical(saved.shelves.get(folder), actual.shelves.get(folder))
+  }
+}
+
+pub spec fn is_marked_part(part: Catalog, marks: Marks, whole: Catalog) -> Bool {
+  every folder: Folder {
+    if is_marked(marks, folder) {
+      identical(part.shelves.get(folder), whole.shelves.get(folder))
+    } else {
+      not part.shelves.has(folder)
+    }
+  }
+}
+
 // Replaces the marked folders with what a recheck found in them.
 pub fn Catalog.rechecked(take self, marks: Marks, found: Catalog) -> Catalog {
+  // Take any library that differs from this catalog only in marked folders. If `found` is its
+  // marked part, the result is that library's whole catalog.
+  claim every actual: Catalog {
+    if differs_only_under(marks, old self, actual) and is_marked_part(found, marks, actual) {
+      every folder: Folder {
+        identical(result.shelves.get(folder), actual.shelves.get(folder))
+      }
+    }
+  }
+
   var shelves = take @shelves
   shelves.retain((folder, _) => not marks.covers(folder))
-  for folder, shelf in found.shelves { shelves[folder] = shelf }
+  spec unmarked = shelves
+  for folder, shelf in found.shelves {
+    invariant every other: Folder {
+      identical(
+        shelves.get(other),
+        if found.shelves.has(other) and not _rest.has(other) {
+          found.shelves.get(other)
+        } else {
+          unmarked.get(other)
+        },
+      )
+    }
+
+    shelves[folder] = shelf
+  }
+
   Catalog { shelves }
 }
 

@@ -17,6 +17,12 @@ pub fn Change.affected_folders(self, catalog: Catalog) -> List<Folder> {
 }
 
 pub fn Change.apply(self, edit catalog: Catalog) {
+  // No other folder changes, so marks on the affected ones are enough.
+  claim every folder: Folder {
+    @affected_folders(old catalog).has(folder)
+      or identical(catalog.shelves.get(folder), (old catalog).shelves.get(folder))
+  }
+
   match self {
     :add(book, to) => catalog.put(to, book)
     :move(book, from, to) => {

@@ -7,9 +7,18 @@ pub data Marks { shelves: Set<Folder> = Set(), trees: Set<Folder> = Set() }
 
 pub fn Marks.count(self) -> Int { @shelves.size + @trees.size }
 
+// What `covers` means.
+pub spec fn is_marked(marks: Marks, folder: Folder) -> Bool {
+  marks.shelves.has(folder) or any tree in marks.trees { folder.starts_with(tree) }
+}
+
 pub fn Marks.covers(self, folder: Folder) -> Bool {
+  claim result == is_marked(self, folder)
+
   // There may be thousands of marks, but a folder has only a few others above it.
   for depth in 0..folder.size + 1 {
+    invariant every tree in @trees { not folder.starts_with(tree) or tree.size >= depth }
+
     if @trees.has(folder[..depth]) { return true }
   }
 
@@ -18,6 +27,10 @@ pub fn Marks.covers(self, folder: Folder) -> Bool {
 
 // Adds a mark for each of these folders that isn't covered yet.
 pub fn Marks.covering(self, folders: [Folder]) -> Marks {
+  claim every folder: Folder {
+    is_marked(result, folder) == (is_marked(self, folder) or folders.has(folder))
+  }
+
   var marks = copy self
   for folder in folders {
     if not marks.covers(folder) { marks.shelves.add(folder) }
@@ -33,6 +46,10 @@ pub fn Marks.count_within(self, top: Folder) -> Int {
 
 // Replaces all the marks at or below `top` with one wide mark.
 pub fn Marks.widened(self, top: Folder) -> Marks {
+  claim every folder: Folder {
+    is_marked(result, folder) == (is_marked(self, folder) or folder.starts_with(top))
+  }
+
   var trees = @trees.filter(tree => not tree.starts_with(top))
   trees.add(top)
   Marks { shelves: @shelves.filter(shelf => not shelf.starts_with(top)), trees }
