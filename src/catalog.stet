@@ -1,6 +1,7 @@
 // What a scan of the library finds.
 import bytes { Bytes }
 import codec
+import ./energy { Costs, arrival_energy, recheck_energy }
 import ./marks { Marks, is_marked }
 import ./places { Folder, Place }
 
@@ -38,12 +39,36 @@ pub fn Catalog.missing_folders(self, folder: Folder) -> List<Folder> {
 }
 
 pub fn Catalog.put(edit self, place: Place, book: Book) {
-  for folder in @missing_folders(place.folder) { @shelves[folder] = Map() }
+  claim every costs: Costs, marks: Marks {
+    recheck_energy(costs, marks, self)
+      <= recheck_energy(costs, marks, old self) + arrival_energy(costs, old self, place, book)
+  }
+
+  claim every other: Folder {
+    other == place.folder
+      or (old self).missing_folders(place.folder).has(other)
+      or identical(@shelves.get(other), (old @shelves).get(other))
+  }
+
+  missing = @missing_folders(place.folder)
+  for made, folder in missing {
+    invariant every costs: Costs, marks: Marks {
+      recheck_energy(costs, marks, self)
+        <= recheck_energy(costs, marks, old self) + made * costs.scan_folder
+    }
+
+    @shelves[folder] = Map()
+  }
+
   @shelves[place.folder][place.name] = book
 }
 
 // The book's folder stays, even if it's now empty.
 pub fn Catalog.remove(edit self, place: Place) {
+  claim every costs: Costs, marks: Marks {
+    recheck_energy(costs, marks, self) <= recheck_energy(costs, marks, old self)
+  }
+
   if edit @shelves.get(place.folder) is some(shelf) { shelf.swap_remove(place.name) }
 }
 

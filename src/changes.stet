@@ -1,5 +1,7 @@
 // The changes that the keeper makes, and what they do to the catalog.
 import ./catalog { Book, Catalog }
+import ./energy { Costs, growth_energy, recheck_energy }
+import ./marks { Marks }
 import ./places { Folder, Place }
 
 pub type Change =
@@ -21,6 +23,12 @@ pub fn Change.apply(self, edit catalog: Catalog) {
   claim every folder: Folder {
     @affected_folders(old catalog).has(folder)
       or identical(catalog.shelves.get(folder), (old catalog).shelves.get(folder))
+  }
+
+  // A recheck grows by no more than the room that was left for this change.
+  claim every costs: Costs, marks: Marks {
+    recheck_energy(costs, marks, catalog)
+      <= recheck_energy(costs, marks, old catalog) + growth_energy(costs, old catalog, self)
   }
 
   match self {

@@ -2,7 +2,8 @@
 import json { Json }
 import ./catalog { Book, Catalog, Shelf }
 import ./changes { Change }
-import ./marks { Marks }
+import ./marks { Marks, is_marked }
+import ./places { Place }
 
 // These ranges are far beyond any battery, and keep a library's totals within an Int.
 pub type Price = Int where 0 <= it <= 1_000_000_000
@@ -23,9 +24,44 @@ pub data Costs {
 
 pub Costs is Json { is_saved = true }
 
-pub fn Costs.of_book(self, book: Book) -> Int { @scan_book + book.size.ceil_div(1024) * @scan_kib }
+// What the limit is a limit on.
+pub spec fn recheck_energy(costs: Costs, marks: Marks, catalog: Catalog) -> Int {
+  catalog.shelves.entry_list()
+    .sum(entry => if is_marked(marks, entry.key) { shelf_energy(costs, entry.value) } else { 0 })
+}
+
+pub spec fn shelf_energy(costs: Costs, shelf: Shelf) -> Int {
+  claim result >= 0
+
+  costs.scan_folder + shelf.values().sum(book => book_energy(costs, book))
+}
+
+pub spec fn book_energy(costs: Costs, book: Book) -> Int {
+  claim result >= 0
+
+  costs.scan_book + (book.size + 1023) / 1024 * costs.scan_kib
+}
+
+pub spec fn growth_energy(costs: Costs, catalog: Catalog, change: Change) -> Int {
+  match change {
+    :add(book, to) | :move(book, _, to) => arrival_energy(costs, catalog, to, book)
+    :remove(_) => 0
+  }
+}
+
+pub spec fn arrival_energy(costs: Costs, catalog: Catalog, to: Place, book: Book) -> Int {
+  book_energy(costs, book) + catalog.missing_folders(to.folder).size * costs.scan_folder
+}
+
+pub fn Costs.of_book(self, book: Book) -> Int {
+  claim result == book_energy(self, book)
+
+  @scan_book + book.size.ceil_div(1024) * @scan_kib
+}
 
 pub fn Costs.of_shelf(self, shelf: Shelf) -> Int {
+  claim result == shelf_energy(self, shelf)
+
   var total: Int = @scan_folder
   for _, book in shelf { total += @of_book(book) }
   total
@@ -33,6 +69,8 @@ pub fn Costs.of_shelf(self, shelf: Shelf) -> Int {
 
 // What a restart would spend on the marked folders.
 pub fn Costs.of_recheck(self, marks: Marks, catalog: Catalog) -> Int {
+  claim result == recheck_energy(self, marks, catalog)
+
   var total = 0
   for folder, shelf in catalog.shelves {
     if marks.covers(folder) { total += @of_shelf(shelf) }
@@ -44,6 +82,8 @@ pub fn Costs.of_recheck(self, marks: Marks, catalog: Catalog) -> Int {
 // The most that a change can add to a recheck. A move gets no credit for the place that it leaves,
 // since a power cut in the middle may leave the book in both.
 pub fn Costs.of_growth(self, catalog: Catalog, change: Change) -> Int {
+  claim result == growth_energy(self, catalog, change)
+
   match change {
     :add(book, to) | :move(book, _, to) =>
       @of_book(book) + catalog.missing_folders(to.folder).size * @scan_folder

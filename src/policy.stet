@@ -1,8 +1,8 @@
 // Decides what to write before a change, so as to spend little energy and stay within the limit.
 import ./catalog { Catalog }
 import ./changes { Change }
-import ./energy { Costs }
-import ./marks { Marks }
+import ./energy { Costs, growth_energy, recheck_energy }
+import ./marks { Marks, is_marked }
 import ./places { Folder }
 
 pub type Plan =
@@ -19,7 +19,43 @@ pub OverLimit is Shown {
   }
 }
 
+// The marks that are on the disk once a plan has been followed.
+pub spec fn marks_after(plan: Plan, marks: Marks) -> Marks {
+  match plan {
+    :go_ahead => marks
+    :mark(written) | :save_then_mark(written) => written
+  }
+}
+
 pub fn plan(costs: Costs, catalog: Catalog, marks: Marks, change: Change) -> Plan {
+  // Each folder that the change affects is marked.
+  claim if succeeds {
+    every folder in change.affected_folders(catalog) {
+      is_marked(marks_after(result, marks), folder)
+    }
+  }
+
+  // No folder loses its mark without a save.
+  claim if succeeds and result is :mark(written) {
+    every folder: Folder {
+      if is_marked(marks, folder) { is_marked(written, folder) }
+    }
+  }
+
+  // The marks are within the limit, with room for what the change adds.
+  claim if succeeds {
+    recheck_energy(costs, marks_after(result, marks), catalog)
+        + growth_energy(costs, catalog, change)
+      <= costs.recheck_limit
+  }
+
+  // A change is refused only if marks on just its own folders would be over the limit.
+  claim if fails {
+    recheck_energy(costs, Marks {}.covering(change.affected_folders(catalog)), catalog)
+        + growth_energy(costs, catalog, change)
+      > costs.recheck_limit
+  }
+
   folders = change.affected_folders(catalog)
   growth = costs.of_growth(catalog, change)
 
@@ -57,6 +93,12 @@ fn widen_above(
   recheck_now: Int,
   growth: Int,
 ) -> Marks? {
+  claim if result is some(wide) {
+    recheck_energy(costs, wide, catalog) + growth <= costs.recheck_limit and every other: Folder {
+      if is_marked(marks, other) { is_marked(wide, other) }
+    }
+  }
+
   for depth in 0..folder.size + 1 {
     top = copy folder[..depth]
     replaced = marks.count_within(top)
