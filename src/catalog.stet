@@ -38,6 +38,11 @@ pub fn Catalog.missing_folders(self, folder: Folder) -> List<Folder> {
   missing
 }
 
+// Whether a book that's put at `place` goes into this folder, or needs it to be made.
+pub spec fn is_reached(catalog: Catalog, place: Place, folder: Folder) -> Bool {
+  folder == place.folder or (place.folder.starts_with(folder) and not catalog.shelves.has(folder))
+}
+
 pub fn Catalog.put(edit self, place: Place, book: Book) {
   claim every costs: Costs, marks: Marks {
     recheck_energy(costs, marks, self)
@@ -45,9 +50,7 @@ pub fn Catalog.put(edit self, place: Place, book: Book) {
   }
 
   claim every other: Folder {
-    other == place.folder
-      or (old self).missing_folders(place.folder).has(other)
-      or identical(@shelves.get(other), (old @shelves).get(other))
+    is_reached(old self, place, other) or identical(@shelves.get(other), (old @shelves).get(other))
   }
 
   missing = @missing_folders(place.folder)

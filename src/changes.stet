@@ -1,5 +1,5 @@
 // The changes that the keeper makes, and what they do to the catalog.
-import ./catalog { Book, Catalog }
+import ./catalog { Book, Catalog, is_reached }
 import ./energy { Costs, growth_energy, recheck_energy }
 import ./marks { Marks }
 import ./places { Folder, Place }
@@ -9,8 +9,18 @@ pub type Change =
   | move(book: Book, from: Place, to: Place)
   | remove(from: Place)
 
-// Returns the folders that the change alters or creates.
+// Whether the change alters or creates this folder.
+pub spec fn affects(change: Change, catalog: Catalog, folder: Folder) -> Bool {
+  match change {
+    :add(_, to) => is_reached(catalog, to, folder)
+    :move(_, from, to) => folder == from.folder or is_reached(catalog, to, folder)
+    :remove(from) => folder == from.folder
+  }
+}
+
 pub fn Change.affected_folders(self, catalog: Catalog) -> List<Folder> {
+  claim every folder: Folder { result.has(folder) == affects(self, catalog, folder) }
+
   match self {
     :add(_, to) => catalog.missing_folders(to.folder) + [to.folder]
     :move(_, from, to) => catalog.missing_folders(to.folder) + [to.folder, from.folder]
@@ -21,7 +31,7 @@ pub fn Change.affected_folders(self, catalog: Catalog) -> List<Folder> {
 pub fn Change.apply(self, edit catalog: Catalog) {
   // No other folder changes, so marks on the affected ones are enough.
   claim every folder: Folder {
-    @affected_folders(old catalog).has(folder)
+    affects(self, old catalog, folder)
       or identical(catalog.shelves.get(folder), (old catalog).shelves.get(folder))
   }
 

@@ -1,13 +1,13 @@
 // Keeps the catalog in step with the library.
 import io
-import ./catalog { Book, Catalog }
-import ./changes { Change }
-import ./energy { Costs }
+import ./catalog { Book, Catalog, differs_only_under }
+import ./changes { Change, affects }
+import ./energy { Costs, growth_energy, recheck_energy }
 import ./incoming
 import ./ledger { Ledger }
 import ./library
-import ./marks { Marks }
-import ./places { Place }
+import ./marks { Marks, is_marked }
+import ./places { Folder, Place }
 import ./policy
 import ./store
 
@@ -48,10 +48,16 @@ pub type Keeper {
   top: read io.Folder,
   costs: Costs,
   pub readonly catalog: Catalog,  // It's up to date, while the saved one lags behind.
-  marks: Marks,                   // The ones that are on the disk.
+  saved: ProofOnly<Catalog>,      // The one that was last saved.
+  marks: Marks,                   // The ones that were last written.
   ledger: Ledger,
   pub readonly recovery: Recovery,
 }
+  // Any folder that differs from the saved catalog is marked.
+  claim differs_only_under(@marks, @saved, @catalog)
+
+  // Rechecking the marks costs no more than the limit.
+  claim recheck_energy(@costs, @marks, @catalog) <= @costs.recheck_limit
 
 // Starts from the saved catalog, and rechecks the marked folders.
 pub fn Keeper.restart(top: io.Folder) -> Keeper {
@@ -59,22 +65,20 @@ pub fn Keeper.restart(top: io.Folder) -> Keeper {
   incoming.discard(top)
   (some(saved), some(file)) = (store.read_catalog(top), store.read_marks(top)) else {
     Log.line("shelves: the catalog or the marks are missing or damaged, so every book will be read")
-    var keeper = Keeper.from_full_scan(top, costs)
-    keeper.finish_recovery(costs.of_full_scan(keeper.catalog))
-    return keeper
+    catalog = scan_and_sync(top)
+    ledger = surviving_ledger(top).with_recovery(costs, catalog, catalog)
+    return Keeper.newly_saved(top, costs, ledger, :scanned(catalog.summary()), catalog)
   }
 
-  store.MarksFile { marks, ledger } = file
-  if marks.count() == 0 {
-    return Keeper { top, costs, catalog: saved, marks, ledger, recovery: :nothing }
+  if file.marks.count() == 0 {
+    return Keeper.unmarked(top, costs, file.ledger, :nothing, saved)
   }
 
-  found = library.scan_marked(top, marks)
+  found = library.scan_marked(top, file.marks)
   library.sync_folders(top, found.shelves.keys())
-  catalog = saved.rechecked(marks, found)
-  var keeper = Keeper { top, costs, catalog, marks, ledger, recovery: :rechecked(found.summary()) }
-  keeper.finish_recovery(costs.of_full_scan(found))
-  keeper
+  catalog = saved.rechecked(file.marks, found)
+  ledger = file.ledger.with_recovery(costs, found, catalog)
+  Keeper.newly_saved(top, costs, ledger, :rechecked(found.summary()), catalog)
 }
 
 // Forgets what's in memory, and restarts. If this fails too, the keeper mustn't be used again.
@@ -83,28 +87,54 @@ pub fn Keeper.recover(edit self) { self = Keeper.restart(@top) }
 // Starts from a full scan, which also finds what other programs have changed. Any keeper would have
 // to do the same, so it stays out of the ledger.
 pub fn Keeper.rescan(top: io.Folder) -> Keeper {
-  keeper = Keeper.from_full_scan(top, store.read_costs(top))
-  store.write_catalog(top, keeper.catalog)
-  store.write_marks(top, Marks {}, keeper.ledger)
-  keeper
+  costs = store.read_costs(top)
+  catalog = scan_and_sync(top)
+  Keeper.newly_saved(top, costs, surviving_ledger(top), :scanned(catalog.summary()), catalog)
 }
 
-// The caller has to save the catalog and clear the marks.
-fn Keeper.from_full_scan(top: io.Folder, costs: Costs) -> Keeper {
+// The catalog mustn't record anything that a power cut could still undo.
+fn scan_and_sync(top: io.Folder) -> Catalog {
+  catalog = library.scan(top)
+  library.sync_everything(top)
+  catalog
+}
+
+fn surviving_ledger(top: io.Folder) -> Ledger { store.read_marks(top)?.ledger else Ledger {} }
+
+fn Keeper.newly_saved(
+  top: io.Folder,
+  costs: Costs,
+  take ledger: Ledger,
+  take recovery: Recovery,
+  take catalog: Catalog,
+) -> Keeper {
   from top
 
-  catalog = library.scan(top)
+  // The marks are cleared only once the catalog has been saved.
+  claim before store.write_marks(_, _, _) {
+    last store.write_catalog(_, written) returned _ and identical(written, old catalog)
+  }
 
-  // The catalog mustn't record anything that a power cut could still undo.
-  top.sync_tree()
-  ledger = store.read_marks(top)?.ledger else Ledger {}
-  Keeper { top, costs, recovery: :scanned(catalog.summary()), catalog, marks: Marks {}, ledger }
+  claim if succeeds {
+    store.write_marks returned _ and identical(result.catalog, old catalog)
+  }
+
+  store.write_catalog(top, catalog)
+  store.write_marks(top, Marks {}, ledger)
+  Keeper.unmarked(top, costs, ledger, recovery, catalog)
 }
 
-fn Keeper.finish_recovery(edit self, scan_cost: Int) {
-  @ledger.recoveries.add(scan_cost)
-  @ledger.full_scans.add(@costs.of_full_scan(@catalog) + @costs.of_save(@catalog))
-  @save_then_mark(Marks {})
+// `catalog` is the one on the disk, where there are no marks.
+fn Keeper.unmarked(
+  top: io.Folder,
+  costs: Costs,
+  take ledger: Ledger,
+  take recovery: Recovery,
+  take catalog: Catalog,
+) -> Keeper {
+  from top
+
+  Keeper { top, costs, saved: proof_only(catalog), catalog, marks: Marks {}, ledger, recovery }
 }
 
 // Copies the file `source`, which is below `inbox`, into the library.
@@ -137,7 +167,6 @@ pub fn Keeper.save(edit self) {
   if @marks.count() > 0 { @save_then_mark(Marks {}) }
 }
 
-// Every change to the library goes through here.
 fn Keeper.make(edit self, change: Change) {
   match policy.plan(@costs, @catalog, @marks, change) {
     :go_ahead => {}
@@ -145,12 +174,34 @@ fn Keeper.make(edit self, change: Change) {
     :save_then_mark(marks) => @save_then_mark(marks)
   }
 
+  @carry_out(change)
+}
+
+// Every change to the library goes through here.
+fn Keeper.carry_out(edit self, change: Change) {
+  // However far the change gets, it's under marks that were written first, and within the limit.
+  proved require every folder: Folder {
+    if affects(change, @catalog, folder) { is_marked(@marks, folder) }
+  }
+
+  proved require recheck_energy(@costs, @marks, @catalog) + growth_energy(@costs, @catalog, change)
+    <= @costs.recheck_limit
+
   library.carry_out(@top, change)
   change.apply(edit @catalog)
   @ledger.eager_saves.add(@costs.of_save(@catalog))
 }
 
 fn Keeper.mark(edit self, marks: Marks) {
+  // The rules hold for the new marks as well as the old, so it's safe to lose power at any point.
+  proved require differs_only_under(marks, @saved, @catalog)
+  proved require recheck_energy(@costs, marks, @catalog) <= @costs.recheck_limit
+  claim if succeeds {
+    last store.write_marks(_, written, _) returned _ and identical(written, @marks)
+  }
+
+  claim identical(@marks, if succeeds { marks } else { old @marks })
+
   @ledger.marks.add(@costs.write_marks)
   store.write_marks(@top, marks, @ledger)
   @marks = marks
@@ -158,7 +209,13 @@ fn Keeper.mark(edit self, marks: Marks) {
 
 // One write both clears the old marks and sets the new ones.
 fn Keeper.save_then_mark(edit self, marks: Marks) {
+  proved require recheck_energy(@costs, marks, @catalog) <= @costs.recheck_limit
+  claim before store.write_marks(_, _, _) {
+    last store.write_catalog(_, written) returned _ and identical(written, old @catalog)
+  }
+
   store.write_catalog(@top, @catalog)
+  @saved = proof_only(@catalog)
   @ledger.saves.add(@costs.of_save(@catalog))
   @mark(marks)
 }

@@ -1,5 +1,7 @@
 // Totals of the estimated energy that's been spent, and the report on them.
 import unicode
+import ./catalog { Catalog }
+import ./energy { Costs }
 
 pub data Tally { count: Int = 0, microjoules: Int = 0 }
 
@@ -16,6 +18,16 @@ pub data Ledger {
   // What simpler keepers would have spent.
   full_scans: Tally = Tally {},   // a full scan and a save, for each of those recoveries
   eager_saves: Tally = Tally {},  // a save for each change
+}
+
+// Adds a recovery that read `found`, and then saved `catalog` and cleared the marks.
+pub fn Ledger.with_recovery(self, costs: Costs, found: Catalog, catalog: Catalog) -> Ledger {
+  var ledger = self
+  ledger.recoveries.add(costs.of_full_scan(found))
+  ledger.saves.add(costs.of_save(catalog))
+  ledger.marks.add(costs.write_marks)
+  ledger.full_scans.add(costs.of_full_scan(catalog) + costs.of_save(catalog))
+  ledger
 }
 
 pub fn Ledger.report(self) -> Text {

@@ -55,6 +55,8 @@ pub fn sync_folders(top: io.Folder, folders: [Folder]) {
   top.sync_all(paths.keys())
 }
 
+pub fn sync_everything(top: io.Folder) { top.sync_tree() }
+
 fn is_folder(top: io.Folder, folder: Folder) -> Bool {
   // A name that's invalid, as one that's too long is, can be marked but never made.
   found = top.stat(places.path_of(folder)) catch io.Error { reason: :link | :invalid, .. } {

@@ -2,10 +2,37 @@
 import cli
 import error
 import io
+import ./incoming
 import ./keeper { Keeper }
 import ./library
 import ./session
 import ./store
+
+// Books are changed only by the function that requires marks on their folders.
+claim never uses library.carry_out except [keeper.Keeper.carry_out]
+
+// Nothing else is written but the keeper's own files.
+claim never uses files except [
+  files.read,
+  library.carry_out,
+  library.sync_folders,
+  library.sync_everything,
+  incoming.receive,
+  incoming.discard,
+  store.lock,
+  store.write_costs,
+  store.write_catalog,
+  store.write_marks,
+  io.Folder.open_to_edit,
+]
+
+// The marks and the catalog are written only by the functions whose claims say when.
+claim never uses store.write_marks except [keeper.Keeper.mark, keeper.Keeper.newly_saved]
+
+claim never uses store.write_catalog except [
+  keeper.Keeper.save_then_mark,
+  keeper.Keeper.newly_saved,
+]
 
 // Keeps the catalog of an e-reader's library, so that a flat battery costs only a small recheck.
 data Options { library: cli.File, command: Command }

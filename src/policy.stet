@@ -1,6 +1,6 @@
 // Decides what to write before a change, so as to spend little energy and stay within the limit.
 import ./catalog { Catalog }
-import ./changes { Change }
+import ./changes { Change, affects }
 import ./energy { Costs, growth_energy, recheck_energy }
 import ./marks { Marks, is_marked }
 import ./places { Folder }
@@ -30,8 +30,8 @@ pub spec fn marks_after(plan: Plan, marks: Marks) -> Marks {
 pub fn plan(costs: Costs, catalog: Catalog, marks: Marks, change: Change) -> Plan {
   // Each folder that the change affects is marked.
   claim if succeeds {
-    every folder in change.affected_folders(catalog) {
-      is_marked(marks_after(result, marks), folder)
+    every folder: Folder {
+      if affects(change, catalog, folder) { is_marked(marks_after(result, marks), folder) }
     }
   }
 
