@@ -168,7 +168,11 @@ pub fn Keeper.save(edit self) {
 }
 
 fn Keeper.make(edit self, change: Change) {
-  match policy.plan(@costs, @catalog, @marks, change) {
+  plan = policy.plan(@costs, @catalog, @marks, change)
+
+  // This is counted now, so that it's stored along with the change's mark.
+  @ledger.eager_saves.add(@costs.of_save(@catalog))
+  match plan {
     :go_ahead => {}
     :mark(marks) => @mark(marks)
     :save_then_mark(marks) => @save_then_mark(marks)
@@ -189,7 +193,6 @@ fn Keeper.carry_out(edit self, change: Change) {
 
   library.carry_out(@top, change)
   change.apply(edit @catalog)
-  @ledger.eager_saves.add(@costs.of_save(@catalog))
 }
 
 fn Keeper.mark(edit self, marks: Marks) {

@@ -344,7 +344,7 @@ test "the report adds up marks, saves and recovery across restarts" with scenari
 
       for comparison
       a full scan and save at each recovery      1  0.000154
-      a save after each change                   2  0.000217
+      a save after each change                   3  0.000327
 
       """
   })
