@@ -14,3 +14,27 @@
 3. A restart looks only at marked folders, and never costs more than the limit that I set.
 4. No book is lost, overwritten or left half copied, and a change that was answered `ok` stays made.
 5. A change that's refused leaves my library as it was.
+
+## Other rules
+- A book is any regular file. Hidden names, links, pipes and devices aren't part of the library, and
+  no link is followed in the library or the inbox.
+- A folder's entry in the catalog is that it exists, and the books directly in it. So a new subfolder
+  is marked, and its parent isn't.
+- Folders are made as they're needed, and are never moved or removed, even when they're empty.
+- A name that's taken is refused, even if it's taken by another spelling on a disk that ignores case.
+  So is a name that ends in a dot, on a disk that would drop the dot.
+- A book that's gone, or whose size isn't the catalog's, can't be moved or removed until a rescan.
+- A move counts its book in both folders toward the limit, since a power cut may leave it in both.
+- The limit covers reading the marked folders that exist. It doesn't cover loading or saving the
+  catalog.
+- If the catalog or the marks are missing or damaged, a restart warns and reads every book, whatever
+  the limit. If it's the marks, the report starts again from zero.
+- A book or folder that can't be read stops a scan or a recovery with an error. It's never left out.
+- A recovery has to be able to save, so `keep` and `list` fail if there are marks and the disk is
+  full or read-only. To keep room for that, an `add` is refused unless it leaves the catalog's size
+  and 1 MiB free.
+- A library has to be on one file system. An add or a move into another that's mounted in it fails.
+- Only one command at a time may use the catalog, and a second fails at once. `marks`, `report` and
+  `scan` work beside a running keeper.
+- The report is stored with the marks, so it leaves out what has happened since they were last
+  written, and a crash loses that. It also leaves out `init`, `rescan` and the copying of books.
