@@ -373,6 +373,11 @@ test "a keeper whose replies nobody reads saves and stops" with scenarios {
   })
 }
 
+// What README.md says that it costs to open a book of this many bytes, and read it.
+fn reading_cost(costs: Costs, size: Int) -> Int {
+  costs.scan_book + (size + 1023) / 1024 * costs.scan_kib
+}
+
 // Checks rules 1 and 3 on what's on the disk now, without the code's own `covers` or its costs.
 fn expect_marks_suffice(costs: Costs) {
   (saved, marks, actual) = main_host().run_function(() => {
@@ -392,7 +397,7 @@ fn expect_marks_suffice(costs: Costs) {
     }
 
     if is_marked and actual.shelves.get(folder) is some(shelf) {
-      recheck += costs.scan_folder + shelf.size * costs.scan_book
+      recheck += costs.scan_folder + shelf.values().sum(book => reading_cost(costs, book.size))
     }
   }
 
@@ -408,6 +413,26 @@ fn expect_exact_recovery() {
   expect shelves("marks") == ""
 }
 
+test "a book's size counts toward the limit, to the byte" with scenarios {
+  // This is enough for one folder that holds 300 KiB, which takes several reads.
+  costs = Costs { ..plain_costs, scan_kib: 1, recheck_limit: 311 }
+  with_library(costs, () => {
+    atlas = "map".repeat(100 * 1024)
+    write_file("inbox/atlas", atlas)
+    write_file("inbox/larger", atlas + "s")
+    expect_refusal(
+      "add larger Maps/atlas",
+      "this change needs a recheck_limit of at least 312, and it's set to 311",
+    )
+
+    _ = start_keeper(["remove guide.txt", "add atlas Maps/atlas"])
+    expect shelves("marks") == "shelf Maps/\n"
+    expect_marks_suffice(costs)
+    power_loss()
+    expect shelves("list").contains(book_line("Maps/atlas", atlas))
+  })
+}
+
 // With `tight_costs`, the second of these widens the marks on Fiction, and the fourth needs a save.
 table Errand  | request: Str                                   | from: Str?                 | to: Str?                 | contents: Str {
   remove_emma | "remove Fiction/Austen/emma.epub"              | "Fiction/Austen/emma.epub" | none                     | "emma"
@@ -416,7 +441,14 @@ table Errand  | request: Str                                   | from: Str?     
   move_odes   | "move Poetry/odes.epub Old/Greek/odes.epub"    | "Poetry/odes.epub"         | "Old/Greek/odes.epub"    | "odes"
 }
 
-const tight_costs = Costs { ..plain_costs, write_marks: 50, recheck_limit: 50 }
+// Each of these books costs 10 to recheck, and most of that is for its size.
+const tight_costs = Costs {
+  ..plain_costs,
+  write_marks: 50,
+  scan_book: 2,
+  scan_kib: 8,
+  recheck_limit: 50,
+}
 
 // Checks rules 4 and 5 for one request, given its reply if it got one.
 fn Errand.expect_outcome(self, reply: Str?) {
@@ -509,14 +541,26 @@ table Spot | path: Str {
   deep     | "Drama/Greek/Early/a"
 }
 
-type Step = add(Spot) | move(Spot, Spot) | remove(Spot) | save | lose_power
+// Books for the inbox.
+table Arrival | size: Size {
+  leaflet     | 10
+  empty       | 0
+  one_kib     | 1024
+  just_over   | 1025
+  tome        | 6000
+}
+
+fn Arrival.contents(self) -> List<u8> { List.filled(@size, u8(Int(self))) }
+
+type Step = add(Arrival, Spot) | move(Spot, Spot) | remove(Spot) | save | lose_power
 type Steps = List<Step> where it.size <= 12
 type SmallLimit = Int where 20 <= it <= 100
 type SmallPrice = Int where 0 <= it <= 60
+type SmallPricePerKib = Int where 0 <= it <= 10
 
 fn Step.request(self) -> Text {
   match self {
-    :add(to) => "add new.epub {to.path}"
+    :add(book, to) => "add {book.name} {to.path}"
     :move(from, to) => "move {from.path} {to.path}"
     :remove(from) => "remove {from.path}"
     :save | :lose_power => "save"
@@ -527,7 +571,7 @@ fn Step.request(self) -> Text {
 // no sense there.
 fn Step.apply(self, edit books: Map<Text, List<u8>>) -> Bool {
   match self {
-    :add(to) if not books.has(to.path) => books[to.path] = "a new book".bytes
+    :add(book, to) if not books.has(to.path) => books[to.path] = book.contents()
     :move(from, to) if books.has(from.path) and not books.has(to.path) => {
       books[to.path] = books.swap_remove(from.path) else panic("it was just found")
     }
@@ -557,11 +601,21 @@ test "the rules hold after every step, whatever the costs" (
   recheck_limit: SmallLimit,
   write_marks: SmallPrice,
   save_catalog: SmallPrice,
+  scan_kib: SmallPricePerKib,
   power_loss_percent: energy.Percent,
 ) with scenarios {
   set_time_limit(300s)
-  costs = Costs { ..plain_costs, recheck_limit, write_marks, save_catalog, power_loss_percent }
+  costs = Costs {
+    ..plain_costs,
+    recheck_limit,
+    write_marks,
+    save_catalog,
+    scan_kib,
+    power_loss_percent,
+  }
+
   with_library(costs, () => {
+    for book in Arrival.all { write_file("inbox/{book.name}", book.contents()) }
     var books = books_on_disk(), process = start_command(keep)
     for step in steps {
       if step is :lose_power {
