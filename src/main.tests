@@ -165,7 +165,8 @@ test "a restart rechecks the marked folders and clears their marks" with scenari
 test "a restart doesn't look at any other folder" with scenarios {
   with_library(plain_costs, () => {
     before = shelves("list")
-    leave_marks(Marks {}.covering([["Fiction"], ["Fiction", "Verne"]]))
+    narrow = Marks {}.covering([["Fiction"], ["Fiction", "Verne"]])
+    leave_marks(each(narrow, narrow.widened(["Fiction", "Verne"])))
     main_host().edit_disk(disk => {
       disk.denied = ["lib/guide.txt", "lib/Poetry", "lib/Fiction/Austen/emma.epub"]
     })
@@ -173,6 +174,25 @@ test "a restart doesn't look at any other folder" with scenarios {
     expect run_command("lib scan").exit_code == 1
     expect shelves("recover") == "rechecked 1 book in 2 folders\n"
     expect shelves("list") == before
+  })
+}
+
+test "a restart doesn't follow a link that has taken a marked folder's place" with scenarios {
+  with_library(plain_costs, () => {
+    folder = samples.folder_at(each("Novels", "Novels/Austen"))
+    leave_marks(each(Marks {}.covering([folder]), Marks {}.widened(folder)))
+    main_host().run_function(() => file_details.make_symlink("Fiction", "lib/Novels"))
+    expect shelves("recover") == "rechecked 0 books in 0 folders\n"
+    expect shelves("list") == shelves("scan")
+  })
+}
+
+test "a catalog or marks that can't be opened are an error, and cause no full scan" with scenarios {
+  with_library(plain_costs, () => {
+    file = each("lib/.shelves/catalog", "lib/.shelves/marks")
+    main_host().edit_disk(disk => disk.denied = [file])
+    expect run_command("lib recover")
+      == CommandResult { exit_code: 1, stderr: "shelves: \"{file}\": access is denied\n" }
   })
 }
 
