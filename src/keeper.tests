@@ -1,4 +1,5 @@
 // These tests run a keeper on a fake disk, where they can see each call that it makes.
+import file_details
 import system { FakeDisk }
 import ./samples { folder_at, plain_costs }
 
@@ -57,4 +58,13 @@ test "a restart reads each marked folder and book once, and no others" {
   keeper = Keeper.restart(top)
   expect (folders_listed() - folders_before, book_bytes_read() - bytes_before) == (folders, bytes)
   expect keeper.catalog == library.scan(top)
+}
+
+test "an add doesn't write over a book that a leftover copy is a second name of" {
+  top = set_up(plain_costs)
+  var keeper = Keeper.restart(top)
+  file_details.make_hard_link("lib/guide", "lib/.shelves/incoming")
+  Fs.files["inbox/new"] = "a new book".bytes
+  keeper.add(io.Folder.open_to_read("inbox"), "new", Place.parse("new"))
+  expect top.read("guide") == [0] and top.read_text("new") == "a new book"
 }

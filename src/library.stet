@@ -31,6 +31,15 @@ pub fn scan_marked(top: io.Folder, marks: Marks) -> Catalog {
 
 // Makes the change, durably. It never replaces a book.
 pub fn carry_out(top: io.Folder, change: Change) {
+  // It uses no call that can replace a file, and deletes only the book that it's asked to remove.
+  claim never uses files except [
+    files.read,
+    io.Folder.make_folders,
+    io.Folder.rename_new,
+    io.Folder.remove,
+  ]
+  claim before io.Folder.remove(_, path, _) { change is :remove(from) and path == from.path() }
+
   match change {
     :add(_, to) => move_file(top, incoming.file, to)
     :move(_, from, to) => move_file(top, from.path(), to)

@@ -4,6 +4,7 @@ import file_details
 import io
 import json
 import sha256
+import sim
 import unix
 import server/scenarios {
   CommandResult, HostProcess, becomes_true, check_concurrent, read_file, power_loss, start_command,
@@ -546,6 +547,46 @@ test "two keepers at once act as if one ran after the other" with scenarios {
       first_input: "add new.epub Drama/a\n",
       second_input: "move guide.txt Drama/a\n",
     )
+  })
+}
+
+const most_operations = 80
+
+// Gives a running keeper a request, and plays another program just before one of the request's file
+// operations. The test is run again for each of them. Returns the reply, and what `interfere`
+// returned, which is none if the request was over by then.
+fn ask_with_interference<R>(
+  process: HostProcess,
+  request: Str,
+  interfere: concurrent fn() -> R,
+) -> (Text, R?) {
+  operation = each(1..=most_operations)
+  (reply, outcome) =
+    sim.pause_at_file_operation(operation, 1m, () => ask(process, request), _ => interfere())
+  if operation == most_operations { expect outcome is none }  // So none was left out.
+  (reply, outcome)
+}
+
+test "a book that arrives after its name was found free isn't overwritten" with scenarios {
+  with_library(plain_costs, () => {
+    (request, contents) =
+      each(("add new.epub Poetry/a", "a new book"), ("move guide.txt Poetry/a", "guide"))
+    (reply, was_first) = ask_with_interference(start_keeper(["save"]), request, () => {
+      is_free = read_file("lib/Poetry/a") is none
+      if is_free { write_file("lib/Poetry/a", "another program's") }
+      is_free
+    })
+
+    if was_first == true {
+      expect reply is "refused: the name Poetry/a is taken\n"
+        | "failed: \"lib/Poetry/a\": it already exists\n"
+      expect read_file("lib/Poetry/a") == "another program's"
+      expect read_file("lib/guide.txt") == "guide"
+    } else {
+      expect reply == "ok\n" and read_file("lib/Poetry/a") == contents
+    }
+
+    expect read_file("lib/.shelves/incoming") is none
   })
 }
 
