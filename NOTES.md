@@ -24,6 +24,9 @@
 - A name that's taken is refused, even if it's taken by another spelling on a disk that ignores case.
   So is a name that ends in a dot, on a disk that would drop the dot.
 - A book that's gone, or whose size isn't the catalog's, can't be moved or removed until a rescan.
+- A book in the inbox is refused if it changes while it's copied, or if a program has it open for
+  writing. Linux only tells the second of a local file, and only to its owner or root. A download
+  that was closed unfinished looks like a whole book.
 - A move counts its book in both folders toward the limit, since a power cut may leave it in both.
 - The limit covers reading the marked folders that exist. It doesn't cover loading or saving the
   catalog.

@@ -6,14 +6,29 @@ import ./library
 
 pub const file = ".shelves/incoming"
 
-// Copies a book to `file`, durably. Fails with `full` unless that leaves `spare_bytes` free.
-pub fn receive(top: io.Folder, source: io.File, spare_bytes: Int) -> Book {
-  if not has_room(top, source.size(), spare_bytes) { fail top.error(file, :full) }
+pub data StillOpen { path: Text }
 
+pub StillOpen is Shown {
+  fn text(self) -> LogLine { "{@path} is still open for writing" }
+}
+
+// Copies the book at `path` in the inbox to `file`, durably. Fails with `full` unless that leaves
+// `spare_bytes` free.
+pub fn receive(top: io.Folder, inbox: io.Folder, path: Str, spare_bytes: Int) -> Book {
+  source = inbox.open(path)
+  source.fail_if_changed(() => {
+    // A download that's waiting for its next piece doesn't change while it's copied.
+    if inbox.is_open_for_writing(path) == true { fail StillOpen { path: inbox.name_of(path) } }
+    if not has_room(top, source.size(), spare_bytes) { fail top.error(file, :full) }
+    copy_in(top, source)
+  })
+}
+
+fn copy_in(top: io.Folder, source: io.File) -> Book {
   // A leftover may be a second name of a book in the library, so it mustn't be written over.
   discard(top)
   draft = top.create_new(file, replacing: none)
-  book = source.fail_if_changed(() => library.read_book(source, chunk => draft.add(chunk)))
+  book = library.read_book(source, chunk => draft.add(chunk))
   draft.sync()
   book
 }

@@ -140,7 +140,7 @@ fn Keeper.unmarked(
 // Copies the file `source`, which is below `inbox`, into the library.
 pub fn Keeper.add(edit self, inbox: io.Folder, source: Str, to: Place) {
   @check_free(to)
-  book = incoming.receive(@top, inbox.open(source), store.spare_bytes(@top)) catch e {
+  book = incoming.receive(@top, inbox, source, store.spare_bytes(@top)) catch io.Error(e) {
     incoming.discard(@top)
     fail Refusal.not_copied(e)
   }

@@ -590,6 +590,43 @@ test "a book that arrives after its name was found free isn't overwritten" with 
   })
 }
 
+test "a book that's written to while it's copied is refused" with scenarios {
+  with_library(plain_costs, () => {
+    first_part = "a".repeat(300_000)
+    finished = each(first_part + "the end", "b".repeat(first_part.size))
+    write_file("inbox/atlas", first_part)
+    (reply, was_in_time) = ask_with_interference(start_keeper(["save"]), "add atlas atlas", () => {
+      copied = read_file("lib/.shelves/incoming") else read_file("lib/atlas") else ""
+      main_host().run_function(() => io.open_to_write("inbox/atlas").write_at(0, finished))
+      copied.size < first_part.size
+    })
+
+    if reply == "ok\n" {
+      expect read_file("lib/atlas") == if was_in_time == true { finished } else { first_part }
+    } else {
+      expect was_in_time is not none and read_file("lib/atlas") is none
+      expect reply
+        == "refused: the book wasn't copied: \"inbox/atlas\": it has changed since it was read\n"
+    }
+
+    expect read_file("lib/.shelves/incoming") is none
+  })
+}
+
+test "a book is refused until its writer has closed it" with scenarios {
+  with_library(plain_costs, () => {
+    main_host().run_function(() => {
+      download = io.open_to_write("inbox/atlas")
+      download.add("the first half")
+      expect_refusal("add atlas atlas", `"inbox/atlas" is still open for writing`)
+      download.add(", and the second")
+    })
+
+    expect run_command(keep, input: "add atlas atlas") == CommandResult { stdout: "ok\n" }
+    expect read_file("lib/atlas") == "the first half, and the second"
+  })
+}
+
 // Few enough paths that requests often meet.
 table Spot | path: Str {
   guide    | "guide.txt"

@@ -40,6 +40,14 @@ printf 'add book out/a\nadd book pipe\n' | "$PROGRAM" lib keep --inbox inbox > r
 [ $code = 3 ]
 printf 'refused: the name out/ is taken\nrefused: the name pipe is taken\n' | diff - replies
 
+# A download that has paused isn't taken for a whole book.
+exec 3> inbox/download
+printf half >&3
+echo 'add download download' | "$PROGRAM" lib keep --inbox inbox 3>&- > replies || [ $? = 3 ]
+echo 'refused: "inbox/download" is still open for writing' | diff - replies
+exec 3>&-
+echo 'add download download' | "$PROGRAM" lib keep --inbox inbox > /dev/null
+
 # Kills a busy keeper at whatever point it has reached.
 for round in $(seq 1 20); do
   for n in $(seq 1 200); do
