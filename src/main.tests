@@ -142,6 +142,26 @@ test "a damaged catalog or file of marks leads to a full scan" with scenarios {
   })
 }
 
+test "a full scan saves nothing in the catalog that a power cut can take away" with scenarios {
+  with_library(plain_costs, () => {
+    command = each("init --costs costs.json", "rescan", "recover")
+    if command == "recover" { damage("lib/.shelves/catalog", :missing) }
+
+    // As after a copy over USB, none of this has reached the disk yet.
+    main_host().run_function(() => {
+      io.make_folders("lib/Drama/Greek", durable: false)
+      io.save("lib/Drama/Greek/medea.epub", "medea", durable: false)
+      io.open_to_write("lib/Poetry/odes.epub").write_at(0, "ODES")
+      io.remove("lib/Fiction/Verne/moon.epub", durable: false)
+    })
+
+    scanned = shelves("scan")
+    expect run_command("lib {command}").stdout == "scanned 5 books in 7 folders\n"
+    power_loss()
+    expect shelves("list") == scanned and shelves("scan") == scanned
+  })
+}
+
 // Leaves marks on the disk, as a keeper does when its battery dies.
 fn leave_marks(marks: Marks) {
   main_host().run_function(() => store.write_marks(io.Folder.open_to_edit("lib"), marks, Ledger {}))
