@@ -34,8 +34,8 @@
   the limit. If it's the marks, the report starts again from zero.
 - A book or folder that can't be read stops a scan or a recovery with an error. It's never left out.
 - A recovery has to be able to save, so `keep` and `list` fail if there are marks and the disk is
-  full or read-only. To keep room for that, an `add` is refused unless it leaves the catalog's size
-  and 1 MiB free.
+  full or read-only. To keep room for that, an `add` is refused unless it leaves free the saved
+  catalog's size, twice what the catalog has gained since, and 1 MiB. A move is never refused for room.
 - A library has to be on one file system. An add or a move into another that's mounted in it fails.
 - Only one command at a time may use the catalog, and a second fails at once. `marks`, `report` and
   `scan` work beside a running keeper.

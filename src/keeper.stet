@@ -50,6 +50,7 @@ pub type Keeper {
   pub readonly catalog: Catalog,  // It's up to date, while the saved one lags behind.
   saved: ProofOnly<Catalog>,      // The one that was last saved.
   marks: Marks,                   // The ones that were last written.
+  gained_bytes: Int = 0,          // The most that the next save adds to the catalog's file.
   ledger: Ledger,
   pub readonly recovery: Recovery,
 }
@@ -140,7 +141,13 @@ fn Keeper.unmarked(
 // Copies the file `source`, which is below `inbox`, into the library.
 pub fn Keeper.add(edit self, inbox: io.Folder, source: Str, to: Place) {
   @check_free(to)
-  book = incoming.receive(@top, inbox, source, store.spare_bytes(@top)) catch io.Error(e) {
+  gained_bytes = @gained_bytes + store.gain_in_bytes(@catalog, to)
+  book = incoming.receive(
+    @top,
+    inbox,
+    source,
+    store.spare_bytes(@top, gained_bytes),
+  ) catch io.Error(e) {
     incoming.discard(@top)
     fail Refusal.not_copied(e)
   }
@@ -192,6 +199,7 @@ fn Keeper.carry_out(edit self, change: Change) {
     <= @costs.recheck_limit
 
   library.carry_out(@top, change)
+  if change is :add(_, to) | :move(_, _, to) { @gained_bytes += store.gain_in_bytes(@catalog, to) }
   change.apply(edit @catalog)
 }
 
@@ -219,6 +227,7 @@ fn Keeper.save_then_mark(edit self, marks: Marks) {
 
   store.write_catalog(@top, @catalog)
   @saved = proof_only(@catalog)
+  @gained_bytes = 0
   @ledger.saves.add(@costs.of_save(@catalog))
   @mark(marks)
 }

@@ -12,8 +12,11 @@ const book_sizes: [(Str, Size)] = [
   ("Fictional/atlas", 10_000),
 ]
 
+const new_book: Text = "new ".repeat(5000)
+
 fn disk_with_books() -> FakeDisk {
   var disk = FakeDisk.new()
+  disk.files["inbox/new"] = new_book.bytes
   for (path, size) in book_sizes { disk.files["lib/{path}"] = List.filled(size, u8(0)) }
   disk
 }
@@ -25,6 +28,10 @@ fn set_up(costs: Costs) -> io.Folder {
   store.write_costs(top, costs)
   _ = Keeper.rescan(top)
   top
+}
+
+fn Keeper.add_new_book(edit self, to: Str) {
+  @add(io.Folder.open_to_read("inbox"), "new", Place.parse(to))
 }
 
 fn folders_listed() -> Int { Fs.list.calls.size + Fs.list_with_stat.calls.size }
@@ -64,7 +71,48 @@ test "an add doesn't write over a book that a leftover copy is a second name of"
   top = set_up(plain_costs)
   var keeper = Keeper.restart(top)
   file_details.make_hard_link("lib/guide", "lib/.shelves/incoming")
-  Fs.files["inbox/new"] = "a new book".bytes
-  keeper.add(io.Folder.open_to_read("inbox"), "new", Place.parse("new"))
-  expect top.read("guide") == [0] and top.read_text("new") == "a new book"
+  keeper.add_new_book("new")
+  expect top.read("guide") == [0] and top.read_text("new") == new_book
+}
+
+test "an add has to leave the catalog's size and 1 MiB free" {
+  top = set_up(plain_costs)
+  var keeper = Keeper.restart(top)
+
+  // What's been saved counts only as part of the catalog's size.
+  keeper.add_new_book("first")
+  keeper.save()
+
+  entry_bytes = 64 + "second".size
+  needed = new_book.size + top.read(".shelves/catalog").size + 2 * entry_bytes + 1024 * 1024
+  Fs.free_bytes = needed - 1
+  expect keeper.add_new_book("second") fails Refusal.not_copied(io.Error { reason: :full, .. })
+  Fs.free_bytes = needed
+  expect keeper.add_new_book("second") succeeds
+}
+
+test "a disk that can't tell its free space still takes books" {
+  top = set_up(plain_costs)
+  var keeper = Keeper.restart(top)
+  Disk.free_space.answer_next(:failed(:unsupported))
+  expect keeper.add_new_book("new") succeeds
+}
+
+test "a disk that adds have filled has room to recover, however much the catalog has gained" {
+  top = set_up(Costs { ..plain_costs, recheck_limit: 1_000_000 })
+  var keeper = Keeper.restart(top)
+  Fs.free_bytes = each(1_500_000, 2_000_000, 4_000_000)
+
+  // With these long paths, each add gains as much as a thousand ordinary ones would.
+  folders = "{"x".repeat(250)}/".repeat(25)
+  var added = 0
+  loop {
+    keeper.add_new_book("{added}/{folders}new") catch Refusal(_) { break }
+    added += 1
+  }
+
+  keeper.recover()
+  keeper.remove(Place.parse("0/{folders}new"))
+  keeper.save()
+  expect store.read_catalog(top) == library.scan(top)
 }

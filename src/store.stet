@@ -8,6 +8,7 @@ import ./catalog { Catalog }
 import ./energy { Costs }
 import ./ledger { Ledger }
 import ./marks { Marks }
+import ./places { Place }
 
 const own_folder = ".shelves"
 const costs_file = ".shelves/costs.json"
@@ -62,9 +63,26 @@ pub fn write_catalog(top: io.Folder, catalog: Catalog) {
   write_checked(top, catalog_file, bytes.encode(catalog))
 }
 
-// The free space to keep for the next save, which needs room for a second catalog and what it has
-// gained since the last one. Without that, not even a removal could be marked.
-pub fn spare_bytes(top: io.Folder) -> Int { top.open(catalog_file).size() + (1 << 20) }
+// The free space to keep for a save, which needs room for a second catalog. Without that, not even
+// a removal could be marked. What the catalog has gained since it was saved counts twice, since the
+// next save keeps that much, and the one after needs it again.
+pub fn spare_bytes(top: io.Folder, gained_bytes: Int) -> Int {
+  top.open(catalog_file).size() + 2 * gained_bytes + (1 << 20)
+}
+
+// At least what a number or a length takes in the catalog's file, and a book apart from its name.
+const number_bytes = 8
+const book_bytes = 64
+
+// The most that the catalog's file gains from a book at `to`, and from the folders that it needs.
+pub fn gain_in_bytes(catalog: Catalog, to: Place) -> Int {
+  var total = book_bytes + to.name.size
+  for folder in catalog.missing_folders(to.folder) {
+    total += 2 * number_bytes + folder.sum(name => number_bytes + name.size)
+  }
+
+  total
+}
 
 // Returns none if the file is missing or damaged. That never means "no marks", since a power cut
 // can lose a whole file on a FAT disk.
@@ -87,4 +105,14 @@ fn read_checked(top: io.Folder, file: Str) -> List<u8>? {
   checksum = try contents.be32(contents.size - 4)
   contents.truncate(contents.size - 4)
   if crc.crc32(0, contents) == checksum { contents } else { none }
+}
+
+test "the catalog's file gains no more than is allowed for" (
+  before: Catalog,
+  to: Place,
+  book: catalog.Book,
+) {
+  var after = copy before
+  after.put(to, book)
+  expect bytes.encode(after).size <= bytes.encode(before).size + gain_in_bytes(before, to)
 }
