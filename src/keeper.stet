@@ -6,7 +6,7 @@ import ./energy { Costs, growth_energy, recheck_energy }
 import ./incoming
 import ./ledger { Ledger }
 import ./library
-import ./marks { Marks, is_marked }
+import ./marks { Marks, are_apart, is_marked }
 import ./places { Folder, Place }
 import ./policy
 import ./store
@@ -59,6 +59,9 @@ pub type Keeper {
 
   // Rechecking the marks costs no more than the limit.
   claim recheck_energy(@costs, @marks, @catalog) <= @costs.recheck_limit
+
+  // No folder would be rechecked twice.
+  claim are_apart(@marks)
 
 // Starts from the saved catalog, and rechecks the marked folders.
 pub fn Keeper.restart(top: io.Folder) -> Keeper {
@@ -207,6 +210,7 @@ fn Keeper.mark(edit self, marks: Marks) {
   // The rules hold for the new marks as well as the old, so it's safe to lose power at any point.
   proved require differs_only_under(marks, @saved, @catalog)
   proved require recheck_energy(@costs, marks, @catalog) <= @costs.recheck_limit
+  proved require are_apart(marks)
   claim if succeeds {
     last store.write_marks(_, written, _) returned _ and identical(written, @marks)
   }
@@ -221,6 +225,7 @@ fn Keeper.mark(edit self, marks: Marks) {
 // One write both clears the old marks and sets the new ones.
 fn Keeper.save_then_mark(edit self, marks: Marks) {
   proved require recheck_energy(@costs, marks, @catalog) <= @costs.recheck_limit
+  proved require are_apart(marks)
   claim before store.write_marks(_, _, _) {
     last store.write_catalog(_, written) returned _ and identical(written, old @catalog)
   }

@@ -12,6 +12,22 @@ pub spec fn is_marked(marks: Marks, folder: Folder) -> Bool {
   marks.shelves.has(folder) or any tree in marks.trees { folder.starts_with(tree) }
 }
 
+// No mark is under a wide one. The limit counts each folder once, while a restart reads it once for
+// each mark that covers it, so the two agree only for marks like these.
+pub spec fn are_apart(marks: Marks) -> Bool {
+  every tree in marks.trees {
+    (every shelf in marks.shelves { not shelf.starts_with(tree) })
+      and (every other in marks.trees { other == tree or not other.starts_with(tree) })
+  }
+}
+
+pub proof fn no_folder_is_under_two_marks(marks: Marks, folder: Folder, tree: Folder) {
+  require are_apart(marks), marks.trees.has(tree), folder.starts_with(tree)
+
+  claim not marks.shelves.has(folder)
+  claim every other in marks.trees { other == tree or not folder.starts_with(other) }
+}
+
 pub fn Marks.covers(self, folder: Folder) -> Bool {
   claim result == is_marked(self, folder)
 
@@ -31,6 +47,9 @@ pub fn Marks.covering(self, folders: [Folder]) -> Marks {
     is_marked(result, folder) == (is_marked(self, folder) or folders.has(folder))
   }
 
+  claim identical(result.trees, @trees)
+  claim if are_apart(self) { are_apart(result) }
+
   var marks = copy self
   for folder in folders {
     if not marks.covers(folder) { marks.shelves.add(folder) }
@@ -48,6 +67,10 @@ pub fn Marks.count_within(self, top: Folder) -> Int {
 pub fn Marks.widened(self, top: Folder) -> Marks {
   claim every folder: Folder {
     is_marked(result, folder) == (is_marked(self, folder) or folder.starts_with(top))
+  }
+
+  claim if are_apart(self) and every tree in @trees { not top.starts_with(tree) } {
+    are_apart(result)
   }
 
   var trees = @trees.filter(tree => not tree.starts_with(top))

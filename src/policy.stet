@@ -2,7 +2,7 @@
 import ./catalog { Catalog }
 import ./changes { Change, affects }
 import ./energy { Costs, growth_energy, recheck_energy }
-import ./marks { Marks, is_marked }
+import ./marks { Marks, are_apart, is_marked }
 import ./places { Folder }
 
 pub type Plan =
@@ -41,6 +41,9 @@ pub fn plan(costs: Costs, catalog: Catalog, marks: Marks, change: Change) -> Pla
       if is_marked(marks, folder) { is_marked(written, folder) }
     }
   }
+
+  // No folder gets a second mark.
+  claim if succeeds and are_apart(marks) { are_apart(marks_after(result, marks)) }
 
   // The marks are within the limit, with room for what the change adds.
   claim if succeeds {
@@ -97,6 +100,10 @@ fn widen_above(
     recheck_energy(costs, wide, catalog) + growth <= costs.recheck_limit and every other: Folder {
       if is_marked(marks, other) { is_marked(wide, other) }
     }
+  }
+
+  claim if result is some(wide) and are_apart(marks) {
+    are_apart(wide) or any tree in marks.trees { folder.starts_with(tree) }
   }
 
   for depth in 0..folder.size + 1 {

@@ -7,7 +7,7 @@ import json
 import ./catalog { Catalog }
 import ./energy { Costs }
 import ./ledger { Ledger }
-import ./marks { Marks }
+import ./marks { Marks, are_apart }
 import ./places { Place }
 
 const own_folder = ".shelves"
@@ -91,6 +91,8 @@ pub fn read_marks(top: io.Folder) -> MarksFile? {
 }
 
 pub fn write_marks(top: io.Folder, marks: Marks, ledger: Ledger) {
+  proved require are_apart(marks)
+
   write_checked(top, marks_file, bytes.encode(MarksFile { marks, ledger }))
 }
 
