@@ -53,11 +53,27 @@ pub fn Catalog.put(edit self, place: Place, book: Book) {
     is_reached(old self, place, other) or identical(@shelves.get(other), (old @shelves).get(other))
   }
 
+  claim every other: Place {
+    @book_at(other) == if other == place { some(book) } else { (old self).book_at(other) }
+  }
+
+  claim every other: Folder {
+    @shelves.has(other) == ((old @shelves).has(other) or place.folder.starts_with(other))
+  }
+
   missing = @missing_folders(place.folder)
   for made, folder in missing {
     invariant every costs: Costs, marks: Marks {
       recheck_energy(costs, marks, self)
         <= recheck_energy(costs, marks, old self) + made * costs.scan_folder
+    }
+
+    invariant every other: Folder {
+      if missing[..made].has(other) {
+        @shelves.get(other) is some(shelf) and shelf.is_empty()
+      } else {
+        identical(@shelves.get(other), (old @shelves).get(other))
+      }
     }
 
     @shelves[folder] = Map()
@@ -70,6 +86,10 @@ pub fn Catalog.put(edit self, place: Place, book: Book) {
 pub fn Catalog.remove(edit self, place: Place) {
   claim every costs: Costs, marks: Marks {
     recheck_energy(costs, marks, self) <= recheck_energy(costs, marks, old self)
+  }
+
+  claim every other: Place {
+    @book_at(other) == if other == place { none } else { (old self).book_at(other) }
   }
 
   if edit @shelves.get(place.folder) is some(shelf) { shelf.swap_remove(place.name) }

@@ -28,7 +28,28 @@ pub fn Change.affected_folders(self, catalog: Catalog) -> List<Folder> {
   }
 }
 
+// What's at `place` once the change has been made.
+spec fn book_after(change: Change, catalog: Catalog, place: Place) -> Book? {
+  match change {
+    :move(_, from, _) | :remove(from) if place == from => none
+    :add(book, to) | :move(book, _, to) if place == to => book
+    else => catalog.book_at(place)
+  }
+}
+
 pub fn Change.apply(self, edit catalog: Catalog) {
+  // The book arrives or leaves, and every other book stays as it was.
+  claim every place: Place {
+    catalog.book_at(place) == book_after(self, old catalog, place)
+  }
+
+  // No folder goes, and the new ones are those on the way to the book.
+  claim every folder: Folder {
+    catalog.shelves.has(folder)
+      == ((old catalog).shelves.has(folder)
+        or (self is :add(_, to) | :move(_, _, to) and to.folder.starts_with(folder)))
+  }
+
   // No other folder changes, so marks on the affected ones are enough.
   claim every folder: Folder {
     affects(self, old catalog, folder)
