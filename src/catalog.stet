@@ -95,6 +95,11 @@ pub fn Catalog.remove(edit self, place: Place) {
   if edit @shelves.get(place.folder) is some(shelf) { shelf.swap_remove(place.name) }
 }
 
+// Whether two catalogs have the same folders, with the same books in each.
+pub spec fn is_same(a: Catalog, b: Catalog) -> Bool {
+  every folder: Folder { identical(a.shelves.get(folder), b.shelves.get(folder)) }
+}
+
 pub spec fn differs_only_under(marks: Marks, saved: Catalog, actual: Catalog) -> Bool {
   every folder: Folder {
     is_marked(marks, folder) or identical(saved.shelves.get(folder), actual.shelves.get(folder))

@@ -1,14 +1,45 @@
 // The books and folders on the disk.
 import io
 import sha256
-import ./catalog { Book, Catalog, Shelf }
+import ./catalog { Book, Catalog, Shelf, is_marked_part, is_same }
 import ./changes { Change }
 import ./incoming
-import ./marks { Marks }
+import ./marks { Marks, is_marked }
 import ./places { Folder, Place }
+
+// What the proofs assume of the disk: each look at a folder has agreed with the library `actual`.
+pub spec fn holds(actual: Catalog) -> Bool {
+  (every is_folder(_, folder) returned exists { has_folder(actual, folder, exists) })
+    and (every read_folder(_, folder) returned seen {
+      has_contents(actual, folder, seen.0, seen.1)
+    })
+}
+
+spec fn has_folder(actual: Catalog, folder: Folder, exists: Bool) -> Bool {
+  if exists {
+    actual.shelves.has(folder)
+  } else {
+    every other: Folder {
+      not (actual.shelves.has(other) and other.starts_with(folder))
+    }
+  }
+}
+
+// The folder has just these books, and all that's below it is in one of these subfolders.
+spec fn has_contents(actual: Catalog, folder: Folder, books: Shelf, subfolders: [Text]) -> Bool {
+  identical(actual.shelves.get(folder), some(books)) and every other: Folder {
+    if actual.shelves.has(other) and other.starts_with(folder) and other.size > folder.size {
+      subfolders.has(other[folder.size])
+    }
+  }
+}
 
 // Reads every book in the library.
 pub fn scan(top: io.Folder) -> Catalog {
+  claim every actual: Catalog {
+    if succeeds and holds(actual) { is_same(result, actual) }
+  }
+
   var found = Catalog {}
   scan_tree(top, [], edit found)
   found
@@ -17,12 +48,37 @@ pub fn scan(top: io.Folder) -> Catalog {
 // Reads the books in the marked folders, and no others. A mark is saved before its folder is made,
 // so the folder may not be there.
 pub fn scan_marked(top: io.Folder, marks: Marks) -> Catalog {
+  // It looks at no folder that isn't marked.
+  claim never uses files except [is_folder, read_folder]
+  claim before is_folder(_, folder) { is_marked(marks, folder) }
+  claim before read_folder(_, folder) { is_marked(marks, folder) }
+
+  // It finds all that's under the marks.
+  claim every actual: Catalog {
+    if succeeds and holds(actual) { is_marked_part(result, marks, actual) }
+  }
+
   var found = Catalog {}
   for tree in marks.trees {
+    invariant every actual: Catalog, other: Folder {
+      if holds(actual) {
+        is_read = any done in marks.trees { not _rest.has(done) and other.starts_with(done) }
+        identical(found.shelves.get(other), if is_read { actual.shelves.get(other) } else { none })
+      }
+    }
+
     if is_folder(top, tree) { scan_tree(top, tree, edit found) }
   }
 
   for folder in marks.shelves {
+    invariant every actual: Catalog, other: Folder {
+      if holds(actual) {
+        is_read = (marks.shelves.has(other) and not _rest.has(other))
+          or any tree in marks.trees { other.starts_with(tree) }
+        identical(found.shelves.get(other), if is_read { actual.shelves.get(other) } else { none })
+      }
+    }
+
     if is_folder(top, folder) { found.shelves[folder] = read_folder(top, folder).0 }
   }
 
@@ -75,11 +131,55 @@ fn is_folder(top: io.Folder, folder: Folder) -> Bool {
   found?.kind is some(:folder)
 }
 
+// Each folder of `found` is as it was in `earlier`, or is in `tree` and is as `actual` has it.
+spec fn has_gained_only(found: Catalog, earlier: Catalog, actual: Catalog, tree: Folder) -> Bool {
+  every other: Folder {
+    identical(found.shelves.get(other), earlier.shelves.get(other))
+      or (other.starts_with(tree)
+        and identical(found.shelves.get(other), actual.shelves.get(other)))
+  }
+}
+
 fn scan_tree(top: io.Folder, tree: Folder, edit found: Catalog) {
+  claim before read_folder(_, folder) { folder.starts_with(tree) }
+  claim every actual: Catalog, other: Folder {
+    if succeeds and holds(actual) and other.starts_with(tree) and actual.shelves.has(other) {
+      found.shelves.has(other)
+    }
+  }
+
+  claim every actual: Catalog {
+    if holds(actual) { has_gained_only(found, old found, actual, tree) }
+  }
+
   var waiting: List<Folder> = [tree]
   while waiting.pop() is some(folder) {
+    invariant every next in waiting { next.starts_with(tree) }
+    invariant every actual: Catalog {
+      if holds(actual) { has_gained_only(found, old found, actual, tree) }
+    }
+
+    invariant every actual: Catalog, other: Folder {
+      if holds(actual) and other.starts_with(tree) and actual.shelves.has(other) {
+        found.shelves.has(other) or any next in waiting { other.starts_with(next) }
+      }
+    }
+
     (shelf, subfolders) = read_folder(top, folder)
-    for name in subfolders { waiting.push(places.child(folder, name)) }
+    spec earlier = waiting
+    for at, name in subfolders {
+      invariant every next in earlier { waiting.has(next) }
+      invariant every other: Folder {
+        if other.starts_with(folder)
+            and other.size > folder.size
+            and subfolders[..at].has(other[folder.size]) {
+          any next in waiting { other.starts_with(next) }
+        }
+      }
+
+      waiting.push(places.child(folder, name))
+    }
+
     found.shelves[folder] = shelf
   }
 }
