@@ -1,6 +1,6 @@
 // Keeps the catalog in step with the library.
 import io
-import ./catalog { Book, Catalog, differs_only_under }
+import ./catalog { Book, Catalog, differs_only_under, is_same }
 import ./changes { Change, affects }
 import ./energy { Costs, growth_energy, recheck_energy }
 import ./incoming
@@ -63,8 +63,45 @@ pub type Keeper {
   // No folder would be rechecked twice.
   claim are_apart(@marks)
 
+// If the library differs from the saved catalog only under the marks, `catalog` is all of it.
+spec fn is_recovered(catalog: Catalog) -> Bool {
+  every saved: Catalog, marks: Marks, actual: Catalog {
+    if store.holds(saved, marks)
+        and library.holds(actual)
+        and differs_only_under(marks, saved, actual) {
+      is_same(catalog, actual)
+    }
+  }
+}
+
 // Starts from the saved catalog, and rechecks the marked folders.
 pub fn Keeper.restart(top: io.Folder) -> Keeper {
+  // The catalog is exactly what a full scan would give, and the limit is the one that was set.
+  claim if succeeds { is_recovered(result.catalog) }
+  claim if succeeds {
+    last store.read_costs(_) returned costs and costs == result.costs
+  }
+
+  // It reads only marked folders, unless the catalog or the marks have been lost.
+  claim before library.read_folder(_, folder) {
+    store.read_catalog returned none
+      or store.read_marks returned none
+      or (last store.read_marks(_) returned some(file) and is_marked(file.marks, folder))
+  }
+
+  claim never uses files except [
+    library.is_folder,
+    library.read_folder,
+    library.sync_folders,
+    library.sync_everything,
+    incoming.discard,
+    store.read_costs,
+    store.read_catalog,
+    store.read_marks,
+    store.write_catalog,
+    store.write_marks,
+  ]
+
   costs = store.read_costs(top)
   incoming.discard(top)
   (some(saved), some(file)) = (store.read_catalog(top), store.read_marks(top)) else {
@@ -86,11 +123,19 @@ pub fn Keeper.restart(top: io.Folder) -> Keeper {
 }
 
 // Forgets what's in memory, and restarts. If this fails too, the keeper mustn't be used again.
-pub fn Keeper.recover(edit self) { self = Keeper.restart(@top) }
+pub fn Keeper.recover(edit self) {
+  claim if succeeds { is_recovered(@catalog) }
+
+  self = Keeper.restart(@top)
+}
 
 // Starts from a full scan, which also finds what other programs have changed. Any keeper would have
 // to do the same, so it stays out of the ledger.
 pub fn Keeper.rescan(top: io.Folder) -> Keeper {
+  claim every actual: Catalog {
+    if succeeds and library.holds(actual) { is_same(result.catalog, actual) }
+  }
+
   costs = store.read_costs(top)
   catalog = scan_and_sync(top)
   Keeper.newly_saved(top, costs, surviving_ledger(top), :scanned(catalog.summary()), catalog)

@@ -54,6 +54,17 @@ pub fn write_costs(top: io.Folder, costs: Costs) {
   top.save(costs_file, json.pretty(json.encode(costs)) + "\n")
 }
 
+// What the proofs assume of these files: each read gave this catalog or these marks, or else found
+// that they were missing or damaged.
+pub spec fn holds(catalog: Catalog, marks: Marks) -> Bool {
+  (every read_catalog(_) returned found {
+    if found is some(saved) { identical(saved, catalog) }
+  })
+    and (every read_marks(_) returned found {
+      if found is some(file) { identical(file.marks, marks) }
+    })
+}
+
 // Returns none if the catalog is missing or damaged.
 pub fn read_catalog(top: io.Folder) -> Catalog? {
   bytes.try_decode<Catalog>(try read_checked(top, catalog_file))
