@@ -29,7 +29,7 @@ pub fn Change.affected_folders(self, catalog: Catalog) -> List<Folder> {
 }
 
 // What's at `place` once the change has been made.
-spec fn book_after(change: Change, catalog: Catalog, place: Place) -> Book? {
+pub spec fn book_after(change: Change, catalog: Catalog, place: Place) -> Book? {
   match change {
     :move(_, from, _) | :remove(from) if place == from => none
     :add(book, to) | :move(book, _, to) if place == to => book

@@ -1,7 +1,7 @@
 // Keeps the catalog in step with the library.
 import io
 import ./catalog { Book, Catalog, differs_only_under, is_same }
-import ./changes { Change, affects }
+import ./changes { Change, affects, book_after }
 import ./energy { Costs, growth_energy, recheck_energy }
 import ./incoming
 import ./ledger { Ledger }
@@ -188,6 +188,17 @@ fn Keeper.unmarked(
 
 // Copies the file `source`, which is below `inbox`, into the library.
 pub fn Keeper.add(edit self, inbox: io.Folder, source: Str, to: Place) {
+  // The copy takes a place that was free, and no other book changes.
+  claim if succeeds {
+    (old @catalog).book_at(to) is none
+      and last incoming.receive returned book
+      and @catalog.book_at(to) == book
+  }
+
+  claim every other: Place {
+    other == to or @catalog.book_at(other) == (old @catalog).book_at(other)
+  }
+
   @check_free(to)
   gained_bytes = @gained_bytes + store.gain_in_bytes(@catalog, to)
   book = incoming.receive(
@@ -207,12 +218,28 @@ pub fn Keeper.add(edit self, inbox: io.Folder, source: Str, to: Place) {
 }
 
 pub fn Keeper.move(edit self, from: Place, to: Place) {
+  // The same book goes to a place that was free, and no other book changes.
+  claim if succeeds {
+    (old @catalog).book_at(to) is none
+      and @catalog.book_at(to) == (old @catalog).book_at(from)
+      and @catalog.book_at(from) is none
+  }
+
+  claim every other: Place {
+    other == from or other == to or @catalog.book_at(other) == (old @catalog).book_at(other)
+  }
+
   book = @find(from)
   @check_free(to)
   @make(:move(book, from, to))
 }
 
 pub fn Keeper.remove(edit self, from: Place) {
+  claim if succeeds { @catalog.book_at(from) is none }
+  claim every other: Place {
+    other == from or @catalog.book_at(other) == (old @catalog).book_at(other)
+  }
+
   _ = @find(from)
   @make(:remove(from))
 }
@@ -223,6 +250,15 @@ pub fn Keeper.save(edit self) {
 }
 
 fn Keeper.make(edit self, change: Change) {
+  claim every place: Place {
+    @catalog.book_at(place)
+      == if succeeds {
+        book_after(change, old @catalog, place)
+      } else {
+        (old @catalog).book_at(place)
+      }
+  }
+
   plan = policy.plan(@costs, @catalog, @marks, change)
 
   // This is counted now, so that it's stored along with the change's mark.
@@ -293,13 +329,16 @@ fn Keeper.find(self, place: Place) -> Book {
 
 // Asks the disk too, since it may hold a link by that name, or ignore the case of letters.
 fn Keeper.check_free(self, place: Place) {
+  claim if succeeds { @catalog.book_at(place) is none }
+
   if "{place.path()}/".contains("./") and store.drops_final_dots(@top) {
     fail Refusal.final_dot(place.label())
   }
 
+  if @catalog.book_at(place) is not none { fail Refusal.taken(place.label()) }
   if @catalog.missing_folders(place.folder).first() is some(first_new) {
     if @top.exists(places.path_of(first_new)) { fail Refusal.taken(places.label_of(first_new)) }
-  } else if @catalog.book_at(place) is not none or @top.exists(place.path()) {
+  } else if @top.exists(place.path()) {
     fail Refusal.taken(place.label())
   }
 }

@@ -241,6 +241,16 @@ test "changes leave marks and an old catalog, which a restart brings up to date"
   })
 }
 
+test "no other command takes away a running keeper's marks" with scenarios {
+  with_library(plain_costs, () => {
+    _ = start_keeper(["remove guide.txt"])
+    command = each("init --costs costs.json", "keep", "recover", "list", "rescan")
+    expect run_command("lib {command}")
+      == CommandResult { exit_code: 1, stderr: "shelves: another keeper is using this library\n" }
+    expect shelves("marks") == "shelf ./\n"
+  })
+}
+
 test "a keeper saves when it's asked to, and at the end of its input" with scenarios {
   with_library(plain_costs, () => {
     _ = start_keeper(["remove guide.txt", "save"])
@@ -287,6 +297,27 @@ test "a refused request changes nothing" with scenarios {
       "remove guide.txt",
       "guide.txt isn't as the catalog has it, so check its spelling or rescan",
     )
+  })
+}
+
+test "a link that has taken a book's place isn't removed as that book" with scenarios {
+  with_library(plain_costs, () => {
+    // A link's size is the length of its target, so this one has the book's.
+    remove_file("lib/guide.txt")
+    main_host().run_function(() => file_details.make_symlink("guide", "lib/guide.txt"))
+    expect_refusal(
+      "remove guide.txt",
+      "guide.txt isn't as the catalog has it, so check its spelling or rescan",
+    )
+  })
+}
+
+test "a name is recorded as a scan would spell it, even if quotes split a letter" with scenarios {
+  with_library(plain_costs, () => {
+    request = concat(["add new.epub caf", [0xc3], "''", [0xa9]])
+    expect run_command(keep, input: request) == CommandResult { stdout: "ok\n" }
+    expect shelves("list") == shelves("scan")
+    expect run_command(keep, input: "remove café") == CommandResult { stdout: "ok\n" }
   })
 }
 
@@ -570,28 +601,31 @@ test "two keepers at once act as if one ran after the other" with scenarios {
   })
 }
 
-const most_operations = 80
+const most_operations = 100
 
-// Gives a running keeper a request, and plays another program just before one of the request's file
-// operations. The test is run again for each of them. Returns the reply, and what `interfere`
-// returned, which is none if the request was over by then.
-fn ask_with_interference<R>(
-  process: HostProcess,
-  request: Str,
-  interfere: concurrent fn() -> R,
-) -> (Text, R?) {
+// Runs `interfere` just before one of the file operations that `work` leads to. The test is run
+// again for each of them. Returns the result of `work`, and that of `interfere` if it got to run.
+fn at_each_file_operation<A, B>(
+  interfere: concurrent fn() -> B,
+  work: concurrent fn() -> A,
+) -> (A, B?) {
   operation = each(1..=most_operations)
-  (reply, outcome) =
-    sim.pause_at_file_operation(operation, 1m, () => ask(process, request), _ => interfere())
-  if operation == most_operations { expect outcome is none }  // So none was left out.
-  (reply, outcome)
+  results = sim.pause_at_file_operation(operation, 1m, work, _ => interfere())
+  if operation == most_operations { expect results.1 is none }  // So none was left out.
+  results
+}
+
+// Gives a new keeper a request, and plays another program while it's being done.
+fn ask_with_interference<R>(request: Str, interfere: concurrent fn() -> R) -> (Text, R?) {
+  process = start_keeper(["save"])
+  at_each_file_operation(interfere, () => ask(process, request))
 }
 
 test "a book that arrives after its name was found free isn't overwritten" with scenarios {
   with_library(plain_costs, () => {
     (request, contents) =
       each(("add new.epub Poetry/a", "a new book"), ("move guide.txt Poetry/a", "guide"))
-    (reply, was_first) = ask_with_interference(start_keeper(["save"]), request, () => {
+    (reply, was_first) = ask_with_interference(request, () => {
       is_free = read_file("lib/Poetry/a") is none
       if is_free { write_file("lib/Poetry/a", "another program's") }
       is_free
@@ -615,7 +649,7 @@ test "a book that's written to while it's copied is refused" with scenarios {
     first_part = "a".repeat(300_000)
     finished = each(first_part + "the end", "b".repeat(first_part.size))
     write_file("inbox/atlas", first_part)
-    (reply, was_in_time) = ask_with_interference(start_keeper(["save"]), "add atlas atlas", () => {
+    (reply, was_in_time) = ask_with_interference("add atlas atlas", () => {
       copied = read_file("lib/.shelves/incoming") else read_file("lib/atlas") else ""
       main_host().run_function(() => io.open_to_write("inbox/atlas").write_at(0, finished))
       copied.size < first_part.size
@@ -644,6 +678,24 @@ test "a book is refused until its writer has closed it" with scenarios {
 
     expect run_command(keep, input: "add atlas atlas") == CommandResult { stdout: "ok\n" }
     expect read_file("lib/atlas") == "the first half, and the second"
+  })
+}
+
+test "a signal in the middle of a change lets it finish, and be saved" with scenarios {
+  with_library(plain_costs, () => {
+    process = start_keeper(["save"])
+    _ = at_each_file_operation(
+      () => process.signal(:term),
+      () => {
+        process.type_text("add new.epub Drama/a\n")
+        process.close_input()
+        process.wait_for_exit(1m)
+      },
+    )
+
+    power_loss()
+    expect shelves("recover") == "nothing to recheck\n"
+    expect shelves("list") == shelves("scan") and read_file("lib/Drama/a") == "a new book"
   })
 }
 

@@ -7,6 +7,7 @@ import sockets
 import system
 import tasks
 import ./keeper { Keeper }
+import ./library
 import ./places { Place }
 
 type Request =
@@ -63,6 +64,17 @@ fn Reply.text(self) -> Text {
 }
 
 fn answer(edit keeper: Keeper, inbox: read io.Folder?, line: [u8]) -> Reply {
+  // A request that's refused hasn't touched any book or folder.
+  claim if succeeds and result is :refused(_) { library.carry_out never called }
+
+  // A change is answered `ok` only once the disk has made it.
+  claim if succeeds and result is :done(_) {
+    library.carry_out returned _ or parse returned :list | :save
+  }
+
+  // After a disk error, the keeper goes on only from a recovery.
+  claim if succeeds and result is :failed(_) { Keeper.recover returned _ }
+
   output = perform(edit keeper, inbox, parse(line)) catch e {
     if e is not io.Error(_) { return :refused("{e}") }
 
