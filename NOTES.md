@@ -6,6 +6,8 @@
   what limit it needs.
 - **What about changes that other programs make, as over USB?** Nothing can mark those beforehand.
   The rules below are about the keeper's own changes, and `rescan` takes in anyone else's.
+- **What if the limit is lowered, or the costs raised, while there are marks on the disk?** An exact
+  catalog comes first, so the next restart rechecks them all, even if that's over the new limit.
 
 ## Rules that must always hold
 1. Whenever the battery dies, any folder that differs from the saved catalog is under a mark that's
@@ -25,8 +27,8 @@
   So is a name that ends in a dot, on a disk that would drop the dot.
 - A book that's gone, or whose size isn't the catalog's, can't be moved or removed until a rescan.
 - A book in the inbox is refused if it changes while it's copied, or if a program has it open for
-  writing. Linux only tells the second of a local file, and only to its owner or root. A download
-  that was closed unfinished looks like a whole book.
+  writing. Linux reports an open file only on a local disk, and only to its owner or root. A
+  download that was closed unfinished looks like a whole book.
 - A move counts its book in both folders toward the limit, since a power cut may leave it in both.
 - The limit covers reading the marked folders that exist. It doesn't cover loading or saving the
   catalog.
@@ -35,7 +37,8 @@
 - A book or folder that can't be read stops a scan or a recovery with an error. It's never left out.
 - A recovery has to be able to save, so `keep` and `list` fail if there are marks and the disk is
   full or read-only. To keep room for that, an `add` is refused unless it leaves free the saved
-  catalog's size, twice what the catalog has gained since, and 1 MiB. A move is never refused for room.
+  catalog's size, twice what the catalog has gained since, and 1 MiB. A move is never refused for
+  lack of room.
 - A library has to be on one file system. An add or a move into another that's mounted in it fails.
 - Only one command at a time may use the catalog, and a second fails at once. `marks`, `report` and
   `scan` work beside a running keeper.
