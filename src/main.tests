@@ -601,6 +601,17 @@ test "two keepers at once act as if one ran after the other" with scenarios {
   })
 }
 
+test "a scan lists a book once, even if it's moved meanwhile" with scenarios {
+  with_library(plain_costs, () => {
+    check_concurrent(
+      "lib scan",
+      keep,
+      reads: ["lib list"],
+      second_input: "move Poetry/odes.epub odes.epub\n",
+    )
+  })
+}
+
 const most_operations = 100
 
 // Runs `interfere` just before one of the file operations that `work` leads to. The test is run
