@@ -612,6 +612,17 @@ test "a scan lists a book once, even if it's moved meanwhile" with scenarios {
   })
 }
 
+test "a scan shows the library before a change or after it, and never in between" with scenarios {
+  with_library(tight_costs, () => {
+    request = each(Errand.all).request
+    if each(true, false) {
+      check_concurrent("lib scan", keep, reads: ["lib list"], second_input: request)
+    } else {
+      check_concurrent(keep, "lib scan", reads: ["lib list"], first_input: request)
+    }
+  })
+}
+
 const most_operations = 100
 
 // Runs `interfere` just before one of the file operations that `work` leads to. The test is run
