@@ -41,6 +41,6 @@
   lack of room.
 - A library has to be on one file system. An add or a move into another that's mounted in it fails.
 - Only one command at a time may use the catalog, and a second fails at once. `marks`, `report` and
-  `scan` work beside a running keeper.
+  `scan` work beside a running keeper. Its changes wait while a `scan` is reading the books.
 - The report is stored with the marks, so it leaves out what has happened since they were last
   written, and a crash loses that. It also leaves out `init`, `rescan` and the copying of books.

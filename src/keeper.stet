@@ -282,6 +282,7 @@ fn Keeper.carry_out(edit self, change: Change) {
   proved require recheck_energy(@costs, @marks, @catalog) + growth_energy(@costs, @catalog, change)
     <= @costs.recheck_limit
 
+  _lock = store.hold_off_scans(@top)
   library.carry_out(@top, change)
   if change is :add(_, to) | :move(_, _, to) { @gained_bytes += store.gain_in_bytes(@catalog, to) }
   change.apply(edit @catalog)

@@ -2,6 +2,7 @@
 import cli
 import error
 import io
+import ./catalog { Catalog }
 import ./incoming
 import ./keeper { Keeper }
 import ./library
@@ -20,6 +21,8 @@ claim never uses files except [
   incoming.receive,
   incoming.discard,
   store.lock,
+  store.hold_off_scans,
+  store.hold_off_changes,
   store.write_costs,
   store.write_catalog,
   store.write_marks,
@@ -76,6 +79,13 @@ fn read_marks(path: Path) -> store.MarksFile {
   store.read_marks(top) else fail error.other("the marks are missing or damaged, so run recover")
 }
 
+// A book that was moved in the middle of a scan could be missed, or found twice.
+fn scan(path: Path) -> Catalog {
+  top = io.Folder.open_to_read(path)
+  _lock = store.hold_off_changes(top)
+  library.scan(top)
+}
+
 fn run(options: Options) -> u8 {
   path = options.library.path()
   match options.command {
@@ -92,7 +102,7 @@ fn run(options: Options) -> u8 {
     :report => io.write_stdout(read_marks(path).ledger.report())
     :list => with_lock(path, top => io.write_stdout(Keeper.restart(top).catalog.listing()))
     :rescan => with_lock(path, top => print_recovery(Keeper.rescan(top)))
-    :scan => io.write_stdout(library.scan(io.Folder.open_to_read(path)).listing())
+    :scan => io.write_stdout(scan(path).listing())
   }
 
   0

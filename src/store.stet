@@ -37,6 +37,16 @@ pub fn lock(top: io.Folder) -> io.Lock {
   top.lock(wait: 0s) catch io.Error { reason: :busy, .. } { fail StoreError.in_use }
 }
 
+// Waits for any scans to end, and makes new ones wait until the result is dropped.
+pub fn hold_off_scans(top: io.Folder) -> io.Lock { top.subfolder(own_folder).lock() }
+
+// Waits for a keeper's change to end, and makes its next one wait until the result is dropped. A
+// library that isn't set up has no keeper to wait for.
+pub fn hold_off_changes(top: io.Folder) -> io.Lock? {
+  folder = top.subfolder(own_folder) catch io.Error { reason: :missing, .. } { return none }
+  folder.lock(shared: true)
+}
+
 // FAT takes "Jr." to mean "Jr". On such a disk, the keeper's own folder answers to both spellings.
 pub fn drops_final_dots(top: io.Folder) -> Bool { top.exists("{own_folder}.") }
 
