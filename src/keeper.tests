@@ -116,3 +116,22 @@ test "a disk that adds have filled has room to recover, however much the catalog
   keeper.save()
   expect store.read_catalog(top) == library.scan(top)
 }
+
+test "moves into new folders leave room to recover" {
+  top = set_up(Costs { ..plain_costs, write_marks: 0, recheck_limit: 1_000_000 })
+  var keeper = Keeper.restart(top)
+  Fs.free_bytes = 700_000
+
+  folders = "{"x".repeat(250)}/".repeat(25)
+  var place = Place.parse("guide")
+  for number in 0..10 {
+    to = Place.parse("{number}/{folders}guide")
+    keeper.move(place, to) catch Refusal(_) { break }
+    place = to
+  }
+
+  keeper.recover()
+  keeper.remove(place)
+  keeper.save()
+  expect store.read_catalog(top) == library.scan(top)
+}
