@@ -135,3 +135,38 @@ test "moves into new folders leave room to recover" {
   keeper.save()
   expect store.read_catalog(top) == library.scan(top)
 }
+
+// The least of these is enough to recover the starting library.
+type FreeKib = Int where 8 <= it <= 1200
+type Depth = Int where 0 <= it <= 12
+
+// A book arrives by an add or a move, this many new folders down.
+data Arrival { is_add: Bool, depth: Depth }
+type Arrivals = List<Arrival> where it.size <= 6
+
+test "whatever changes are accepted, there's still room to recover and remove a book" (
+  free_kib: FreeKib,
+  arrivals: Arrivals,
+) {
+  set_time_limit(120s)
+  top = set_up(Costs { ..plain_costs, recheck_limit: 1_000_000 })
+  var keeper = Keeper.restart(top), place = Place.parse("guide")
+  Fs.free_bytes = free_kib * 1024
+  for number, arrival in arrivals {
+    to = "{"{number}{"x".repeat(250)}/".repeat(arrival.depth)}{number}"
+    if arrival.is_add {
+      keeper.add_new_book(to) catch Refusal(_) { continue }
+    } else {
+      keeper.move(place, Place.parse(to)) catch Refusal(_) { continue }
+    }
+
+    // The fake disk gives its folders no room, while a real one gives each a block.
+    Fs.free_bytes = max(Fs.free_bytes - arrival.depth * 4096, 0)
+    place = Place.parse(to)
+  }
+
+  keeper.recover()
+  keeper.remove(place)
+  keeper.save()
+  expect store.read_catalog(top) == library.scan(top)
+}
