@@ -37,8 +37,8 @@
 - A book or folder that can't be read stops a scan or a recovery with an error. It's never left out.
 - A recovery has to be able to save, so `keep` and `list` fail if there are marks and the disk is
   full or read-only. To keep room for that, an `add` is refused unless it leaves free the saved
-  catalog's size, twice what the catalog has gained since, and 1 MiB. A move is never refused for
-  lack of room.
+  catalog's size, twice what the catalog has gained since, a block for each new folder, and 1 MiB.
+  A `move` has to leave the same, with 512 KiB in place of the 1 MiB.
 - A library has to be on one file system. An add or a move into another that's mounted in it fails.
 - Only one command at a time may use the catalog, and a second fails at once. `marks`, `report` and
   `scan` work beside a running keeper. Its changes wait while a `scan` is reading the books.

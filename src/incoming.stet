@@ -3,6 +3,7 @@
 import io
 import ./catalog { Book }
 import ./library
+import ./store
 
 pub const file = ".shelves/incoming"
 
@@ -19,7 +20,7 @@ pub fn receive(top: io.Folder, inbox: io.Folder, path: Str, spare_bytes: Int) ->
   source.fail_if_changed(() => {
     // A download that's waiting for its next piece doesn't change while it's copied.
     if inbox.is_open_for_writing(path) == true { fail StillOpen { path: inbox.name_of(path) } }
-    if not has_room(top, source.size(), spare_bytes) { fail top.error(file, :full) }
+    if not store.has_room(top, source.size(), spare_bytes) { fail top.error(file, :full) }
     copy_in(top, source)
   })
 }
@@ -34,11 +35,3 @@ fn copy_in(top: io.Folder, source: io.File) -> Book {
 }
 
 pub fn discard(top: io.Folder) { top.remove(file, durable: false) }
-
-fn has_room(top: io.Folder, size: Size, spare_bytes: Int) -> Bool {
-  match Disk.free_space(top.handle) {
-    :ok(free_bytes) => free_bytes - size >= spare_bytes
-    :failed(:unsupported) => true
-    :failed(reason) => fail top.error("", reason)
-  }
-}

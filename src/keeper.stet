@@ -29,6 +29,7 @@ pub type Refusal =
   | out_of_date(label: Text)
   | final_dot(label: Text)
   | not_copied(io.Error)
+  | no_room
 
 pub Refusal is Shown {
   fn text(self) -> Text {
@@ -38,6 +39,7 @@ pub Refusal is Shown {
       :out_of_date(label) => "{label} isn't as the catalog has it, so check its spelling or rescan"
       :final_dot(label) => "this disk would drop the dot at the end of a name in {label}"
       :not_copied(problem) => "the book wasn't copied: {problem}"
+      :no_room => "the disk is too full to move a book, so remove one first"
     }
   }
 }
@@ -186,6 +188,11 @@ fn Keeper.unmarked(
   Keeper { top, costs, saved: proof_only(catalog), catalog, marks: Marks {}, ledger, recovery }
 }
 
+// Free space that's kept for the marks, and for files that are rounded up to whole blocks. A move
+// may use half of it, so that a library that adds have filled can still be tidied.
+const add_margin_bytes = 1024 * 1024
+const move_margin_bytes = 512 * 1024
+
 // Copies the file `source`, which is below `inbox`, into the library.
 pub fn Keeper.add(edit self, inbox: io.Folder, source: Str, to: Place) {
   // The copy takes a place that was free, and no other book changes.
@@ -200,12 +207,11 @@ pub fn Keeper.add(edit self, inbox: io.Folder, source: Str, to: Place) {
   }
 
   @check_free(to)
-  gained_bytes = @gained_bytes + store.gain_in_bytes(@catalog, to)
   book = incoming.receive(
     @top,
     inbox,
     source,
-    store.spare_bytes(@top, gained_bytes),
+    @room_needed(to) + add_margin_bytes,
   ) catch io.Error(e) {
     incoming.discard(@top)
     fail Refusal.not_copied(e)
@@ -231,6 +237,7 @@ pub fn Keeper.move(edit self, from: Place, to: Place) {
 
   book = @find(from)
   @check_free(to)
+  if not store.has_room(@top, 0, @room_needed(to) + move_margin_bytes) { fail Refusal.no_room }
   @make(:move(book, from, to))
 }
 
@@ -317,6 +324,12 @@ fn Keeper.save_then_mark(edit self, marks: Marks) {
   @gained_bytes = 0
   @ledger.saves.add(@costs.of_save(@catalog))
   @mark(marks)
+}
+
+// The free space that it takes to make the folders for a book at `to`, and still be able to save.
+fn Keeper.room_needed(self, to: Place) -> Int {
+  @catalog.missing_folders(to.folder).size * store.folder_bytes(@top)
+    + store.spare_bytes(@top, @gained_bytes + store.gain_in_bytes(@catalog, to))
 }
 
 fn Keeper.find(self, place: Place) -> Book {

@@ -91,6 +91,21 @@ test "an add has to leave the catalog's size and 1 MiB free" {
   expect keeper.add_new_book("second") succeeds
 }
 
+test "a move has to leave 512 KiB, and each new folder counts as a block" {
+  top = set_up(plain_costs)
+  var keeper = Keeper.restart(top)
+  (from, to) = (Place.parse("guide"), Place.parse("a/b/c"))
+  needed =
+    2 * 4096 + top.read(".shelves/catalog").size + 2 * store.gain_in_bytes(keeper.catalog, to)
+
+  Fs.free_bytes = needed + new_book.size + 1024 * 1024 - 1
+  expect keeper.add_new_book("a/b/c") fails Refusal.not_copied(io.Error { reason: :full, .. })
+  Fs.free_bytes = needed + 512 * 1024 - 1
+  expect keeper.move(from, to) fails Refusal.no_room
+  Fs.free_bytes += 1
+  expect keeper.move(from, to) succeeds
+}
+
 test "a disk that can't tell its free space still takes books" {
   top = set_up(plain_costs)
   var keeper = Keeper.restart(top)

@@ -391,6 +391,7 @@ test "a nearly full disk takes no more books, so that some can still be removed"
       "add new.epub a",
       `the book wasn't copied: "lib/.shelves/incoming": the disk is full`,
     )
+    expect_refusal("move guide.txt a", "the disk is too full to move a book, so remove one first")
     expect run_command(keep, input: "remove guide.txt") == CommandResult { stdout: "ok\n" }
   })
 }

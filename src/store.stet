@@ -2,6 +2,7 @@
 // and is durable once its write returns.
 import bytes { Bytes }
 import crc
+import file_details
 import io
 import json
 import ./catalog { Catalog }
@@ -88,7 +89,19 @@ pub fn write_catalog(top: io.Folder, catalog: Catalog) {
 // a removal could be marked. What the catalog has gained since it was saved counts twice, since the
 // next save keeps that much, and the one after needs it again.
 pub fn spare_bytes(top: io.Folder, gained_bytes: Int) -> Int {
-  top.open(catalog_file).size() + 2 * gained_bytes + (1 << 20)
+  top.open(catalog_file).size() + 2 * gained_bytes
+}
+
+// What a new folder takes on this disk.
+pub fn folder_bytes(top: io.Folder) -> Int { file_details.metadata_of(top).block_size }
+
+// Whether `size` more bytes would leave `spare` free. A disk that can't tell is taken to have room.
+pub fn has_room(top: io.Folder, size: Size, spare: Int) -> Bool {
+  match Disk.free_space(top.handle) {
+    :ok(free_bytes) => free_bytes - size >= spare
+    :failed(:unsupported) => true
+    :failed(reason) => fail top.error("", reason)
+  }
 }
 
 // At least what a number or a length takes in the catalog's file, and a book apart from its name.
