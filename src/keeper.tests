@@ -75,6 +75,13 @@ test "an add doesn't write over a book that a leftover copy is a second name of"
   expect top.read("guide") == [0] and top.read_text("new") == new_book
 }
 
+// Linux answers so on a read-only disk even if there's no such file.
+test "a library with no marks can be listed on a read-only disk" {
+  top = set_up(plain_costs)
+  FileControl.remove_in.answer_next(:failed(:read_only))
+  expect Keeper.restart(top).catalog == library.scan(top)
+}
+
 test "an add has to leave the catalog's size and 1 MiB free" {
   top = set_up(plain_costs)
   var keeper = Keeper.restart(top)
