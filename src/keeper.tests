@@ -82,6 +82,18 @@ test "a library with no marks can be listed on a read-only disk" {
   expect Keeper.restart(top).catalog == library.scan(top)
 }
 
+test "a keeper that has no marks and makes no change doesn't need to write" {
+  top = set_up(plain_costs)
+  if each(true, false) { top.save(incoming.file, "half a book") }
+  for _ in 0..10 { FileControl.remove_in.answer_next(:failed(:read_only)) }
+  changes_before = Fs.changes_tried
+
+  var keeper = Keeper.restart(top)
+  keeper.save()
+  keeper.recover()
+  expect keeper.catalog == library.scan(top) and Fs.changes_tried == changes_before
+}
+
 test "an add has to leave the catalog's size and 1 MiB free" {
   top = set_up(plain_costs)
   var keeper = Keeper.restart(top)
