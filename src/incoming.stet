@@ -34,4 +34,7 @@ fn copy_in(top: io.Folder, source: io.File) -> Book {
   book
 }
 
-pub fn discard(top: io.Folder) { top.remove(file, durable: false) }
+// On a read-only disk a leftover can stay, since nothing can be copied there.
+pub fn discard(top: io.Folder) {
+  top.remove(file, durable: false) catch io.Error { reason: :read_only, .. } {}
+}

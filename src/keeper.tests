@@ -85,7 +85,7 @@ test "a library with no marks can be listed on a read-only disk" {
 test "a keeper that has no marks and makes no change doesn't need to write" {
   top = set_up(plain_costs)
   if each(true, false) { top.save(incoming.file, "half a book") }
-  for _ in 0..10 { FileControl.remove_in.answer_next(:failed(:read_only)) }
+  for _ in 0..2 { FileControl.remove_in.answer_next(:failed(:read_only)) }
   changes_before = Fs.changes_tried
 
   var keeper = Keeper.restart(top)
