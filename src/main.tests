@@ -321,6 +321,15 @@ test "a name is recorded as a scan would spell it, even if quotes split a letter
   })
 }
 
+test "a name that isn't UTF-8 is listed and asked for by its own bytes" with scenarios {
+  with_library(plain_costs, () => {
+    expect run_command(keep, input: concat(["add new.epub caf", [0xe9]])).stdout == "ok\n"
+    expect shelves("list").contains(book_line(`$'caf\xe9'`, "a new book"))
+    expect run_command(keep, input: each(`remove $'caf\xe9'`, `remove 'caf'$'\351'`)).stdout
+      == "ok\n"
+  })
+}
+
 test "a disk that ignores case can't give a folder two names" with scenarios {
   with_library(plain_costs, () => {
     main_host().edit_disk(disk => disk.ignores_case = true)
