@@ -1,6 +1,6 @@
 // Where things are in a library.
-import shlex
 import system
+import ./quoting { quoted }
 
 // The names that lead from the library's top to a folder. The top itself has none.
 pub type Folder = List<Text>
@@ -43,22 +43,6 @@ pub fn label_of(folder: Folder) -> Text {
   if folder.is_empty() { "./" } else { quoted("{path_of(folder)}/") }
 }
 
-// Quotes a path as a shell would, so that no name can break a line or control the terminal.
-fn quoted(path: Str) -> Text {
-  if not path.char_list().any(c => c.is_unsafe_to_print()) { return shlex.quote(path) }
-
-  var text = "$'"
-  for c in path.chars {
-    if c.is_unsafe_to_print() or c is '\'' | '\\' {
-      for byte in "{c}".bytes { text.add("\\x{byte.hex(2)}") }
-    } else {
-      text.push_char(c)
-    }
-  }
-
-  text + "'"
-}
-
 expect Place.parse("a/b/c") == Place { folder: ["a", "b"], name: "c" }
 
 expect Place.parse(each("", "/a", "a/", "a//b", "../a", ".shelves/marks", "a\0")) fails BadPath {
@@ -67,8 +51,3 @@ expect Place.parse(each("", "/a", "a/", "a//b", "../a", ".shelves/marks", "a\0")
 
 expect label_of([]) == "./"
 expect label_of(["Fiction", "Le Guin"]) == "'Fiction/Le Guin/'"
-expect quoted("it's\n") == `$'it\x27s\x0a'`
-
-test "a quoted path reads back as one word" (path: Text) {
-  if not path.has(0) { expect shlex.split(quoted(path)) == [path] }
-}

@@ -2,13 +2,12 @@
 // line that's `ok`, or that begins with `refused:` or `failed:`.
 import io
 import printf
-import shlex
 import sockets
-import system
 import tasks
 import ./keeper { Keeper }
 import ./library
 import ./places { Place }
+import ./quoting
 
 type Request =
   | add(source: Text, to: Place)
@@ -29,7 +28,7 @@ BadRequest is Shown {
 }
 
 fn parse(line: [u8]) -> Request {
-  words = shlex.split(system.decode_file_name(line)) else fail BadRequest.unknown
+  words = quoting.words(line) else fail BadRequest.unknown
   match words {
     ["add", source, to] => :add(source, Place.parse(to))
     ["move", from, to] => :move(Place.parse(from), Place.parse(to))
