@@ -48,6 +48,26 @@ echo 'refused: "inbox/download" is still open for writing' | diff - replies
 exec 3>&-
 echo 'add download download' | "$PROGRAM" lib keep --inbox inbox > /dev/null
 
+# A keeper saves even if its input ends with an error, as it does when a terminal is closed, or when
+# a caller drops its socket with a reply unread.
+python3 - <<'PYTHON'
+import os, socket, subprocess
+
+ours, theirs = socket.socketpair()
+keeper = subprocess.Popen([os.environ["PROGRAM"], "lib", "keep"], stdin=theirs, stdout=theirs)
+ours.sendall(b"move download renamed\n")
+assert ours.recv(1) == b"o"
+ours.close()
+assert keeper.wait(30) == 1
+PYTHON
+[ -z "$("$PROGRAM" lib marks)" ]
+
+# So does one that can't write its replies.
+code=0
+echo 'remove renamed' | "$PROGRAM" lib keep > /dev/full || code=$?
+[ $code = 1 ]
+[ -z "$("$PROGRAM" lib marks)" ]
+
 # Kills a busy keeper at whatever point it has reached.
 for round in $(seq 1 20); do
   for n in $(seq 1 200); do
