@@ -94,6 +94,9 @@ const time_to_stop = 30s
 pub fn run(top: io.Folder, inbox: read io.Folder?) -> Bool {
   var keeper = Keeper.restart(top)
   (is_all_done, signal) = sockets.until_signal([:int, :term, :hup], time_to_stop, () => {
+    // However it stops, it saves, unless it has failed to recover from a disk error.
+    claim Keeper.save called or Keeper.recover failed _
+
     is_done = serve(edit keeper, inbox)
     tasks.uncanceled(forever, () => keeper.save())
     is_done
