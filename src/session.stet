@@ -97,30 +97,39 @@ pub fn run(top: io.Folder, inbox: read io.Folder?) -> Bool {
     // However it stops, it saves, unless it has failed to recover from a disk error.
     claim Keeper.save called or Keeper.recover failed _
 
-    is_done = serve(edit keeper, inbox)
+    ending = serve(edit keeper, inbox)
     tasks.uncanceled(forever, () => keeper.save())
-    is_done
+    match ending {
+      :stopped(is_done) => is_done
+      :broken_stream(problem) => fail problem
+    }
   })
 
   if signal is some(received) { Signals.exit_with_signal(received) }
   is_all_done
 }
 
-fn serve(edit keeper: Keeper, inbox: read io.Folder?) -> Bool {
+type Ending = stopped(is_all_done: Bool) | broken_stream(io.Error)
+
+// Fails only if the keeper can't be used again.
+fn serve(edit keeper: Keeper, inbox: read io.Folder?) -> Ending {
   var input = io.stdin(), is_all_done = true
   while not tasks.is_canceled() {
-    next = input.read_line() catch io.Error { reason: :canceled, .. } { break }
+    next = input.read_line() catch e {
+      return if e.reason is :canceled { :stopped(is_all_done) } else { :broken_stream(e) }
+    }
+
     line = next else break
     if line.trim().is_empty() { continue }
 
     // A signal doesn't cut a request short.
     reply = tasks.uncanceled(forever, () => answer(edit keeper, inbox, line))
-    io.write_stdout(reply.text()) catch io.Error { reason: :canceled | :closed, .. } {
-      return false
+    io.write_stdout(reply.text()) catch e {
+      return if e.reason is :canceled | :closed { :stopped(false) } else { :broken_stream(e) }
     }
 
     if reply is not :done(_) { is_all_done = false }
   }
 
-  is_all_done
+  :stopped(is_all_done)
 }
