@@ -198,6 +198,15 @@ test "a restart doesn't look at any other folder" with scenarios {
   })
 }
 
+test "a hidden file that can't be looked at doesn't stop a recovery" with scenarios {
+  with_library(plain_costs, () => {
+    write_file("lib/Poetry/.position", "12")
+    leave_marks(Marks {}.covering([["Poetry"]]))
+    main_host().edit_disk(disk => disk.denied = ["lib/Poetry/.position"])
+    expect shelves("recover") == "rechecked 1 book in 1 folder\n"
+  })
+}
+
 test "a restart doesn't follow a link that has taken a marked folder's place" with scenarios {
   with_library(plain_costs, () => {
     folder = samples.folder_at(each("Novels", "Novels/Austen"))
