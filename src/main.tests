@@ -207,6 +207,20 @@ test "a hidden file that can't be looked at doesn't stop a recovery" with scenar
   })
 }
 
+test "no command depends on anything that's hidden" with scenarios {
+  with_library(plain_costs, () => {
+    listing = shelves("list")
+    hidden = ["lib/.Trash/old.epub", "lib/Fiction/Austen/.position"]
+    for path in hidden { write_file(path, "12") }
+    leave_marks(Marks {}.widened([]))
+    unreachable = each("lib/.Trash", hidden[0], hidden[1])
+    main_host().edit_disk(disk => disk.denied = [unreachable])
+
+    _ = shelves(each("init --costs costs.json", "keep", "recover", "rescan", "scan"))
+    expect shelves("list") == listing
+  })
+}
+
 test "a restart doesn't follow a link that has taken a marked folder's place" with scenarios {
   with_library(plain_costs, () => {
     folder = samples.folder_at(each("Novels", "Novels/Austen"))
