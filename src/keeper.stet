@@ -146,7 +146,7 @@ pub fn Keeper.rescan(top: io.Folder) -> Keeper {
 // The catalog mustn't record anything that a power cut could still undo.
 fn scan_and_sync(top: io.Folder) -> Catalog {
   catalog = library.scan(top)
-  library.sync_everything(top)
+  library.sync_everything(top, catalog)
   catalog
 }
 

@@ -120,7 +120,16 @@ pub fn sync_folders(top: io.Folder, folders: [Folder]) {
   top.sync_all(paths.keys())
 }
 
-pub fn sync_everything(top: io.Folder) { top.sync_tree() }
+// Makes each folder and book of the catalog durable.
+pub fn sync_everything(top: io.Folder, catalog: Catalog) {
+  var paths = List<Text>()
+  for folder, shelf in catalog.shelves {
+    paths.push(places.path_of(folder))
+    for name, _ in shelf { paths.push(places.path_of(places.child(folder, name))) }
+  }
+
+  top.sync_all(paths)
+}
 
 fn is_folder(top: io.Folder, folder: Folder) -> Bool {
   // A name that's invalid, as one that's too long is, can be marked but never made.
@@ -187,12 +196,14 @@ fn scan_tree(top: io.Folder, tree: Folder, edit found: Catalog) {
 // Returns a folder's books, and the names of its subfolders. Links, pipes and devices are neither.
 fn read_folder(top: io.Folder, folder: Folder) -> (Shelf, List<Text>) {
   var shelf: Shelf = Map(), subfolders = List<Text>()
-  for entry in top.list(places.path_of(folder)) {
-    if places.is_hidden(entry.name) { continue }
-    if entry.stat.kind is :folder { subfolders.push(entry.name) }
-    if entry.stat.kind is :file {
-      file = top.open(places.path_of(places.child(folder, entry.name)))
-      shelf[entry.name] = read_book(file, _ => {})
+  for name in top.list_names(places.path_of(folder)) {
+    // What's hidden isn't even looked at, since it may be damaged.
+    if places.is_hidden(name) { continue }
+    path = places.path_of(places.child(folder, name))
+    kind = top.stat(path)?.kind
+    if kind is some(:folder) { subfolders.push(name) }
+    if kind is some(:file) {
+      shelf[name] = read_book(top.open(path), _ => {})
     }
   }
 

@@ -162,6 +162,22 @@ test "a full scan saves nothing in the catalog that a power cut can take away" w
   })
 }
 
+// Beyond 32 paths, std syncs the whole disk in their place, if it's of a kind that allows that.
+test "a full scan syncs a large library too, on ext4 and on FAT" with scenarios {
+  with_library(plain_costs, () => {
+    file_system = each(0xef53, 0x4d44)
+    main_host().edit_disk(disk => disk.file_system = file_system)
+    main_host().run_function(() => {
+      for number in 0..40 { io.save("lib/Poetry/{number}", "verse", durable: false) }
+    })
+
+    scanned = shelves("scan")
+    expect shelves("rescan") == "scanned 45 books in 5 folders\n"
+    power_loss()
+    expect shelves("list") == scanned and shelves("scan") == scanned
+  })
+}
+
 // Leaves marks on the disk, as a keeper does when its battery dies.
 fn leave_marks(marks: Marks) {
   main_host().run_function(() => store.write_marks(io.Folder.open_to_edit("lib"), marks, Ledger {}))
