@@ -65,6 +65,26 @@ pub type Keeper {
   // No folder would be rechecked twice.
   claim are_apart(@marks)
 
+  // `marks` and `saved` are what's on the disk, so neither changes without a write.
+  claim every method except [recover] {
+    store.write_marks failed _ or are_marks_on_disk(@marks, old @marks)
+  }
+
+  claim every method except [recover] {
+    store.write_catalog failed _ or is_catalog_on_disk(@saved, old @saved)
+  }
+
+// Whether these are the marks that were last written, given those that were there to begin with.
+spec fn are_marks_on_disk(marks: Marks, at_first: Marks) -> Bool {
+  (store.write_marks never called and identical(marks, at_first))
+    or (last store.write_marks(_, written, _) returned _ and identical(marks, written))
+}
+
+spec fn is_catalog_on_disk(catalog: Catalog, at_first: Catalog) -> Bool {
+  (store.write_catalog never called and identical(catalog, at_first))
+    or (last store.write_catalog(_, written) returned _ and identical(catalog, written))
+}
+
 // If the library differs from the saved catalog only under the marks, `catalog` is all of it.
 spec fn is_recovered(catalog: Catalog) -> Bool {
   every saved: Catalog, marks: Marks, actual: Catalog {
@@ -76,6 +96,20 @@ spec fn is_recovered(catalog: Catalog) -> Bool {
   }
 }
 
+// The disk has this keeper's catalog and no marks, either as they were found or as newly written.
+spec fn starts_in_step(keeper: Keeper) -> Bool {
+  is_as_found = store.write_catalog never called
+    and store.write_marks never called
+    and (last store.read_catalog(_) returned some(found) and identical(found, keeper.saved))
+    and (last store.read_marks(_) returned some(file) and file.marks.count() == 0)
+
+  is_as_written = (last store.write_catalog(_, written) returned _
+      and identical(written, keeper.saved))
+    and (last store.write_marks(_, left, _) returned _ and left.count() == 0)
+
+  keeper.marks.count() == 0 and (is_as_found or is_as_written)
+}
+
 // Starts from the saved catalog, and rechecks the marked folders.
 pub fn Keeper.restart(top: io.Folder) -> Keeper {
   // The catalog is exactly what a full scan would give, and the limit is the one that was set.
@@ -84,11 +118,17 @@ pub fn Keeper.restart(top: io.Folder) -> Keeper {
     last store.read_costs(_) returned costs and costs == result.costs
   }
 
+  claim if succeeds { starts_in_step(result) }
+
   // It reads only marked folders, unless the catalog or the marks have been lost.
   claim before library.read_folder(_, folder) {
     store.read_catalog returned none
       or store.read_marks returned none
       or (last store.read_marks(_) returned some(file) and is_marked(file.marks, folder))
+  }
+
+  claim before library.sync_everything(_, _) {
+    store.read_catalog returned none or store.read_marks returned none
   }
 
   claim never uses files except [
@@ -126,7 +166,7 @@ pub fn Keeper.restart(top: io.Folder) -> Keeper {
 
 // Forgets what's in memory, and restarts. If this fails too, the keeper mustn't be used again.
 pub fn Keeper.recover(edit self) {
-  claim if succeeds { is_recovered(@catalog) }
+  claim if succeeds { is_recovered(@catalog) and starts_in_step(self) }
 
   self = Keeper.restart(@top)
 }
@@ -137,6 +177,8 @@ pub fn Keeper.rescan(top: io.Folder) -> Keeper {
   claim every actual: Catalog {
     if succeeds and library.holds(actual) { is_same(result.catalog, actual) }
   }
+
+  claim if succeeds { starts_in_step(result) }
 
   costs = store.read_costs(top)
   catalog = scan_and_sync(top)
@@ -169,6 +211,8 @@ fn Keeper.newly_saved(
   claim if succeeds {
     store.write_marks returned _ and identical(result.catalog, old catalog)
   }
+
+  claim if succeeds { starts_in_step(result) }
 
   store.write_catalog(top, catalog)
   store.write_marks(top, Marks {}, ledger)
@@ -253,6 +297,12 @@ pub fn Keeper.remove(edit self, from: Place) {
 
 // Saves the catalog and clears the marks, if there are any.
 pub fn Keeper.save(edit self) {
+  claim before store.write_marks(_, _, _) {
+    last store.write_catalog(_, written) returned _ and identical(written, old @catalog)
+  }
+
+  claim if succeeds { @marks.count() == 0 }
+
   if @marks.count() > 0 { @save_then_mark(Marks {}) }
 }
 
@@ -264,6 +314,24 @@ fn Keeper.make(edit self, change: Change) {
       } else {
         (old @catalog).book_at(place)
       }
+  }
+
+  // By the time that the change begins, marks on the disk cover each folder that it affects.
+  claim before library.carry_out(_, begun) {
+    every marks: Marks, folder: Folder {
+      if are_marks_on_disk(marks, old @marks) and affects(begun, old @catalog, folder) {
+        is_marked(marks, folder)
+      }
+    }
+  }
+
+  claim before library.carry_out(_, _) { store.write_marks never failed _ }
+
+  // Marks are written only if they cover all that differs from the catalog that's on the disk.
+  claim before store.write_marks(_, marks, _) {
+    store.write_catalog never failed _ and every saved: Catalog {
+      if is_catalog_on_disk(saved, old @saved) { differs_only_under(marks, saved, old @catalog) }
+    }
   }
 
   plan = policy.plan(@costs, @catalog, @marks, change)

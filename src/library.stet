@@ -96,11 +96,24 @@ pub fn carry_out(top: io.Folder, change: Change) {
   ]
   claim before io.Folder.remove(_, path, _) { change is :remove(from) and path == from.path() }
 
+  // It succeeds only if its calls to the disk did, with the paths that the change names.
+  claim if succeeds {
+    io.Folder.make_folders never failed _ and match change {
+      :add(_, to) => was_renamed(incoming.file, to.path())
+      :move(_, from, to) => was_renamed(from.path(), to.path())
+      :remove(_) => io.Folder.remove returned _
+    }
+  }
+
   match change {
     :add(_, to) => move_file(top, incoming.file, to)
     :move(_, from, to) => move_file(top, from.path(), to)
     :remove(from) => top.remove(from.path())
   }
+}
+
+spec fn was_renamed(from: Str, to: Str) -> Bool {
+  last io.Folder.rename_new(_, source, target, _, _) returned _ and source == from and target == to
 }
 
 fn move_file(top: io.Folder, file: Str, to: Place) {

@@ -9,8 +9,9 @@ import ./library
 import ./session
 import ./store
 
-// Books are changed only by the function that requires marks on their folders.
+// Books are changed only by the functions whose claims say that their folders are marked first.
 claim never uses library.carry_out except [keeper.Keeper.carry_out]
+claim never uses keeper.Keeper.carry_out except [keeper.Keeper.make]
 
 // Nothing else is written but the keeper's own files.
 claim never uses files except [
