@@ -3,11 +3,19 @@
 ## Open questions about the spec
 - **What if one change's own folders cost more to recheck than the limit?** Going ahead would break
   either the rule that changes are marked or the limit. So the change is refused, and the reply says
-  what limit it needs.
+  what limit it needs. With costs.example.json, no book can then be removed from a folder of 1 GB,
+  and an `add` is refused only after it has been copied. The alternative is to go over the limit.
 - **What about changes that other programs make, as over USB?** Nothing can mark those beforehand.
   The rules below are about the keeper's own changes, and `rescan` takes in anyone else's.
 - **What if the limit is lowered, or the costs raised, while there are marks on the disk?** An exact
   catalog comes first, so the next restart rechecks them all, even if that's over the new limit.
+- **Should a keeper go on when it can't save?** If there are marks, and the disk is read-only or
+  another program has filled it, `keep` and `list` fail, so the keeper can't be used to free any
+  room. The alternative is to keep the marks, and pay for their recheck at each start.
+- **Should a last request with no line ending be done?** It is. So if a caller dies in mid-line,
+  `remove a.epub.bak` may arrive as `remove a.epub`. The alternative is to refuse such a line.
+- **Should a book be read again before it's moved or removed?** Only its size is checked, to save
+  energy. So one that another program has replaced with as many bytes is taken for the old one.
 
 ## Rules that must always hold
 1. Whenever the battery dies, any folder that differs from the saved catalog is under a mark that's
