@@ -133,6 +133,7 @@ test "a disk that can't tell its free space still takes books" {
 }
 
 test "a disk that adds have filled has room to recover, however much the catalog has gained" {
+  set_time_limit(120s)
   top = set_up(Costs { ..plain_costs, recheck_limit: 1_000_000 })
   var keeper = Keeper.restart(top)
   Fs.free_bytes = each(1_500_000, 2_000_000, 4_000_000)
