@@ -883,3 +883,36 @@ test "the rules hold after every step, whatever the costs" (
     expect_exact_recovery()
   })
 }
+
+// The library of the owner's cases, with the example costs.
+fn with_two_shelves(scene: fn()) {
+  files: [(Str, [u8])] = [
+    ("inbox/n", "new\n"),
+    ("lib/A/a.epub", "one\n"),
+    ("lib/A/a.epub.bak", "two\n"),
+    ("lib/B/b.epub", "b\n"),
+    ("costs.json", example_costs),
+  ]
+
+  scenarios.run(main, autostart: false, files: files, () => {
+    expect shelves("init --costs costs.json") == "scanned 3 books in 3 folders\n"
+    scene()
+  })
+}
+
+const example_costs: [u8] = embed "../costs.example.json"
+const no_line_ending = "refused: the request has no line ending\n"
+
+test "a last request with no line feed is refused, unless it's only blanks" with scenarios {
+  with_two_shelves(() => {
+    expect run_command("lib keep", input: "move B/b.epub Read/b.epub\nremove A/a.epub")
+      == CommandResult { exit_code: 3, stdout: "ok\n{no_line_ending}" }
+    expect shelves("marks") == ""
+    expect run_command("lib keep", input: "move Read/b.epub B/b\r")
+      == CommandResult { exit_code: 3, stdout: no_line_ending }
+
+    listing = "./\nA/\n{book_line("A/a.epub", "one\n")}B/\nRead/\n{book_line("Read/b.epub", "b\n")}"
+    expect run_command("lib keep", input: "remove A/a.epub.bak\r\nlist\n  ")
+      == CommandResult { stdout: "ok\n{listing}ok\n" }
+  })
+}
