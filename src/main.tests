@@ -916,3 +916,40 @@ test "a last request with no line feed is refused, unless it's only blanks" with
       == CommandResult { stdout: "ok\n{listing}ok\n" }
   })
 }
+
+// Many beginnings of these lines would make sense as requests too.
+const script =
+  "\u{feff}remove A/a.epub.bak\r\n \t\nmove B/b.epub 'C/b c'.epub\nadd n A/new\nlist\nsave\n"
+
+test "wherever the input stops, just its whole lines are done" with scenarios {
+  set_time_limit(120s)
+  sent = script.bytes[..each(0..=script.size)]
+  whole = sent[..(sent.find_last('\n') else -1) + 1]
+  var expected = CommandResult {}, books = ""
+  with_two_shelves(() => {
+    expected = run_command(keep, input: whole)
+    books = shelves("scan")
+  })
+
+  with_two_shelves(() => {
+    // A pause in the middle of a line doesn't end it.
+    process = start_command(keep)
+    for piece in sent.chunks(5) {
+      process.type_bytes(piece)
+      scenarios.wait(1s)
+    }
+
+    rest = sent[whole.size..]
+    if each(true, false) {
+      process.signal(:term)
+      expect (process.wait_for_exit(1m), process.stdout()) == (143, expected.stdout)
+    } else {
+      process.close_input()
+      is_cut = not (rest.strip_prefix("\u{feff}") else rest).trim().is_empty()
+      expect process.wait_for_exit(1m) == if is_cut { 3 } else { 0 }
+      expect process.stdout() == expected.stdout + if is_cut { no_line_ending } else { "" }
+    }
+
+    expect shelves("scan") == books and shelves("marks") == "" and shelves("list") == books
+  })
+}
