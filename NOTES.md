@@ -12,8 +12,6 @@
 - **Should a keeper go on when it can't save?** If there are marks, and the disk is read-only or
   another program has filled it, `keep` and `list` fail, so the keeper can't be used to free any
   room. The alternative is to keep the marks, and pay for their recheck at each start.
-- **Should a last request with no line ending be done?** It is. So if a caller dies in mid-line,
-  `remove a.epub.bak` may arrive as `remove a.epub`. The alternative is to refuse such a line.
 - **Should a book be read again before it's moved or removed?** Only its size is checked, to save
   energy. So one that another program has replaced with as many bytes is taken for the old one.
 
@@ -24,6 +22,7 @@
 3. A restart looks only at marked folders, and never costs more than the limit that I set.
 4. No book is lost, overwritten or left half copied, and a change that was answered `ok` stays made.
 5. A change that's refused leaves my library as it was.
+6. No part of a request is ever taken for the whole.
 
 ## Other rules
 - A book is any regular file. Hidden names, links, pipes and devices aren't part of the library, and

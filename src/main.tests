@@ -305,7 +305,7 @@ test "a keeper saves when it's asked to, and at the end of its input" with scena
 
 fn expect_refusal(request: Str, reason: Str) {
   before = shelves("scan")
-  expect run_command(keep, input: request)
+  expect run_command(keep, input: "{request}\n")
     == CommandResult { exit_code: 3, stdout: "refused: {reason}\n" }
   expect shelves("scan") == before
   expect read_file_bytes("lib/.shelves/incoming") is none
@@ -353,19 +353,19 @@ test "a link that has taken a book's place isn't removed as that book" with scen
 
 test "a name is recorded as a scan would spell it, even if quotes split a letter" with scenarios {
   with_library(plain_costs, () => {
-    request = concat(["add new.epub caf", [0xc3], "''", [0xa9]])
+    request = concat(["add new.epub caf", [0xc3], "''", [0xa9], "\n"])
     expect run_command(keep, input: request) == CommandResult { stdout: "ok\n" }
     expect shelves("list") == shelves("scan")
-    expect run_command(keep, input: "remove café") == CommandResult { stdout: "ok\n" }
+    expect run_command(keep, input: "remove café\n") == CommandResult { stdout: "ok\n" }
   })
 }
 
 test "a name that isn't UTF-8 is listed and asked for by its own bytes" with scenarios {
   with_library(plain_costs, () => {
-    expect run_command(keep, input: concat(["add new.epub caf", [0xe9]])).stdout == "ok\n"
+    expect run_command(keep, input: concat(["add new.epub caf", [0xe9], "\n"])).stdout == "ok\n"
     expect shelves("list").contains(book_line(`$'caf\xe9'`, "a new book"))
-    expect run_command(keep, input: each(`remove $'caf\xe9'`, `remove 'caf'$'\351'`)).stdout
-      == "ok\n"
+    path = each(`$'caf\xe9'`, `'caf'$'\351'`)
+    expect run_command(keep, input: "remove {path}\n").stdout == "ok\n"
   })
 }
 
@@ -378,7 +378,7 @@ test "a disk that ignores case can't give a folder two names" with scenarios {
 
 test "a name may end in a dot, unless the disk would drop it" with scenarios {
   with_library(plain_costs, () => {
-    expect run_command(keep, input: "add new.epub Jr./a.").stdout == "ok\n"
+    expect run_command(keep, input: "add new.epub Jr./a.\n").stdout == "ok\n"
 
     // The simulated disk keeps such dots, so this stands in for the second name that FAT would
     // show.
@@ -427,7 +427,7 @@ test "a book that can't be added leaves nothing behind" with scenarios {
       "add new.epub Fiction/Austen/a",
       "this change needs a recheck_limit of at least 31, and it's set to 30",
     )
-    expect run_command("lib keep", input: "add new.epub a").stdout
+    expect run_command("lib keep", input: "add new.epub a\n").stdout
       == "refused: to add books, start the keeper with --inbox\n"
   })
 }
@@ -440,7 +440,7 @@ test "a nearly full disk takes no more books, so that some can still be removed"
       `the book wasn't copied: "lib/.shelves/incoming": the disk is full`,
     )
     expect_refusal("move guide.txt a", "the disk is too full to move a book, so remove one first")
-    expect run_command(keep, input: "remove guide.txt") == CommandResult { stdout: "ok\n" }
+    expect run_command(keep, input: "remove guide.txt\n") == CommandResult { stdout: "ok\n" }
   })
 }
 
@@ -663,7 +663,7 @@ test "a scan lists a book once, even if it's moved meanwhile" with scenarios {
 
 test "a scan shows the library before a change or after it, and never in between" with scenarios {
   with_library(tight_costs, () => {
-    request = each(Errand.all).request
+    request = "{each(Errand.all).request}\n"
     if each(true, false) {
       check_concurrent("lib scan", keep, reads: ["lib list"], second_input: request)
     } else {
@@ -747,7 +747,7 @@ test "a book is refused until its writer has closed it" with scenarios {
       download.add(", and the second")
     })
 
-    expect run_command(keep, input: "add atlas atlas") == CommandResult { stdout: "ok\n" }
+    expect run_command(keep, input: "add atlas atlas\n") == CommandResult { stdout: "ok\n" }
     expect read_file("lib/atlas") == "the first half, and the second"
   })
 }

@@ -115,15 +115,20 @@ type Ending = stopped(is_all_done: Bool) | broken_stream(io.Error)
 fn serve(edit keeper: Keeper, inbox: read io.Folder?) -> Ending {
   var input = io.stdin(), is_all_done = true
   while not tasks.is_canceled() {
-    next = input.read_line() catch e {
+    next = read_line(edit input) catch e {
       return if e.reason is :canceled { :stopped(is_all_done) } else { :broken_stream(e) }
     }
 
     line = next else break
-    if line.trim().is_empty() { continue }
+    if line.bytes.trim().is_empty() { continue }
 
-    // A signal doesn't cut a request short.
-    reply = tasks.uncanceled(forever, () => answer(edit keeper, inbox, line))
+    reply = if line.is_whole {
+      // A signal doesn't cut a request short.
+      tasks.uncanceled(forever, () => answer(edit keeper, inbox, line.bytes))
+    } else {
+      Reply.refused("the request has no line ending")
+    }
+
     io.write_stdout(reply.text()) catch e {
       return if e.reason is :canceled | :closed { :stopped(false) } else { :broken_stream(e) }
     }
@@ -132,4 +137,18 @@ fn serve(edit keeper: Keeper, inbox: read io.Folder?) -> Ending {
   }
 
   :stopped(is_all_done)
+}
+
+// A line is whole if a line feed ended it. Otherwise its sender may have had more to say.
+data Line { bytes: List<u8>, is_whole: Bool }
+
+fn read_line(edit input: io.Reader) -> Line? {
+  // `Reader.read_line` doesn't say how a line ended, so look ahead first.
+  var searched = 0
+  while input.fill(searched + 1) > searched and not input.buffered()[searched..].has('\n') {
+    searched = input.buffered().size
+  }
+
+  is_whole = input.buffered().has('\n')
+  Line { bytes: try input.read_line(), is_whole }
 }
