@@ -1,30 +1,26 @@
 # Notes
 
 ## Open questions about the spec
-- **What if one change's own folders cost more to recheck than the limit?** Going ahead would break
-  either the rule that changes are marked or the limit. So the change is refused, and the reply says
-  what limit it needs. With costs.example.json, no book can then be removed from a folder of 1 GB,
-  and an `add` is refused only after it has been copied. The alternative is to go over the limit.
-- **What about changes that other programs make, as over USB?** Nothing can mark those beforehand.
-  The rules below are about the keeper's own changes, and `rescan` takes in anyone else's.
-- **What if the limit is lowered, or the costs raised, while there are marks on the disk?** An exact
-  catalog comes first, so the next restart rechecks them all, even if that's over the new limit.
 - **Should a keeper go on when it can't save?** If there are marks, and the disk is read-only or
   another program has filled it, `keep` and `list` fail, so the keeper can't be used to free any
   room. The alternative is to keep the marks, and pay for their recheck at each start.
-- **Should a book be read again before it's moved or removed?** Only its size is checked, to save
-  energy. So one that another program has replaced with as many bytes is taken for the old one.
 
 ## Rules that must always hold
 1. Whenever the battery dies, any folder that differs from the saved catalog is under a mark that's
    already on the disk.
 2. After a restart, my catalog is exactly what a scan of every book would give.
-3. A restart looks only at marked folders, and never costs more than the limit that I set.
+3. A restart looks only at marked folders, and never costs more than the limit that I set. The limit
+   and the costs are those that were in force when the marks were written.
 4. No book is lost, overwritten or left half copied, and a change that was answered `ok` stays made.
 5. A change that's refused leaves my library as it was.
 6. No part of a request is ever taken for the whole.
 
 ## Other rules
+- The limit never gives way to a change. One whose own folders cost more to recheck is refused, and
+  the reply says what limit it needs. An `add` is copied before that's known.
+- If the limit is lowered or the costs raised while there are marks, an exact catalog comes first, so
+  a restart rechecks them all.
+- The rules above are about the keeper's own changes. Other programs' changes need `rescan`.
 - A book is any regular file. Hidden names, links, pipes and devices aren't part of the library, and
   no link is followed in the library or the inbox.
 - A folder's entry in the catalog is that it exists, and the books directly in it. So a new subfolder
@@ -32,7 +28,8 @@
 - Folders are made as they're needed, and are never moved or removed, even when they're empty.
 - A name that's taken is refused, even if it's taken by another spelling on a disk that ignores case.
   So is a name that ends in a dot, on a disk that would drop the dot.
-- A book that's gone, or whose size isn't the catalog's, can't be moved or removed until a rescan.
+- A book isn't read again before it's moved or removed, and only its size is checked. One that's gone,
+  or whose size isn't the catalog's, can't be moved or removed until a rescan.
 - A book in the inbox is refused if it changes while it's copied, or if a program has it open for
   writing. Linux reports an open file only on a local disk, and only to its owner or root. A
   download that was closed unfinished looks like a whole book.
@@ -50,4 +47,5 @@
 - Only one command at a time may use the catalog, and a second fails at once. `marks`, `report` and
   `scan` work beside a running keeper. Its changes wait while a `scan` is reading the books.
 - The report is stored with the marks, so it leaves out what has happened since they were last
-  written, and a crash loses that. It also leaves out `init`, `rescan` and the copying of books.
+  written, and a crash may lose those latest counts. It also leaves out `init`, `rescan` and the
+  copying of books.
