@@ -13,6 +13,7 @@ import server/scenarios {
 import ./energy { Costs }
 import ./ledger { Ledger }
 import ./marks { Marks }
+import ./outages { FailingDisk, Outage, OutagePlan, Outages }
 import ./samples { plain_costs }
 
 const starting_files: [(Str, [u8])] = [
@@ -884,6 +885,12 @@ test "the rules hold after every step, whatever the costs" (
   })
 }
 
+with Outages = OutagePlan {}
+
+fn main_with_outages() -> u8 {
+  with Fs = FailingDisk {}, Disk = FailingDisk {}, FileControl = FailingDisk {} { main() }
+}
+
 // The library of the owner's cases, with the example costs.
 fn with_two_shelves(scene: fn()) {
   files: [(Str, [u8])] = [
@@ -894,7 +901,7 @@ fn with_two_shelves(scene: fn()) {
     ("costs.json", example_costs),
   ]
 
-  scenarios.run(main, autostart: false, files: files, () => {
+  scenarios.run(main_with_outages, autostart: false, files: files, () => {
     expect shelves("init --costs costs.json") == "scanned 3 books in 3 folders\n"
     scene()
   })
@@ -951,5 +958,43 @@ test "wherever the input stops, just its whole lines are done" with scenarios {
     }
 
     expect shelves("scan") == books and shelves("marks") == "" and shelves("list") == books
+  })
+}
+
+// As above, after a keeper has added a book and been killed.
+fn with_mark_left(scene: fn()) {
+  with_two_shelves(() => {
+    start_keeper(["add n A/n.epub"]).signal(:kill)
+    expect shelves("marks") == "shelf A/\n"
+    scene()
+  })
+}
+
+fn set_free_bytes(count: Int) { main_host().edit_disk(disk => disk.free_bytes = count) }
+
+fn unsaved_warning(state: Str) -> Text {
+  "shelves: the catalog wasn't saved: \"lib/.shelves/catalog\": the disk is {state}\n"
+}
+
+const loss_warning =
+  "shelves: the catalog or the marks are missing or damaged, so every book will be read\n"
+
+test "a library with marks is listed on a disk that's full or read-only" with scenarios {
+  with_mark_left(() => {
+    state = each("read-only", "full")
+    if state == "full" { set_free_bytes(0) } else { Outages.outage = Outage { reason: :read_only } }
+    books = shelves("scan")
+    expect books.contains("A/n.epub")
+    expect run_command("lib list")
+      == CommandResult { stdout: books, stderr: unsaved_warning(state) }
+    for command in ["recover", "rescan", "init --costs costs.json"] {
+      result = run_command("lib {command}")
+      expect (result.exit_code, result.stdout) == (1, "") and result.stderr.contains(state)
+    }
+
+    expect shelves("marks") == "shelf A/\n"
+    write_file("lib/.shelves/catalog", "")
+    expect run_command("lib list")
+      == CommandResult { stdout: books, stderr: loss_warning + unsaved_warning(state) }
   })
 }

@@ -1,0 +1,105 @@
+// A simulated disk can't turn read-only, or be too full for a sync or a removal. This adds that.
+import system { At, FileAccess, FolderAccess, FsError, OpenFile, OpenMode, Overwrite }
+import unix
+
+pub port Outages {
+  // Why the write that's about to be made fails, if it does.
+  next_write(is_sync: Bool) -> FsError?
+}
+
+pub const endless = 1_000_000
+
+// Lets `delay` writes through, and then fails `length` of them. Any change to the disk is a write.
+pub data Outage {
+  reason: FsError,
+  delay: Size = 0,
+  length: Size = endless,
+  fails_syncs: Bool = false,
+}
+
+pub shared type OutagePlan { pub outage: Outage? = none, pub failed_writes: Int = 0 }
+
+pub OutagePlan is Outages {
+  fn next_write(edit self, is_sync: Bool) -> FsError? {
+    edit outage = @outage else return none
+    if outage.length == 0 or (is_sync and not outage.fails_syncs) { return none }
+    if outage.delay > 0 {
+      outage.delay -= 1
+      return none
+    }
+
+    outage.length -= 1
+    @failed_writes += 1
+    outage.reason
+  }
+}
+
+pub data FailingDisk {}
+
+pub FailingDisk is Fs {
+  forward begin, read, write, list, list_with_stat, stat_path, prefetch, mkdir_above, rename, remove
+
+  fn mkdir(self, at: At, access: FolderAccess) -> Fs.mkdir {
+    :failed(write_error() else return Fs.mkdir(at, access))
+  }
+}
+
+pub FailingDisk is Disk {
+  forward open_like, open_to_change, open_above, save_target, draft_in_turn, draft_like
+  forward create_to_replace, copy_range, read_at, read_at_yielding, resize, reserve
+  forward truncate_and_reopen, size, stat_file, lock, is_locked, sync_parent, unlink, keep_open
+  forward free_space, close, real_path
+
+  fn open(self, at: At, mode: OpenMode, access: FileAccess) -> Disk.open {
+    if mode is not :read | :manage and write_error() is some(reason) { return :failed(reason) }
+    Disk.open(at, mode, access)
+  }
+
+  fn draft(self, folder: OpenFile, name: [u8], overwrite: Overwrite, mode: Int?) -> Disk.draft {
+    :failed(write_error() else return Disk.draft(folder, name, overwrite, mode))
+  }
+
+  fn write_at(self, file: OpenFile, at: Int, data: [u8]) -> Disk.write_at {
+    :failed(write_error() else return Disk.write_at(file, at, data))
+  }
+
+  fn publish(self, draft: OpenFile, even_if_canceled: Bool, stays_open: Bool) -> Disk.publish {
+    :failed(write_error() else return Disk.publish(draft, even_if_canceled, stays_open))
+  }
+
+  fn sync(self, file: OpenFile, whole: Bool) -> Disk.sync {
+    :failed(sync_error() else return Disk.sync(file, whole))
+  }
+
+  fn sync_yielding(self, file: OpenFile, whole: Bool) -> Disk.sync_yielding {
+    :failed(sync_error() else return Disk.sync_yielding(file, whole))
+  }
+}
+
+pub FailingDisk is FileControl {
+  forward reopen, check_write_access_in, open_append, append, set_crash_log, set_crash_file
+  forward make_pipe_in, remove_folder_in, swap_in, link_in, symlink_in, any_link_in, chmod_in
+  forward chown_in, set_times_in, flock, send_to_drive, set_attribute, clone_file
+
+  fn remove_in(self, folder: OpenFile, name: [u8]) -> FileControl.remove_in {
+    :failed(write_error() else return FileControl.remove_in(folder, name))
+  }
+
+  fn rename_new_in(
+    self,
+    from_folder: OpenFile,
+    from: [u8],
+    to_folder: OpenFile,
+    to: [u8],
+  ) -> FileControl.rename_new_in {
+    :failed(write_error() else return FileControl.rename_new_in(from_folder, from, to_folder, to))
+  }
+
+  fn sync_filesystem(self, folder: OpenFile) -> FileControl.sync_filesystem {
+    :failed(sync_error() else return FileControl.sync_filesystem(folder))
+  }
+}
+
+fn write_error() -> FsError? { Outages.next_write(is_sync: false) }
+
+fn sync_error() -> FsError? { Outages.next_write(is_sync: true) }
