@@ -5,6 +5,7 @@ import io
 import json
 import sha256
 import sim
+import system
 import unix
 import server/scenarios {
   CommandResult, HostProcess, becomes_true, check_concurrent, read_file, power_loss, start_command,
@@ -996,5 +997,71 @@ test "a library with marks is listed on a disk that's full or read-only" with sc
     write_file("lib/.shelves/catalog", "")
     expect run_command("lib list")
       == CommandResult { stdout: books, stderr: loss_warning + unsaved_warning(state) }
+  })
+}
+
+// What else a restart may find, besides a mark.
+type Mishap = nothing | leftover_copy | lost_catalog | lost_marks | lowered_limit
+
+// Rechecking A costs 16,060, and B 6,020.
+const lowered_limit = 16_000
+
+fn Mishap.happen(self) {
+  match self {
+    :nothing => {}
+    :leftover_copy => write_file("lib/.shelves/incoming", "half a book")
+    :lost_catalog => remove_file("lib/.shelves/catalog")
+    :lost_marks => damage("lib/.shelves/marks", :one_bit)
+    :lowered_limit => change_costs(Costs { ..costs_on_disk(), recheck_limit: lowered_limit })
+  }
+}
+
+fn costs_on_disk() -> Costs {
+  main_host().run_function(() => store.read_costs(io.Folder.open_to_read("lib")))
+}
+
+fn change_costs(costs: Costs) { write_file("lib/.shelves/costs.json", json.encode(costs)) }
+
+const most_writes = 20
+
+test "whenever the disk fills or turns read-only, a listing is exact" with scenarios {
+  set_time_limit(120s)
+  with_mark_left(() => {
+    mishap = each(Mishap.all)
+    mishap.happen()
+    books = shelves("scan")
+    (reason, state): (system.FsError, Str) = each((:full, "full"), (:read_only, "read-only"))
+    delay = each(0..=most_writes)
+    Outages.outage = Outage { reason, delay, fails_syncs: each(true, false) }
+    result = run_command("lib list")
+    expect (result.exit_code, result.stdout) == (0, books)
+
+    warnings = result.stderr.trim_prefix(loss_warning).lines()
+    if Outages.failed_writes == 0 {
+      expect warnings.is_empty() and shelves("marks") == ""
+    } else {
+      expect delay < most_writes  // So no write was left out.
+      expect warnings is [warning]
+        and warning.starts_with("shelves: the catalog wasn't saved: ")
+        and warning.ends_with(": the disk is {state}")
+    }
+
+    power_loss()
+    Outages.outage = none
+    expect run_command("lib list").stdout == books
+    expect_exact_recovery()
+  })
+}
+
+test "any other disk error in a restart's save is still an error" with scenarios {
+  with_mark_left(() => {
+    Outages.outage = Outage {
+      reason: each(:other, :denied),
+      delay: 1,
+      fails_syncs: each(true, false),
+    }
+
+    result = run_command(each("lib list", "lib keep"), input: "list\n")
+    expect (result.exit_code, result.stdout) == (1, "")
   })
 }
