@@ -2,7 +2,7 @@
 
 ## Open questions about the spec
 - **Should a keeper go on when it can't save?** If there are marks, and the disk is read-only or
-  another program has filled it, `keep` and `list` fail, so the keeper can't be used to free any
+  another program has filled it, `keep` fails, so the keeper can't be used to free any
   room. The alternative is to keep the marks, and pay for their recheck at each start.
 
 ## Rules that must always hold
@@ -14,6 +14,7 @@
 4. No book is lost, overwritten or left half copied, and a change that was answered `ok` stays made.
 5. A change that's refused leaves my library as it was.
 6. No part of a request is ever taken for the whole.
+7. If my books can be read, a full or read-only disk never stops me listing them exactly.
 
 ## Other rules
 - The limit never gives way to a change. One whose own folders cost more to recheck is refused, and
@@ -39,7 +40,7 @@
 - If the catalog or the marks are missing or damaged, a restart warns and reads every book, whatever
   the limit. If it's the marks, the report starts again from zero.
 - A book or folder that can't be read stops a scan or a recovery with an error. It's never left out.
-- A recovery has to be able to save, so `keep` and `list` fail if there are marks and the disk is
+- A recovery has to be able to save, so `keep` fails if there are marks and the disk is
   full or read-only. To keep room for that, an `add` is refused unless it leaves free the saved
   catalog's size, twice what the catalog has gained since, a block for each new folder, and 1 MiB.
   A `move` has to leave the same, with 512 KiB in place of the 1 MiB.

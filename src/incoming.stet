@@ -27,14 +27,14 @@ pub fn receive(top: io.Folder, inbox: io.Folder, path: Str, spare_bytes: Int) ->
 
 fn copy_in(top: io.Folder, source: io.File) -> Book {
   // A leftover may be a second name of a book in the library, so it mustn't be written over.
-  discard(top)
+  top.remove(file, durable: false)
   draft = top.create_new(file, replacing: none)
   book = library.read_book(source, chunk => draft.add(chunk))
   draft.sync()
   book
 }
 
-// On a read-only disk a leftover can stay, since nothing can be copied there.
+// A leftover can stay on a disk that's read-only, or too full even to remove it.
 pub fn discard(top: io.Folder) {
-  top.remove(file, durable: false) catch io.Error { reason: :read_only, .. } {}
+  top.remove(file, durable: false) catch io.Error { reason: :full | :read_only, .. } {}
 }

@@ -44,6 +44,15 @@ pub Refusal is Shown {
   }
 }
 
+// How far a keeper can rely on what's on the disk. A save makes it `firm`.
+type Standing =
+  | firm        // The marks are durable, and so is all that the catalog records.
+  | unsynced    // A power cut could still undo the marks, or a change that's under them.
+  | over_limit  // Besides that, the marks cost too much to recheck, so none may be kept.
+  | lost        // The saved catalog or the marks are missing or damaged.
+
+fn Standing.needs_save(self) -> Bool { self is :over_limit | :lost }
+
 // The caller has to hold the library's lock for as long as it has one of these. After a method
 // fails with an `io.Error`, it has to call `recover` before any other.
 pub type Keeper {
@@ -52,18 +61,20 @@ pub type Keeper {
   pub readonly catalog: Catalog,  // It's up to date, while the saved one lags behind.
   saved: ProofOnly<Catalog>,      // The one that was last saved.
   marks: Marks,                   // The ones that were last written.
-  gained_bytes: Int = 0,          // The most that the next save adds to the catalog's file.
+  standing: Standing,
+  gained_bytes: Int = 0,  // The most that the next save adds to the catalog's file.
   ledger: Ledger,
   pub readonly recovery: Recovery,
+  pub readonly why_unsaved: io.Error? = none,  // If the restart found the disk full or read-only.
 }
   // Any folder that differs from the saved catalog is marked.
-  claim differs_only_under(@marks, @saved, @catalog)
+  claim @standing is :lost or differs_only_under(@marks, @saved, @catalog)
 
   // Rechecking the marks costs no more than the limit.
-  claim recheck_energy(@costs, @marks, @catalog) <= @costs.recheck_limit
+  claim @standing.needs_save() or recheck_energy(@costs, @marks, @catalog) <= @costs.recheck_limit
 
   // No folder would be rechecked twice.
-  claim are_apart(@marks)
+  claim @standing.needs_save() or are_apart(@marks)
 
   // `marks` and `saved` are what's on the disk, so neither changes without a write.
   claim every method except [recover] {
@@ -110,7 +121,8 @@ spec fn starts_in_step(keeper: Keeper) -> Bool {
   keeper.marks.count() == 0 and (is_as_found or is_as_written)
 }
 
-// Starts from the saved catalog, and rechecks the marked folders.
+// Starts from the saved catalog, rechecks the marked folders, and saves unless the disk is full or
+// read-only.
 pub fn Keeper.restart(top: io.Folder) -> Keeper {
   // The catalog is exactly what a full scan would give, and the limit is the one that was set.
   claim if succeeds { is_recovered(result.catalog) }
@@ -118,7 +130,7 @@ pub fn Keeper.restart(top: io.Folder) -> Keeper {
     last store.read_costs(_) returned costs and costs == result.costs
   }
 
-  claim if succeeds { starts_in_step(result) }
+  claim if succeeds and result.why_unsaved is none { starts_in_step(result) }
 
   // It reads only marked folders, unless the catalog or the marks have been lost.
   claim before library.read_folder(_, folder) {
@@ -140,28 +152,55 @@ pub fn Keeper.restart(top: io.Folder) -> Keeper {
     store.read_costs,
     store.read_catalog,
     store.read_marks,
+    store.sync,
     store.write_catalog,
     store.write_marks,
   ]
 
+  var keeper = Keeper.load(top)
+  keeper.save() catch e {
+    if not store.is_unwritable(e) { fail e }
+    keeper.why_unsaved = e
+  }
+
+  keeper
+}
+
+// The part of a restart that reads.
+fn Keeper.load(top: io.Folder) -> Keeper {
   costs = store.read_costs(top)
   incoming.discard(top)
   (some(saved), some(file)) = (store.read_catalog(top), store.read_marks(top)) else {
     Log.line("shelves: the catalog or the marks are missing or damaged, so every book will be read")
-    catalog = scan_and_sync(top)
+    catalog = library.scan(top)
     ledger = surviving_ledger(top).with_recovery(costs, catalog, catalog)
-    return Keeper.newly_saved(top, costs, ledger, :scanned(catalog.summary()), catalog)
+    return Keeper.unmarked(top, costs, :lost, ledger, :scanned(catalog.summary()), catalog)
   }
 
   if file.marks.count() == 0 {
-    return Keeper.unmarked(top, costs, file.ledger, :nothing, saved)
+    return Keeper.unmarked(top, costs, :firm, file.ledger, :nothing, saved)
   }
 
   found = library.scan_marked(top, file.marks)
-  library.sync_folders(top, found.shelves.keys())
+  spec on_disk = saved
   catalog = saved.rechecked(file.marks, found)
-  ledger = file.ledger.with_recovery(costs, found, catalog)
-  Keeper.newly_saved(top, costs, ledger, :rechecked(found.summary()), catalog)
+
+  // The limit or the costs may have been edited since these marks were written.
+  fits = costs.of_recheck(file.marks, catalog) <= costs.recheck_limit and not file.marks.overlap()
+  Keeper {
+    top,
+    costs,
+    saved: proof_only(on_disk),
+    marks: file.marks,
+    standing: if fits { :unsynced } else { :over_limit },
+    ledger: file.ledger.with_recovery(costs, found, catalog),
+    recovery: :rechecked(found.summary()),
+    catalog,
+  }
+}
+
+pub fn Keeper.warn_if_unsaved(self) {
+  if @why_unsaved is some(problem) { Log.line("shelves: the catalog wasn't saved: {problem}") }
 }
 
 // Forgets what's in memory, and restarts. If this fails too, the keeper mustn't be used again.
@@ -169,6 +208,7 @@ pub fn Keeper.recover(edit self) {
   claim if succeeds { is_recovered(@catalog) and starts_in_step(self) }
 
   self = Keeper.restart(@top)
+  if @why_unsaved is some(problem) { fail problem }
 }
 
 // Starts from a full scan, which also finds what other programs have changed. Any keeper would have
@@ -180,56 +220,41 @@ pub fn Keeper.rescan(top: io.Folder) -> Keeper {
 
   claim if succeeds { starts_in_step(result) }
 
-  costs = store.read_costs(top)
-  catalog = scan_and_sync(top)
-  Keeper.newly_saved(top, costs, surviving_ledger(top), :scanned(catalog.summary()), catalog)
-}
+  // The marks are cleared only once the catalog has been saved.
+  claim before store.write_marks(_, _, _) { store.write_catalog returned _ }
 
-// The catalog mustn't record anything that a power cut could still undo.
-fn scan_and_sync(top: io.Folder) -> Catalog {
+  costs = store.read_costs(top)
   catalog = library.scan(top)
   library.sync_everything(top, catalog)
-  catalog
+  ledger = surviving_ledger(top)
+  store.write_catalog(top, catalog)
+  store.write_marks(top, Marks {}, ledger)
+  Keeper.unmarked(top, costs, :firm, ledger, :scanned(catalog.summary()), catalog)
 }
 
 fn surviving_ledger(top: io.Folder) -> Ledger { store.read_marks(top)?.ledger else Ledger {} }
 
-fn Keeper.newly_saved(
-  top: io.Folder,
-  costs: Costs,
-  take ledger: Ledger,
-  take recovery: Recovery,
-  take catalog: Catalog,
-) -> Keeper {
-  from top
-
-  // The marks are cleared only once the catalog has been saved.
-  claim before store.write_marks(_, _, _) {
-    last store.write_catalog(_, written) returned _ and identical(written, old catalog)
-  }
-
-  claim if succeeds {
-    store.write_marks returned _ and identical(result.catalog, old catalog)
-  }
-
-  claim if succeeds { starts_in_step(result) }
-
-  store.write_catalog(top, catalog)
-  store.write_marks(top, Marks {}, ledger)
-  Keeper.unmarked(top, costs, ledger, recovery, catalog)
-}
-
-// `catalog` is the one on the disk, where there are no marks.
+// Unless they were lost, `catalog` is the one on the disk, and there are no marks.
 fn Keeper.unmarked(
   top: io.Folder,
   costs: Costs,
+  take standing: Standing,
   take ledger: Ledger,
   take recovery: Recovery,
   take catalog: Catalog,
 ) -> Keeper {
   from top
 
-  Keeper { top, costs, saved: proof_only(catalog), catalog, marks: Marks {}, ledger, recovery }
+  Keeper {
+    top,
+    costs,
+    saved: proof_only(catalog),
+    catalog,
+    marks: Marks {},
+    standing,
+    ledger,
+    recovery,
+  }
 }
 
 // Free space that's kept for the marks, and for files that are rounded up to whole blocks. A move
@@ -295,15 +320,30 @@ pub fn Keeper.remove(edit self, from: Place) {
   @make(:remove(from))
 }
 
-// Saves the catalog and clears the marks, if there are any.
+// Saves the catalog and clears the marks, unless there's nothing to save.
 pub fn Keeper.save(edit self) {
   claim before store.write_marks(_, _, _) {
     last store.write_catalog(_, written) returned _ and identical(written, old @catalog)
   }
 
-  claim if succeeds { @marks.count() == 0 }
+  claim if succeeds { @marks.count() == 0 and @standing is :firm }
 
-  if @marks.count() > 0 { @save_then_mark(Marks {}) }
+  @sync()
+  if @marks.count() > 0 or @standing.needs_save() { @save_then_mark(Marks {}) }
+}
+
+// Neither a save nor a change may build on anything that a power cut could still undo.
+fn Keeper.sync(edit self) {
+  match @standing {
+    :firm => {}
+    :lost => library.sync_everything(@top, @catalog)
+    :unsynced | :over_limit => {
+      library.sync_folders(@top, @catalog.shelves.keys().filter(folder => @marks.covers(folder)))
+      store.sync(@top)
+    }
+  }
+
+  if @standing is :unsynced { @standing = :firm }
 }
 
 fn Keeper.make(edit self, change: Change) {
@@ -377,6 +417,7 @@ fn Keeper.mark(edit self, marks: Marks) {
   @ledger.marks.add(@costs.write_marks)
   store.write_marks(@top, marks, @ledger)
   @marks = marks
+  @standing = :firm
 }
 
 // One write both clears the old marks and sets the new ones.

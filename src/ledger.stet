@@ -20,12 +20,10 @@ pub data Ledger {
   eager_saves: Tally = Tally {},  // a save for each change
 }
 
-// Adds a recovery that read `found`, and then saved `catalog` and cleared the marks.
+// Adds a recovery that read `found`, and ended with `catalog`. Its save is counted once it's made.
 pub fn Ledger.with_recovery(self, costs: Costs, found: Catalog, catalog: Catalog) -> Ledger {
   var ledger = self
   ledger.recoveries.add(costs.of_full_scan(found))
-  ledger.saves.add(costs.of_save(catalog))
-  ledger.marks.add(costs.write_marks)
   ledger.full_scans.add(costs.of_full_scan(catalog) + costs.of_save(catalog))
   ledger
 }

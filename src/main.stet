@@ -24,6 +24,7 @@ claim never uses files except [
   store.lock,
   store.hold_off_scans,
   store.hold_off_changes,
+  store.sync,
   store.write_costs,
   store.write_catalog,
   store.write_marks,
@@ -31,12 +32,9 @@ claim never uses files except [
 ]
 
 // The marks and the catalog are written only by the functions whose claims say when.
-claim never uses store.write_marks except [keeper.Keeper.mark, keeper.Keeper.newly_saved]
+claim never uses store.write_marks except [keeper.Keeper.mark, keeper.Keeper.rescan]
 
-claim never uses store.write_catalog except [
-  keeper.Keeper.save_then_mark,
-  keeper.Keeper.newly_saved,
-]
+claim never uses store.write_catalog except [keeper.Keeper.save_then_mark, keeper.Keeper.rescan]
 
 // Keeps the catalog of an e-reader's library, so that a flat battery costs only a small recheck.
 data Options { library: cli.File, command: Command }
@@ -98,10 +96,18 @@ fn run(options: Options) -> u8 {
       inbox = keep.inbox.map(folder => io.Folder.open_to_read(folder.path()))
       if not with_lock(path, top => session.run(top, inbox)) { return some_request_not_done }
     }
-    :recover => with_lock(path, top => print_recovery(Keeper.restart(top)))
+    :recover => with_lock(path, top => {
+      keeper = Keeper.restart(top)
+      if keeper.why_unsaved is some(problem) { fail problem }
+      print_recovery(keeper)
+    })
     :marks => io.write_stdout(read_marks(path).marks.listing())
     :report => io.write_stdout(read_marks(path).ledger.report())
-    :list => with_lock(path, top => io.write_stdout(Keeper.restart(top).catalog.listing()))
+    :list => with_lock(path, top => {
+      keeper = Keeper.restart(top)
+      keeper.warn_if_unsaved()
+      io.write_stdout(keeper.catalog.listing())
+    })
     :rescan => with_lock(path, top => print_recovery(Keeper.rescan(top)))
     :scan => io.write_stdout(scan(path).listing())
   }

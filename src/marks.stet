@@ -41,6 +41,14 @@ pub fn Marks.covers(self, folder: Folder) -> Bool {
   @shelves.has(folder)
 }
 
+pub fn Marks.overlap(self) -> Bool {
+  claim result or are_apart(self)
+
+  wide = Marks { trees: @trees }
+  @shelves.any(shelf => wide.covers(shelf))
+    or @trees.any(tree => not tree.is_empty() and wide.covers(tree[..tree.size - 1]))
+}
+
 // Adds a mark for each of these folders that isn't covered yet.
 pub fn Marks.covering(self, folders: [Folder]) -> Marks {
   claim every folder: Folder {

@@ -130,11 +130,25 @@ pub fn write_marks(top: io.Folder, marks: Marks, ledger: Ledger) {
   write_checked(top, marks_file, bytes.encode(MarksFile { marks, ledger }))
 }
 
+// Makes durable a write that was cut off once its new file was in place.
+pub fn sync(top: io.Folder) { top.sync(own_folder) }
+
 // A file ends with a checksum, since cheap flash can spoil bytes that were saved correctly.
 fn write_checked(top: io.Folder, file: Str, take contents: List<u8>) {
   contents.put_be32(crc.crc32(0, contents))
-  top.save(file, contents)
+  top.save(file, contents) catch e {
+    // A save whose last sync fails always gives this reason, so ask the disk for the real one.
+    if e.reason is :other {
+      sync(top) catch again {
+        if is_unwritable(again) { fail again }
+      }
+    }
+
+    fail e
+  }
 }
+
+pub fn is_unwritable(problem: io.Error) -> Bool { problem.reason is :full | :read_only }
 
 fn read_checked(top: io.Folder, file: Str) -> List<u8>? {
   var contents = top.read(file) catch io.Error { reason: :missing, .. } { return none }
