@@ -205,3 +205,18 @@ test "whatever changes are accepted, there's still room to recover and remove a 
   keeper.save()
   expect store.read_catalog(top) == library.scan(top)
 }
+
+test "the room that's kept counts what a restart found and couldn't save" {
+  top = set_up(plain_costs)
+  (from, to) = (Place.parse("guide"), Place.parse("moved"))
+  var first = Keeper.restart(top)
+  first.add_new_book("a/b/c")
+  needed = first.room_needed(to) + move_margin_bytes
+
+  Fs.free_bytes = 0
+  var keeper = Keeper.restart(top)
+  Fs.free_bytes = needed - 1
+  expect keeper.move(from, to) fails Refusal.no_room
+  Fs.free_bytes += 1
+  expect keeper.move(from, to) succeeds
+}

@@ -1065,3 +1065,119 @@ test "any other disk error in a restart's save is still an error" with scenarios
     expect (result.exit_code, result.stdout) == (1, "")
   })
 }
+
+fn no_room_for(file: Str) -> Text { "refused: \"lib/.shelves/{file}\": the disk is full\n" }
+
+// Ends a keeper's input, and returns its exit code.
+fn finish(process: HostProcess) -> Int? {
+  process.close_input()
+  process.wait_for_exit(1m)
+}
+
+test "on a full disk, a book can be removed from a folder that's marked" with scenarios {
+  with_mark_left(() => {
+    set_free_bytes(0)
+    process = start_command(keep)
+    expect ask(process, "remove A/n.epub") == "ok\n"
+    expect process.stderr() == unsaved_warning("full")
+
+    // From here on, another recheck would fail.
+    books = shelves("scan")
+    main_host().edit_disk(disk => disk.denied = ["lib/A/a.epub"])
+    expect ask(process, "remove B/b.epub") == no_room_for("marks")
+    expect ask(process, "save") == no_room_for("catalog")
+    expect ask(process, "list") == "{books}ok\n" and books.count("\t") == 3
+
+    // A refusal leaves the keeper as it was.
+    expect ask(process, "add n A/m").ends_with("the disk is full\n")
+    expect ask(process, "move A/a.epub.bak A/b").contains("the disk is too full")
+    expect ask(process, "remove A/a.epub.bak") == "ok\n"
+    expect finish(process) == 1
+    expect process.stderr()
+      == unsaved_warning("full") + "shelves: \"lib/.shelves/catalog\": the disk is full\n"
+    expect shelves("marks") == "shelf A/\n"
+  })
+}
+
+test "with room for a mark but not a save, a book can be removed from any folder" with scenarios {
+  with_mark_left(() => {
+    // At 100%, the keeper would rather save than keep the mark on A.
+    costs = Costs { ..costs_on_disk(), save_catalog: 0, power_loss_percent: each(5, 100) }
+    change_costs(costs)
+    set_free_bytes(150)
+    _ = start_keeper(["remove B/b.epub"])
+    power_loss()
+    expect shelves("marks")
+      == if costs.power_loss_percent == 5 { "tree ./\n" } else { "shelf A/\nshelf B/\n" }
+    expect_marks_suffice(costs)
+
+    books = shelves("scan")
+    expect books.count("\t") == 3 and books.ends_with("\nB/\n")
+    expect run_command("lib list")
+      == CommandResult { stdout: books, stderr: unsaved_warning("full") }
+  })
+}
+
+test "a keeper goes on as usual once there's room, and reports only what it wrote" with scenarios {
+  with_mark_left(() => {
+    set_free_bytes(0)
+    process = start_command(keep)
+    expect ask(process, "remove B/b.epub") == no_room_for("marks")
+    expect ask(process, "save") == no_room_for("catalog")
+    set_free_bytes(10 * 1024 * 1024)
+    expect ask(process, "remove B/b.epub") == "ok\n" and ask(process, "save") == "ok\n"
+    expect finish(process) == 3
+    expect shelves("marks") == "" and shelves("recover") == "nothing to recheck\n"
+
+    ledger = main_host().run_function(() => read_marks("lib").ledger)
+    expect (ledger.marks.count, ledger.saves.count, ledger.recoveries.count) == (3, 1, 1)
+    expect ledger.eager_saves.count == 2
+  })
+}
+
+test "if the files were lost or the marks are over the limit, a change needs a save"
+    with scenarios {
+  with_mark_left(() => {
+    each(Mishap.lost_catalog, :lost_marks, :lowered_limit).happen()
+    Outages.too_large = ["catalog"]
+    process = start_command(keep)
+    request = each("remove B/b.epub", "move B/b.epub B/c", "add n B/n", "save")
+    for refused in ["remove A/n.epub", request] {
+      expect ask(process, refused) == no_room_for("catalog")
+    }
+
+    Outages.too_large = []
+    expect ask(process, request) == "ok\n"
+    power_loss()
+    expect_marks_suffice(costs_on_disk())
+    expect_exact_recovery()
+  })
+}
+
+test "a keeper goes on when its disk is read-only" with scenarios {
+  with_mark_left(() => {
+    write_file("lib/.shelves/incoming", "half a book")
+    books = shelves("scan")
+    Outages.outage = Outage { reason: :read_only }
+    process = start_command(keep)
+    for request in ["remove B/b.epub", "move B/b.epub A/b", "add n A/m", "save"] {
+      reply = ask(process, request)
+      expect reply.starts_with("refused: ") and reply.ends_with("the disk is read-only\n")
+    }
+
+    expect ask(process, "remove A/n.epub") == "failed: \"lib/A/n.epub\": the disk is read-only\n"
+    expect ask(process, "list") == "{books}ok\n"
+    expect process.stderr() == unsaved_warning("read-only")
+    Outages.outage = none
+    expect ask(process, "add n A/m") == "ok\n" and finish(process) == 3
+    expect shelves("recover") == "nothing to recheck\n"
+  })
+}
+
+test "a keeper with no marks has nothing to save on a full disk" with scenarios {
+  with_two_shelves(() => {
+    set_free_bytes(0)
+    expect run_command(keep, input: "remove B/b.epub\nsave\n")
+      == CommandResult { exit_code: 3, stdout: "{no_room_for("marks")}ok\n" }
+  })
+}

@@ -5,6 +5,8 @@ import unix
 pub port Outages {
   // Why the write that's about to be made fails, if it does.
   next_write(is_sync: Bool) -> FsError?
+
+  has_room_for(file_name: [u8]) -> Bool
 }
 
 pub const endless = 1_000_000
@@ -17,7 +19,11 @@ pub data Outage {
   fails_syncs: Bool = false,
 }
 
-pub shared type OutagePlan { pub outage: Outage? = none, pub failed_writes: Int = 0 }
+pub shared type OutagePlan {
+  pub outage: Outage? = none,
+  pub failed_writes: Int = 0,
+  pub too_large: List<Text> = [],  // The names of files that there's no room to save.
+}
 
 pub OutagePlan is Outages {
   fn next_write(edit self, is_sync: Bool) -> FsError? {
@@ -31,6 +37,10 @@ pub OutagePlan is Outages {
     outage.length -= 1
     @failed_writes += 1
     outage.reason
+  }
+
+  fn has_room_for(self, file_name: [u8]) -> Bool {
+    not @too_large.any(name => name.bytes == file_name)
   }
 }
 
@@ -56,6 +66,7 @@ pub FailingDisk is Disk {
   }
 
   fn draft(self, folder: OpenFile, name: [u8], overwrite: Overwrite, mode: Int?) -> Disk.draft {
+    if not Outages.has_room_for(name) { return :failed(:full) }
     :failed(write_error() else return Disk.draft(folder, name, overwrite, mode))
   }
 
