@@ -15,6 +15,7 @@ import ./energy { Costs }
 import ./ledger { Ledger }
 import ./marks { Marks }
 import ./outages { FailingDisk, Outage, OutagePlan, Outages }
+import ./places { Folder, Place }
 import ./samples { plain_costs }
 
 const starting_files: [(Str, [u8])] = [
@@ -501,30 +502,43 @@ fn reading_cost(costs: Costs, size: Int) -> Int {
   costs.scan_book + (size + 1023) / 1024 * costs.scan_kib
 }
 
-// Checks rules 1 and 3 on what's on the disk now, without the code's own `covers` or its costs.
-fn expect_marks_suffice(costs: Costs) {
+// These two stand in for the code's own `covers` and its costs.
+fn is_under(marks: Marks, folder: Folder) -> Bool {
+  path = "/{folder.join("/")}/"
+  marks.shelves.has(folder)
+    or marks.trees.any(tree => tree.is_empty() or path.starts_with("/{tree.join("/")}/"))
+}
+
+fn recheck_cost(costs: Costs, marks: Marks, actual: Catalog) -> Int {
+  var total = 0
+  for folder, shelf in actual.shelves {
+    if is_under(marks, folder) {
+      total += costs.scan_folder + shelf.values().sum(book => reading_cost(costs, book.size))
+    }
+  }
+
+  total
+}
+
+// Returns the saved catalog, the marks, and what's really in the library.
+fn state_of_disk() -> (Catalog, Marks, Catalog) {
   (saved, marks, actual) = main_host().run_function(() => {
     top = io.Folder.open_to_read("lib")
     (store.read_catalog(top), store.read_marks(top)?.marks, library.scan(top))
   })
 
   (some(catalog), some(on_disk)) = (saved, marks) else panic("the keeper's files are damaged")
-  var recheck = 0
-  for folder in Set.of(catalog.shelves.keys() + actual.shelves.keys()) {
-    path = "/{folder.join("/")}/"
-    is_marked = on_disk.shelves.has(folder)
-      or on_disk.trees.any(tree => tree.is_empty() or path.starts_with("/{tree.join("/")}/"))
+  (catalog, on_disk, actual)
+}
 
-    if not is_marked {
-      expect catalog.shelves.get(folder) == actual.shelves.get(folder)
-    }
-
-    if is_marked and actual.shelves.get(folder) is some(shelf) {
-      recheck += costs.scan_folder + shelf.values().sum(book => reading_cost(costs, book.size))
-    }
+// Checks rules 1 and 3 on what's on the disk now.
+fn expect_marks_suffice(costs: Costs) {
+  (saved, marks, actual) = state_of_disk()
+  for folder in Set.of(saved.shelves.keys() + actual.shelves.keys()) {
+    expect is_under(marks, folder) or saved.shelves.get(folder) == actual.shelves.get(folder)
   }
 
-  expect recheck <= costs.recheck_limit
+  expect recheck_cost(costs, marks, actual) <= costs.recheck_limit
 }
 
 // Checks rule 2, and that it still holds if the power fails right after the recovery. That may
@@ -1179,5 +1193,120 @@ test "a keeper with no marks has nothing to save on a full disk" with scenarios 
     set_free_bytes(0)
     expect run_command(keep, input: "remove B/b.epub\nsave\n")
       == CommandResult { exit_code: 3, stdout: "{no_room_for("marks")}ok\n" }
+  })
+}
+
+// Like `with_library`, on a disk that can have outages.
+fn with_frail_library(costs: Costs, scene: fn()) {
+  scenarios.run(main_with_outages, autostart: false, files: starting_files, () => {
+    set_up(costs)
+    scene()
+  })
+}
+
+test "at whichever write the disk fills, the next removal is under a durable mark" with scenarios {
+  set_time_limit(300s)
+  with_frail_library(tight_costs, () => {
+    at = each(0..Errand.all.size)
+    errand = Errand.all[at]
+    var process = start_keeper(Errand.all[..at].map(earlier => earlier.request))
+    delay = each(0..=most_writes)
+    Outages.outage = Outage { reason: :full, delay, fails_syncs: true }
+    reply = ask(process, errand.request)
+    errand.expect_outcome(reply.trim())
+    if Outages.failed_writes == 0 {
+      expect reply == "ok\n"
+      return
+    }
+
+    // Only the change itself may fail, and not a write of the keeper's own.
+    expect delay < most_writes
+    if reply.starts_with("failed: ") {
+      expect not reply.contains(".shelves/marks") and not reply.contains(".shelves/catalog")
+    } else {
+      expect reply.starts_with("refused: ") and reply.ends_with("the disk is full\n")
+    }
+
+    // Files still can't be saved, but removals and syncs work again.
+    Outages.outage = none
+    Outages.too_large = ["catalog", "marks"]
+    if each(true, false) {
+      process.signal(:kill)
+      process = start_command(keep)
+    }
+
+    book = Place.parse(each("Fiction/Austen/persuasion.epub", "Poetry/odes.epub"))
+    (_, marks, actual) = state_of_disk()
+    can_go = is_under(marks, book.folder) and actual.book_at(book) is not none
+    expect ask(process, "remove {book.path()}").starts_with(if can_go { "ok" } else { "refused: " })
+    expect_marks_suffice(tight_costs)
+    power_loss()
+    expect_marks_suffice(tight_costs)
+    Outages.too_large = []
+    expect_exact_recovery()
+  })
+}
+
+// What there's room to save.
+type Room = everything | only_marks | nothing
+
+fn Room.too_large(self) -> List<Text> {
+  match self {
+    :everything => []
+    :only_marks => ["catalog"]
+    :nothing => ["catalog", "marks"]
+  }
+}
+
+// Whether README.md lets a book be removed from this folder now.
+fn Room.allows_removal(self, costs: Costs, folder: Folder) -> Bool {
+  (_, marks, actual) = state_of_disk()
+  var needed = if self is :everything { Marks {} } else { copy marks }
+  needed.shelves.add(folder)
+  recheck_cost(costs, needed, actual) <= costs.recheck_limit
+    and (self is not :nothing or is_under(marks, folder))
+}
+
+type StepsWithRoom = List<(Room, Step)> where it.size <= 12
+
+test "however many saves fail, the rules hold, and a removal is done if it can be marked" (
+  steps: StepsWithRoom,
+  recheck_limit: SmallLimit,
+  write_marks: SmallPrice,
+  save_catalog: SmallPrice,
+  power_loss_percent: energy.Percent,
+) with scenarios {
+  set_time_limit(300s)
+  costs = Costs { ..plain_costs, recheck_limit, write_marks, save_catalog, power_loss_percent }
+  with_frail_library(costs, () => {
+    for book in Arrival.all { write_file("inbox/{book.name}", book.contents()) }
+    var books = books_on_disk(), process = start_command(keep)
+    for (room, step) in steps {
+      Outages.too_large = room.too_large()
+      if step is :lose_power {
+        power_loss()
+        process = start_command(keep)
+      }
+
+      var changed = copy books
+      is_sensible = step.apply(edit changed)
+      is_due: Bool? = match step {
+        :remove(spot) => is_sensible and room.allows_removal(costs, Place.parse(spot.path).folder)
+        :save | :lose_power if room is :everything => true
+        else => if is_sensible { none } else { false }
+      }
+
+      reply = ask(process, step.request())
+      if reply == "ok\n" { books = changed } else { expect reply.starts_with("refused: ") }
+      expect is_due is none or is_due == (reply == "ok\n")
+      expect books_on_disk() == books
+      expect_marks_suffice(costs)
+    }
+
+    expect ask(process, "list") == "{shelves("scan")}ok\n"
+    power_loss()
+    expect run_command("lib list").stdout == shelves("scan")
+    Outages.too_large = []
+    expect_exact_recovery()
   })
 }
