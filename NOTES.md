@@ -1,13 +1,11 @@
 # Notes
 
 ## Open questions about the spec
-- **Should a keeper go on when it can't save?** If there are marks, and the disk is read-only or
-  another program has filled it, `keep` fails, so the keeper can't be used to free any
-  room. The alternative is to keep the marks, and pay for their recheck at each start.
+None.
 
 ## Rules that must always hold
-1. Whenever the battery dies, any folder that differs from the saved catalog is under a mark that's
-   already on the disk.
+1. Whenever the battery dies, and however many saves fail, any folder that differs from the saved
+   catalog is under a mark that's already on the disk.
 2. After a restart, my catalog is exactly what a scan of every book would give.
 3. A restart looks only at marked folders, and never costs more than the limit that I set. The limit
    and the costs are those that were in force when the marks were written.
@@ -40,13 +38,18 @@
 - If the catalog or the marks are missing or damaged, a restart warns and reads every book, whatever
   the limit. If it's the marks, the report starts again from zero.
 - A book or folder that can't be read stops a scan or a recovery with an error. It's never left out.
-- A recovery has to be able to save, so `keep` fails if there are marks and the disk is
-  full or read-only. To keep room for that, an `add` is refused unless it leaves free the saved
-  catalog's size, twice what the catalog has gained since, a block for each new folder, and 1 MiB.
-  A `move` has to leave the same, with 512 KiB in place of the 1 MiB.
+- To keep room for a save, an `add` is refused unless it leaves free the saved catalog's size, twice
+  what the catalog has gained since, a block for each new folder, and 1 MiB. A `move` has to leave
+  the same, with 512 KiB in place of the 1 MiB.
+- A keeper that has no marks, and has lost nothing, has nothing to save. So on a full or read-only
+  disk it doesn't warn, it answers `save` with `ok`, and its end isn't an error.
+- A keeper warns only at its start that it couldn't save, and not again after a `failed:`.
+- Marks that a restart found count only once they've been synced. So while a full or read-only disk
+  fails even that, a change under them is refused.
 - A library has to be on one file system. An add or a move into another that's mounted in it fails.
 - Only one command at a time may use the catalog, and a second fails at once. `marks`, `report` and
   `scan` work beside a running keeper. Its changes wait while a `scan` is reading the books.
 - The report is stored with the marks, so it leaves out what has happened since they were last
   written, and a crash may lose those latest counts. It also leaves out `init`, `rescan` and the
-  copying of books.
+  copying of books. A recovery that couldn't save is counted only if that same keeper later writes
+  the marks.

@@ -44,6 +44,19 @@ pub Refusal is Shown {
   }
 }
 
+// A mark or a save couldn't be written, since the disk is full or read-only. No change was begun,
+// and the keeper can go on as it is.
+pub data Unwritable { cause: io.Error }
+
+pub Unwritable is Shown {
+  fn text(self) -> LogLine { "{@cause}" }
+}
+
+fn fail_write(problem: io.Error) -> never {
+  if store.is_unwritable(problem) { fail Unwritable { cause: problem } }
+  fail problem
+}
+
 // How far a keeper can rely on what's on the disk. A save makes it `firm`.
 type Standing =
   | firm        // The marks are durable, and so is all that the catalog records.
@@ -65,7 +78,7 @@ pub type Keeper {
   gained_bytes: Int = 0,  // The most that the next save adds to the catalog's file.
   ledger: Ledger,
   pub readonly recovery: Recovery,
-  pub readonly why_unsaved: io.Error? = none,  // If the restart found the disk full or read-only.
+  pub readonly why_unsaved: Unwritable? = none,  // If the restart couldn't save.
 }
   // Any folder that differs from the saved catalog is marked.
   claim @standing is :lost or differs_only_under(@marks, @saved, @catalog)
@@ -153,16 +166,13 @@ pub fn Keeper.restart(top: io.Folder) -> Keeper {
     store.read_catalog,
     store.read_marks,
     store.sync,
+    store.has_marks,
     store.write_catalog,
     store.write_marks,
   ]
 
   var keeper = Keeper.load(top)
-  keeper.save() catch e {
-    if not store.is_unwritable(e) { fail e }
-    keeper.why_unsaved = e
-  }
-
+  keeper.save() catch Unwritable(problem) { keeper.why_unsaved = problem }
   keeper
 }
 
@@ -182,6 +192,7 @@ fn Keeper.load(top: io.Folder) -> Keeper {
   }
 
   found = library.scan_marked(top, file.marks)
+  gained_bytes = store.gain_from_recheck(saved, found)
   spec on_disk = saved
   catalog = saved.rechecked(file.marks, found)
 
@@ -193,6 +204,7 @@ fn Keeper.load(top: io.Folder) -> Keeper {
     saved: proof_only(on_disk),
     marks: file.marks,
     standing: if fits { :unsynced } else { :over_limit },
+    gained_bytes,
     ledger: file.ledger.with_recovery(costs, found, catalog),
     recovery: :rechecked(found.summary()),
     catalog,
@@ -205,10 +217,10 @@ pub fn Keeper.warn_if_unsaved(self) {
 
 // Forgets what's in memory, and restarts. If this fails too, the keeper mustn't be used again.
 pub fn Keeper.recover(edit self) {
-  claim if succeeds { is_recovered(@catalog) and starts_in_step(self) }
+  claim if succeeds { is_recovered(@catalog) }
+  claim if succeeds and @why_unsaved is none { starts_in_step(self) }
 
   self = Keeper.restart(@top)
-  if @why_unsaved is some(problem) { fail problem }
 }
 
 // Starts from a full scan, which also finds what other programs have changed. Any keeper would have
@@ -276,6 +288,7 @@ pub fn Keeper.add(edit self, inbox: io.Folder, source: Str, to: Place) {
   }
 
   @check_free(to)
+  @make_firm()
   book = incoming.receive(
     @top,
     inbox,
@@ -286,9 +299,9 @@ pub fn Keeper.add(edit self, inbox: io.Folder, source: Str, to: Place) {
     fail Refusal.not_copied(e)
   }
 
-  @make(:add(book, to)) catch policy.OverLimit(refusal) {
-    incoming.discard(@top)
-    fail refusal
+  @make(:add(book, to)) catch e {
+    if e is not io.Error(_) { incoming.discard(@top) }
+    fail e
   }
 }
 
@@ -306,6 +319,7 @@ pub fn Keeper.move(edit self, from: Place, to: Place) {
 
   book = @find(from)
   @check_free(to)
+  @make_firm()
   if not store.has_room(@top, 0, @room_needed(to) + move_margin_bytes) { fail Refusal.no_room }
   @make(:move(book, from, to))
 }
@@ -317,6 +331,7 @@ pub fn Keeper.remove(edit self, from: Place) {
   }
 
   _ = @find(from)
+  @make_firm()
   @make(:remove(from))
 }
 
@@ -329,24 +344,39 @@ pub fn Keeper.save(edit self) {
   claim if succeeds { @marks.count() == 0 and @standing is :firm }
 
   @sync()
-  if @marks.count() > 0 or @standing.needs_save() { @save_then_mark(Marks {}) }
+  if @marks.count() > 0 or @standing.needs_save() {
+    @save_catalog()
+    @mark(Marks {})
+  }
+}
+
+// Finishes as much of a restart's work as any change needs.
+fn Keeper.make_firm(edit self) {
+  claim if succeeds { @standing is :firm }
+
+  if @standing.needs_save() { @save() } else { @sync() }
 }
 
 // Neither a save nor a change may build on anything that a power cut could still undo.
 fn Keeper.sync(edit self) {
-  match @standing {
-    :firm => {}
-    :lost => library.sync_everything(@top, @catalog)
-    :unsynced | :over_limit => {
-      library.sync_folders(@top, @catalog.shelves.keys().filter(folder => @marks.covers(folder)))
-      store.sync(@top)
+  {
+    match @standing {
+      :firm => {}
+      :lost => library.sync_everything(@top, @catalog)
+      :unsynced | :over_limit => {
+        library.sync_folders(@top, @catalog.shelves.keys().filter(folder => @marks.covers(folder)))
+        store.sync(@top)
+      }
     }
+  } catch e {
+    fail_write(e)
   }
 
   if @standing is :unsynced { @standing = :firm }
 }
 
 fn Keeper.make(edit self, change: Change) {
+  proved require @standing is :firm
   claim every place: Place {
     @catalog.book_at(place)
       == if succeeds {
@@ -367,29 +397,48 @@ fn Keeper.make(edit self, change: Change) {
 
   claim before library.carry_out(_, _) { store.write_marks never failed _ }
 
-  // Marks are written only if they cover all that differs from the catalog that's on the disk.
+  // No folder loses its mark unless the catalog has just been saved.
   claim before store.write_marks(_, marks, _) {
-    store.write_catalog never failed _ and every saved: Catalog {
-      if is_catalog_on_disk(saved, old @saved) { differs_only_under(marks, saved, old @catalog) }
-    }
+    (last store.write_catalog(_, written) returned _ and identical(written, old @catalog))
+      or every folder: Folder {
+        if is_marked(old @marks, folder) { is_marked(marks, folder) }
+      }
   }
 
   plan = policy.plan(@costs, @catalog, @marks, change)
 
   // This is counted now, so that it's stored along with the change's mark.
+  eager_saves = @ledger.eager_saves
   @ledger.eager_saves.add(@costs.of_save(@catalog))
-  match plan {
-    :go_ahead => {}
-    :mark(marks) => @mark(marks)
-    :save_then_mark(marks) => @save_then_mark(marks)
+  @follow(plan, change) catch e {
+    @ledger.eager_saves = eager_saves
+    fail e
   }
 
   @carry_out(change)
 }
 
+inline fn Keeper.follow(edit self, plan: policy.Plan, change: Change) {
+  match plan {
+    :go_ahead => {}
+    :mark(marks) => @mark(marks)
+    :save_then_mark(marks) => {
+      @save_catalog() catch Unwritable(problem) {
+        // A save that would only spare energy doesn't hold up the change.
+        kept = policy.marks_without_save(@costs, @catalog, @marks, change) else fail problem
+        return @mark(kept)
+      }
+
+      // One write both clears the old marks and sets the new ones.
+      @mark(marks)
+    }
+  }
+}
+
 // Every change to the library goes through here.
 fn Keeper.carry_out(edit self, change: Change) {
   // However far the change gets, it's under marks that were written first, and within the limit.
+  proved require @standing is :firm
   proved require every folder: Folder {
     if affects(change, @catalog, folder) { is_marked(@marks, folder) }
   }
@@ -412,27 +461,37 @@ fn Keeper.mark(edit self, marks: Marks) {
     last store.write_marks(_, written, _) returned _ and identical(written, @marks)
   }
 
-  claim identical(@marks, if succeeds { marks } else { old @marks })
-
-  @ledger.marks.add(@costs.write_marks)
-  store.write_marks(@top, marks, @ledger)
-  @marks = marks
-  @standing = :firm
-}
-
-// One write both clears the old marks and sets the new ones.
-fn Keeper.save_then_mark(edit self, marks: Marks) {
-  proved require recheck_energy(@costs, marks, @catalog) <= @costs.recheck_limit
-  proved require are_apart(marks)
-  claim before store.write_marks(_, _, _) {
-    last store.write_catalog(_, written) returned _ and identical(written, old @catalog)
+  // If the write fails, the keeper goes by whichever marks it has left on the disk.
+  claim identical(
+    @marks,
+    if succeeds or store.has_marks returned true { marks } else { old @marks },
+  )
+  claim if fails Unwritable(_) {
+    last store.has_marks(_, sought, _) returned _ and identical(sought, marks)
   }
 
-  store.write_catalog(@top, @catalog)
+  claim if store.has_marks returned true { @standing is :unsynced }
+
+  var ledger = @ledger
+  ledger.marks.add(@costs.write_marks)
+  store.write_marks(@top, marks, ledger) catch e {
+    // If only its last sync failed, the new file has taken the old one's place.
+    if store.is_unwritable(e) and store.has_marks(@top, marks, ledger) {
+      (@marks, @ledger, @standing) = (marks, ledger, :unsynced)
+    }
+
+    fail_write(e)
+  }
+
+  (@marks, @ledger, @standing) = (marks, ledger, :firm)
+}
+
+// If this fails, the disk has the old catalog or the new one, and the marks suffice for either.
+fn Keeper.save_catalog(edit self) {
+  store.write_catalog(@top, @catalog) catch e { fail_write(e) }
   @saved = proof_only(@catalog)
   @gained_bytes = 0
   @ledger.saves.add(@costs.of_save(@catalog))
-  @mark(marks)
 }
 
 // The free space that it takes to make the folders for a book at `to`, and still be able to save.

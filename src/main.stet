@@ -34,7 +34,7 @@ claim never uses files except [
 // The marks and the catalog are written only by the functions whose claims say when.
 claim never uses store.write_marks except [keeper.Keeper.mark, keeper.Keeper.rescan]
 
-claim never uses store.write_catalog except [keeper.Keeper.save_then_mark, keeper.Keeper.rescan]
+claim never uses store.write_catalog except [keeper.Keeper.save_catalog, keeper.Keeper.rescan]
 
 // Keeps the catalog of an e-reader's library, so that a flat battery costs only a small recheck.
 data Options { library: cli.File, command: Command }

@@ -1100,7 +1100,7 @@ test "on a full disk, a book can be removed from a folder that's marked" with sc
     main_host().edit_disk(disk => disk.denied = ["lib/A/a.epub"])
     expect ask(process, "remove B/b.epub") == no_room_for("marks")
     expect ask(process, "save") == no_room_for("catalog")
-    expect ask(process, "list") == "{books}ok\n" and books.count("\t") == 3
+    expect ask(process, "list") == "{books}ok\n" and books.count(".epub") == 3
 
     // A refusal leaves the keeper as it was.
     expect ask(process, "add n A/m").ends_with("the disk is full\n")
@@ -1126,7 +1126,7 @@ test "with room for a mark but not a save, a book can be removed from any folder
     expect_marks_suffice(costs)
 
     books = shelves("scan")
-    expect books.count("\t") == 3 and books.ends_with("\nB/\n")
+    expect books.count(".epub") == 3 and books.ends_with("\nB/\n")
     expect run_command("lib list")
       == CommandResult { stdout: books, stderr: unsaved_warning("full") }
   })

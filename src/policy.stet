@@ -87,6 +87,14 @@ pub fn plan(costs: Costs, catalog: Catalog, marks: Marks, change: Change) -> Pla
   :mark(kept)
 }
 
+// The marks to write in place of a save that can't be made, or none if the limit calls for the
+// save.
+pub fn marks_without_save(costs: Costs, catalog: Catalog, marks: Marks, change: Change) -> Marks? {
+  kept = marks.covering(change.affected_folders(catalog))
+  cost = costs.of_recheck(kept, catalog) + costs.of_growth(catalog, change)
+  if cost <= costs.recheck_limit { kept } else { none }
+}
+
 // Finds the outermost folder, on the way down to `folder`, whose marks are worth making into one.
 fn widen_above(
   costs: Costs,

@@ -93,7 +93,7 @@ const time_to_stop = 30s
 // request that it read was done and answered.
 pub fn run(top: io.Folder, inbox: read io.Folder?) -> Bool {
   var keeper = Keeper.restart(top)
-  if keeper.why_unsaved is some(problem) { fail problem }
+  keeper.warn_if_unsaved()
   (is_all_done, signal) = sockets.until_signal([:int, :term, :hup], time_to_stop, () => {
     // However it stops, it saves, unless it has failed to recover from a disk error.
     claim Keeper.save called or Keeper.recover failed _

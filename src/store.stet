@@ -9,7 +9,7 @@ import ./catalog { Catalog }
 import ./energy { Costs }
 import ./ledger { Ledger }
 import ./marks { Marks, are_apart }
-import ./places { Place }
+import ./places { Folder, Place }
 
 const own_folder = ".shelves"
 const costs_file = ".shelves/costs.json"
@@ -110,12 +110,25 @@ const book_bytes = 64
 
 // The most that the catalog's file gains from a book at `to`, and from the folders that it needs.
 pub fn gain_in_bytes(catalog: Catalog, to: Place) -> Int {
-  var total = book_bytes + to.name.size
-  for folder in catalog.missing_folders(to.folder) {
-    total += 2 * number_bytes + folder.sum(name => number_bytes + name.size)
+  book_bytes + to.name.size + catalog.missing_folders(to.folder).sum(folder => entry_bytes(folder))
+}
+
+// The most that it gains from the folders and books that a recheck found.
+pub fn gain_from_recheck(saved: Catalog, found: Catalog) -> Int {
+  var total = 0
+  for folder, shelf in found.shelves {
+    old_shelf = saved.shelves.get(folder)
+    if old_shelf is none { total += entry_bytes(folder) }
+    for name, book in shelf {
+      if old_shelf?.get(name) != book { total += book_bytes + name.size }
+    }
   }
 
   total
+}
+
+fn entry_bytes(folder: Folder) -> Int {
+  2 * number_bytes + folder.sum(name => number_bytes + name.size)
 }
 
 // Returns none if the file is missing or damaged. That never means "no marks", since a power cut
@@ -128,6 +141,11 @@ pub fn write_marks(top: io.Folder, marks: Marks, ledger: Ledger) {
   proved require are_apart(marks)
 
   write_checked(top, marks_file, bytes.encode(MarksFile { marks, ledger }))
+}
+
+// Whether the file holds what `write_marks` would put in it. That doesn't make it durable.
+pub fn has_marks(top: io.Folder, marks: Marks, ledger: Ledger) -> Bool {
+  read_checked(top, marks_file) == bytes.encode(MarksFile { marks, ledger })
 }
 
 // Makes durable a write that was cut off once its new file was in place.
@@ -165,4 +183,9 @@ test "the catalog's file gains no more than is allowed for" (
   var after = copy before
   after.put(to, book)
   expect bytes.encode(after).size <= bytes.encode(before).size + gain_in_bytes(before, to)
+}
+
+test "it gains no more than is allowed for from a recheck" (before: Catalog, found: Catalog) {
+  after = before.rechecked(Marks {}.covering(found.shelves.keys()), found)
+  expect bytes.encode(after).size <= bytes.encode(before).size + gain_from_recheck(before, found)
 }
