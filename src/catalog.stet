@@ -128,6 +128,11 @@ pub fn Catalog.rechecked(take self, marks: Marks, found: Catalog) -> Catalog {
     }
   }
 
+  // If only marked folders were found, the marks still cover all that differs from this catalog.
+  claim if every folder, _ in found.shelves { is_marked(marks, folder) } {
+    differs_only_under(marks, old self, result)
+  }
+
   var shelves = take @shelves
   shelves.retain((folder, _) => not marks.covers(folder))
   spec unmarked = shelves

@@ -74,8 +74,8 @@ pub type Keeper {
   pub readonly catalog: Catalog,  // It's up to date, while the saved one lags behind.
   saved: ProofOnly<Catalog>,      // The one that was last saved.
   marks: Marks,                   // The ones that were last written.
+  gained_bytes: Int = 0,          // The most that the next save adds to the catalog's file.
   standing: Standing,
-  gained_bytes: Int = 0,  // The most that the next save adds to the catalog's file.
   ledger: Ledger,
   pub readonly recovery: Recovery,
   pub readonly why_unsaved: Unwritable? = none,  // If the restart couldn't save.
@@ -96,6 +96,18 @@ pub type Keeper {
 
   claim every method except [recover] {
     store.write_catalog failed _ or is_catalog_on_disk(@saved, old @saved)
+  }
+
+  // Even after a write has failed, each is one that has reached the disk.
+  claim every method except [recover] {
+    identical(@marks, old @marks)
+      or (any store.write_marks(_, written, _) returned _ { identical(written, @marks) })
+      or any store.has_marks(_, found, _) returned true { identical(found, @marks) }
+  }
+
+  claim every method except [recover] {
+    identical(@saved, old @saved)
+      or any store.write_catalog(_, written) returned _ { identical(written, @saved) }
   }
 
 // Whether these are the marks that were last written, given those that were there to begin with.
@@ -127,11 +139,12 @@ spec fn starts_in_step(keeper: Keeper) -> Bool {
     and (last store.read_catalog(_) returned some(found) and identical(found, keeper.saved))
     and (last store.read_marks(_) returned some(file) and file.marks.count() == 0)
 
-  is_as_written = (last store.write_catalog(_, written) returned _
-      and identical(written, keeper.saved))
-    and (last store.write_marks(_, left, _) returned _ and left.count() == 0)
+  keeper.standing is :firm and keeper.marks.count() == 0 and (is_as_found or is_newly_saved(keeper))
+}
 
-  keeper.marks.count() == 0 and (is_as_found or is_as_written)
+spec fn is_newly_saved(keeper: Keeper) -> Bool {
+  (last store.write_catalog(_, written) returned _ and identical(written, keeper.saved))
+    and (last store.write_marks(_, left, _) returned _ and left.count() == 0)
 }
 
 // Starts from the saved catalog, rechecks the marked folders, and saves unless the disk is full or
@@ -144,6 +157,12 @@ pub fn Keeper.restart(top: io.Folder) -> Keeper {
   }
 
   claim if succeeds and result.why_unsaved is none { starts_in_step(result) }
+
+  // A catalog that can't be written stops it only if the disk isn't full or read-only.
+  claim every store.write_catalog(_, _) failed problem { succeeds == store.is_unwritable(problem) }
+
+  // The marks stay on the disk until the catalog has been saved.
+  claim before store.write_marks(_, _, _) { store.write_catalog returned _ }
 
   // It reads only marked folders, unless the catalog or the marks have been lost.
   claim before library.read_folder(_, folder) {
@@ -178,6 +197,15 @@ pub fn Keeper.restart(top: io.Folder) -> Keeper {
 
 // The part of a restart that reads.
 fn Keeper.load(top: io.Folder) -> Keeper {
+  // The keeper has the files as they were found, and relies on no mark before it's been synced.
+  claim if succeeds and result.standing is not :lost {
+    (last store.read_catalog(_) returned some(found) and identical(found, result.saved))
+      and last store.read_marks(_) returned some(file)
+      and file.marks.count() == result.marks.count()
+      and (file.marks.count() == 0
+        or identical(file.marks, result.marks) and result.standing is not :firm)
+  }
+
   costs = store.read_costs(top)
   incoming.discard(top)
   (some(saved), some(file)) = (store.read_catalog(top), store.read_marks(top)) else {
@@ -196,7 +224,8 @@ fn Keeper.load(top: io.Folder) -> Keeper {
   spec on_disk = saved
   catalog = saved.rechecked(file.marks, found)
 
-  // The limit or the costs may have been edited since these marks were written.
+  // The limit or the costs may have been edited since these marks were written. Marks that overlap
+  // cost more than their estimate, and no keeper writes such marks.
   fits = costs.of_recheck(file.marks, catalog) <= costs.recheck_limit and not file.marks.overlap()
   Keeper {
     top,
@@ -233,7 +262,11 @@ pub fn Keeper.rescan(top: io.Folder) -> Keeper {
   claim if succeeds { starts_in_step(result) }
 
   // The marks are cleared only once the catalog has been saved.
-  claim before store.write_marks(_, _, _) { store.write_catalog returned _ }
+  claim before store.write_marks(_, _, _) {
+    last store.write_catalog(_, written) returned _ and every actual: Catalog {
+      if library.holds(actual) { is_same(written, actual) }
+    }
+  }
 
   costs = store.read_costs(top)
   catalog = library.scan(top)
@@ -342,10 +375,18 @@ pub fn Keeper.save(edit self) {
   }
 
   claim if succeeds { @marks.count() == 0 and @standing is :firm }
+  claim if succeeds and ((old @marks).count() > 0 or (old @standing).needs_save()) {
+    is_newly_saved(self)
+  }
+
+  claim every store.write_catalog(_, _) failed problem {
+    fails and (fails Unwritable(_)) == store.is_unwritable(problem)
+  }
 
   @sync()
   if @marks.count() > 0 or @standing.needs_save() {
     @save_catalog()
+    prove recheck_energy(@costs, Marks {}, @catalog) == 0
     @mark(Marks {})
   }
 }
@@ -359,6 +400,8 @@ fn Keeper.make_firm(edit self) {
 
 // Neither a save nor a change may build on anything that a power cut could still undo.
 fn Keeper.sync(edit self) {
+  claim @standing == old @standing or (old @standing is :unsynced and store.sync returned _)
+
   {
     match @standing {
       :firm => {}
@@ -410,7 +453,13 @@ fn Keeper.make(edit self, change: Change) {
   // This is counted now, so that it's stored along with the change's mark.
   eager_saves = @ledger.eager_saves
   @ledger.eager_saves.add(@costs.of_save(@catalog))
-  @follow(plan, change) catch e {
+  {
+    match plan {
+      :go_ahead => {}
+      :mark(marks) => @mark(marks)
+      :save_then_mark(marks) => @save_then_mark(marks, change)
+    }
+  } catch e {
     @ledger.eager_saves = eager_saves
     fail e
   }
@@ -418,21 +467,19 @@ fn Keeper.make(edit self, change: Change) {
   @carry_out(change)
 }
 
-inline fn Keeper.follow(edit self, plan: policy.Plan, change: Change) {
-  match plan {
-    :go_ahead => {}
-    :mark(marks) => @mark(marks)
-    :save_then_mark(marks) => {
-      @save_catalog() catch Unwritable(problem) {
-        // A save that would only spare energy doesn't hold up the change.
-        kept = policy.marks_without_save(@costs, @catalog, @marks, change) else fail problem
-        return @mark(kept)
-      }
+// One write both clears the old marks and sets the new ones.
+fn Keeper.save_then_mark(edit self, marks: Marks, change: Change) {
+  proved require @standing is :firm
+  proved require recheck_energy(@costs, marks, @catalog) <= @costs.recheck_limit
+  proved require are_apart(marks)
 
-      // One write both clears the old marks and sets the new ones.
-      @mark(marks)
-    }
+  @save_catalog() catch Unwritable(problem) {
+    // A save that would only spare energy doesn't hold up the change.
+    kept = policy.marks_without_save(@costs, @catalog, @marks, change) else fail problem
+    return @mark(kept)
   }
+
+  @mark(marks)
 }
 
 // Every change to the library goes through here.

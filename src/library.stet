@@ -53,13 +53,18 @@ pub fn scan_marked(top: io.Folder, marks: Marks) -> Catalog {
   claim before is_folder(_, folder) { is_marked(marks, folder) }
   claim before read_folder(_, folder) { is_marked(marks, folder) }
 
-  // It finds all that's under the marks.
+  // It finds all that's under the marks, and nothing else.
+  claim every folder: Folder {
+    if succeeds and result.shelves.has(folder) { is_marked(marks, folder) }
+  }
+
   claim every actual: Catalog {
     if succeeds and holds(actual) { is_marked_part(result, marks, actual) }
   }
 
   var found = Catalog {}
   for tree in marks.trees {
+    invariant every other, _ in found.shelves { is_marked(marks, other) }
     invariant every actual: Catalog, other: Folder {
       if holds(actual) {
         is_read = any done in marks.trees { not _rest.has(done) and other.starts_with(done) }
@@ -71,6 +76,7 @@ pub fn scan_marked(top: io.Folder, marks: Marks) -> Catalog {
   }
 
   for folder in marks.shelves {
+    invariant every other, _ in found.shelves { is_marked(marks, other) }
     invariant every actual: Catalog, other: Folder {
       if holds(actual) {
         is_read = (marks.shelves.has(other) and not _rest.has(other))
@@ -164,6 +170,10 @@ spec fn has_gained_only(found: Catalog, earlier: Catalog, actual: Catalog, tree:
 
 fn scan_tree(top: io.Folder, tree: Folder, edit found: Catalog) {
   claim before read_folder(_, folder) { folder.starts_with(tree) }
+  claim every other, _ in found.shelves {
+    (old found).shelves.has(other) or other.starts_with(tree)
+  }
+
   claim every actual: Catalog, other: Folder {
     if succeeds and holds(actual) and other.starts_with(tree) and actual.shelves.has(other) {
       found.shelves.has(other)
@@ -177,6 +187,10 @@ fn scan_tree(top: io.Folder, tree: Folder, edit found: Catalog) {
   var waiting: List<Folder> = [tree]
   while waiting.pop() is some(folder) {
     invariant every next in waiting { next.starts_with(tree) }
+    invariant every other, _ in found.shelves {
+      (old found).shelves.has(other) or other.starts_with(tree)
+    }
+
     invariant every actual: Catalog {
       if holds(actual) { has_gained_only(found, old found, actual, tree) }
     }

@@ -17,3 +17,11 @@ test "a folder that's covered gets no second mark" {
   marks = Marks {}.widened(["a"])
   expect marks.covering([["a", "b"]]) == marks
 }
+
+test "marks overlap if one is under a wide one" {
+  trees = Set.of<Folder>([["a", "b"], ["c"]])
+  expect not Marks { trees, shelves: Set.of<Folder>([[], ["a"], ["a", "c"]]) }.overlap()
+  expect not Marks {}.widened([]).overlap()
+  expect Marks { trees, shelves: Set.of<Folder>([each(["c"], ["c", "d"])]) }.overlap()
+  expect Marks { trees: trees.union(Set.of<Folder>([each([], ["a"])])) }.overlap()
+}

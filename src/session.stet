@@ -66,6 +66,9 @@ fn answer(edit keeper: Keeper, inbox: read io.Folder?, line: [u8]) -> Reply {
   // A request that's refused hasn't touched any book or folder.
   claim if succeeds and result is :refused(_) { library.carry_out never called }
 
+  // Nor has it cost a recheck.
+  claim if succeeds and result is :refused(_) { Keeper.recover never called }
+
   // A change is answered `ok` only once the disk has made it.
   claim if succeeds and result is :done(_) {
     library.carry_out returned _ or parse returned :list | :save
