@@ -51,5 +51,6 @@ None.
   `scan` work beside a running keeper. Its changes wait while a `scan` is reading the books.
 - The report is stored with the marks, so it leaves out what has happened since they were last
   written, and a crash may lose those latest counts. It also leaves out `init`, `rescan` and the
-  copying of books. A recovery that couldn't save is counted only if that same keeper later writes
-  the marks.
+  copying of books.
+- The report counts no save that wasn't made. A recovery that couldn't save is counted only if that
+  same keeper later writes the marks.
