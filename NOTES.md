@@ -4,22 +4,32 @@
 None.
 
 ## Rules that must always hold
-1. Whenever the battery dies, and however many saves fail, any folder that differs from the saved
-   catalog is under a mark that's already on the disk.
+1. Whenever the battery dies, and however many saves fail, every book and folder that differs from the
+   saved catalog is under a mark that's already on the disk.
 2. After a restart, my catalog is exactly what a scan of every book would give.
-3. A restart looks only at marked folders, and never costs more than the limit that I set. The limit
-   and the costs are those that were in force when the marks were written.
+3. A restart lists only folders that have a mark, opens no book that isn't under one, and never costs
+   more than the limit that I set. The limit and the costs are those that were in force when the
+   marks were written.
 4. No book is lost, overwritten or left half copied, and a change that was answered `ok` stays made.
 5. A change that's refused leaves my library as it was.
 6. No part of a request is ever taken for the whole.
 7. If my books can be read, a full or read-only disk never stops me listing them exactly.
+8. However many books a folder holds, the limit never refuses a change because of the others.
 
 ## Other rules
-- The limit never gives way to a change. One whose own folders cost more to recheck is refused, and
-  the reply says what limit it needs. An `add` is copied before that's known.
+- The limit never gives way to a change. One is refused if its own book marks, and the shelf marks
+  of the folders that it makes, cost more to recheck. The reply says what limit it needs. An `add` is
+  copied before that's known.
+- Whether to save is decided before any mark is widened. Marks are widened only in a write that a
+  change needs anyway, including one that follows a save, or a save that failed.
+- A tree is tried only above a folder in which the change needs a new mark, and one write makes at
+  most one tree.
+- A book mark is for one spelling of a name, even on a disk that ignores case. It stays until a save
+  or a wider mark replaces it, even if no book is there.
 - If the limit is lowered or the costs raised while there are marks, an exact catalog comes first, so
   a restart rechecks them all.
-- The rules above are about the keeper's own changes. Other programs' changes need `rescan`.
+- The rules above are about the keeper's own changes. Other programs' changes need `rescan`, even
+  beside a marked book. So if one removes a folder that has book marks, its other books stay listed.
 - A book is any regular file. Hidden names, links, pipes and devices aren't part of the library, and
   no link is followed in the library or the inbox.
 - A folder's entry in the catalog is that it exists, and the books directly in it. So a new subfolder
@@ -32,9 +42,9 @@ None.
 - A book in the inbox is refused if it changes while it's copied, or if a program has it open for
   writing. Linux reports an open file only on a local disk, and only to its owner or root. A
   download that was closed unfinished looks like a whole book.
-- A move counts its book in both folders toward the limit, since a power cut may leave it in both.
-- The limit covers reading the marked folders that exist. It doesn't cover loading or saving the
-  catalog.
+- A move counts its book in both places toward the limit, since a power cut may leave it in both.
+- The limit covers reading the marked folders and books that exist. It doesn't cover loading or
+  saving the catalog.
 - If the catalog or the marks are missing or damaged, a restart warns and reads every book, whatever
   the limit. If it's the marks, the report starts again from zero.
 - A book or folder that can't be read stops a scan or a recovery with an error. It's never left out.
