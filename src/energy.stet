@@ -3,7 +3,7 @@ import json { Json }
 import ./catalog { Book, Catalog, Shelf }
 import ./changes { Change }
 import ./marks { Marks, is_marked }
-import ./places { Place }
+import ./places { Folder, Place }
 
 // These ranges are far beyond any battery, and keep a library's totals within an Int.
 pub type Price = Int where 0 <= it <= 1_000_000_000
@@ -26,8 +26,22 @@ pub Costs is Json { is_saved = true }
 
 // What the limit is a limit on.
 pub spec fn recheck_energy(costs: Costs, marks: Marks, catalog: Catalog) -> Int {
-  catalog.shelves.entry_list()
-    .sum(entry => if is_marked(marks, entry.key) { shelf_energy(costs, entry.value) } else { 0 })
+  catalog.shelves.entry_list().sum(entry => folder_energy(costs, marks, entry.key, entry.value))
+}
+
+pub spec fn folder_energy(costs: Costs, marks: Marks, folder: Folder, shelf: Shelf) -> Int {
+  claim result >= 0
+
+  if is_marked(marks, folder) { return shelf_energy(costs, shelf) }
+  names = marks.books.get(folder) else return 0
+  costs.scan_folder + named_energy(costs, names, shelf)
+}
+
+pub spec fn named_energy(costs: Costs, names: Set<Text>, shelf: Shelf) -> Int {
+  claim result >= 0
+
+  shelf.entry_list()
+    .sum(entry => if names.has(entry.key) { book_energy(costs, entry.value) } else { 0 })
 }
 
 pub spec fn shelf_energy(costs: Costs, shelf: Shelf) -> Int {
@@ -67,13 +81,29 @@ pub fn Costs.of_shelf(self, shelf: Shelf) -> Int {
   total
 }
 
-// What a restart would spend on the marked folders.
+// What it costs to list a folder, and read just the books that have these names.
+fn Costs.of_named(self, names: Set<Text>, shelf: Shelf) -> Int {
+  claim result == @scan_folder + named_energy(self, names, shelf)
+
+  var total: Int = @scan_folder
+  for name in names {
+    if shelf.get(name) is some(book) { total += @of_book(book) }
+  }
+
+  total
+}
+
+// What a restart would spend on the marked folders and books.
 pub fn Costs.of_recheck(self, marks: Marks, catalog: Catalog) -> Int {
   claim result == recheck_energy(self, marks, catalog)
 
   var total = 0
   for folder, shelf in catalog.shelves {
-    if marks.covers(folder) { total += @of_shelf(shelf) }
+    if marks.covers(folder) {
+      total += @of_shelf(shelf)
+    } else if marks.books.get(folder) is some(names) {
+      total += @of_named(names, shelf)
+    }
   }
 
   total

@@ -1310,3 +1310,53 @@ test "however many saves fail, the rules hold, and a removal is done if it can b
     expect_exact_recovery()
   })
 }
+
+// The costs of the owner's cases for book marks. Rechecking a book costs 110, and a folder 5.
+const docs_costs = Costs {
+  write_marks: 100,
+  save_catalog: 1000,
+  save_entry: 10,
+  scan_folder: 5,
+  scan_book: 100,
+  scan_kib: 10,
+  recheck_limit: 400,
+  power_loss_percent: 10,
+}
+
+// Their library, which has the books a to f in one folder.
+fn with_docs(costs: Costs, scene: fn()) {
+  scenarios.run(main_with_outages, autostart: false, () => {
+    for name in "abcdef".chars { write_file("lib/docs/{name}", "book {name}\n") }
+    write_file("inbox/n", "new\n")
+    write_file("inbox/big", "x".repeat(1199) + "\n")
+    write_file("costs.json", json.encode(costs))
+    expect shelves("init --costs costs.json") == "scanned 6 books in 2 folders\n"
+    scene()
+  })
+}
+
+test "marks from before there were book marks still open, with their report" with scenarios {
+  with_docs(docs_costs, () => {
+    // The program wrote these files as it was then.
+    (file, marks, total, recovery) = each(
+      (
+        "825fe1f0f282f2b871f96060859605d2471fa99ccc5fe182a7e245e4000082a7e245e4192e040182a7e245e4"
+          + "1938040182a7e245e4000082a7e245e418c80214642ebd",
+        "",
+        "0.001270",
+        "nothing to recheck\n",
+      ),
+      (
+        "825fe1f0f282f2b871f9606160859605d2471fa99ccc5fe182a7e245e4000082a7e245e4192e040182a7e245"
+          + "e4198a0c0382a7e245e4000082a7e245e419900104d21eb0ae",
+        "tree ./\n",
+        "0.001470",
+        "rechecked 6 books in 2 folders\n",
+      ),
+    )
+
+    write_file("lib/.shelves/marks", codec.from_hex(file) else panic("it's hex"))
+    expect shelves("marks") == marks and shelves("report").contains(" {total}\n")
+    expect shelves("recover") == recovery
+  })
+}

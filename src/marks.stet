@@ -1,21 +1,38 @@
-// Marks say which folders may differ from the saved catalog.
-import ./places { Folder }
+// Marks say which folders and books may differ from the saved catalog.
+import ./places { Folder, Place }
 
-// A mark in `shelves` covers one folder's own books. One in `trees` is wide: it covers that folder
-// and every folder below it.
-pub data Marks { shelves: Set<Folder> = Set(), trees: Set<Folder> = Set() }
+pub data Marks {
+  shelves: Set<Folder> = Set(),           // Each covers a folder, and the books directly in it.
+  trees: Set<Folder> = Set(),             // Each is wide: it covers every folder below it too.
+  books: Map<Folder, Set<Text>> = Map(),  // Each covers one name, whether or not a book is there.
+}
 
-pub fn Marks.count(self) -> Int { @shelves.size + @trees.size }
+// All of one folder's book marks count as one.
+pub fn Marks.count(self) -> Int { @shelves.size + @trees.size + @books.size }
 
-// What `covers` means.
+// What `covers` means: the folder is marked, with all of its books.
 pub spec fn is_marked(marks: Marks, folder: Folder) -> Bool {
   marks.shelves.has(folder) or any tree in marks.trees { folder.starts_with(tree) }
 }
 
-// No mark is under a wide one. The limit counts each folder once, while a restart reads it once for
-// each mark that covers it, so the two agree only for marks like these.
+pub spec fn has_book_mark(marks: Marks, place: Place) -> Bool {
+  marks.books.get(place.folder) is some(names) and names.has(place.name)
+}
+
+// What `covers_book` means.
+pub spec fn is_book_marked(marks: Marks, place: Place) -> Bool {
+  is_marked(marks, place.folder) or has_book_mark(marks, place)
+}
+
+// Whether a restart lists the folder, for all of its books or for some.
+pub spec fn is_listed(marks: Marks, folder: Folder) -> Bool {
+  is_marked(marks, folder) or marks.books.has(folder)
+}
+
+// No mark is under a wider one. The limit counts each folder once, while a restart may read it once
+// for each mark that covers it, so the two agree only for marks like these.
 pub spec fn are_apart(marks: Marks) -> Bool {
-  every tree in marks.trees {
+  (every folder, _ in marks.books { not is_marked(marks, folder) }) and every tree in marks.trees {
     (every shelf in marks.shelves { not shelf.starts_with(tree) })
       and (every other in marks.trees { other == tree or not other.starts_with(tree) })
   }
@@ -26,6 +43,12 @@ pub proof fn no_folder_is_under_two_marks(marks: Marks, folder: Folder, tree: Fo
 
   claim not marks.shelves.has(folder)
   claim every other in marks.trees { other == tree or not folder.starts_with(other) }
+}
+
+pub proof fn no_book_is_under_two_marks(marks: Marks, place: Place) {
+  require are_apart(marks), has_book_mark(marks, place)
+
+  claim not is_marked(marks, place.folder)
 }
 
 pub fn Marks.covers(self, folder: Folder) -> Bool {
@@ -41,15 +64,22 @@ pub fn Marks.covers(self, folder: Folder) -> Bool {
   @shelves.has(folder)
 }
 
+pub fn Marks.covers_book(self, place: Place) -> Bool {
+  claim result == is_book_marked(self, place)
+
+  @covers(place.folder) or (@books.get(place.folder) is some(names) and names.has(place.name))
+}
+
 pub fn Marks.overlap(self) -> Bool {
   claim result or are_apart(self)
 
   wide = Marks { trees: @trees }
   @shelves.any(shelf => wide.covers(shelf))
     or @trees.any(tree => not tree.is_empty() and wide.covers(tree[..tree.size - 1]))
+    or @books.any((folder, _) => @covers(folder))
 }
 
-// Adds a mark for each of these folders that isn't covered yet.
+// Adds a shelf mark for each of these folders that isn't covered yet, in place of its book marks.
 pub fn Marks.covering(self, folders: [Folder]) -> Marks {
   claim every folder: Folder {
     is_marked(result, folder) == (is_marked(self, folder) or folders.has(folder))
@@ -60,15 +90,31 @@ pub fn Marks.covering(self, folders: [Folder]) -> Marks {
 
   var marks = copy self
   for folder in folders {
-    if not marks.covers(folder) { marks.shelves.add(folder) }
+    if marks.covers(folder) { continue }
+    marks.shelves.add(folder)
+    marks.books.swap_remove(folder)
   }
 
   marks
 }
 
-// Returns how many marks are at or below `top`.
+// Adds a book mark for each of these places that isn't covered yet.
+pub fn Marks.covering_books(take self, wanted: [Place]) -> Marks {
+  var marks = self
+  for place in wanted {
+    if not marks.covers(place.folder) {
+      marks.books.get_or_insert(place.folder, Set()).add(place.name)
+    }
+  }
+
+  marks
+}
+
+// Returns how many marks are at or below `top`, counted as `count` does.
 pub fn Marks.count_within(self, top: Folder) -> Int {
-  @shelves.count(shelf => shelf.starts_with(top)) + @trees.count(tree => tree.starts_with(top))
+  @shelves.count(shelf => shelf.starts_with(top))
+    + @trees.count(tree => tree.starts_with(top))
+    + @books.count((folder, _) => folder.starts_with(top))
 }
 
 // Replaces all the marks at or below `top` with one wide mark.
@@ -83,7 +129,11 @@ pub fn Marks.widened(self, top: Folder) -> Marks {
 
   var trees = @trees.filter(tree => not tree.starts_with(top))
   trees.add(top)
-  Marks { shelves: @shelves.filter(shelf => not shelf.starts_with(top)), trees }
+  Marks {
+    shelves: @shelves.filter(shelf => not shelf.starts_with(top)),
+    trees,
+    books: @books.filter((folder, _) => not folder.starts_with(top)),
+  }
 }
 
 // Returns a line for each mark.
@@ -91,5 +141,11 @@ pub fn Marks.listing(self) -> Text {
   var text = ""
   for tree in @trees.keys().sorted() { text.add("tree {places.label_of(tree)}\n") }
   for shelf in @shelves.keys().sorted() { text.add("shelf {places.label_of(shelf)}\n") }
+  for folder in @books.keys().sorted() {
+    for name in @books[folder].keys().sorted() {
+      text.add("book {Place { folder, name }.label()}\n")
+    }
+  }
+
   text
 }

@@ -1,7 +1,8 @@
 // Small catalogs and round costs, for tests.
 import ./catalog { Book, Catalog, Shelf }
 import ./energy { Costs }
-import ./places { Folder }
+import ./marks { Marks }
+import ./places { Folder, Place }
 
 // Rechecking a folder costs 1, and 10 for each book.
 pub const plain_costs = Costs {
@@ -19,6 +20,10 @@ pub fn book_of(size: Size) -> Book { Book { size, sha256: [0; 32] } }
 
 pub fn folder_at(path: Str) -> Folder {
   if path == "" { [] } else { path.split('/').map(name => Text(name)) }
+}
+
+pub fn book_marks(paths: [Str]) -> Marks {
+  Marks {}.covering_books(paths.map(path => Place.parse(path) catch _ { panic("it's a path") }))
 }
 
 // Takes each folder's path and its number of books, which are named 0, 1 and so on.
