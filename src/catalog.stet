@@ -2,7 +2,7 @@
 import bytes { Bytes }
 import codec
 import ./energy { Costs, arrival_energy, recheck_energy }
-import ./marks { Marks, is_marked }
+import ./marks { Marks, is_book_marked, is_listed, is_marked }
 import ./places { Folder, Place }
 
 pub data Book { size: Size, sha256: [u8; 32] }
@@ -97,61 +97,69 @@ pub fn Catalog.remove(edit self, place: Place) {
 
 // Whether two catalogs have the same folders, with the same books in each.
 pub spec fn is_same(a: Catalog, b: Catalog) -> Bool {
-  every folder: Folder { identical(a.shelves.get(folder), b.shelves.get(folder)) }
+  (every folder: Folder { a.shelves.has(folder) == b.shelves.has(folder) })
+    and every place: Place { a.book_at(place) == b.book_at(place) }
 }
 
+// Each folder that only one of them has is marked, and so is each book in which they differ.
 pub spec fn differs_only_under(marks: Marks, saved: Catalog, actual: Catalog) -> Bool {
-  every folder: Folder {
-    is_marked(marks, folder) or identical(saved.shelves.get(folder), actual.shelves.get(folder))
-  }
-}
-
-pub spec fn is_marked_part(part: Catalog, marks: Marks, whole: Catalog) -> Bool {
-  every folder: Folder {
-    if is_marked(marks, folder) {
-      identical(part.shelves.get(folder), whole.shelves.get(folder))
-    } else {
-      not part.shelves.has(folder)
+  (every folder: Folder {
+    is_marked(marks, folder) or saved.shelves.has(folder) == actual.shelves.has(folder)
+  })
+    and every place: Place {
+      is_book_marked(marks, place) or saved.book_at(place) == actual.book_at(place)
     }
-  }
 }
 
-// Replaces the marked folders with what a recheck found in them.
+// `part` has just the folders of `whole` that a restart lists, and just its marked books.
+pub spec fn is_marked_part(part: Catalog, marks: Marks, whole: Catalog) -> Bool {
+  (every folder: Folder {
+    part.shelves.has(folder) == (is_listed(marks, folder) and whole.shelves.has(folder))
+  })
+    and every place: Place {
+      part.book_at(place) == if is_book_marked(marks, place) { whole.book_at(place) } else { none }
+    }
+}
+
+// Replaces the marked folders and books with what a recheck found of them.
 pub fn Catalog.rechecked(take self, marks: Marks, found: Catalog) -> Catalog {
-  // Take any library that differs from this catalog only in marked folders. If `found` is its
-  // marked part, the result is that library's whole catalog.
+  // Take any library that differs from this catalog only under the marks. If `found` is its marked
+  // part, the result is that library's whole catalog.
   claim every actual: Catalog {
     if differs_only_under(marks, old self, actual) and is_marked_part(found, marks, actual) {
-      every folder: Folder {
-        identical(result.shelves.get(folder), actual.shelves.get(folder))
-      }
+      is_same(result, actual)
     }
   }
 
-  // If only marked folders were found, the marks still cover all that differs from this catalog.
-  claim if every folder, _ in found.shelves { is_marked(marks, folder) } {
-    differs_only_under(marks, old self, result)
+  // Whatever was found, the marks still cover all that differs from this catalog.
+  claim differs_only_under(marks, old self, result)
+
+  var catalog = self
+  catalog.replace_marked_folders(marks, found)
+  for folder, names in marks.books {
+    for name in names {
+      catalog.replace_book(Place { folder: copy folder, name }, found)
+    }
   }
 
-  var shelves = take @shelves
-  shelves.retain((folder, _) => not marks.covers(folder))
-  spec unmarked = shelves
+  catalog
+}
+
+fn Catalog.replace_marked_folders(edit self, marks: Marks, found: Catalog) {
+  @shelves.retain((folder, _) => not marks.covers(folder))
   for folder, shelf in found.shelves {
-    invariant every other: Folder {
-      identical(
-        shelves.get(other),
-        if found.shelves.has(other) and not _rest.has(other) {
-          found.shelves.get(other)
-        } else {
-          unmarked.get(other)
-        },
-      )
-    }
-
-    shelves[folder] = shelf
+    if marks.covers(folder) { @shelves[folder] = shelf }
   }
+}
 
-  Catalog { shelves }
+// A book mark doesn't cover its folder's own existence, so this makes none.
+fn Catalog.replace_book(edit self, place: Place, found: Catalog) {
+  edit shelf = @shelves.get(place.folder) else return
+  if found.book_at(place) is some(book) {
+    shelf[place.name] = book
+  } else {
+    shelf.swap_remove(place.name)
+  }
 }
 
 // Returns words such as "3 books in 2 folders".

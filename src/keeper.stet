@@ -147,7 +147,7 @@ spec fn is_newly_saved(keeper: Keeper) -> Bool {
     and (last store.write_marks(_, left, _) returned _ and left.count() == 0)
 }
 
-// Starts from the saved catalog, rechecks the marked folders, and saves unless the disk is full or
+// Starts from the saved catalog, rechecks what's marked, and saves unless the disk is full or
 // read-only.
 pub fn Keeper.restart(top: io.Folder) -> Keeper {
   // The catalog is exactly what a full scan would give, and the limit is the one that was set.
@@ -178,6 +178,7 @@ pub fn Keeper.restart(top: io.Folder) -> Keeper {
   claim never uses files except [
     library.is_folder,
     library.read_folder,
+    library.read_named,
     library.sync_folders,
     library.sync_everything,
     incoming.discard,
@@ -407,7 +408,7 @@ fn Keeper.sync(edit self) {
       :firm => {}
       :lost => library.sync_everything(@top, @catalog)
       :unsynced | :over_limit => {
-        library.sync_folders(@top, @catalog.shelves.keys().filter(folder => @marks.covers(folder)))
+        library.sync_folders(@top, @catalog.shelves.keys().filter(folder => @marks.reaches(folder)))
         store.sync(@top)
       }
     }

@@ -1,7 +1,7 @@
 // These tests run a keeper on a fake disk, where they can see each call that it makes.
 import file_details
 import system { FakeDisk }
-import ./samples { folder_at, plain_costs }
+import ./samples { book_marks, folder_at, plain_costs }
 
 // Each size is a different power of ten, so a total of bytes shows how often each book was read.
 const book_sizes: [(Str, Size)] = [
@@ -61,6 +61,22 @@ test "a restart reads each marked folder and book once, and no others" {
   for tree in trees { marks = marks.widened(folder_at(tree)) }
   store.write_marks(top, marks, Ledger {})
 
+  (folders_before, bytes_before) = (folders_listed(), book_bytes_read())
+  keeper = Keeper.restart(top)
+  expect (folders_listed() - folders_before, book_bytes_read() - bytes_before) == (folders, bytes)
+  expect keeper.catalog == library.scan(top)
+}
+
+test "a restart lists a folder with book marks once, and reads just those books" {
+  top = set_up(plain_costs)
+  top.save("Fiction/Austen/new", new_book)
+  (paths, folders, bytes): (List<Str>, Int, Int) = each(
+    (["Fiction/Austen/new"], 1, 20_000),
+    (["Fiction/Austen/new", "Fiction/Austen/emma", "guide"], 2, 20_101),
+    (["Fiction/Austen/new", "Fiction/Austen/Early", "Fiction/gone", "Never/made"], 2, 20_000),
+  )
+
+  store.write_marks(top, book_marks(paths), Ledger {})
   (folders_before, bytes_before) = (folders_listed(), book_bytes_read())
   keeper = Keeper.restart(top)
   expect (folders_listed() - folders_before, book_bytes_read() - bytes_before) == (folders, bytes)

@@ -45,11 +45,11 @@ pub fn scan(top: io.Folder) -> Catalog {
   found
 }
 
-// Reads the books in the marked folders, and no others. A mark is saved before its folder is made,
-// so the folder may not be there.
+// Reads the marked books, and no others. A mark is saved before its folder is made, so the folder
+// may not be there.
 pub fn scan_marked(top: io.Folder, marks: Marks) -> Catalog {
   // It looks at no folder that isn't marked.
-  claim never uses files except [is_folder, read_folder]
+  claim never uses files except [is_folder, read_folder, read_named]
   claim before is_folder(_, folder) { is_marked(marks, folder) }
   claim before read_folder(_, folder) { is_marked(marks, folder) }
 
@@ -86,6 +86,12 @@ pub fn scan_marked(top: io.Folder, marks: Marks) -> Catalog {
     }
 
     if is_folder(top, folder) { found.shelves[folder] = read_folder(top, folder).0 }
+  }
+
+  for folder, names in marks.books {
+    if not marks.covers(folder) and is_folder(top, folder) {
+      found.shelves[folder] = read_named(top, folder, names)
+    }
   }
 
   found
@@ -132,6 +138,8 @@ fn move_file(top: io.Folder, file: Str, to: Place) {
 pub fn sync_folders(top: io.Folder, folders: [Folder]) {
   var paths = Set<Text>()
   for folder in folders {
+    // The catalog keeps a folder that has book marks, even if another program has removed it.
+    if not is_folder(top, folder) { continue }
     paths.add(places.path_of(folder))
     if not folder.is_empty() { paths.add(places.path_of(folder[..folder.size - 1])) }
   }
@@ -230,11 +238,28 @@ fn read_folder(top: io.Folder, folder: Folder) -> (Shelf, List<Text>) {
     kind = top.stat(path)?.kind
     if kind is some(:folder) { subfolders.push(name) }
     if kind is some(:file) {
-      shelf[name] = read_book(top.open(path), _ => {})
+      shelf[name] = open_book(top, Place { folder: copy folder, name })
     }
   }
 
   (shelf, subfolders)
+}
+
+// Returns those of a folder's books that have these names. It goes by the folder's listing, since a
+// disk that ignores case would also open a book by a spelling that isn't its own.
+fn read_named(top: io.Folder, folder: Folder, names: Set<Text>) -> Shelf {
+  var shelf: Shelf = Map()
+  for name in top.list_names(places.path_of(folder)) {
+    if not names.has(name) { continue }
+    place = Place { folder: copy folder, name }
+    if top.stat(place.path())?.kind is some(:file) { shelf[name] = open_book(top, place) }
+  }
+
+  shelf
+}
+
+fn open_book(top: io.Folder, place: Place) -> Book {
+  read_book(top.open(place.path()), _ => {})
 }
 
 // Reads a book once, and passes each piece of it to `also`.

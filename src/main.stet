@@ -42,7 +42,7 @@ data Options { library: cli.File, command: Command }
 type Command =
   | init(Init)  // set the energy costs, and make the catalog by reading every book
   | keep(Keep)  // add, move and remove books, by a request on each line of standard input
-  | recover     // recheck the marked folders, save the catalog and clear the marks
+  | recover     // recheck what's marked, save the catalog and clear the marks
   | marks       // print the marks that are on the disk
   | report      // compare the estimated energy spent on marks, saves and recovery
   | list        // print the catalog

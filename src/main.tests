@@ -16,7 +16,7 @@ import ./ledger { Ledger }
 import ./marks { Marks }
 import ./outages { FailingDisk, Outage, OutagePlan, Outages }
 import ./places { Folder, Place }
-import ./samples { plain_costs }
+import ./samples { book_marks, plain_costs }
 
 const starting_files: [(Str, [u8])] = [
   ("inbox/new.epub", "a new book"),
@@ -1358,5 +1358,44 @@ test "marks from before there were book marks still open, with their report" wit
     write_file("lib/.shelves/marks", codec.from_hex(file) else panic("it's hex"))
     expect shelves("marks") == marks and shelves("report").contains(" {total}\n")
     expect shelves("recover") == recovery
+  })
+}
+
+test "a restart rechecks the marked books, and takes the others from the catalog" with scenarios {
+  with_docs(docs_costs, () => {
+    leave_marks(book_marks(["docs/a", "docs/b", "docs/c", "docs/n"]))
+    remove_file("lib/docs/a")
+    write_file("lib/docs/b", "BOOK B\n")
+    write_file("lib/docs/n", "new\n")
+    remove_file("lib/docs/c")
+    main_host().run_function(() => file_details.make_symlink("d", "lib/docs/c"))
+    expected = shelves("scan")
+
+    // These are another program's doing.
+    remove_file("lib/docs/d")
+    write_file("lib/docs/z", "unmarked")
+    main_host().edit_disk(disk => disk.denied = ["lib/docs/e", "lib/docs/z"])
+
+    expect shelves("recover") == "rechecked 2 books in 1 folder\n"
+    expect shelves("marks") == "" and shelves("list") == expected
+  })
+}
+
+test "a restart goes on if another program has removed a folder with book marks" with scenarios {
+  with_docs(docs_costs, () => {
+    leave_marks(book_marks(["docs/a"]))
+    remove_file("lib/docs/a")
+    expected = shelves("scan")
+    main_host().run_function(() => io.remove_tree("lib/docs"))
+    expect shelves("recover") == "rechecked 0 books in 0 folders\n" and shelves("list") == expected
+  })
+}
+
+test "a restart saves nothing under a book mark that a power cut can take away" with scenarios {
+  with_docs(docs_costs, () => {
+    // As if a keeper was killed just before its sync.
+    leave_marks(book_marks(["docs/a"]))
+    main_host().run_function(() => io.remove("lib/docs/a", durable: false))
+    expect_exact_recovery()
   })
 }

@@ -24,7 +24,7 @@ pub spec fn is_book_marked(marks: Marks, place: Place) -> Bool {
   is_marked(marks, place.folder) or has_book_mark(marks, place)
 }
 
-// Whether a restart lists the folder, for all of its books or for some.
+// What `reaches` means: a restart lists the folder, for all of its books or for some.
 pub spec fn is_listed(marks: Marks, folder: Folder) -> Bool {
   is_marked(marks, folder) or marks.books.has(folder)
 }
@@ -68,6 +68,12 @@ pub fn Marks.covers_book(self, place: Place) -> Bool {
   claim result == is_book_marked(self, place)
 
   @covers(place.folder) or (@books.get(place.folder) is some(names) and names.has(place.name))
+}
+
+pub fn Marks.reaches(self, folder: Folder) -> Bool {
+  claim result == is_listed(self, folder)
+
+  @covers(folder) or @books.has(folder)
 }
 
 pub fn Marks.overlap(self) -> Bool {
