@@ -1,7 +1,7 @@
 // The changes that the keeper makes, and what they do to the catalog.
-import ./catalog { Book, Catalog, is_reached }
+import ./catalog { Book, Catalog }
 import ./energy { Costs, growth_energy, recheck_energy }
-import ./marks { Marks }
+import ./marks { Marks, is_book_marked, is_marked }
 import ./places { Folder, Place }
 
 pub type Change =
@@ -9,23 +9,62 @@ pub type Change =
   | move(book: Book, from: Place, to: Place)
   | remove(from: Place)
 
-// Whether the change alters or creates this folder.
-pub spec fn affects(change: Change, catalog: Catalog, folder: Folder) -> Bool {
+// Whether the change creates this folder.
+pub spec fn makes(change: Change, catalog: Catalog, folder: Folder) -> Bool {
+  change is :add(_, to) | :move(_, _, to)
+    and to.folder.starts_with(folder)
+    and not catalog.shelves.has(folder)
+}
+
+// Whether the change fills or empties this place.
+pub spec fn touches(change: Change, place: Place) -> Bool {
   match change {
-    :add(_, to) => is_reached(catalog, to, folder)
-    :move(_, from, to) => folder == from.folder or is_reached(catalog, to, folder)
-    :remove(from) => folder == from.folder
+    :add(_, to) => place == to
+    :move(_, from, to) => place == from or place == to
+    :remove(from) => place == from
   }
 }
 
-pub fn Change.affected_folders(self, catalog: Catalog) -> List<Folder> {
-  claim every folder: Folder { result.has(folder) == affects(self, catalog, folder) }
+// Each folder that the change makes is under these marks, and so is each place that it touches.
+pub spec fn is_covered(change: Change, catalog: Catalog, marks: Marks) -> Bool {
+  (every folder: Folder {
+    if makes(change, catalog, folder) { is_marked(marks, folder) }
+  })
+    and every place: Place {
+      if touches(change, place) { is_book_marked(marks, place) }
+    }
+}
+
+// Returns the folders that the change makes, outermost first.
+pub fn Change.new_folders(self, catalog: Catalog) -> List<Folder> {
+  claim every folder: Folder { result.has(folder) == makes(self, catalog, folder) }
 
   match self {
-    :add(_, to) => catalog.missing_folders(to.folder) + [to.folder]
-    :move(_, from, to) => catalog.missing_folders(to.folder) + [to.folder, from.folder]
-    :remove(from) => [from.folder]
+    :add(_, to) | :move(_, _, to) => catalog.missing_folders(to.folder)
+    :remove(_) => []
   }
+}
+
+// Returns the places that the change fills or empties, with its destination first.
+pub fn Change.places(self) -> List<Place> {
+  claim every place: Place { result.has(place) == touches(self, place) }
+
+  match self {
+    :add(_, to) => [to]
+    :move(_, from, to) => [to, from]
+    :remove(from) => [from]
+  }
+}
+
+// Returns `marks`, with the narrowest that the change needs besides.
+pub fn Change.added_to(self, marks: Marks, catalog: Catalog) -> Marks {
+  marks.covering(@new_folders(catalog)).covering_books(@places())
+}
+
+// Returns the folders in which the change needs a mark besides these.
+pub fn Change.unmarked_folders(self, marks: Marks, catalog: Catalog) -> List<Folder> {
+  @new_folders(catalog).filter(folder => not marks.covers(folder))
+    + @places().filter(place => not marks.covers_book(place)).map(place => place.folder)
 }
 
 // What's at `place` once the change has been made.
@@ -50,12 +89,6 @@ pub fn Change.apply(self, edit catalog: Catalog) {
         or (self is :add(_, to) | :move(_, _, to) and to.folder.starts_with(folder)))
   }
 
-  // No other folder changes, so marks on the affected ones are enough.
-  claim every folder: Folder {
-    affects(self, old catalog, folder)
-      or identical(catalog.shelves.get(folder), (old catalog).shelves.get(folder))
-  }
-
   // A recheck grows by no more than the room that was left for this change.
   claim every costs: Costs, marks: Marks {
     recheck_energy(costs, marks, catalog)
@@ -72,15 +105,14 @@ pub fn Change.apply(self, edit catalog: Catalog) {
   }
 }
 
-test "a move into a new folder affects each folder that it creates" {
+test "a move needs a mark for each folder that it creates, and for the name that it empties" {
   var catalog = Catalog { shelves: Map.of_pairs([([], Map()), (["a"], Map())]) }
   book = Book { size: 1, sha256: [0; 32] }
   from = Place { folder: [], name: "x" }
   Change.add(book, from).apply(edit catalog)
 
   move = Change.move(book, from, Place { folder: ["a", "b", "c"], name: "y" })
-  expect move.affected_folders(catalog).map(folder => places.path_of(folder)).sorted()
-    == ["", "a/b", "a/b/c", "a/b/c"]
+  expect move.added_to(Marks {}, catalog).listing() == "shelf a/b/\nshelf a/b/c/\nbook x\n"
 
   move.apply(edit catalog)
   expect catalog.summary() == "1 book in 4 folders" and catalog.book_at(from) is none

@@ -1,12 +1,12 @@
 // Keeps the catalog in step with the library.
 import io
 import ./catalog { Book, Catalog, differs_only_under, is_same }
-import ./changes { Change, affects, book_after }
+import ./changes { Change, book_after, is_covered }
 import ./energy { Costs, growth_energy, recheck_energy }
 import ./incoming
 import ./ledger { Ledger }
 import ./library
-import ./marks { Marks, are_apart, is_marked }
+import ./marks { Marks, are_apart, is_marked, is_within }
 import ./places { Folder, Place }
 import ./policy
 import ./store
@@ -80,13 +80,13 @@ pub type Keeper {
   pub readonly recovery: Recovery,
   pub readonly why_unsaved: Unwritable? = none,  // If the restart couldn't save.
 }
-  // Any folder that differs from the saved catalog is marked.
+  // Any folder or book that differs from the saved catalog is marked.
   claim @standing is :lost or differs_only_under(@marks, @saved, @catalog)
 
   // Rechecking the marks costs no more than the limit.
   claim @standing.needs_save() or recheck_energy(@costs, @marks, @catalog) <= @costs.recheck_limit
 
-  // No folder would be rechecked twice.
+  // Nothing would be rechecked twice.
   claim @standing.needs_save() or are_apart(@marks)
 
   // `marks` and `saved` are what's on the disk, so neither changes without a write.
@@ -430,23 +430,20 @@ fn Keeper.make(edit self, change: Change) {
       }
   }
 
-  // By the time that the change begins, marks on the disk cover each folder that it affects.
+  // By the time that the change begins, marks on the disk cover each folder and book that it
+  // affects.
   claim before library.carry_out(_, begun) {
-    every marks: Marks, folder: Folder {
-      if are_marks_on_disk(marks, old @marks) and affects(begun, old @catalog, folder) {
-        is_marked(marks, folder)
-      }
+    every marks: Marks {
+      if are_marks_on_disk(marks, old @marks) { is_covered(begun, old @catalog, marks) }
     }
   }
 
   claim before library.carry_out(_, _) { store.write_marks never failed _ }
 
-  // No folder loses its mark unless the catalog has just been saved.
+  // No folder or book loses its mark unless the catalog has just been saved.
   claim before store.write_marks(_, marks, _) {
     (last store.write_catalog(_, written) returned _ and identical(written, old @catalog))
-      or every folder: Folder {
-        if is_marked(old @marks, folder) { is_marked(marks, folder) }
-      }
+      or is_within(old @marks, marks)
   }
 
   plan = policy.plan(@costs, @catalog, @marks, change)
@@ -487,10 +484,7 @@ fn Keeper.save_then_mark(edit self, marks: Marks, change: Change) {
 fn Keeper.carry_out(edit self, change: Change) {
   // However far the change gets, it's under marks that were written first, and within the limit.
   proved require @standing is :firm
-  proved require every folder: Folder {
-    if affects(change, @catalog, folder) { is_marked(@marks, folder) }
-  }
-
+  proved require is_covered(change, @catalog, @marks)
   proved require recheck_energy(@costs, @marks, @catalog) + growth_energy(@costs, @catalog, change)
     <= @costs.recheck_limit
 

@@ -9,7 +9,7 @@ import ./library
 import ./session
 import ./store
 
-// Books are changed only by the functions whose claims say that their folders are marked first.
+// Books are changed only by the functions whose claims say that they're marked first.
 claim never uses library.carry_out except [keeper.Keeper.carry_out]
 claim never uses keeper.Keeper.carry_out except [keeper.Keeper.make]
 

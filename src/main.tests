@@ -315,7 +315,7 @@ fn expect_refusal(request: Str, reason: Str) {
 }
 
 test "a refused request changes nothing" with scenarios {
-  with_library(Costs { ..plain_costs, recheck_limit: 40 }, () => {
+  with_library(Costs { ..plain_costs, recheck_limit: 21 }, () => {
     expect_refusal("remove Poetry", "there's no book at Poetry")
     expect_refusal("move guide.txt Poetry/odes.epub", "the name Poetry/odes.epub is taken")
     expect_refusal("move guide.txt guide.txt", "the name guide.txt is taken")
@@ -331,7 +331,7 @@ test "a refused request changes nothing" with scenarios {
     )
     expect_refusal(
       "move guide.txt Fiction/Austen/guide.txt",
-      "this change needs a recheck_limit of at least 42, and it's set to 40",
+      "this change needs a recheck_limit of at least 22, and it's set to 21",
     )
 
     write_file("lib/guide.txt", "a longer guide")
@@ -415,7 +415,7 @@ test "a book is copied in, and its folders are made" with scenarios {
 }
 
 test "a book that can't be added leaves nothing behind" with scenarios {
-  with_library(Costs { ..plain_costs, recheck_limit: 30 }, () => {
+  with_library(Costs { ..plain_costs, recheck_limit: 10 }, () => {
     expect_refusal("add new.epub guide.txt", "the name guide.txt is taken")
     expect_refusal(
       "add old.epub a",
@@ -428,7 +428,7 @@ test "a book that can't be added leaves nothing behind" with scenarios {
     )
     expect_refusal(
       "add new.epub Fiction/Austen/a",
-      "this change needs a recheck_limit of at least 31, and it's set to 30",
+      "this change needs a recheck_limit of at least 11, and it's set to 10",
     )
     expect run_command("lib keep", input: "add new.epub a\n").stdout
       == "refused: to add books, start the keeper with --inbox\n"
@@ -449,22 +449,22 @@ test "a nearly full disk takes no more books, so that some can still be removed"
 
 test "the report adds up marks, saves and recovery across restarts" with scenarios {
   with_library(Costs { ..plain_costs, write_marks: 2, save_entry: 1 }, () => {
-    // The second of these needs no mark, and the keeper's end saves 8 folders and books.
+    // Each of these needs a mark, and the keeper's end saves 8 folders and books.
     requests = "remove Fiction/Austen/emma.epub\nremove Fiction/Austen/persuasion.epub\n"
     expect run_command(keep, input: requests).exit_code == 0
 
-    // This one is cut off, so its folder of 2 books is rechecked, and 9 entries are saved.
+    // This one is cut off, so it's rechecked by itself, and 9 entries are saved.
     _ = start_keeper(["add new.epub Poetry/new.epub"])
     power_loss()
-    expect shelves("recover") == "rechecked 2 books in 1 folder\n"
+    expect shelves("recover") == "rechecked 1 book in 1 folder\n"
     _ = shelves("rescan")
 
     expect shelves("report") == """
       estimated energy                       times    joules  share
-      marks                                      4  0.000008   3.3%
-      saves                                      2  0.000217  88.2%
-      recovery                                   1  0.000021   8.5%
-      total                                         0.000246
+      marks                                      5  0.000010   4.2%
+      saves                                      2  0.000217  91.2%
+      recovery                                   1  0.000011   4.6%
+      total                                         0.000238
 
       for comparison
       a full scan and save at each recovery      1  0.000154
@@ -502,18 +502,23 @@ fn reading_cost(costs: Costs, size: Int) -> Int {
   costs.scan_book + (size + 1023) / 1024 * costs.scan_kib
 }
 
-// These two stand in for the code's own `covers` and its costs.
+// These stand in for the code's own `covers`, `covers_book` and costs.
 fn is_under(marks: Marks, folder: Folder) -> Bool {
   path = "/{folder.join("/")}/"
   marks.shelves.has(folder)
     or marks.trees.any(tree => tree.is_empty() or path.starts_with("/{tree.join("/")}/"))
 }
 
+fn is_book_under(marks: Marks, folder: Folder, name: Str) -> Bool {
+  is_under(marks, folder) or marks.books.get(folder)?.has(name) == true
+}
+
 fn recheck_cost(costs: Costs, marks: Marks, actual: Catalog) -> Int {
   var total = 0
   for folder, shelf in actual.shelves {
-    if is_under(marks, folder) {
-      total += costs.scan_folder + shelf.values().sum(book => reading_cost(costs, book.size))
+    if is_under(marks, folder) or marks.books.has(folder) { total += costs.scan_folder }
+    for name, book in shelf {
+      if is_book_under(marks, folder, name) { total += reading_cost(costs, book.size) }
     }
   }
 
@@ -535,9 +540,15 @@ fn state_of_disk() -> (Catalog, Marks, Catalog) {
 fn expect_marks_suffice(costs: Costs) {
   (saved, marks, actual) = state_of_disk()
   for folder in Set.of(saved.shelves.keys() + actual.shelves.keys()) {
-    expect is_under(marks, folder) or saved.shelves.get(folder) == actual.shelves.get(folder)
+    if is_under(marks, folder) { continue }
+    expect saved.shelves.has(folder) and actual.shelves.has(folder)
+    (before, now) = (saved.shelves[folder], actual.shelves[folder])
+    for name in before.keys() + now.keys() {
+      expect is_book_under(marks, folder, name) or before.get(name) == now.get(name)
+    }
   }
 
+  expect not marks.books.any((folder, _) => is_under(marks, folder))
   expect recheck_cost(costs, marks, actual) <= costs.recheck_limit
 }
 
@@ -605,7 +616,7 @@ test "the errands go through a narrow mark, a wide one and a save" with scenario
       (1, "shelf Fiction/Austen/\n"),
       (2, "tree Fiction/\n"),
       (3, "tree Fiction/\n"),
-      (4, "shelf Old/\nshelf Old/Greek/\nshelf Poetry/\n"),
+      (4, "tree Old/\nshelf Poetry/\n"),
     )
 
     _ = start_keeper(Errand.all[..count].map(errand => errand.request))
@@ -1121,8 +1132,7 @@ test "with room for a mark but not a save, a book can be removed from any folder
     set_free_bytes(150)
     _ = start_keeper(["remove B/b.epub"])
     power_loss()
-    expect shelves("marks")
-      == if costs.power_loss_percent == 5 { "tree ./\n" } else { "shelf A/\nshelf B/\n" }
+    expect shelves("marks") == "tree ./\n"
     expect_marks_suffice(costs)
 
     books = shelves("scan")
@@ -1237,7 +1247,7 @@ test "at whichever write the disk fills, the next removal is under a durable mar
 
     book = Place.parse(each("Fiction/Austen/persuasion.epub", "Poetry/odes.epub"))
     (_, marks, actual) = state_of_disk()
-    can_go = is_under(marks, book.folder) and actual.book_at(book) is not none
+    can_go = is_book_under(marks, book.folder, book.name) and actual.book_at(book) is not none
     expect ask(process, "remove {book.path()}").starts_with(if can_go { "ok" } else { "refused: " })
     expect_marks_suffice(tight_costs)
     power_loss()
@@ -1258,13 +1268,13 @@ fn Room.too_large(self) -> List<Text> {
   }
 }
 
-// Whether README.md lets a book be removed from this folder now.
-fn Room.allows_removal(self, costs: Costs, folder: Folder) -> Bool {
+// Whether README.md lets this book be removed now.
+fn Room.allows_removal(self, costs: Costs, book: Place) -> Bool {
   (_, marks, actual) = state_of_disk()
   var needed = if self is :everything { Marks {} } else { copy marks }
-  needed.shelves.add(folder)
+  needed.books.get_or_insert(book.folder, Set()).add(book.name)
   recheck_cost(costs, needed, actual) <= costs.recheck_limit
-    and (self is not :nothing or is_under(marks, folder))
+    and (self is not :nothing or is_book_under(marks, book.folder, book.name))
 }
 
 type StepsWithRoom = List<(Room, Step)> where it.size <= 12
@@ -1291,7 +1301,7 @@ test "however many saves fail, the rules hold, and a removal is done if it can b
       var changed = copy books
       is_sensible = step.apply(edit changed)
       is_due: Bool? = match step {
-        :remove(spot) => is_sensible and room.allows_removal(costs, Place.parse(spot.path).folder)
+        :remove(spot) => is_sensible and room.allows_removal(costs, Place.parse(spot.path))
         :save | :lose_power if room is :everything => true
         else => if is_sensible { none } else { false }
       }

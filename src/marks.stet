@@ -29,6 +29,16 @@ pub spec fn is_listed(marks: Marks, folder: Folder) -> Bool {
   is_marked(marks, folder) or marks.books.has(folder)
 }
 
+// Whatever's under `narrow` is under `wide`.
+pub spec fn is_within(narrow: Marks, wide: Marks) -> Bool {
+  (every folder: Folder {
+    if is_marked(narrow, folder) { is_marked(wide, folder) }
+  })
+    and every place: Place {
+      if is_book_marked(narrow, place) { is_book_marked(wide, place) }
+    }
+}
+
 // No mark is under a wider one. The limit counts each folder once, while a restart may read it once
 // for each mark that covers it, so the two agree only for marks like these.
 pub spec fn are_apart(marks: Marks) -> Bool {

@@ -1,8 +1,8 @@
 // Decides what to write before a change, so as to spend little energy and stay within the limit.
 import ./catalog { Catalog }
-import ./changes { Change, affects }
+import ./changes { Change, is_covered }
 import ./energy { Costs, growth_energy, recheck_energy }
-import ./marks { Marks, are_apart, is_marked }
+import ./marks { Marks, are_apart, is_marked, is_within }
 import ./places { Folder }
 
 pub type Plan =
@@ -10,7 +10,7 @@ pub type Plan =
   | mark(Marks)            // Write these, which also cover all that the old ones did.
   | save_then_mark(Marks)  // Save the catalog, and start again with only these.
 
-// The change's own folders would cost more to recheck than the limit allows.
+// The change's own marks would cost more to recheck than the limit allows.
 pub data OverLimit { needed: Int, limit: Int }
 
 pub OverLimit is Shown {
@@ -28,21 +28,13 @@ pub spec fn marks_after(plan: Plan, marks: Marks) -> Marks {
 }
 
 pub fn plan(costs: Costs, catalog: Catalog, marks: Marks, change: Change) -> Plan {
-  // Each folder that the change affects is marked.
-  claim if succeeds {
-    every folder: Folder {
-      if affects(change, catalog, folder) { is_marked(marks_after(result, marks), folder) }
-    }
-  }
+  // Each folder that the change makes is marked, and each name that it fills or empties.
+  claim if succeeds { is_covered(change, catalog, marks_after(result, marks)) }
 
-  // No folder loses its mark without a save.
-  claim if succeeds and result is :mark(written) {
-    every folder: Folder {
-      if is_marked(marks, folder) { is_marked(written, folder) }
-    }
-  }
+  // No folder or book loses its mark without a save.
+  claim if succeeds and result is :mark(written) { is_within(marks, written) }
 
-  // No folder gets a second mark.
+  // Nothing gets a second mark.
   claim if succeeds and are_apart(marks) { are_apart(marks_after(result, marks)) }
 
   // The marks are within the limit, with room for what the change adds.
@@ -52,47 +44,58 @@ pub fn plan(costs: Costs, catalog: Catalog, marks: Marks, change: Change) -> Pla
       <= costs.recheck_limit
   }
 
-  // A change is refused only if marks on just its own folders would be over the limit.
+  // A change is refused only if just its own marks would be over the limit.
   claim if fails {
-    recheck_energy(costs, Marks {}.covering(change.affected_folders(catalog)), catalog)
+    recheck_energy(costs, change.added_to(Marks {}, catalog), catalog)
         + growth_energy(costs, catalog, change)
       > costs.recheck_limit
   }
 
-  folders = change.affected_folders(catalog)
   growth = costs.of_growth(catalog, change)
-
-  kept = marks.covering(folders)
-  kept_cost = costs.of_recheck(kept, catalog) + growth
+  kept_cost = costs.of_recheck(change.added_to(marks, catalog), catalog) + growth
   fits = kept_cost <= costs.recheck_limit
-  if fits and folders.all(folder => marks.covers(folder)) { return :go_ahead }
+  if fits and change.unmarked_folders(marks, catalog).is_empty() { return :go_ahead }
 
-  fresh = Marks {}.covering(folders)
-  fresh_cost = costs.of_recheck(fresh, catalog) + growth
+  fresh_cost = costs.of_recheck(change.added_to(Marks {}, catalog), catalog) + growth
   if fresh_cost > costs.recheck_limit {
     fail OverLimit { needed: fresh_cost, limit: costs.recheck_limit }
   }
 
   if not fits or saving_pays(costs, costs.of_save(catalog), kept_cost - fresh_cost) {
-    return :save_then_mark(fresh)
+    return :save_then_mark(marks_to_write(costs, catalog, Marks {}, change))
   }
 
-  for folder in folders {
-    if marks.covers(folder) { continue }
-    if widen_above(costs, catalog, kept, folder, kept_cost - growth, growth) is some(wide) {
-      return :mark(wide)
-    }
-  }
-
-  :mark(kept)
+  :mark(marks_to_write(costs, catalog, marks, change))
 }
 
 // The marks to write in place of a save that can't be made, or none if the limit calls for the
 // save.
 pub fn marks_without_save(costs: Costs, catalog: Catalog, marks: Marks, change: Change) -> Marks? {
-  kept = marks.covering(change.affected_folders(catalog))
+  kept = change.added_to(marks, catalog)
   cost = costs.of_recheck(kept, catalog) + costs.of_growth(catalog, change)
-  if cost <= costs.recheck_limit { kept } else { none }
+  if cost <= costs.recheck_limit { marks_to_write(costs, catalog, marks, change) } else { none }
+}
+
+// Adds the marks that the change needs, and widens them where that fits and pays.
+fn marks_to_write(costs: Costs, catalog: Catalog, marks: Marks, change: Change) -> Marks {
+  growth = costs.of_growth(catalog, change)
+  var written = change.added_to(marks, catalog)
+  var recheck = costs.of_recheck(written, catalog)
+  for place in change.places() {
+    replaced = (written.books.get(place.folder) else continue).size
+    wide = written.covering([place.folder])
+    wide_recheck = costs.of_recheck(wide, catalog)
+    if wide_recheck + growth <= costs.recheck_limit
+        and widening_pays(costs, replaced, wide_recheck - recheck, costs.of_save(catalog)) {
+      (written, recheck) = (wide, wide_recheck)
+    }
+  }
+
+  for folder in change.unmarked_folders(marks, catalog) {
+    if widen_above(costs, catalog, written, folder, recheck, growth) is some(wide) { return wide }
+  }
+
+  written
 }
 
 // Finds the outermost folder, on the way down to `folder`, whose marks are worth making into one.
@@ -105,9 +108,7 @@ fn widen_above(
   growth: Int,
 ) -> Marks? {
   claim if result is some(wide) {
-    recheck_energy(costs, wide, catalog) + growth <= costs.recheck_limit and every other: Folder {
-      if is_marked(marks, other) { is_marked(wide, other) }
-    }
+    recheck_energy(costs, wide, catalog) + growth <= costs.recheck_limit and is_within(marks, wide)
   }
 
   claim if result is some(wide) and are_apart(marks) {

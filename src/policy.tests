@@ -1,5 +1,5 @@
 import ./places { Place }
-import ./samples { book_of, catalog_of, folder_at, plain_costs }
+import ./samples { book_marks, book_of, catalog_of, folder_at, plain_costs }
 
 fn place_in(path: Str) -> Place { Place { folder: folder_at(path), name: "0" } }
 
@@ -14,52 +14,111 @@ fn limited_to(recheck_limit: energy.Limit) -> Costs { Costs { ..plain_costs, rec
 // Rechecking a costs 21, b 31 and c 201.
 fn three_shelves() -> Catalog { catalog_of([("", 0), ("a", 2), ("b", 3), ("c", 20)]) }
 
-test "a folder is marked once" {
-  expect plan(plain_costs, three_shelves(), Marks {}, add_to("a")) == :mark(marks_on(["a"]))
-  expect plan(plain_costs, three_shelves(), marks_on(["a"]), add_to("a")) == :go_ahead
+// Returns what the plan writes, in a line.
+fn planned(costs: Costs, catalog: Catalog, marks: Marks, change: Change) -> Text {
+  match plan(costs, catalog, marks, change) {
+    :go_ahead => "nothing"
+    :mark(written) => written.listing().lines().join(", ")
+    :save_then_mark(written) => "save, {written.listing().lines().join(", ")}"
+  }
+}
+
+test "a book is marked once" {
+  expect planned(plain_costs, three_shelves(), Marks {}, add_to("a")) == "book a/new"
+  expect plan(
+    plain_costs,
+    three_shelves(),
+    each(book_marks(["a/new"]), marks_on(["a"])),
+    add_to("a"),
+  ) == :go_ahead
+}
+
+test "a mark on another book in its folder doesn't cover a change" {
+  expect planned(plain_costs, three_shelves(), book_marks(["c/1"]), remove_from("c"))
+    == "book c/0, book c/1"
 }
 
 test "marks may reach the limit, and are cleared before they pass it" {
-  expect plan(limited_to(52), three_shelves(), marks_on(["a"]), remove_from("b"))
-    == :mark(marks_on(["a", "b"]))
-  expect plan(limited_to(51), three_shelves(), marks_on(["a"]), remove_from("b"))
-    == :save_then_mark(marks_on(["b"]))
+  expect planned(limited_to(32), three_shelves(), marks_on(["a"]), remove_from("b"))
+    == "shelf a/, book b/0"
+  expect planned(limited_to(31), three_shelves(), marks_on(["a"]), remove_from("b"))
+    == "save, book b/0"
 }
 
 test "a new book counts toward the limit, even in a folder that's marked" {
   marks = marks_on(["a", "b"])
   expect plan(limited_to(62), three_shelves(), marks, add_to("a")) == :go_ahead
-  expect plan(limited_to(61), three_shelves(), marks, add_to("a"))
-    == :save_then_mark(marks_on(["a"]))
+  expect planned(limited_to(61), three_shelves(), marks, add_to("a")) == "save, book a/new"
 }
 
-test "a change that can't fit by itself is refused" {
-  expect plan(plain_costs, three_shelves(), Marks {}, remove_from("c")) fails OverLimit {
-    needed: 201,
-    limit: 100,
-  }
+test "a change that can't fit by itself is refused, and the other books don't count" {
+  (change, needed): (Change, energy.Limit) = each(
+    (remove_from("c"), 11),
+    (add_to("c"), 11),
+    (add_to("a/new/newer"), 12),
+    (:move(book_of(1), place_in("c"), Place.parse("c/new")), 21),
+    (:move(book_of(1), place_in("a"), Place.parse("b/new")), 22),
+  )
 
-  expect plan(limited_to(0), three_shelves(), Marks {}, add_to("a/new/newer")) fails OverLimit {
-    needed: 12,
-    limit: 0,
-  }
-
-  move = Change.move(book_of(1), place_in("a"), Place { folder: ["b"], name: "new" })
-  expect plan(limited_to(61), three_shelves(), Marks {}, move) fails OverLimit {
-    needed: 62,
-    limit: 61,
+  marks = each(Marks {}, marks_on(["c"]))
+  expect plan(limited_to(needed), three_shelves(), marks, change) succeeds
+  expect plan(limited_to(max(needed - 1, 0)), three_shelves(), marks, change) fails OverLimit {
+    needed,
+    limit: needed - 1,
   }
 }
 
 test "the catalog is saved early if that's cheaper than the likely recheck" {
   // A save costs 100, and avoids a recheck of 201.
   costs = Costs { ..limited_to(1000), power_loss_percent: 50 }
-  expect plan(costs, three_shelves(), marks_on(["c"]), remove_from("a"))
-    == :save_then_mark(marks_on(["a"]))
+  expect planned(costs, three_shelves(), marks_on(["c"]), remove_from("a")) == "save, book a/0"
 
   safer = Costs { ..costs, power_loss_percent: 49 }
-  expect plan(safer, three_shelves(), marks_on(["c"]), remove_from("a"))
-    == :mark(marks_on(["a", "c"]))
+  expect planned(safer, three_shelves(), marks_on(["c"]), remove_from("a")) == "shelf c/, book a/0"
+}
+
+test "book marks become a shelf mark once they've cost as much as it will" {
+  // b's other 20 would bring a save of 100 nearer by 20%, and with one more marked, by 10%.
+  expect planned(
+    Costs { ..plain_costs, write_marks: 20 },
+    three_shelves(),
+    Marks {},
+    remove_from("b"),
+  ) == "shelf b/"
+  expect planned(
+    Costs { ..plain_costs, write_marks: 19 },
+    three_shelves(),
+    Marks {},
+    remove_from("b"),
+  ) == "book b/0"
+  expect planned(plain_costs, three_shelves(), book_marks(["b/1"]), remove_from("b")) == "shelf b/"
+
+  // A mark counts even if its book has gone.
+  marks = book_marks(["b/x", "b/y", "b/z"])
+  expect planned(plain_costs, three_shelves(), marks, remove_from("b")) == "shelf b/"
+}
+
+test "a shelf mark has to fit with the change, and the destination has the first turn" {
+  (limit, expected): (energy.Limit, Str) = each(
+    (31, "book a/0, book b/new"),
+    (32, "shelf a/, book b/new"),
+    (51, "shelf a/, book b/new"),
+    (52, "shelf b/, book a/0"),
+    (62, "shelf a/, shelf b/"),
+  )
+
+  costs = Costs { ..limited_to(limit), write_marks: 1_000_000 }
+  move = Change.move(book_of(1), place_in("a"), Place.parse("b/new"))
+  expect planned(costs, three_shelves(), Marks {}, move) == expected
+}
+
+test "marks are widened in any write, and never cause one" {
+  costs = Costs { ..limited_to(210), write_marks: 1_000_000 }
+  expect plan(costs, three_shelves(), book_marks(["a/0"]), remove_from("a")) == :go_ahead
+  expect planned(costs, three_shelves(), marks_on(["c"]), remove_from("a")) == "save, shelf a/"
+  expect planned(costs, three_shelves(), marks_on(["c"]), add_to("x/y")) == "save, tree x/"
+  expect marks_without_save(costs, three_shelves(), marks_on(["b"]), remove_from("a"))
+    == marks_on(["a", "b"])
 }
 
 // Four authors, who each cost 11 to recheck, beside a large folder.
@@ -83,6 +142,16 @@ test "marks are widened once they've cost as much as the wide one will" {
     == :mark(wide)
   expect plan(Costs { ..plain_costs, power_loss_percent: 26 }, authors(), two, remove_from("f/c"))
     == :mark(marks_on(["f/a", "f/b", "f/c"]))
+}
+
+test "a folder's book marks count as one mark toward a tree" {
+  // Two marks don't pay for f's other 23, as above, and three would.
+  costs = Costs { ..plain_costs, write_marks: 8 }
+  marks = book_marks(["f/a/0", "f/a/x", "f/a/y"])
+  expect planned(costs, authors(), marks, remove_from("f/b"))
+    == "shelf f/b/, book f/a/0, book f/a/x, book f/a/y"
+  expect planned(Costs { ..costs, write_marks: 12 }, authors(), marks, remove_from("f/b"))
+    == "tree f/"
 }
 
 test "however dear marks are, they're only widened as far as the limit allows" {
