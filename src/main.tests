@@ -1338,7 +1338,7 @@ fn with_docs(costs: Costs, scene: fn()) {
   scenarios.run(main_with_outages, autostart: false, () => {
     for name in "abcdef".chars { write_file("lib/docs/{name}", "book {name}\n") }
     write_file("inbox/n", "new\n")
-    write_file("inbox/big", "x".repeat(1199) + "\n")
+    write_file("inbox/big", "x".repeat(1024) + "\n")
     write_file("costs.json", json.encode(costs))
     expect shelves("init --costs costs.json") == "scanned 6 books in 2 folders\n"
     scene()
@@ -1407,5 +1407,109 @@ test "a restart saves nothing under a book mark that a power cut can take away" 
     leave_marks(book_marks(["docs/a"]))
     main_host().run_function(() => io.remove("lib/docs/a", durable: false))
     expect_exact_recovery()
+  })
+}
+
+// Returns the listing of a library that has docs/b in Read, these of its books, and these new ones.
+fn docs_listing(kept: Str, added: Str) -> Text {
+  var text = "./\nRead/\n{book_line("Read/b", "book b\n")}docs/\n"
+  for name in kept.chars { text.add(book_line("docs/{name}", "book {name}\n")) }
+  for name in added.chars { text.add(book_line("docs/{name}", "new\n")) }
+  text
+}
+
+const first_changes: [Str] = ["remove docs/a", "add n docs/n", "move docs/b Read/b"]
+const first_marks = "shelf Read/\nbook docs/a\nbook docs/b\nbook docs/n\n"
+
+test "a folder that's too large for the limit is kept by book marks" with scenarios {
+  with_docs(docs_costs, () => {
+    requests =
+      "{first_changes.join("\n")}\nremove docs/n\nadd n docs/o\nadd n docs/p\nadd n docs/q\n"
+    expect run_command(keep, input: "{requests}list\n")
+      == CommandResult { stdout: "{"ok\n".repeat(7)}{docs_listing("cdef", "opq")}ok\n" }
+    expect shelves("report") == """
+      estimated energy                       times    joules  share
+      marks                                      7  0.000700  24.1%
+      saves                                      2  0.002210  75.9%
+      recovery                                   0  0.000000   0.0%
+      total                                         0.002910
+
+      for comparison
+      a full scan and save at each recovery      0  0.000000
+      a save after each change                   7  0.007590
+
+      """
+
+    change_costs(Costs { ..docs_costs, recheck_limit: 115 })
+    too_large = "move docs/c docs/z\nmove docs/c New/c\nadd big docs/big\n"
+    refusals = [225, 230, 125].map(needed => {
+      "refused: this change needs a recheck_limit of at least {needed}, and it's set to 115\n"
+    })
+
+    expect run_command(keep, input: "{too_large}remove docs/c\nadd n docs/n\nremove docs/d\nlist\n")
+      == CommandResult {
+        exit_code: 3,
+        stdout: "{refusals.join("")}ok\nok\nok\n{docs_listing("ef", "nopq")}ok\n",
+      }
+  })
+}
+
+test "after a kill, a restart opens only the books that were changed" with scenarios {
+  with_docs(docs_costs, () => {
+    start_keeper(first_changes).signal(:kill)
+    expect shelves("marks") == first_marks
+    books = shelves("scan")
+    main_host()
+      .edit_disk(disk => disk.denied = ["lib/docs/c", "lib/docs/d", "lib/docs/e", "lib/docs/f"])
+    expect shelves("recover") == "rechecked 2 books in 2 folders\n"
+    expect shelves("report").contains("recovery                                   1  0.000230")
+    expect shelves("list") == books
+  })
+}
+
+test "book marks become a shelf mark at a tie, and not before" with scenarios {
+  (write_marks, second): (energy.Price, Str) =
+    each((110, "shelf docs/\n"), (109, "book docs/a\nbook docs/b\n"))
+  costs = Costs {
+    ..docs_costs,
+    write_marks,
+    save_entry: 0,
+    recheck_limit: 10_000,
+    power_loss_percent: 40,
+  }
+
+  with_docs(costs, () => {
+    process = start_keeper(["remove docs/a"])
+    expect shelves("marks") == "book docs/a\n"
+    expect ask(process, "remove docs/b") == "ok\n" and shelves("marks") == second
+    expect ask(process, "remove docs/c") == "ok\n" and shelves("marks") == "shelf docs/\n"
+  })
+}
+
+test "recovery is exact where a marked name has changed its case, or become a folder"
+    with scenarios {
+  with_docs(docs_costs, () => {
+    main_host().edit_disk(disk => disk.ignores_case = true)
+    _ = start_keeper(["remove docs/a", "add n docs/A", "remove docs/b", "add n docs/b/x"])
+    power_loss()
+    expect shelves("recover") == "rechecked 2 books in 2 folders\n"
+    books = shelves("list")
+    expect books == shelves("scan")
+    expect books.contains("docs/A\t") and books.contains("docs/b/x\t")
+    expect not books.contains("docs/a\t") and not books.contains("docs/b\t")
+  })
+}
+
+test "on a full disk, a removal needs a mark on its own book" with scenarios {
+  with_docs(docs_costs, () => {
+    start_keeper(first_changes).signal(:kill)
+    set_free_bytes(0)
+
+    // So that what the removals free is no use either.
+    Outages.too_large = ["catalog", "marks"]
+    expect run_command(keep, input: "remove docs/n\nremove Read/b\nremove docs/c\n").stdout
+      == "ok\nok\n{no_room_for("marks")}"
+    expect shelves("marks") == first_marks
+    expect run_command("lib list").stdout == shelves("scan")
   })
 }
