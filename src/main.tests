@@ -624,9 +624,37 @@ test "the errands go through a narrow mark, a wide one and a save" with scenario
   })
 }
 
+// Puts a book in each folder that costs more to recheck than `tight_costs` allow, so that those
+// folders can only get book marks. Those cost less, so it takes a lower limit to need a save.
+fn crowd_folders() {
+  for folder in ["", "Fiction/", "Fiction/Austen/", "Fiction/Verne/", "Poetry/"] {
+    write_file("lib/{folder}atlas", "x".repeat(8 * 1024))
+  }
+
+  change_costs(Costs { ..tight_costs, recheck_limit: 45 })
+  _ = shelves("rescan")
+}
+
+test "in crowded folders, the errands go through book marks and a save" with scenarios {
+  with_library(tight_costs, () => {
+    crowd_folders()
+    books = "book Fiction/Austen/emma.epub\nbook Fiction/Verne/m\nbook Fiction/Verne/moon.epub\n"
+    (count, marks): (Size, Text) = each(
+      (2, books),
+      (3, "shelf Fiction/Wells/\n{books}"),
+      (4, "tree Old/\nbook Poetry/odes.epub\n"),
+    )
+
+    _ = start_keeper(Errand.all[..count].map(errand => errand.request))
+    expect shelves("marks") == marks
+  })
+}
+
 test "whatever fails during a change, the marks cover it and no book is lost" with scenarios {
   set_time_limit(300s)
   with_library(tight_costs, () => {
+    if each(false, true) { crowd_folders() }
+
     // Each errand has a simulation of its own, so that faults are tried at all of its operations.
     at = each(0..Errand.all.size)
     process = start_keeper(Errand.all[..at].map(errand => errand.request))
@@ -638,7 +666,7 @@ test "whatever fails during a change, the marks cover it and no book is lost" wi
 
     replies = process.stdout()
     for number, errand in Errand.all { errand.expect_outcome(replies.lines().get(number)) }
-    expect_marks_suffice(tight_costs)
+    expect_marks_suffice(costs_on_disk())
     expect_exact_recovery()
     for number, errand in Errand.all { errand.expect_outcome(replies.lines().get(number)) }
   })
@@ -647,10 +675,11 @@ test "whatever fails during a change, the marks cover it and no book is lost" wi
 test "whatever fails during a recovery, the next one is exact" with scenarios {
   set_time_limit(300s)
   with_library(tight_costs, () => {
+    if each(false, true) { crowd_folders() }
     _ = start_keeper(Errand.all[..each(3, 4)].map(errand => errand.request))
     power_loss()
     _ = simulate(() => run_command(each("lib recover", "lib rescan")))
-    expect_marks_suffice(tight_costs)
+    expect_marks_suffice(costs_on_disk())
     expect_exact_recovery()
   })
 }
@@ -1217,6 +1246,7 @@ fn with_frail_library(costs: Costs, scene: fn()) {
 test "at whichever write the disk fills, the next removal is under a durable mark" with scenarios {
   set_time_limit(300s)
   with_frail_library(tight_costs, () => {
+    if each(false, true) { crowd_folders() }
     at = each(0..Errand.all.size)
     errand = Errand.all[at]
     var process = start_keeper(Errand.all[..at].map(earlier => earlier.request))
@@ -1249,9 +1279,9 @@ test "at whichever write the disk fills, the next removal is under a durable mar
     (_, marks, actual) = state_of_disk()
     can_go = is_book_under(marks, book.folder, book.name) and actual.book_at(book) is not none
     expect ask(process, "remove {book.path()}").starts_with(if can_go { "ok" } else { "refused: " })
-    expect_marks_suffice(tight_costs)
+    expect_marks_suffice(costs_on_disk())
     power_loss()
-    expect_marks_suffice(tight_costs)
+    expect_marks_suffice(costs_on_disk())
     Outages.too_large = []
     expect_exact_recovery()
   })

@@ -166,3 +166,153 @@ test "however dear marks are, they're only widened as far as the limit allows" {
   expect plan(costs, authors(), marks_on(["f/a"]), add_to("f/b")) is :mark(marks)
     and marks.listing() == expected
 }
+
+// A slow model of the choice of marks, written from the owner's rules.
+type Mark = tree(Folder) | shelf(Folder) | book(Folder, Text)
+
+fn Mark.folder(self) -> Folder {
+  match self {
+    :tree(folder) | :shelf(folder) | :book(folder, _) => folder
+  }
+}
+
+fn Mark.includes(self, other: Mark) -> Bool {
+  match self {
+    :tree(top) => other.folder().starts_with(top)
+    :shelf(folder) => other is not :tree(_) and other.folder() == folder
+    :book(_, _) => self == other
+  }
+}
+
+fn is_under(marks: [Mark], mark: Mark) -> Bool { marks.any(other => other.includes(mark)) }
+
+fn with_mark(marks: [Mark], mark: Mark) -> List<Mark> {
+  if is_under(marks, mark) {
+    marks
+  } else {
+    marks.filter(other => not mark.includes(other)) + [mark]
+  }
+}
+
+data Model { costs: Costs, catalog: Catalog, made: List<Folder>, names: List<Place>, growth: Int }
+
+fn Model.needed(self) -> List<Mark> {
+  @made.map(folder => Mark.shelf(folder)) + @names.map(place => Mark.book(place.folder, place.name))
+}
+
+fn Model.with_needed(self, marks: [Mark]) -> List<Mark> {
+  var all = copy marks
+  for mark in @needed() { all = with_mark(all, mark) }
+  all
+}
+
+// Includes what the change adds.
+fn Model.cost(self, marks: [Mark]) -> Int {
+  var total = @growth
+  for folder, shelf in @catalog.shelves {
+    if is_under(marks, :shelf(folder)) or marks.any(mark => mark.folder() == folder) {
+      total += @costs.scan_folder
+    }
+
+    total += shelf.count((name, _) => is_under(marks, :book(folder, name))) * @costs.scan_book
+  }
+
+  total
+}
+
+fn Model.pays(self, marks: [Mark], wide: Mark, writes: Int) -> Bool {
+  (cost, limit) = (@cost(with_mark(marks, wide)), @costs.recheck_limit)
+  cost <= limit
+    and writes * @costs.write_marks * 100 * limit
+      >= (cost - @cost(marks)) * (@costs.power_loss_percent * limit + @costs.save_catalog * 100)
+}
+
+// Returns whether it saves, and the marks that it leaves, or none if it refuses.
+fn Model.choose(self, on_disk: [Mark]) -> (Bool, List<Mark>)? {
+  (fresh, kept) = (@cost(@with_needed([])), @cost(@with_needed(on_disk)))
+  if fresh > @costs.recheck_limit { return none }
+  fits = kept <= @costs.recheck_limit
+  if fits and @needed().all(mark => is_under(on_disk, mark)) { return (false, on_disk) }
+
+  saves = not fits or @costs.save_catalog * 100 < (kept - fresh) * @costs.power_loss_percent
+  earlier: List<Mark> = if saves { [] } else { on_disk }
+  var marks = @with_needed(earlier)
+  for place in @names {
+    writes = marks.count(mark => mark is :book(folder, _) and folder == place.folder)
+    wide = Mark.shelf(place.folder)
+    if writes > 0 and @pays(marks, wide, writes) { marks = with_mark(marks, wide) }
+  }
+
+  for folder in @needed().filter(mark => not is_under(earlier, mark)).map(mark => mark.folder()) {
+    for depth in 0..=folder.size {
+      wide = Mark.tree(copy folder[..depth])
+      writes = Set.of(marks.filter(mark => wide.includes(mark)).map(mark => mark.folder())).size
+      if writes >= 2 and @pays(marks, wide, writes) { return (saves, with_mark(marks, wide)) }
+    }
+  }
+
+  (saves, marks)
+}
+
+fn as_set(marks: Marks) -> Set<Mark> {
+  books = marks.books.map((folder, names) => names.map(name => Mark.book(folder, name))).join([])
+  Set.of(marks.trees.map(top => Mark.tree(top)) + marks.shelves.map(top => Mark.shelf(top)) + books)
+}
+
+table Room | path: Str {
+  top      | ""
+  big      | "big"
+  a        | "f/a"
+  b        | "f/b"
+  new      | "f/new"
+  deep     | "g/h"
+}
+
+type Name = Int where 0 <= it <= 3
+data Spot { room: Room, name: Name }
+
+fn Spot.place(self) -> Place { Place { folder: folder_at(@room.path), name: "{@name}" } }
+
+// Each step moves a book if it can, and otherwise fills or empties the first spot.
+type Steps = List<(Spot, Spot?)> where it.size <= 20
+type SmallLimit = Int where 10 <= it <= 250
+type SmallPrice = Int where 0 <= it <= 60
+
+test "each plan is the one that a slow model chooses" (
+  steps: Steps,
+  recheck_limit: SmallLimit,
+  write_marks: SmallPrice,
+  save_catalog: SmallPrice,
+  power_loss_percent: energy.Percent,
+) {
+  costs = Costs { ..plain_costs, recheck_limit, write_marks, save_catalog, power_loss_percent }
+  var catalog = catalog_of([("", 1), ("big", 12), ("f", 0), ("f/a", 2), ("f/b", 4)])
+  var marks = Marks {}
+  for (first, second) in steps {
+    place = first.place()
+    (change, names): (Change, List<Place>) = if catalog.book_at(place) is not some(_) {
+      (:add(book_of(1), place), [place])
+    } else if second?.place() is some(to) and catalog.book_at(to) is none {
+      (:move(book_of(1), place, to), [to, place])
+    } else {
+      (:remove(place), [place])
+    }
+
+    var after = copy catalog
+    change.apply(edit after)
+    made = after.shelves.keys().filter(folder => not catalog.shelves.has(folder)).sorted()
+    growth = if change is :remove(_) { 0 } else { costs.scan_book + made.size * costs.scan_folder }
+    model = Model { costs, catalog: copy catalog, made, names, growth }
+    (saves, expected) = model.choose(as_set(marks).keys()) else {
+      needed = model.cost(model.with_needed([]))
+      expect plan(costs, catalog, marks, change) fails OverLimit { needed, limit: recheck_limit }
+      continue
+    }
+
+    chosen = plan(costs, catalog, marks, change)
+    expect (chosen is :go_ahead) == (not saves and Set.of(expected) == as_set(marks))
+    if chosen is :mark(written) | :save_then_mark(written) { marks = written }
+    expect (chosen is :save_then_mark(_), as_set(marks)) == (saves, Set.of(expected))
+    catalog = after
+  }
+}
