@@ -35,6 +35,8 @@ None.
 - A folder's entry in the catalog is that it exists, and the books directly in it. So a new subfolder
   is marked, and its parent isn't.
 - Folders are made as they're needed, and are never moved or removed, even when they're empty.
+- If a change was cut short and left a mark on a folder that it never made, the keeper saves before
+  it makes that folder in another case of letters. Rule 2 needs that on a disk that ignores case.
 - A name that's taken is refused, even if it's taken by another spelling on a disk that ignores case.
   So is a name that ends in a dot, on a disk that would drop the dot.
 - A book isn't read again before it's moved or removed, and only its size is checked. One that's gone,

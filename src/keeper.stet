@@ -323,6 +323,7 @@ pub fn Keeper.add(edit self, inbox: io.Folder, source: Str, to: Place) {
 
   @check_free(to)
   @make_firm()
+  if @has_misleading_mark(to) { @save() }
   book = incoming.receive(
     @top,
     inbox,
@@ -354,6 +355,7 @@ pub fn Keeper.move(edit self, from: Place, to: Place) {
   book = @find(from)
   @check_free(to)
   @make_firm()
+  if @has_misleading_mark(to) { @save() }
   if not store.has_room(@top, 0, @room_needed(to) + move_margin_bytes) { fail Refusal.no_room }
   @make(:move(book, from, to))
 }
@@ -540,6 +542,16 @@ fn Keeper.save_catalog(edit self) {
 fn Keeper.room_needed(self, to: Place) -> Int {
   @catalog.missing_folders(to.folder).size * store.folder_bytes(@top)
     + store.spare_bytes(@top, @gained_bytes + store.gain_in_bytes(@catalog, to))
+}
+
+// A change that was cut short may have left a mark on a folder that it never made. If that folder
+// were now made with another spelling, a restart on a disk that ignores case would find it twice.
+fn Keeper.has_misleading_mark(self, to: Place) -> Bool {
+  made = @catalog.missing_folders(to.folder)
+  if made.is_empty() { return false }
+  (@marks.shelves.keys() + @marks.trees.keys()).any(marked => {
+    not @catalog.shelves.has(marked) and made.any(folder => places.are_alike(marked, folder))
+  })
 }
 
 fn Keeper.find(self, place: Place) -> Book {

@@ -1543,3 +1543,19 @@ test "on a full disk, a removal needs a mark on its own book" with scenarios {
     expect run_command("lib list").stdout == shelves("scan")
   })
 }
+
+test "a mark on a folder that was never made doesn't list it under a second spelling"
+    with scenarios {
+  with_docs(docs_costs, () => {
+    main_host().edit_disk(disk => disk.ignores_case = true)
+
+    // A keeper was killed before it made the folder, and the next one can't save at first.
+    leave_marks(each(Marks {}.covering([["docs", "Été"]]), Marks {}.widened(["docs", "Été"])))
+    Outages.too_large = ["catalog"]
+    process = start_keeper(["remove docs/a"])
+    Outages.too_large = []
+    expect ask(process, each("add n docs/été/n", "move docs/b docs/été/b")) == "ok\n"
+    power_loss()
+    expect_exact_recovery()
+  })
+}

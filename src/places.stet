@@ -1,5 +1,6 @@
 // Where things are in a library.
 import system
+import unicode
 import ./quoting { quoted }
 
 // The names that lead from the library's top to a folder. The top itself has none.
@@ -33,6 +34,11 @@ pub fn child(folder: Folder, name: Str) -> Folder { folder + [Text(name)] }
 
 // Returns the path below the library's top, as `io.Folder` takes it.
 pub fn path_of(folder: [Text]) -> Text { folder.join("/") }
+
+// Whether a disk that ignores case could take these two folders for one.
+pub fn are_alike(a: Folder, b: Folder) -> Bool {
+  a != b and unicode.name_key(path_of(a)) == unicode.name_key(path_of(b))
+}
 
 pub fn Place.path(self) -> Text { path_of(child(@folder, @name)) }
 
