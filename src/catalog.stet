@@ -2,7 +2,7 @@
 import bytes { Bytes }
 import codec
 import ./energy { Costs, arrival_energy, recheck_energy }
-import ./marks { Marks, is_book_marked, is_listed, is_marked }
+import ./marks { Marks, has_book_mark, is_book_marked, is_listed, is_marked }
 import ./places { Folder, Place }
 
 pub data Book { size: Size, sha256: [u8; 32] }
@@ -137,28 +137,78 @@ pub fn Catalog.rechecked(take self, marks: Marks, found: Catalog) -> Catalog {
   var catalog = self
   catalog.replace_marked_folders(marks, found)
   for folder, names in marks.books {
-    for name in names {
-      catalog.replace_book(Place { folder: copy folder, name }, found)
+    invariant every other: Folder {
+      catalog.shelves.has(other)
+        == if is_marked(marks, other) {
+          found.shelves.has(other)
+        } else {
+          (old @shelves).has(other)
+        }
     }
+
+    invariant every place: Place {
+      is_replaced = is_marked(marks, place.folder)
+        or (has_book_mark(marks, place)
+          and not _rest.has(place.folder)
+          and catalog.shelves.has(place.folder))
+      catalog.book_at(place)
+        == if is_replaced { found.book_at(place) } else { (old self).book_at(place) }
+    }
+
+    catalog.replace_books(folder, names, found)
   }
 
   catalog
 }
 
 fn Catalog.replace_marked_folders(edit self, marks: Marks, found: Catalog) {
+  claim every folder: Folder {
+    identical(
+      @shelves.get(folder),
+      if is_marked(marks, folder) { found.shelves.get(folder) } else { (old @shelves).get(folder) },
+    )
+  }
+
   @shelves.retain((folder, _) => not marks.covers(folder))
+  spec unmarked = @shelves
   for folder, shelf in found.shelves {
+    invariant every other: Folder {
+      identical(
+        @shelves.get(other),
+        if is_marked(marks, other) and found.shelves.has(other) and not _rest.has(other) {
+          found.shelves.get(other)
+        } else {
+          unmarked.get(other)
+        },
+      )
+    }
+
     if marks.covers(folder) { @shelves[folder] = shelf }
   }
 }
 
-// A book mark doesn't cover its folder's own existence, so this makes none.
-fn Catalog.replace_book(edit self, place: Place, found: Catalog) {
-  edit shelf = @shelves.get(place.folder) else return
-  if found.book_at(place) is some(book) {
-    shelf[place.name] = book
-  } else {
-    shelf.swap_remove(place.name)
+// A book mark doesn't cover its folder's own existence, so this makes and removes no folder.
+fn Catalog.replace_books(edit self, folder: Folder, names: Set<Text>, found: Catalog) {
+  claim every other: Folder { @shelves.has(other) == (old @shelves).has(other) }
+  claim every place: Place {
+    is_replaced = place.folder == folder and names.has(place.name) and @shelves.has(folder)
+    @book_at(place) == if is_replaced { found.book_at(place) } else { (old self).book_at(place) }
+  }
+
+  edit shelf = @shelves.get(folder) else return
+  found_shelf = found.shelves.get(folder)
+  spec earlier = shelf
+  for name in names {
+    invariant every other: Text {
+      shelf.get(other)
+        == if names.has(other) and not _rest.has(other) {
+          found_shelf?.get(other)
+        } else {
+          earlier.get(other)
+        }
+    }
+
+    if found_shelf?.get(name) is some(book) { shelf[name] = book } else { shelf.swap_remove(name) }
   }
 }
 

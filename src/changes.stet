@@ -1,7 +1,7 @@
 // The changes that the keeper makes, and what they do to the catalog.
 import ./catalog { Book, Catalog }
 import ./energy { Costs, growth_energy, recheck_energy }
-import ./marks { Marks, is_book_marked, is_marked }
+import ./marks { Marks, are_apart, is_book_marked, is_marked }
 import ./places { Folder, Place }
 
 pub type Change =
@@ -58,11 +58,33 @@ pub fn Change.places(self) -> List<Place> {
 
 // Returns `marks`, with the narrowest that the change needs besides.
 pub fn Change.added_to(self, marks: Marks, catalog: Catalog) -> Marks {
+  claim every folder: Folder {
+    is_marked(result, folder) == (is_marked(marks, folder) or makes(self, catalog, folder))
+  }
+
+  claim every place: Place {
+    is_book_marked(result, place)
+      == (is_book_marked(marks, place)
+        or makes(self, catalog, place.folder)
+        or touches(self, place))
+  }
+
+  claim every folder, _ in result.books {
+    marks.books.has(folder) or any place in @places() { place.folder == folder }
+  }
+
+  claim identical(result.trees, marks.trees)
+  claim if is_covered(self, catalog, marks) { identical(result, marks) }
+  claim if are_apart(marks) { are_apart(result) }
+
   marks.covering(@new_folders(catalog)).covering_books(@places())
 }
 
 // Returns the folders in which the change needs a mark besides these.
 pub fn Change.unmarked_folders(self, marks: Marks, catalog: Catalog) -> List<Folder> {
+  claim if result.is_empty() { is_covered(self, catalog, marks) }
+  claim every folder in result { not is_marked(marks, folder) }
+
   @new_folders(catalog).filter(folder => not marks.covers(folder))
     + @places().filter(place => not marks.covers_book(place)).map(place => place.folder)
 }

@@ -2,7 +2,7 @@
 import json { Json }
 import ./catalog { Book, Catalog, Shelf }
 import ./changes { Change }
-import ./marks { Marks, is_marked }
+import ./marks { Marks, has_book_mark, is_marked }
 import ./places { Folder, Place }
 
 // These ranges are far beyond any battery, and keep a library's totals within an Int.
@@ -67,6 +67,80 @@ pub spec fn arrival_energy(costs: Costs, catalog: Catalog, to: Place, book: Book
   book_energy(costs, book) + catalog.missing_folders(to.folder).size * costs.scan_folder
 }
 
+// What it costs to list a place's folder and read the book that's there, if one is.
+pub spec fn place_energy(costs: Costs, catalog: Catalog, place: Place) -> Int {
+  claim result >= 0
+
+  costs.scan_folder
+    + if catalog.book_at(place) is some(book) { book_energy(costs, book) } else { 0 }
+}
+
+// A bound on what a change needs, in which no book counts but its own.
+pub spec fn own_energy(costs: Costs, catalog: Catalog, change: Change) -> Int {
+  growth_energy(costs, catalog, change) + match change {
+    :add(_, place) | :remove(place) => place_energy(costs, catalog, place)
+    :move(_, from, to) => place_energy(costs, catalog, from) + place_energy(costs, catalog, to)
+  }
+}
+
+// Marks that cover at most two places, and no whole folder that exists, cost no more than those do.
+pub proof fn other_books_cost_nothing(
+  costs: Costs,
+  marks: Marks,
+  catalog: Catalog,
+  a: Place,
+  b: Place,
+) {
+  require every folder, _ in catalog.shelves { not is_marked(marks, folder) }
+  require every folder, _ in marks.books { folder == a.folder or folder == b.folder }
+  require every place: Place {
+    if has_book_mark(marks, place) { place == a or place == b }
+  }
+
+  claim recheck_energy(costs, marks, catalog)
+    <= place_energy(costs, catalog, a) + if a == b { 0 } else { place_energy(costs, catalog, b) }
+
+  first = place_energy(costs, catalog, a)
+  second = if a == b { 0 } else { place_energy(costs, catalog, b) }
+  entries = catalog.shelves.entry_list()
+  prove every entry in entries {
+    folder_energy(costs, marks, entry.key, entry.value)
+      <= (if entry.key == a.folder { first } else { 0 })
+        + (if entry.key == b.folder { second } else { 0 })
+  } by {
+    if marks.books.get(entry.key) is some(names) {
+      prove every name in names { has_book_mark(marks, Place { folder: entry.key, name }) }
+      two_names(
+        costs,
+        names,
+        entry.value,
+        if entry.key == a.folder { some(a.name) } else { none },
+        if entry.key == b.folder and a != b { some(b.name) } else { none },
+      )
+    }
+  }
+
+  prove entries.sum(entry => if entry.key == a.folder { first } else { 0 }) <= first
+  prove entries.sum(entry => if entry.key == b.folder { second } else { 0 }) <= second
+}
+
+spec fn name_energy(costs: Costs, shelf: Shelf, name: Text?) -> Int {
+  if name is some(key) and shelf.get(key) is some(book) { book_energy(costs, book) } else { 0 }
+}
+
+proof fn two_names(costs: Costs, names: Set<Text>, shelf: Shelf, a: Text?, b: Text?) {
+  require every name in names { a == name or b == name }
+
+  claim named_energy(costs, names, shelf)
+    <= name_energy(costs, shelf, a) + name_energy(costs, shelf, b)
+
+  entries = shelf.entry_list()
+  prove entries.sum(entry => if a == entry.key { book_energy(costs, entry.value) } else { 0 })
+    == name_energy(costs, shelf, a)
+  prove entries.sum(entry => if b == entry.key { book_energy(costs, entry.value) } else { 0 })
+    == name_energy(costs, shelf, b)
+}
+
 pub fn Costs.of_book(self, book: Book) -> Int {
   claim result == book_energy(self, book)
 
@@ -87,6 +161,15 @@ fn Costs.of_named(self, names: Set<Text>, shelf: Shelf) -> Int {
 
   var total: Int = @scan_folder
   for name in names {
+    invariant total
+      == @scan_folder + shelf.entry_list().sum(entry => {
+        if names.has(entry.key) and not _rest.has(entry.key) {
+          book_energy(self, entry.value)
+        } else {
+          0
+        }
+      })
+
     if shelf.get(name) is some(book) { total += @of_book(book) }
   }
 

@@ -6,7 +6,7 @@ import ./energy { Costs, growth_energy, recheck_energy }
 import ./incoming
 import ./ledger { Ledger }
 import ./library
-import ./marks { Marks, are_apart, is_marked, is_within }
+import ./marks { Marks, are_apart, is_book_marked, is_listed, is_marked, is_within }
 import ./places { Folder, Place }
 import ./policy
 import ./store
@@ -147,6 +147,10 @@ spec fn is_newly_saved(keeper: Keeper) -> Bool {
     and (last store.write_marks(_, left, _) returned _ and left.count() == 0)
 }
 
+spec fn was_lost() -> Bool {
+  store.read_catalog returned none or store.read_marks returned none
+}
+
 // Starts from the saved catalog, rechecks what's marked, and saves unless the disk is full or
 // read-only.
 pub fn Keeper.restart(top: io.Folder) -> Keeper {
@@ -164,16 +168,22 @@ pub fn Keeper.restart(top: io.Folder) -> Keeper {
   // The marks stay on the disk until the catalog has been saved.
   claim before store.write_marks(_, _, _) { store.write_catalog returned _ }
 
-  // It reads only marked folders, unless the catalog or the marks have been lost.
+  // It lists only folders that have marks and opens only marked books, unless the catalog or the
+  // marks have been lost.
   claim before library.read_folder(_, folder) {
-    store.read_catalog returned none
-      or store.read_marks returned none
-      or (last store.read_marks(_) returned some(file) and is_marked(file.marks, folder))
+    was_lost() or (last store.read_marks(_) returned some(file) and is_marked(file.marks, folder))
   }
 
-  claim before library.sync_everything(_, _) {
-    store.read_catalog returned none or store.read_marks returned none
+  claim before library.read_named(_, folder, _) {
+    last store.read_marks(_) returned some(file) and is_listed(file.marks, folder)
   }
+
+  claim before library.open_book(_, place) {
+    was_lost()
+      or (last store.read_marks(_) returned some(file) and is_book_marked(file.marks, place))
+  }
+
+  claim before library.sync_everything(_, _) { was_lost() }
 
   claim never uses files except [
     library.is_folder,

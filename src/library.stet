@@ -4,7 +4,7 @@ import sha256
 import ./catalog { Book, Catalog, Shelf, is_marked_part, is_same }
 import ./changes { Change }
 import ./incoming
-import ./marks { Marks, is_marked }
+import ./marks { Marks, is_book_marked, is_listed, is_marked }
 import ./places { Folder, Place }
 
 // What the proofs assume of the disk: each look at a folder has agreed with the library `actual`.
@@ -12,6 +12,9 @@ pub spec fn holds(actual: Catalog) -> Bool {
   (every is_folder(_, folder) returned exists { has_folder(actual, folder, exists) })
     and (every read_folder(_, folder) returned seen {
       has_contents(actual, folder, seen.0, seen.1)
+    })
+    and (every read_named(_, folder, names) returned books {
+      has_named(actual, folder, names, books)
     })
 }
 
@@ -34,6 +37,13 @@ spec fn has_contents(actual: Catalog, folder: Folder, books: Shelf, subfolders: 
   }
 }
 
+// Of the books that have these names, the folder has just these.
+spec fn has_named(actual: Catalog, folder: Folder, names: Set<Text>, books: Shelf) -> Bool {
+  every name: Text {
+    books.get(name) == if names.has(name) { actual.book_at(Place { folder, name }) } else { none }
+  }
+}
+
 // Reads every book in the library.
 pub fn scan(top: io.Folder) -> Catalog {
   claim every actual: Catalog {
@@ -45,21 +55,66 @@ pub fn scan(top: io.Folder) -> Catalog {
   found
 }
 
-// Reads the marked books, and no others. A mark is saved before its folder is made, so the folder
-// may not be there.
+// Reads the marked books, and no others.
 pub fn scan_marked(top: io.Folder, marks: Marks) -> Catalog {
-  // It looks at no folder that isn't marked.
+  // It looks at no folder that has no mark, and reads one whole only if all of it is marked.
   claim never uses files except [is_folder, read_folder, read_named]
-  claim before is_folder(_, folder) { is_marked(marks, folder) }
+  claim before is_folder(_, folder) { is_listed(marks, folder) }
+  claim before read_named(_, folder, _) { is_listed(marks, folder) }
   claim before read_folder(_, folder) { is_marked(marks, folder) }
+
+  // It opens no book that isn't marked.
+  claim never uses io.Folder.open except [open_book]
+  claim before open_book(_, place) { is_book_marked(marks, place) }
 
   // It finds all that's under the marks, and nothing else.
   claim every folder: Folder {
-    if succeeds and result.shelves.has(folder) { is_marked(marks, folder) }
+    if succeeds and result.shelves.has(folder) { is_listed(marks, folder) }
   }
 
   claim every actual: Catalog {
     if succeeds and holds(actual) { is_marked_part(result, marks, actual) }
+  }
+
+  var found = scan_marked_folders(top, marks)
+  for folder, names in marks.books {
+    invariant every other, _ in found.shelves { is_listed(marks, other) }
+    invariant every actual: Catalog, other: Folder {
+      if holds(actual) {
+        if is_marked(marks, other) {
+          identical(found.shelves.get(other), actual.shelves.get(other))
+        } else if marks.books.get(other) is some(wanted)
+            and not _rest.has(other)
+            and actual.shelves.has(other) {
+          found.shelves.get(other) is some(books) and has_named(actual, other, wanted, books)
+        } else {
+          not found.shelves.has(other)
+        }
+      }
+    }
+
+    if not marks.covers(folder) and is_folder(top, folder) {
+      found.shelves[folder] = read_named(top, folder, names)
+    }
+  }
+
+  found
+}
+
+// Reads the folders that are under a shelf or a tree. A mark is saved before its folder is made, so
+// the folder may not be there.
+fn scan_marked_folders(top: io.Folder, marks: Marks) -> Catalog {
+  claim before is_folder(_, folder) { is_marked(marks, folder) }
+  claim before read_folder(_, folder) { is_marked(marks, folder) }
+  claim before open_book(_, place) { is_marked(marks, place.folder) }
+  claim every folder: Folder {
+    if succeeds and result.shelves.has(folder) { is_marked(marks, folder) }
+  }
+
+  claim every actual: Catalog, folder: Folder {
+    if succeeds and holds(actual) and is_marked(marks, folder) {
+      identical(result.shelves.get(folder), actual.shelves.get(folder))
+    }
   }
 
   var found = Catalog {}
@@ -86,12 +141,6 @@ pub fn scan_marked(top: io.Folder, marks: Marks) -> Catalog {
     }
 
     if is_folder(top, folder) { found.shelves[folder] = read_folder(top, folder).0 }
-  }
-
-  for folder, names in marks.books {
-    if not marks.covers(folder) and is_folder(top, folder) {
-      found.shelves[folder] = read_named(top, folder, names)
-    }
   }
 
   found
@@ -178,6 +227,7 @@ spec fn has_gained_only(found: Catalog, earlier: Catalog, actual: Catalog, tree:
 
 fn scan_tree(top: io.Folder, tree: Folder, edit found: Catalog) {
   claim before read_folder(_, folder) { folder.starts_with(tree) }
+  claim before open_book(_, place) { place.folder.starts_with(tree) }
   claim every other, _ in found.shelves {
     (old found).shelves.has(other) or other.starts_with(tree)
   }
@@ -230,6 +280,8 @@ fn scan_tree(top: io.Folder, tree: Folder, edit found: Catalog) {
 
 // Returns a folder's books, and the names of its subfolders. Links, pipes and devices are neither.
 fn read_folder(top: io.Folder, folder: Folder) -> (Shelf, List<Text>) {
+  claim before open_book(_, place) { place.folder == folder }
+
   var shelf: Shelf = Map(), subfolders = List<Text>()
   for name in top.list_names(places.path_of(folder)) {
     // What's hidden isn't even looked at, since it may be damaged.
@@ -248,6 +300,8 @@ fn read_folder(top: io.Folder, folder: Folder) -> (Shelf, List<Text>) {
 // Returns those of a folder's books that have these names. It goes by the folder's listing, since a
 // disk that ignores case would also open a book by a spelling that isn't its own.
 fn read_named(top: io.Folder, folder: Folder, names: Set<Text>) -> Shelf {
+  claim before open_book(_, place) { place.folder == folder and names.has(place.name) }
+
   var shelf: Shelf = Map()
   for name in top.list_names(places.path_of(folder)) {
     if not names.has(name) { continue }
@@ -259,6 +313,8 @@ fn read_named(top: io.Folder, folder: Folder, names: Set<Text>) -> Shelf {
 }
 
 fn open_book(top: io.Folder, place: Place) -> Book {
+  claim before io.Folder.open(_, path) { path == place.path() }
+
   read_book(top.open(place.path()), _ => {})
 }
 

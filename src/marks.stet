@@ -101,7 +101,13 @@ pub fn Marks.covering(self, folders: [Folder]) -> Marks {
     is_marked(result, folder) == (is_marked(self, folder) or folders.has(folder))
   }
 
+  claim every folder: Folder {
+    is_marked(result, folder) or identical(result.books.get(folder), @books.get(folder))
+  }
+
+  claim every folder, _ in result.books { @books.has(folder) }
   claim identical(result.trees, @trees)
+  claim if every folder in folders { is_marked(self, folder) } { identical(result, self) }
   claim if are_apart(self) { are_apart(result) }
 
   var marks = copy self
@@ -116,9 +122,24 @@ pub fn Marks.covering(self, folders: [Folder]) -> Marks {
 
 // Adds a book mark for each of these places that isn't covered yet.
 pub fn Marks.covering_books(take self, wanted: [Place]) -> Marks {
+  claim every place: Place {
+    is_book_marked(result, place) == (is_book_marked(old self, place) or wanted.has(place))
+  }
+
+  claim identical(result.trees, old @trees) and identical(result.shelves, old @shelves)
+  claim if are_apart(old self) { are_apart(result) }
+  claim if every place in wanted { is_book_marked(old self, place) } { identical(result, old self) }
+  claim every folder, _ in result.books {
+    (old @books).has(folder) or any place in wanted { place.folder == folder }
+  }
+
   var marks = self
-  for place in wanted {
-    if not marks.covers(place.folder) {
+  for done, place in wanted {
+    invariant every other: Place {
+      is_book_marked(marks, other) == (is_book_marked(old self, other) or wanted[..done].has(other))
+    }
+
+    if not marks.covers_book(place) {
       marks.books.get_or_insert(place.folder, Set()).add(place.name)
     }
   }
@@ -139,6 +160,7 @@ pub fn Marks.widened(self, top: Folder) -> Marks {
     is_marked(result, folder) == (is_marked(self, folder) or folder.starts_with(top))
   }
 
+  claim is_within(self, result)
   claim if are_apart(self) and every tree in @trees { not top.starts_with(tree) } {
     are_apart(result)
   }

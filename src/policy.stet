@@ -1,7 +1,7 @@
 // Decides what to write before a change, so as to spend little energy and stay within the limit.
 import ./catalog { Catalog }
 import ./changes { Change, is_covered }
-import ./energy { Costs, growth_energy, recheck_energy }
+import ./energy { Costs, growth_energy, own_energy, recheck_energy }
 import ./marks { Marks, are_apart, is_marked, is_within }
 import ./places { Folder }
 
@@ -51,12 +51,24 @@ pub fn plan(costs: Costs, catalog: Catalog, marks: Marks, change: Change) -> Pla
       > costs.recheck_limit
   }
 
+  // So it's never refused because of other books, however many its folders hold.
+  claim if fails { own_energy(costs, catalog, change) > costs.recheck_limit }
+
   growth = costs.of_growth(catalog, change)
   kept_cost = costs.of_recheck(change.added_to(marks, catalog), catalog) + growth
   fits = kept_cost <= costs.recheck_limit
   if fits and change.unmarked_folders(marks, catalog).is_empty() { return :go_ahead }
 
-  fresh_cost = costs.of_recheck(change.added_to(Marks {}, catalog), catalog) + growth
+  fresh = change.added_to(Marks {}, catalog)
+  fresh_cost = costs.of_recheck(fresh, catalog) + growth
+  prove fresh_cost <= own_energy(costs, catalog, change) by {
+    match change {
+      :add(_, place) | :remove(place) =>
+        energy.other_books_cost_nothing(costs, fresh, catalog, place, place)
+      :move(_, from, to) => energy.other_books_cost_nothing(costs, fresh, catalog, from, to)
+    }
+  }
+
   if fresh_cost > costs.recheck_limit {
     fail OverLimit { needed: fresh_cost, limit: costs.recheck_limit }
   }
@@ -78,10 +90,23 @@ pub fn marks_without_save(costs: Costs, catalog: Catalog, marks: Marks, change: 
 
 // Adds the marks that the change needs, and widens them where that fits and pays.
 fn marks_to_write(costs: Costs, catalog: Catalog, marks: Marks, change: Change) -> Marks {
+  proved require recheck_energy(costs, change.added_to(marks, catalog), catalog)
+      + growth_energy(costs, catalog, change)
+    <= costs.recheck_limit
+  claim is_covered(change, catalog, result) and is_within(marks, result)
+  claim if are_apart(marks) { are_apart(result) }
+  claim recheck_energy(costs, result, catalog) + growth_energy(costs, catalog, change)
+    <= costs.recheck_limit
+
   growth = costs.of_growth(catalog, change)
   var written = change.added_to(marks, catalog)
   var recheck = costs.of_recheck(written, catalog)
   for place in change.places() {
+    invariant is_covered(change, catalog, written) and is_within(marks, written)
+    invariant identical(written.trees, marks.trees)
+    invariant if are_apart(marks) { are_apart(written) }
+    invariant recheck_energy(costs, written, catalog) + growth <= costs.recheck_limit
+
     replaced = (written.books.get(place.folder) else continue).size
     wide = written.covering([place.folder])
     wide_recheck = costs.of_recheck(wide, catalog)
