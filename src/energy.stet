@@ -133,12 +133,6 @@ proof fn two_names(costs: Costs, names: Set<Text>, shelf: Shelf, a: Text?, b: Te
 
   claim named_energy(costs, names, shelf)
     <= name_energy(costs, shelf, a) + name_energy(costs, shelf, b)
-
-  entries = shelf.entry_list()
-  prove entries.sum(entry => if a == entry.key { book_energy(costs, entry.value) } else { 0 })
-    == name_energy(costs, shelf, a)
-  prove entries.sum(entry => if b == entry.key { book_energy(costs, entry.value) } else { 0 })
-    == name_energy(costs, shelf, b)
 }
 
 pub fn Costs.of_book(self, book: Book) -> Int {

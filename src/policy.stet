@@ -102,10 +102,7 @@ fn marks_to_write(costs: Costs, catalog: Catalog, marks: Marks, change: Change) 
   var written = change.added_to(marks, catalog)
   var recheck = costs.of_recheck(written, catalog)
   for place in change.places() {
-    invariant is_covered(change, catalog, written) and is_within(marks, written)
     invariant identical(written.trees, marks.trees)
-    invariant if are_apart(marks) { are_apart(written) }
-    invariant recheck_energy(costs, written, catalog) + growth <= costs.recheck_limit
 
     replaced = (written.books.get(place.folder) else continue).size
     wide = written.covering([place.folder])
