@@ -1,7 +1,11 @@
 # Notes
 
 ## Open questions about the spec
-None.
+- Should marks widen into a tree in the write that follows a save, or a save that failed? They used
+  not to. The ticket on book marks says both "as now" and that any write widens them, so now they do.
+- Should a great many book marks lead to a save? A removed book costs nothing to recheck, so a run of
+  removals from a very large folder never reaches the limit, and each one rewrites a longer file of
+  marks for the same `write_marks`. The ticket gives no such rule, so there's none.
 
 ## Rules that must always hold
 1. Whenever the battery dies, and however many saves fail, every book and folder that differs from the
