@@ -1,11 +1,7 @@
 # Notes
 
 ## Open questions about the spec
-- Should marks widen into a tree in the write that follows a save, or a save that failed? They used
-  not to. The ticket on book marks says both "as now" and that any write widens them, so now they do.
-- Should a great many book marks lead to a save? A removed book costs nothing to recheck, so a run of
-  removals from a very large folder never reaches the limit, and each one rewrites a longer file of
-  marks for the same `write_marks`. The ticket gives no such rule, so there's none.
+None.
 
 ## Rules that must always hold
 1. Whenever the battery dies, and however many saves fail, every book and folder that differs from the
@@ -19,13 +15,17 @@
 6. No part of a request is ever taken for the whole.
 7. If my books can be read, a full or read-only disk never stops me listing them exactly.
 8. However many books a folder holds, the limit never refuses a change because of the others.
+9. After I rescan a folder, `list` shows it and all below it exactly as `scan` does.
+10. A rescan never changes a book or folder on the disk.
 
 ## Other rules
 - The limit never gives way to a change. One is refused if its own book marks, and the shelf marks
   of the folders that it makes, cost more to recheck. The reply says what limit it needs. An `add` is
   copied before that's known.
 - Whether to save is decided before any mark is widened. Marks are widened only in a write that a
-  change needs anyway, including one that follows a save, or a save that failed.
+  change needs anyway. So a tree may form in the write after a save, or after a save that failed.
+- The number of book marks alone never leads to a save. A removed book costs nothing to recheck, so a
+  run of removals from a very large folder only makes the file of marks longer.
 - A tree is tried only above a folder in which the change needs a new mark, and one write makes at
   most one tree.
 - A book mark is for one spelling of a name, even on a disk that ignores case. It stays until a save
@@ -34,6 +34,14 @@
   a restart rechecks them all.
 - The rules above are about the keeper's own changes. Other programs' changes need `rescan`, even
   beside a marked book. So if one removes a folder that has book marks, its other books stay listed.
+- `rescan FOLDER` clears every mark, so rule 2 has it recheck the marks outside FOLDER too, as a restart
+  would. If the catalog or the marks are missing or damaged, it warns and reads every book. Neither is
+  in the count that it prints, or in the report.
+- A folder that a keeper made under a mark, and didn't get to save, isn't new to a rescan.
+- FOLDER is spelled as `scan` prints it, even on a disk that ignores case, and like a request's path it
+  has no `./` in front. Any other spelling, or a hidden name or a link, gets `no folder`.
+- If a book has taken the name of a folder that's gone, a rescan of that folder only drops it. The book
+  belongs to the folder above.
 - A book is any regular file. Hidden names, links, pipes and devices aren't part of the library, and
   no link is followed in the library or the inbox.
 - A folder's entry in the catalog is that it exists, and the books directly in it. So a new subfolder
