@@ -212,6 +212,11 @@ fn Catalog.replace_books(edit self, folder: Folder, names: Set<Text>, found: Cat
   }
 }
 
+// Returns the part that's at or below `tree`.
+pub fn Catalog.within(self, tree: Folder) -> Catalog {
+  Catalog { shelves: @shelves.filter((folder, _) => folder.starts_with(tree)) }
+}
+
 // Returns words such as "3 books in 2 folders".
 pub fn Catalog.summary(self) -> Text {
   var books = 0

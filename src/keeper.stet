@@ -9,6 +9,7 @@ import ./library
 import ./marks { Marks, are_apart, is_book_marked, is_listed, is_marked, is_within }
 import ./places { Folder, Place }
 import ./policy
+import ./rescanning
 import ./store
 
 // What a keeper had to read before it could trust its catalog.
@@ -220,7 +221,7 @@ fn Keeper.load(top: io.Folder) -> Keeper {
   costs = store.read_costs(top)
   incoming.discard(top)
   (some(saved), some(file)) = (store.read_catalog(top), store.read_marks(top)) else {
-    Log.line("shelves: the catalog or the marks are missing or damaged, so every book will be read")
+    store.warn_of_loss()
     catalog = library.scan(top)
     ledger = surviving_ledger(top).with_recovery(costs, catalog, catalog)
     return Keeper.unmarked(top, costs, :lost, ledger, :scanned(catalog.summary()), catalog)
@@ -263,11 +264,11 @@ pub fn Keeper.recover(edit self) {
   self = Keeper.restart(@top)
 }
 
-// Starts from a full scan, which also finds what other programs have changed. Any keeper would have
-// to do the same, so it stays out of the ledger.
-pub fn Keeper.rescan(top: io.Folder) -> Keeper {
+// Starts from a scan of `folder` and all below it, which also finds what other programs have
+// changed there. Any keeper would have to do the same, so it stays out of the ledger.
+pub fn Keeper.rescan(top: io.Folder, folder: Folder = []) -> Keeper {
   claim every actual: Catalog {
-    if succeeds and library.holds(actual) { is_same(result.catalog, actual) }
+    if succeeds and folder.is_empty() and library.holds(actual) { is_same(result.catalog, actual) }
   }
 
   claim if succeeds { starts_in_step(result) }
@@ -275,17 +276,21 @@ pub fn Keeper.rescan(top: io.Folder) -> Keeper {
   // The marks are cleared only once the catalog has been saved.
   claim before store.write_marks(_, _, _) {
     last store.write_catalog(_, written) returned _ and every actual: Catalog {
-      if library.holds(actual) { is_same(written, actual) }
+      if folder.is_empty() and library.holds(actual) { is_same(written, actual) }
     }
   }
 
   costs = store.read_costs(top)
-  catalog = library.scan(top)
-  library.sync_everything(top, catalog)
+  (catalog, summary) = if folder.is_empty() {
+    rescanning.read_all(top)
+  } else {
+    rescanning.read_part(top, folder)
+  }
+
   ledger = surviving_ledger(top)
   store.write_catalog(top, catalog)
   store.write_marks(top, Marks {}, ledger)
-  Keeper.unmarked(top, costs, :firm, ledger, :scanned(catalog.summary()), catalog)
+  Keeper.unmarked(top, costs, :firm, ledger, :scanned(summary), catalog)
 }
 
 fn surviving_ledger(top: io.Folder) -> Ledger { store.read_marks(top)?.ledger else Ledger {} }

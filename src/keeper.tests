@@ -236,3 +236,22 @@ test "the room that's kept counts what a restart found and couldn't save" {
   Fs.free_bytes += 1
   expect keeper.move(from, to) succeeds
 }
+
+test "a rescan reads each book in its folder or under a mark once, and no others" {
+  // It also lists the two folders on the way.
+  (marks, folders, bytes): (Marks, Int, Int) = each(
+    (Marks {}, 2, 1100),
+    (book_marks(["guide", "Fiction/Austen/emma"]), 3, 1101),
+    (Marks {}.covering([["Fiction"], ["Fiction", "Austen", "Early"]]), 3, 1110),
+    (Marks {}.widened(["Fiction", "Austen"]), 2, 1100),
+    (Marks {}.widened(["Fiction"]), 3, 1110),
+  )
+
+  top = set_up(plain_costs)
+  store.write_marks(top, marks, Ledger {})
+  (folders_before, bytes_before) = (folders_listed(), book_bytes_read())
+  keeper = Keeper.rescan(top, ["Fiction", "Austen"])
+  expect (folders_listed() - folders_before, book_bytes_read() - bytes_before)
+    == (2 + folders, bytes)
+  expect keeper.catalog == library.scan(top)
+}

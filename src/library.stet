@@ -146,6 +146,23 @@ fn scan_marked_folders(top: io.Folder, marks: Marks) -> Catalog {
   found
 }
 
+// Returns the longest beginning of this path that's a folder of the library.
+pub fn existing_part(top: io.Folder, folder: Folder) -> Folder {
+  for depth, name in folder {
+    if not has_subfolder(top, Place { folder: copy folder[..depth], name }) {
+      return folder[..depth]
+    }
+  }
+
+  folder
+}
+
+// Goes by the listing, since a disk that ignores case would also find a folder by another spelling.
+fn has_subfolder(top: io.Folder, place: Place) -> Bool {
+  top.list_names(places.path_of(place.folder)).has(place.name)
+    and is_folder(top, places.child(place.folder, place.name))
+}
+
 // Makes the change, durably. It never replaces a book.
 pub fn carry_out(top: io.Folder, change: Change) {
   // It uses no call that can replace a file, and deletes only the book that it's asked to remove.

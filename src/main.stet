@@ -6,6 +6,7 @@ import ./catalog { Catalog }
 import ./incoming
 import ./keeper { Keeper }
 import ./library
+import ./places
 import ./session
 import ./store
 
@@ -42,12 +43,12 @@ data Options { library: cli.File, command: Command }
 type Command =
   | init(Init)  // set the energy costs, and make the catalog by reading every book
   | keep(Keep)  // add, move and remove books, by a request on each line of standard input
-  | recover     // recheck what's marked, save the catalog and clear the marks
-  | marks       // print the marks that are on the disk
-  | report      // compare the estimated energy spent on marks, saves and recovery
-  | list        // print the catalog
-  | rescan      // make the catalog again, after another program has changed the library
-  | scan        // read every book and print what's found, without using or changing the catalog
+  | recover  // recheck what's marked, save the catalog and clear the marks
+  | marks  // print the marks that are on the disk
+  | report  // compare the estimated energy spent on marks, saves and recovery
+  | list  // print the catalog
+  | rescan(folder: Text?)  // read a folder or the whole library, after others have changed it
+  | scan  // read every book and print what's found, without using or changing the catalog
 
 data Init {
   costs: cli.File,  // a JSON file of energy costs
@@ -108,7 +109,9 @@ fn run(options: Options) -> u8 {
       keeper.warn_if_unsaved()
       io.write_stdout(keeper.catalog.listing())
     })
-    :rescan => with_lock(path, top => print_recovery(Keeper.rescan(top)))
+    :rescan(folder) => with_lock(path, top => {
+      print_recovery(Keeper.rescan(top, places.parse_folder(folder else ".")))
+    })
     :scan => io.write_stdout(scan(path).listing())
   }
 

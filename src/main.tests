@@ -1559,3 +1559,178 @@ test "a mark on a folder that was never made doesn't list it under a second spel
     expect_exact_recovery()
   })
 }
+
+fn no_folder(path: Str) -> CommandResult {
+  CommandResult { exit_code: 1, stderr: "shelves: the library has no folder {path}\n" }
+}
+
+fn write_books(books: [(Str, Str)]) {
+  for (path, contents) in books { write_file("lib/{path}", contents) }
+}
+
+fn remove_folder(path: Str) {
+  main_host().run_function(() => io.Folder.open_to_edit("lib").remove_tree(path))
+}
+
+test "a rescan of a folder takes in just what has changed there" with scenarios {
+  scenarios.run(main, autostart: false, () => {
+    write_books([
+      ("Fiction/a", "book a\n"),
+      ("Fiction/Austen/emma", "first\n"),
+      ("Fictional/z", "book z\n"),
+      ("Poetry/p", "book p\n"),
+    ])
+
+    write_file("costs.json", json.encode(Costs { ..docs_costs, recheck_limit: 200 }))
+    expect shelves("init --costs costs.json") == "scanned 4 books in 5 folders\n"
+
+    write_books([
+      ("Fiction/b", "book b\n"),
+      ("Fiction/Austen/emma", "fixed\n"),
+      ("Fiction/Eliot/m", "book m\n"),
+      ("Fiction/.hidden", "x\n"),
+      ("Fictional/y", "book y\n"),
+      ("Poetry/p", "book p, revised\n"),
+      ("top", "top\n"),
+    ])
+
+    expect shelves("rescan Fiction/") == "scanned 4 books in 3 folders\n"
+    write_books([("New/n", "book n\n"), ("New/Sub/s", "book s\n"), ("Other/o", "book o\n")])
+    expect shelves("rescan New/Sub") == "scanned 2 books in 2 folders\n"
+    expect run_command("lib rescan Poetry/p") == no_folder("Poetry/p/")
+    expect shelves("list")
+      == [
+        "./\nFiction/\n",
+        book_line("Fiction/a", "book a\n"),
+        book_line("Fiction/b", "book b\n"),
+        "Fiction/Austen/\n",
+        book_line("Fiction/Austen/emma", "fixed\n"),
+        "Fiction/Eliot/\n",
+        book_line("Fiction/Eliot/m", "book m\n"),
+        "Fictional/\n",
+        book_line("Fictional/z", "book z\n"),
+        "New/\n",
+        book_line("New/n", "book n\n"),
+        "New/Sub/\n",
+        book_line("New/Sub/s", "book s\n"),
+        "Poetry/\n",
+        book_line("Poetry/p", "book p\n"),
+      ].join("")
+
+    expect shelves("report") == """
+      estimated energy                       times    joules  share
+      marks                                      0  0.000000      -
+      saves                                      0  0.000000      -
+      recovery                                   0  0.000000      -
+      total                                         0.000000
+
+      for comparison
+      a full scan and save at each recovery      0  0.000000
+      a save after each change                   0  0.000000
+
+      """
+
+    expect shelves(each("rescan ./", "rescan .", "rescan")) == "scanned 11 books in 9 folders\n"
+
+    remove_folder("Fiction")
+    expect shelves("rescan Fiction/Austen") == "scanned 0 books in 0 folders\n"
+    books = shelves("list")
+    expect books == shelves("scan")
+      and books.contains("Fictional/")
+      and not books.contains("Fiction/")
+    expect run_command("lib rescan Fiction/Austen") == no_folder("Fiction/Austen/")
+  })
+}
+
+test "a new folder takes the place of a book that had its name" with scenarios {
+  with_library(plain_costs, () => {
+    remove_file("lib/Poetry/odes.epub")
+    write_file("lib/Poetry/odes.epub/Keats/urn", "urn")
+    folder = each("Poetry/odes.epub", "Poetry/odes.epub/Keats")
+    expect shelves("rescan {folder}") == "scanned 1 book in 2 folders\n"
+    expect shelves("list") == shelves("scan")
+  })
+}
+
+test "a folder is gone if a book or a link has taken its name" with scenarios {
+  with_library(plain_costs, () => {
+    remove_folder("Fiction")
+    expected = shelves("scan")
+    if each(true, false) {
+      write_file("lib/Fiction", "a book")
+    } else {
+      main_host().run_function(() => file_details.make_symlink("Poetry", "lib/Fiction"))
+    }
+
+    expect shelves("rescan {each("Fiction", "Fiction/Verne")}") == "scanned 0 books in 0 folders\n"
+    expect shelves("list") == expected
+  })
+}
+
+test "a rescan of what isn't a folder of the library changes nothing" with scenarios {
+  with_library(plain_costs, () => {
+    start_keeper(["remove Poetry/odes.epub"]).signal(:kill)
+    write_file("lib/New/a", "a")
+    remove_folder("Fiction/Verne")
+    main_host().run_function(() => file_details.make_symlink("Fiction", "lib/Novels"))
+    main_host().edit_disk(disk => disk.ignores_case = true)
+    path = each(
+      "Drama/",
+      "guide.txt/",
+      "New/Sub/",
+      "Fiction/Verne/Sub/",
+      "Novels/",
+      "Novels/Austen/",
+      "fiction/",
+      "fiction/Austen/",
+      ".shelves/",
+      "../inbox",
+      "/",
+      `"Le Guin/"`,  // The error quotes what isn't one short word.
+      "\"{"x".repeat(300)}/\"",
+    )
+
+    files = ["lib/.shelves/catalog", "lib/.shelves/marks"]
+    before = files.map(file => read_file_bytes(file))
+    expect run_command("lib rescan {path}") == no_folder(path)
+    expect files.map(file => read_file_bytes(file)) == before
+  })
+}
+
+test "a rescan of a folder rechecks the other marks, and doesn't count them" with scenarios {
+  with_library(tight_costs, () => {
+    is_crowded = each(false, true)
+    if is_crowded { crowd_folders() }
+    start_keeper(Errand.all[..each(1..=4)].map(errand => errand.request)).signal(:kill)
+    report = shelves("report")
+    write_file("lib/Fiction/Verne/sea.epub", "sea")
+    expect shelves("rescan Fiction/Verne")
+      == "scanned {if is_crowded { 3 } else { 2 }} books in 1 folder\n"
+    expect shelves("marks") == "" and shelves("report") == report
+    expect_exact_recovery()
+  })
+}
+
+test "a folder that a keeper made isn't new to a rescan, saved or not" with scenarios {
+  with_library(plain_costs, () => {
+    start_keeper(["add new.epub Drama/Greek/a"]).signal(each(:kill, :term))
+    scenarios.wait(1m)
+    expect shelves("rescan Drama/Greek") == "scanned 1 book in 1 folder\n"
+    expect_exact_recovery()
+  })
+}
+
+test "a rescan of a folder reads every book if the catalog or the marks were lost" with scenarios {
+  with_library(plain_costs, () => {
+    start_keeper(["remove guide.txt"]).signal(:kill)
+    main_host().run_function(() => io.save("lib/Poetry/sonnets.epub", "sonnets", durable: false))
+    damage(each("lib/.shelves/catalog", "lib/.shelves/marks"), each(Damage.all))
+    expect run_command("lib rescan Drama") == no_folder("Drama/")
+
+    books = shelves("scan")
+    expect run_command("lib rescan Fiction/Austen")
+      == CommandResult { stdout: "scanned 2 books in 1 folder\n", stderr: loss_warning }
+    power_loss()
+    expect shelves("list") == books and shelves("scan") == books
+  })
+}

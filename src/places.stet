@@ -27,6 +27,19 @@ pub fn Place.parse(path: Str) -> Place {
   Place { folder, name }
 }
 
+pub data NoFolder { path: Text }
+
+pub NoFolder is Shown {
+  fn text(self) -> LogLine { "the library has no folder {@path}" }
+}
+
+// Reads a path such as Fiction/Austen or Fiction/Austen/. The top is . or ./ alone.
+pub fn parse_folder(path: Str) -> Folder {
+  if path is "." | "./" { return [] }
+  place = Place.parse(path.trim_suffix("/")) catch _ { fail NoFolder { path } }
+  child(place.folder, place.name)
+}
+
 // Hidden files and folders aren't part of the library. The keeper's own files are among them.
 pub fn is_hidden(name: Str) -> Bool { name.starts_with(".") }
 
@@ -54,6 +67,10 @@ expect Place.parse("a/b/c") == Place { folder: ["a", "b"], name: "c" }
 expect Place.parse(each("", "/a", "a/", "a//b", "../a", ".shelves/marks", "a\0")) fails BadPath {
   ..,
 }
+
+expect parse_folder(each("a/b", "a/b/")) == ["a", "b"]
+expect parse_folder(each(".", "./")) == []
+expect parse_folder(each("", "/", "/a", "a//", "./a", "a/..", ".shelves")) fails NoFolder { .. }
 
 expect label_of([]) == "./"
 expect label_of(["Fiction", "Le Guin"]) == "'Fiction/Le Guin/'"

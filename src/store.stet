@@ -76,6 +76,10 @@ pub spec fn holds(catalog: Catalog, marks: Marks) -> Bool {
     })
 }
 
+pub fn warn_of_loss() {
+  Log.line("shelves: the catalog or the marks are missing or damaged, so every book will be read")
+}
+
 // Returns none if the catalog is missing or damaged.
 pub fn read_catalog(top: io.Folder) -> Catalog? {
   bytes.try_decode<Catalog>(try read_checked(top, catalog_file))
