@@ -235,7 +235,9 @@ test "no command depends on anything that's hidden" with scenarios {
     unreachable = each("lib/.Trash", hidden[0], hidden[1])
     main_host().edit_disk(disk => disk.denied = [unreachable])
 
-    _ = shelves(each("init --costs costs.json", "keep", "recover", "rescan", "scan"))
+    _ = shelves(
+      each("init --costs costs.json", "keep", "recover", "rescan", "rescan Fiction/Austen", "scan")
+    )
     expect shelves("list") == listing
   })
 }
@@ -286,7 +288,7 @@ test "changes leave marks and an old catalog, which a restart brings up to date"
 test "no other command takes away a running keeper's marks" with scenarios {
   with_library(plain_costs, () => {
     _ = start_keeper(["remove guide.txt"])
-    command = each("init --costs costs.json", "keep", "recover", "list", "rescan")
+    command = each("init --costs costs.json", "keep", "recover", "list", "rescan", "rescan Poetry")
     expect run_command("lib {command}")
       == CommandResult { exit_code: 1, stderr: "shelves: another keeper is using this library\n" }
     expect shelves("marks") == "shelf ./\n"
@@ -678,7 +680,7 @@ test "whatever fails during a recovery, the next one is exact" with scenarios {
     if each(false, true) { crowd_folders() }
     _ = start_keeper(Errand.all[..each(3, 4)].map(errand => errand.request))
     power_loss()
-    _ = simulate(() => run_command(each("lib recover", "lib rescan")))
+    _ = simulate(() => run_command(each("lib recover", "lib rescan", "lib rescan Fiction/Verne")))
     expect_marks_suffice(costs_on_disk())
     expect_exact_recovery()
   })
@@ -697,7 +699,7 @@ test "two keepers at once act as if one ran after the other" with scenarios {
   with_library(tight_costs, () => {
     check_concurrent(
       keep,
-      each(keep, "lib rescan", "lib list"),
+      each(keep, "lib rescan", "lib rescan Poetry", "lib list"),
       reads: ["lib list", "lib scan"],
       busy: ["another keeper"],
       first_input: "add new.epub Drama/a\n",
@@ -1042,7 +1044,7 @@ test "a library with marks is listed on a disk that's full or read-only" with sc
     expect books.contains("A/n.epub")
     expect run_command("lib list")
       == CommandResult { stdout: books, stderr: unsaved_warning(state) }
-    for command in ["recover", "rescan", "init --costs costs.json"] {
+    for command in ["recover", "rescan", "rescan B", "init --costs costs.json"] {
       result = run_command("lib {command}")
       expect (result.exit_code, result.stdout) == (1, "") and result.stderr.contains(state)
     }
@@ -1733,4 +1735,138 @@ test "a rescan of a folder reads every book if the catalog or the marks were los
     power_loss()
     expect shelves("list") == books and shelves("scan") == books
   })
+}
+
+test "a rescan of a folder saves nothing that a power cut can take away" with scenarios {
+  with_library(plain_costs, () => {
+    // As if a keeper was killed just before its sync.
+    leave_marks(book_marks(["Poetry/odes.epub"]))
+    folder = each("Fiction/Austen", "Fiction/Verne", "Fiction/Wells/Early")
+    main_host().run_function(() => {
+      io.remove("lib/Poetry/odes.epub", durable: false)
+      match folder {
+        "Fiction/Austen" => io.open_to_write("lib/Fiction/Austen/emma.epub").write_at(0, "EMMA")
+        "Fiction/Verne" => io.remove_tree("lib/Fiction/Verne", durable: false)
+        else => {
+          io.make_folders("lib/Fiction/Wells/Early", durable: false)
+          io.save("lib/Fiction/Wells/Early/machine.epub", "machine", durable: false)
+        }
+      }
+    })
+
+    books = shelves("scan")
+    _ = shelves("rescan {folder}")
+    power_loss()
+    expect shelves("list") == books and shelves("scan") == books
+  })
+}
+
+test "whatever fails in a rescan of a folder, all of it is taken in or none" with scenarios {
+  set_time_limit(300s)
+  with_library(plain_costs, () => {
+    start_keeper(["remove guide.txt"]).signal(:kill)
+    before = shelves("scan")
+    remove_folder("Fiction/Verne")
+    main_host().run_function(() => io.save("lib/Fiction/tales", "tales"))
+    after = shelves("scan")
+
+    result = simulate(() => run_command("lib rescan Fiction"))
+    power_loss()
+    listing = shelves("list")
+    expect shelves("scan") == after
+    expect listing == after or (listing == before and result.exit_code != 0)
+  })
+}
+
+// Few enough that changes and rescans often meet. One name is the beginning of another.
+table Nook  | path: Str {
+  fiction   | "Fiction"
+  austen    | "Fiction/Austen"
+  emma      | "Fiction/Austen/emma.epub"
+  wells     | "Fiction/Wells"
+  early     | "Fiction/Wells/Early"
+  fictional | "Fictional"
+  guide     | "guide.txt"
+  index     | "guide.txt/index"
+}
+
+// The first three are another program's doing, and replace whatever is in their way.
+type Event = put_book(Nook, u8) | make_folder(Nook) | delete(Nook) | rescan(Nook)
+type Events = List<Event> where it.size <= 10
+
+// Returns the folders on the way to this one, outermost first, and then itself. Each ends in a
+// slash.
+fn Nook.trail(self) -> List<Text> {
+  names = samples.folder_at(@path)
+  List.filled_by(names.size, at => "{names[..at + 1].join("/")}/")
+}
+
+fn Nook.clear(self, top: io.Folder) {
+  for folder in @trail() {
+    path = folder.trim_suffix("/")
+    if top.stat(path)?.kind is some(:file) { top.remove(path) }
+  }
+
+  if top.exists(@path) { top.remove_tree(@path) }
+}
+
+// A plain model of a rescan, on the lines of two listings. Returns what `list` should show and what
+// the rescan should print, or none if there's no such folder.
+fn Nook.rescanned(self, listed: Text, scanned: Text) -> (Set<Text>, Text)? {
+  (before, actual) =
+    (listed.lines().map(line => Text(line)), scanned.lines().map(line => Text(line)))
+  named = "{@path}/"
+  if not before.has(named) and not actual.has(named) { return none }
+  start = @trail().first_where(folder => before.has(folder) != actual.has(folder)) else named
+  found = actual.filter(line => line.starts_with(start))
+  namesake = "{start.trim_suffix("/")}\t"
+  kept = before.filter(line => {
+    not line.starts_with(start) and not (actual.has(start) and line.starts_with(namesake))
+  })
+
+  folders = found.count(line => line.ends_with("/"))
+  books = (found.size - folders).with_noun("book", "books")
+  (Set.of(kept + found), "scanned {books} in {folders.with_noun("folder", "folders")}\n")
+}
+
+test "whatever others change, a rescan of a folder matches a plain model" (events: Events)
+    with scenarios {
+  set_time_limit(300s)
+
+  // A rescan ignores the limit.
+  with_library(Costs { ..plain_costs, recheck_limit: 0 }, () => {
+    for event in events {
+      :rescan(nook) = event else {
+        main_host().run_function(() => event.happen(io.Folder.open_to_edit("lib")))
+        continue
+      }
+
+      (listed, scanned) = (shelves("list"), shelves("scan"))
+      result = run_command("lib rescan {nook.path}")
+      if nook.rescanned(listed, scanned) is some((lines, message)) {
+        expect result == CommandResult { stdout: message }
+        expect Set.of(shelves("list").lines().map(line => Text(line))) == lines
+      } else {
+        expect result == no_folder("{nook.path}/") and shelves("list") == listed
+      }
+
+      expect shelves("scan") == scanned
+    }
+  })
+}
+
+fn Event.happen(self, top: io.Folder) {
+  match self {
+    :put_book(nook, contents) => {
+      nook.clear(top)
+      if nook.path.cut_last('/') is (parent, some(_)) { top.make_folders(parent) }
+      top.save(nook.path, [contents])
+    }
+    :make_folder(nook) => {
+      nook.clear(top)
+      top.make_folders(nook.path)
+    }
+    :delete(nook) => nook.clear(top)
+    :rescan(_) => {}
+  }
 }
