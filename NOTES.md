@@ -40,6 +40,8 @@ None.
 - A folder that a keeper made under a mark, and didn't get to save, isn't new to a rescan.
 - FOLDER is spelled as `scan` prints it, even on a disk that ignores case, and like a request's path it
   has no `./` in front. Any other spelling, or a hidden name or a link, gets `no folder`.
+- On a disk that ignores case, a rescanned folder also takes the place of that same folder under an
+  older spelling.
 - If a book has taken the name of a folder that's gone, a rescan of that folder only drops it. The book
   belongs to the folder above.
 - A book is any regular file. Hidden names, links, pipes and devices aren't part of the library, and

@@ -95,6 +95,11 @@ pub fn Catalog.remove(edit self, place: Place) {
   if edit @shelves.get(place.folder) is some(shelf) { shelf.swap_remove(place.name) }
 }
 
+// Removes a folder, and all that's below it.
+pub fn Catalog.remove_tree(edit self, tree: Folder) {
+  @shelves.retain((folder, _) => not folder.starts_with(tree))
+}
+
 // Whether two catalogs have the same folders, with the same books in each.
 pub spec fn is_same(a: Catalog, b: Catalog) -> Bool {
   (every folder: Folder { a.shelves.has(folder) == b.shelves.has(folder) })

@@ -157,6 +157,11 @@ pub fn existing_part(top: io.Folder, folder: Folder) -> Folder {
   folder
 }
 
+// Whether the disk finds a folder by this path, though a scan would spell it another way.
+pub fn is_misspelled(top: io.Folder, folder: Folder) -> Bool {
+  is_folder(top, folder) and existing_part(top, folder) != folder
+}
+
 // Goes by the listing, since a disk that ignores case would also find a folder by another spelling.
 fn has_subfolder(top: io.Folder, place: Place) -> Bool {
   top.list_names(places.path_of(place.folder)).has(place.name)

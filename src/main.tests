@@ -1870,3 +1870,43 @@ fn Event.happen(self, top: io.Folder) {
     :rescan(_) => {}
   }
 }
+
+test "a rescan follows a folder whose name has changed its case" with scenarios {
+  with_library(plain_costs, () => {
+    ignores_case = each(true, false)
+    if each(true, false) { leave_marks(Marks {}.widened(["Fiction", "Verne"])) }
+    main_host().run_function(() => io.rename("lib/Fiction", "lib/fiction"))
+    main_host().edit_disk(disk => disk.ignores_case = ignores_case)
+
+    if each(true, false) {
+      expect shelves("rescan {each("Fiction", "Fiction/Austen")}")
+        == "scanned 0 books in 0 folders\n"
+      expect not shelves("list").contains("iction/")
+    }
+
+    was_listed = shelves("marks") != "" or shelves("list").contains("Fiction/")
+    expect shelves("rescan fiction/Austen") == "scanned 3 books in 3 folders\n"
+
+    // Where case counts, these are two folders, and only one has been rescanned.
+    if was_listed and not ignores_case {
+      expect shelves("list").contains("Fiction/Austen/emma.epub")
+      _ = shelves("rescan Fiction")
+    }
+
+    expect shelves("list") == shelves("scan")
+  })
+}
+
+test "a rescan doesn't list its folder again as an old mark spells it" with scenarios {
+  with_library(plain_costs, () => {
+    main_host().edit_disk(disk => disk.ignores_case = true)
+
+    // A keeper was killed before it made the folder.
+    leave_marks(
+      each(Marks {}.covering([["Drama"], ["Drama", "Greek"]]), Marks {}.widened(["Drama"]))
+    )
+    write_file("lib/drama/Greek/medea.epub", "medea")
+    expect shelves("rescan drama/Greek") == "scanned 1 book in 2 folders\n"
+    expect shelves("list") == shelves("scan")
+  })
+}

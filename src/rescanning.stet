@@ -39,12 +39,23 @@ pub fn read_part(top: io.Folder, folder: Folder) -> (Catalog, Text) {
 
   found = library.scan_marked(top, wanted)
   var catalog = saved.rechecked(wanted, found)
-  if found.shelves.has(tree) { catalog.remove(start) }
+  if existing.starts_with(tree) { catalog.remove(start) } else { catalog.remove_tree(tree) }
+  remove_other_spellings(top, edit catalog, tree)
 
   library.sync_everything(top, found)
   on_the_way = List.filled_by(tree.size, depth => copy tree[..depth])
   library.sync_folders(top, on_the_way + found.shelves.keys().filter(other => marks.reaches(other)))
-  (catalog, found.within(tree).summary())
+  summary = catalog.within(tree).summary()
+  (catalog, summary)
+}
+
+// On a disk that ignores case, the catalog or a mark may have had another spelling of this folder.
+fn remove_other_spellings(top: io.Folder, edit catalog: Catalog, tree: Folder) {
+  for other in catalog.shelves.keys() {
+    if places.are_alike(other, tree) and library.is_misspelled(top, other) {
+      catalog.remove_tree(other)
+    }
+  }
 }
 
 // Returns the outermost folder on the way to `folder` that's new or gone, or else `folder` itself.
