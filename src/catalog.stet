@@ -97,6 +97,13 @@ pub fn Catalog.remove(edit self, place: Place) {
 
 // Removes a folder, and all that's below it.
 pub fn Catalog.remove_tree(edit self, tree: Folder) {
+  claim every folder: Folder {
+    identical(
+      @shelves.get(folder),
+      if folder.starts_with(tree) { none } else { (old @shelves).get(folder) },
+    )
+  }
+
   @shelves.retain((folder, _) => not folder.starts_with(tree))
 }
 
@@ -104,6 +111,16 @@ pub fn Catalog.remove_tree(edit self, tree: Folder) {
 pub spec fn is_same(a: Catalog, b: Catalog) -> Bool {
   (every folder: Folder { a.shelves.has(folder) == b.shelves.has(folder) })
     and every place: Place { a.book_at(place) == b.book_at(place) }
+}
+
+// Whether they're the same at and below `tree`.
+pub spec fn is_same_within(a: Catalog, b: Catalog, tree: Folder) -> Bool {
+  (every folder: Folder {
+    if folder.starts_with(tree) { a.shelves.has(folder) == b.shelves.has(folder) }
+  })
+    and every place: Place {
+      if place.folder.starts_with(tree) { a.book_at(place) == b.book_at(place) }
+    }
 }
 
 // Each folder that only one of them has is marked, and so is each book in which they differ.
@@ -138,6 +155,17 @@ pub fn Catalog.rechecked(take self, marks: Marks, found: Catalog) -> Catalog {
 
   // Whatever was found, the marks still cover all that differs from this catalog.
   claim differs_only_under(marks, old self, result)
+
+  // A folder that's marked is as it was found, even if the library differs elsewhere too.
+  claim every folder: Folder {
+    if is_marked(marks, folder) { result.shelves.has(folder) == found.shelves.has(folder) }
+  }
+
+  claim every place: Place {
+    if is_book_marked(marks, place) and result.shelves.has(place.folder) {
+      result.book_at(place) == found.book_at(place)
+    }
+  }
 
   var catalog = self
   catalog.replace_marked_folders(marks, found)

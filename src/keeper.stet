@@ -10,7 +10,7 @@ import ./marks { Marks, are_apart, is_book_marked, is_listed, is_marked, is_with
 import ./places { Folder, Place }
 import ./policy
 import ./rescanning
-import ./store
+import ./store { was_lost }
 
 // What a keeper had to read before it could trust its catalog.
 pub type Recovery = nothing | rechecked(summary: Text) | scanned(summary: Text)
@@ -148,10 +148,6 @@ spec fn is_newly_saved(keeper: Keeper) -> Bool {
     and (last store.write_marks(_, left, _) returned _ and left.count() == 0)
 }
 
-spec fn was_lost() -> Bool {
-  store.read_catalog returned none or store.read_marks returned none
-}
-
 // Starts from the saved catalog, rechecks what's marked, and saves unless the disk is full or
 // read-only.
 pub fn Keeper.restart(top: io.Folder) -> Keeper {
@@ -267,17 +263,27 @@ pub fn Keeper.recover(edit self) {
 // Starts from a scan of `folder` and all below it, which also finds what other programs have
 // changed there. Any keeper would have to do the same, so it stays out of the ledger.
 pub fn Keeper.rescan(top: io.Folder, folder: Folder = []) -> Keeper {
-  claim every actual: Catalog {
-    if succeeds and folder.is_empty() and library.holds(actual) { is_same(result.catalog, actual) }
+  claim if succeeds { rescanning.is_rescanned(result.catalog, folder) }
+  claim if succeeds {
+    starts_in_step(result) and identical(result.saved, result.catalog)
   }
-
-  claim if succeeds { starts_in_step(result) }
 
   // The marks are cleared only once the catalog has been saved.
   claim before store.write_marks(_, _, _) {
-    last store.write_catalog(_, written) returned _ and every actual: Catalog {
-      if folder.is_empty() and library.holds(actual) { is_same(written, actual) }
-    }
+    last store.write_catalog(_, written) returned _ and rescanning.is_rescanned(written, folder)
+  }
+
+  // It changes no book or folder, and nothing at all if there's no such folder.
+  claim never uses files except [
+    files.read,
+    library.sync_folders,
+    library.sync_everything,
+    store.write_catalog,
+    store.write_marks,
+  ]
+
+  claim if fails places.NoFolder(_) {
+    store.write_catalog never called and store.write_marks never called
   }
 
   costs = store.read_costs(top)

@@ -16,6 +16,9 @@ pub spec fn holds(actual: Catalog) -> Bool {
     and (every read_named(_, folder, names) returned books {
       has_named(actual, folder, names, books)
     })
+    and (every is_spelled_so(_, folder) returned exists {
+      has_folder(actual, folder, exists) and (not exists or has_no_book_at(actual, folder))
+    })
 }
 
 spec fn has_folder(actual: Catalog, folder: Folder, exists: Bool) -> Bool {
@@ -26,6 +29,11 @@ spec fn has_folder(actual: Catalog, folder: Folder, exists: Bool) -> Bool {
       not (actual.shelves.has(other) and other.starts_with(folder))
     }
   }
+}
+
+// No book has this folder's path.
+spec fn has_no_book_at(actual: Catalog, folder: Folder) -> Bool {
+  folder.size > 0 and actual.book_at(places.place_of(folder)) is none
 }
 
 // The folder has just these books, and all that's below it is in one of these subfolders.
@@ -148,10 +156,30 @@ fn scan_marked_folders(top: io.Folder, marks: Marks) -> Catalog {
 
 // Returns the longest beginning of this path that's a folder of the library.
 pub fn existing_part(top: io.Folder, folder: Folder) -> Folder {
-  for depth, name in folder {
-    if not has_subfolder(top, Place { folder: copy folder[..depth], name }) {
-      return folder[..depth]
+  claim if succeeds { folder.starts_with(result) }
+  claim every actual: Catalog, other: Folder {
+    if succeeds and holds(actual) and other.size > 0 and result.starts_with(other) {
+      actual.shelves.has(other) and has_no_book_at(actual, other)
     }
+  }
+
+  claim every actual: Catalog, other: Folder {
+    if succeeds
+        and holds(actual)
+        and result != folder
+        and other.starts_with(folder[..result.size + 1]) {
+      not actual.shelves.has(other)
+    }
+  }
+
+  for depth in 0..folder.size {
+    invariant every actual: Catalog, other: Folder {
+      if holds(actual) and 0 < other.size <= depth and folder.starts_with(other) {
+        actual.shelves.has(other) and has_no_book_at(actual, other)
+      }
+    }
+
+    if not is_spelled_so(top, copy folder[..depth + 1]) { return folder[..depth] }
   }
 
   folder
@@ -159,13 +187,21 @@ pub fn existing_part(top: io.Folder, folder: Folder) -> Folder {
 
 // Whether the disk finds a folder by this path, though a scan would spell it another way.
 pub fn is_misspelled(top: io.Folder, folder: Folder) -> Bool {
+  // The proofs take a folder to have only one spelling.
+  claim every actual: Catalog {
+    if succeeds and holds(actual) { not result }
+  }
+
   is_folder(top, folder) and existing_part(top, folder) != folder
 }
 
-// Goes by the listing, since a disk that ignores case would also find a folder by another spelling.
-fn has_subfolder(top: io.Folder, place: Place) -> Bool {
-  top.list_names(places.path_of(place.folder)).has(place.name)
-    and is_folder(top, places.child(place.folder, place.name))
+// Whether this is a folder, by the listing of the one above. A disk that ignores case would also
+// find it by another spelling.
+fn is_spelled_so(top: io.Folder, folder: Folder) -> Bool {
+  require not folder.is_empty()
+
+  place = places.place_of(folder)
+  top.list_names(places.path_of(place.folder)).has(place.name) and is_folder(top, folder)
 }
 
 // Makes the change, durably. It never replaces a book.
@@ -207,6 +243,8 @@ fn move_file(top: io.Folder, file: Str, to: Place) {
 // Makes these folders durable, and the names in them. A keeper that was killed may have left a
 // change that a scan can see and a power cut could still undo.
 pub fn sync_folders(top: io.Folder, folders: [Folder]) {
+  claim never uses files except [files.read, io.Folder.sync_all]
+
   var paths = Set<Text>()
   for folder in folders {
     // The catalog keeps a folder that has book marks, even if another program has removed it.
@@ -220,6 +258,8 @@ pub fn sync_folders(top: io.Folder, folders: [Folder]) {
 
 // Makes each folder and book of the catalog durable.
 pub fn sync_everything(top: io.Folder, catalog: Catalog) {
+  claim never uses files except [io.Folder.sync_all]
+
   var paths = List<Text>()
   for folder, shelf in catalog.shelves {
     paths.push(places.path_of(folder))

@@ -45,6 +45,13 @@ pub fn is_hidden(name: Str) -> Bool { name.starts_with(".") }
 
 pub fn child(folder: Folder, name: Str) -> Folder { folder + [Text(name)] }
 
+// Returns where a book would be that had this folder's path.
+pub fn place_of(folder: Folder) -> Place {
+  require not folder.is_empty()
+
+  Place { folder: folder[..folder.size - 1], name: folder[folder.size - 1] }
+}
+
 // Returns the path below the library's top, as `io.Folder` takes it.
 pub fn path_of(folder: [Text]) -> Text { folder.join("/") }
 

@@ -1,13 +1,44 @@
 // What a rescan reads. It ends with the catalog to save, and words for how much was scanned. All
 // that it has read is durable by then.
 import io
-import ./catalog { Catalog }
+import ./catalog { Catalog, is_same, is_same_within }
 import ./library
-import ./marks { Marks }
+import ./marks { Marks, is_book_marked, is_marked, is_within }
 import ./places { Folder, NoFolder, Place }
 import ./store
 
+// `folder` and all below it are exactly as a scan would give them, and the marks can be cleared.
+pub spec fn is_rescanned(catalog: Catalog, folder: Folder) -> Bool {
+  (every actual: Catalog {
+    if library.holds(actual) { is_same_within(catalog, actual, folder) }
+  })
+    and every saved: Catalog, marks: Marks, actual: Catalog {
+      if store.holds(saved, marks) and library.holds(actual) {
+        spoils_nothing(catalog, saved, marks, actual)
+      }
+    }
+}
+
+// Whatever was right in the saved catalog, or under a mark, is right in `catalog`. A keeper gives
+// book marks only to a folder that's in the saved catalog.
+spec fn spoils_nothing(catalog: Catalog, saved: Catalog, marks: Marks, actual: Catalog) -> Bool {
+  (every folder: Folder {
+    if is_marked(marks, folder) or saved.shelves.has(folder) == actual.shelves.has(folder) {
+      catalog.shelves.has(folder) == actual.shelves.has(folder)
+    }
+  })
+    and every place: Place {
+      if is_marked(marks, place.folder)
+          or (is_book_marked(marks, place) and saved.shelves.has(place.folder))
+          or saved.book_at(place) == actual.book_at(place) {
+        catalog.book_at(place) == actual.book_at(place)
+      }
+    }
+}
+
 pub fn read_all(top: io.Folder) -> (Catalog, Text) {
+  claim if succeeds { is_rescanned(result.0, []) }
+
   catalog = library.scan(top)
   library.sync_everything(top, catalog)
   summary = catalog.summary()
@@ -18,6 +49,22 @@ pub fn read_all(top: io.Folder) -> (Catalog, Text) {
 // those too.
 pub fn read_part(top: io.Folder, folder: Folder) -> (Catalog, Text) {
   require not folder.is_empty()
+  claim if succeeds { is_rescanned(result.0, folder) }
+
+  // It opens no book that's neither marked nor in the folder where it starts.
+  claim before library.open_book(_, place) {
+    store.was_lost()
+      or (last store.read_marks(_) returned some(file) and is_book_marked(file.marks, place))
+      or (last starting_folder returned start and place.folder.starts_with(start))
+  }
+
+  // It says that there's no such folder only if neither the disk nor the catalog has it.
+  claim every actual: Catalog {
+    if fails NoFolder(_) and library.holds(actual) {
+      not actual.shelves.has(folder)
+        and every store.read_catalog(_) returned stored { stored?.shelves.has(folder) != true }
+    }
+  }
 
   (stored, file) = (store.read_catalog(top), store.read_marks(top))
   is_lost = stored is none or file is none
@@ -29,18 +76,35 @@ pub fn read_part(top: io.Folder, folder: Folder) -> (Catalog, Text) {
 
   if is_lost { store.warn_of_loss() }
   marks = if not is_lost and file is some(kept) { kept.marks } else { Marks {}.widened([]) }
-  start = starting_place(saved, marks, existing, folder)
-  tree = places.child(start.folder, start.name)
+  tree = starting_folder(saved, marks, existing, folder)
   wanted = if marks.trees.any(wider => tree.starts_with(wider)) {
     marks
   } else {
     marks.widened(tree)
   }
 
+  prove is_within(marks, wanted)
   found = library.scan_marked(top, wanted)
+  spec on_disk = saved
   var catalog = saved.rechecked(wanted, found)
-  if existing.starts_with(tree) { catalog.remove(start) } else { catalog.remove_tree(tree) }
+  prove every actual: Catalog {
+    if library.holds(actual) { spoils_nothing(catalog, on_disk, wanted, actual) }
+  }
+
+  if existing.starts_with(tree) {
+    catalog.remove(places.place_of(tree))
+  } else {
+    catalog.remove_tree(tree)
+  }
+
+  prove every actual: Catalog {
+    if library.holds(actual) { spoils_nothing(catalog, on_disk, marks, actual) }
+  }
+
   remove_other_spellings(top, edit catalog, tree)
+  prove every actual: Catalog {
+    if library.holds(actual) and is_lost { is_same(catalog, actual) }
+  }
 
   library.sync_everything(top, found)
   on_the_way = List.filled_by(tree.size, depth => copy tree[..depth])
@@ -51,7 +115,15 @@ pub fn read_part(top: io.Folder, folder: Folder) -> (Catalog, Text) {
 
 // On a disk that ignores case, the catalog or a mark may have had another spelling of this folder.
 fn remove_other_spellings(top: io.Folder, edit catalog: Catalog, tree: Folder) {
+  claim every actual: Catalog {
+    if succeeds and library.holds(actual) { identical(catalog, old catalog) }
+  }
+
   for other in catalog.shelves.keys() {
+    invariant every actual: Catalog {
+      if library.holds(actual) { identical(catalog, old catalog) }
+    }
+
     if places.are_alike(other, tree) and library.is_misspelled(top, other) {
       catalog.remove_tree(other)
     }
@@ -60,8 +132,9 @@ fn remove_other_spellings(top: io.Folder, edit catalog: Catalog, tree: Folder) {
 
 // Returns the outermost folder on the way to `folder` that's new or gone, or else `folder` itself.
 // One that's marked isn't new, since a keeper may have made it.
-fn starting_place(saved: Catalog, marks: Marks, existing: Folder, folder: Folder) -> Place {
+fn starting_folder(saved: Catalog, marks: Marks, existing: Folder, folder: Folder) -> Folder {
   require not folder.is_empty()
+  claim folder.starts_with(result) and 1 <= result.size <= existing.size + 1
 
   var depth = 1
   while depth < folder.size
@@ -70,5 +143,5 @@ fn starting_place(saved: Catalog, marks: Marks, existing: Folder, folder: Folder
     depth += 1
   }
 
-  Place { folder: folder[..depth - 1], name: folder[depth - 1] }
+  folder[..depth]
 }

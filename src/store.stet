@@ -76,6 +76,8 @@ pub spec fn holds(catalog: Catalog, marks: Marks) -> Bool {
     })
 }
 
+pub spec fn was_lost() -> Bool { read_catalog returned none or read_marks returned none }
+
 pub fn warn_of_loss() {
   Log.line("shelves: the catalog or the marks are missing or damaged, so every book will be read")
 }
