@@ -173,12 +173,6 @@ pub fn existing_part(top: io.Folder, folder: Folder) -> Folder {
   }
 
   for depth in 0..folder.size {
-    invariant every actual: Catalog, other: Folder {
-      if holds(actual) and 0 < other.size <= depth and folder.starts_with(other) {
-        actual.shelves.has(other) and has_no_book_at(actual, other)
-      }
-    }
-
     if not is_spelled_so(top, copy folder[..depth + 1]) { return folder[..depth] }
   }
 

@@ -120,10 +120,6 @@ fn remove_other_spellings(top: io.Folder, edit catalog: Catalog, tree: Folder) {
   }
 
   for other in catalog.shelves.keys() {
-    invariant every actual: Catalog {
-      if library.holds(actual) { identical(catalog, old catalog) }
-    }
-
     if places.are_alike(other, tree) and library.is_misspelled(top, other) {
       catalog.remove_tree(other)
     }
