@@ -41,3 +41,10 @@ read -r verb books _ < recovery
 
 "$PROGRAM" lib scan > scanned
 "$PROGRAM" lib list | cmp scanned -
+
+# Another program changes one genre, and a rescan reads just that one.
+rm -r lib/genre0/author0
+echo new > lib/genre0/new.epub
+[ "$("$PROGRAM" lib rescan genre0)" = "scanned 4,967 books in 500 folders" ]
+"$PROGRAM" lib scan > scanned
+"$PROGRAM" lib list | cmp scanned -

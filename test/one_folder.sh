@@ -44,3 +44,6 @@ wait $keeper || [ $? = 137 ]
 
 "$PROGRAM" lib scan > scanned
 "$PROGRAM" lib list | cmp scanned -
+
+echo new > lib/docs/copied
+[ "$("$PROGRAM" lib rescan docs)" = "scanned 100,001 books in 1 folder" ]

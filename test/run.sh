@@ -32,6 +32,14 @@ expect_exact_catalog
 grep -a 'odd/.*	' scanned | cut -f1 | sed 's/^/remove /' | "$PROGRAM" lib keep > /dev/null
 [ -z "$(ls lib/odd)" ]
 
+# So may the name of a folder to rescan.
+for folder in "caf$(printf '\351')" "O'Brien, Flann" -x; do
+  mkdir "lib/$folder"
+  cp inbox/book "lib/$folder/"
+  [ "$("$PROGRAM" lib rescan -- "$folder")" = "scanned 1 book in 1 folder" ]
+  expect_exact_catalog
+done
+
 # Nothing goes through a link, or over a pipe.
 mkdir outside
 ln -s ../outside lib/out
