@@ -59,3 +59,79 @@ I saw each of these. They look deliberate, or lie in a gap that README.md or NOT
 6. **A name that's too long for the disk gets `failed`, and not `refused`.** Adding a book as New/ and 256
    letters costs a recovery, and leaves an empty New/ that the keeper can never remove. The reply blames
    `.shelves/incoming`, and doesn't give the name.
+
+## 2027-01-09, second review, at 9275fdb
+Two more bugs: one is slowness in a large library, and the other is a small, silent gap in a rescan. No
+book was lost, and no restart was wrong after a keeper's own changes. The first review's bug is still there.
+
+### What I tried
+All on the built program. FAT and a full or read-only disk were imitated by rewriting its system calls.
+Still not tried: a real FAT disk, a really full one, or a real power cut.
+- 98,000 runs on a disk that fills block by block or turns read-only, with kills at random writes. In most,
+  it also ignored case, dropped final dots and refused FAT's forbidden characters. The books, the list and
+  the marks' cost were compared with a model.
+- 53,000 more on that FAT, where another program made, deleted or changed the case of folders before a rescan.
+- 2,716 odd names as bash quotes them, in two locales, and `list` read back by bash and by the keeper.
+- 240 signals to a busy keeper, `nohup`, and a terminal that hangs up or ends in the middle of a line.
+- 26,000 runs of `scan`, `marks` and `report` beside a keeper that was moving a book and saving.
+- Libraries left by two older versions, a kernel that lacks the newer calls, low limits on open files and
+  file size, drafts left by kills, odd files of costs, and an inbox inside or around the library.
+- Long runs of adds and moves, in libraries of up to 100,000 books with a folder for each title.
+
+### Bugs
+**1. Sorting a large library into a folder for each title takes minutes, and the time is quadratic.**
+
+```sh
+mkdir -p lib/Unsorted
+seq 40000 | sed 's|^|lib/Unsorted/|' | xargs truncate -s 300K
+./shelves lib init --costs costs.example.json
+seq 40000 | awk '{ print "move Unsorted/" $1, "Books/Author" $1 % 10000 "/Title" $1 "/" $1 }' > requests
+time ./shelves lib keep < requests > replies
+```
+
+- **Right answer:** it takes seconds. The same 40,000 moves into 26 authors' folders take 19 s, with as many
+  writes of the marks, and reading all the books takes 8 s. Calibre lays a library out by author and title,
+  and README.md speaks of 100,000 books.
+- **What it did:** it took 255 s on a RAM disk, of which 246 s was the program's own computing. 10,000 books
+  take 13 s, and 1,500 take 0.2 s, so only a large library suffers. Once there are 125,000 folders, 2,000
+  moves take 49 s. The replies and the catalog were right. Unlike the first review's point 3, this isn't
+  spent on writing marks.
+
+**2. A rescan doesn't start from a new folder, if a killed keeper had marked it and never made it.**
+
+```sh
+mkdir -p lib/Poetry in
+truncate -s 100M lib/Poetry/odes
+echo new > in/n
+./shelves lib init --costs costs.example.json
+flock -s lib/.shelves sleep 2 &   # as a running `scan` does
+echo 'add n New/n' | timeout -s KILL 1 ./shelves lib keep --inbox in
+./shelves lib marks               # shelf New/, and there's no lib/New
+mkdir -p lib/New/X lib/New/Y      # as over USB, after the flat battery
+echo x > lib/New/X/x
+echo y > lib/New/Y/y
+./shelves lib rescan New/X
+./shelves lib list
+```
+
+- **Right answer:** `scanned 2 books in 3 folders`, and `list` has New/Y/y. New is new to the catalog, so by
+  the ticket and README.md the rescan starts there. NOTES.md excepts only a folder that a keeper made. That's
+  also what happens if the keeper is left out.
+- **What it did:** it printed `scanned 1 book in 1 folder`. `list` has New/ and New/X/x, but not New/Y/ or
+  its book, and nothing warns of that. This is like the first review's point 5, but here the catalog differs
+  too, and not just the count. `rescan New` takes the book in.
+
+### For the owner to decide
+I saw each of these. They look deliberate, or lie in a gap that README.md or NOTES.md names.
+1. **One unreadable book under a mark shuts the whole library.** After a kill left `shelf A/`, I made reads
+   of A/zz fail, as on a bad sector. The keeper had never touched that book. `list`, `recover`, `keep` and a
+   rescan of another folder all exited with 1, so the keeper can't even remove it. The error names the book,
+   and another program has to delete it. NOTES.md says that such a book is never left out.
+2. **A change that's under way at SIGINT, SIGTERM or SIGHUP is made and saved, but gets no reply.** In all
+   240 tries, the library had one more new book than there were `ok` lines. To see it, press Ctrl-C while a
+   large book is being added: nothing is printed, and the book is in the library. A sender that counts
+   replies takes that change for undone, and README.md doesn't warn of it.
+3. **On FAT, an ordinary title with `?` or `:` gets `failed`, and not `refused`.** This is the first
+   review's point 6, on names that are far more common. On my imitation, `add n 'Dick/Do Androids Dream?.epub'`
+   cost a recovery and a save, and left an empty Dick/. The reply was
+   `failed: "lib/.shelves/incoming": the path or the operation is invalid`, which doesn't point to the name.
