@@ -828,6 +828,31 @@ test "a signal in the middle of a change lets it finish, and be saved" with scen
   })
 }
 
+test "a signal while a book is copied lets that request be answered, and no later one"
+    with scenarios {
+  with_library(plain_costs, () => {
+    write_file("inbox/big", "x".repeat(300_000))
+    process = start_keeper(["save"])
+    (exit_code, was_sent) = at_each_file_operation(
+      () => {
+        is_copying = read_file("lib/.shelves/incoming") is not none and read_file("lib/one") is none
+        if is_copying { process.signal(:term) }
+        is_copying
+      },
+      () => {
+        process.type_text("add big one\nadd big two\n")
+        process.close_input()
+        process.wait_for_exit(1m)
+      },
+    )
+
+    if was_sent != true { return }
+    expect (exit_code, process.stdout()) == (143, "ok\nok\n")  // The first is for the save.
+    expect read_file("lib/one") is not none and read_file("lib/two") is none
+    expect shelves("marks") == ""
+  })
+}
+
 // Few enough paths that requests often meet.
 table Spot | path: Str {
   guide    | "guide.txt"
