@@ -853,6 +853,37 @@ test "a signal while a book is copied lets that request be answered, and no late
   })
 }
 
+// The test is run for each errand, which is sent along with those that follow it.
+test "whenever a signal comes, the request that's under way is the last that's done and answered"
+    with scenarios {
+  set_time_limit(300s)
+  with_library(tight_costs, () => {
+    (signal, exit_code): (unix.SignalKind, Int) = each((:hup, 129), (:int, 130), (:term, 143))
+    at = each(0..Errand.all.size)
+    process = start_keeper(["save"] + Errand.all[..at].map(errand => errand.request))
+    earlier = process.stdout()
+    (_, was_sent) = at_each_file_operation(
+      () => {
+        is_under_way = process.stdout() == earlier
+        if is_under_way { process.signal(signal) }
+        is_under_way
+      },
+      () => {
+        process.type_text(Errand.all[at..].map(errand => "{errand.request}\n").join(""))
+        becomes_true(1m, () => process.stdout() != earlier)
+      },
+    )
+
+    if was_sent != true { return }
+    expect (process.wait_for_exit(1m), process.stdout()) == (exit_code, "{earlier}ok\n")
+    for number, errand in Errand.all {
+      errand.expect_outcome(if number <= at { "ok" } else { "refused" })
+    }
+
+    expect shelves("marks") == ""
+  })
+}
+
 // Few enough paths that requests often meet.
 table Spot | path: Str {
   guide    | "guide.txt"
@@ -1311,6 +1342,28 @@ test "at whichever write the disk fills, the next removal is under a durable mar
     expect_marks_suffice(costs_on_disk())
     Outages.too_large = []
     expect_exact_recovery()
+  })
+}
+
+test "at whichever write the disk breaks for good, the request is answered" with scenarios {
+  set_time_limit(300s)
+  with_frail_library(tight_costs, () => {
+    at = each(0..Errand.all.size)
+    process = start_keeper(["save"] + Errand.all[..at].map(earlier => earlier.request))
+    delay = each(0..=most_writes)
+    Outages.outage = Outage { reason: :other, delay, fails_syncs: true }
+    reply = ask(process, Errand.all[at].request)
+    Errand.all[at].expect_outcome(reply.trim())
+    if Outages.failed_writes == 0 {
+      expect reply == "ok\n"
+      return
+    }
+
+    // It can't recover, so it ends.
+    expect delay < most_writes
+    expect reply.starts_with("failed: ") and process.wait_for_exit(1m) == 1
+    expect process.stderr().starts_with("shelves: \"lib/")
+      and process.stderr().ends_with(": the system reported an error\n")
   })
 }
 
