@@ -17,6 +17,7 @@ None.
 8. However many books a folder holds, the limit never refuses a change because of the others.
 9. After I rescan a folder, `list` shows it and all below it exactly as `scan` does.
 10. A rescan never changes a book or folder on the disk.
+11. Unless the keeper is killed or can't write its replies, every change that it makes is answered.
 
 ## Other rules
 - The limit never gives way to a change. One is refused if its own book marks, and the shelf marks

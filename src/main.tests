@@ -828,54 +828,55 @@ test "a signal in the middle of a change lets it finish, and be saved" with scen
   })
 }
 
+// Sends the requests together, and the signal at one of the first's file operations. The test is
+// run again for each of them. Returns false once there are no more.
+fn interrupt_first(process: HostProcess, requests: [Str], signal: unix.SignalKind) -> Bool {
+  earlier = process.stdout()
+  operation = each(1..=most_operations)
+  (_, was_sent) = sim.pause_at_file_operation(
+    operation,
+    1m,
+    () => {
+      process.type_text("{requests.join("\n")}\n")
+      becomes_true(1m, () => process.stdout() != earlier)
+    },
+    _ => {
+      is_under_way = process.stdout() == earlier
+      if is_under_way { process.signal(signal) }
+      is_under_way
+    },
+  )
+
+  if operation == 1 { expect was_sent == true }
+  if operation == most_operations { expect was_sent != true }  // So none was left out.
+  was_sent == true
+}
+
 test "a signal while a book is copied lets that request be answered, and no later one"
     with scenarios {
   with_library(plain_costs, () => {
     write_file("inbox/big", "x".repeat(300_000))
     process = start_keeper(["save"])
-    (exit_code, was_sent) = at_each_file_operation(
-      () => {
-        is_copying = read_file("lib/.shelves/incoming") is not none and read_file("lib/one") is none
-        if is_copying { process.signal(:term) }
-        is_copying
-      },
-      () => {
-        process.type_text("add big one\nadd big two\n")
-        process.close_input()
-        process.wait_for_exit(1m)
-      },
-    )
+    if not interrupt_first(process, ["add big one", "add big two"], :term) { return }
 
-    if was_sent != true { return }
-    expect (exit_code, process.stdout()) == (143, "ok\nok\n")  // The first is for the save.
+    // The first reply is the save's.
+    expect (process.wait_for_exit(1m), process.stdout()) == (143, "ok\nok\n")
     expect read_file("lib/one") is not none and read_file("lib/two") is none
     expect shelves("marks") == ""
   })
 }
 
-// The test is run for each errand, which is sent along with those that follow it.
 test "whenever a signal comes, the request that's under way is the last that's done and answered"
     with scenarios {
   set_time_limit(300s)
   with_library(tight_costs, () => {
     (signal, exit_code): (unix.SignalKind, Int) = each((:hup, 129), (:int, 130), (:term, 143))
-    at = each(0..Errand.all.size)
-    process = start_keeper(["save"] + Errand.all[..at].map(errand => errand.request))
-    earlier = process.stdout()
-    (_, was_sent) = at_each_file_operation(
-      () => {
-        is_under_way = process.stdout() == earlier
-        if is_under_way { process.signal(signal) }
-        is_under_way
-      },
-      () => {
-        process.type_text(Errand.all[at..].map(errand => "{errand.request}\n").join(""))
-        becomes_true(1m, () => process.stdout() != earlier)
-      },
-    )
+    requests = Errand.all.map(errand => errand.request)
+    at = each(0..requests.size)
+    process = start_keeper(["save"] + requests[..at])
+    if not interrupt_first(process, requests[at..], signal) { return }
 
-    if was_sent != true { return }
-    expect (process.wait_for_exit(1m), process.stdout()) == (exit_code, "{earlier}ok\n")
+    expect (process.wait_for_exit(1m), process.stdout()) == (exit_code, "ok\n".repeat(at + 2))
     for number, errand in Errand.all {
       errand.expect_outcome(if number <= at { "ok" } else { "refused" })
     }

@@ -3,7 +3,9 @@
 import io
 import printf
 import sockets
+import system
 import tasks
+import unix
 import ./keeper { Keeper }
 import ./library
 import ./places { Place }
@@ -62,6 +64,13 @@ fn Reply.text(self) -> Text {
   }
 }
 
+// The keeper couldn't recover from a disk error, so this reply is its last.
+data Unrecovered { reply: Reply, cause: LogLine }
+
+Unrecovered is Shown {
+  fn text(self) -> LogLine { @cause }
+}
+
 fn answer(edit keeper: Keeper, inbox: read io.Folder?, line: [u8]) -> Reply {
   // A request that's refused hasn't touched any book or folder.
   claim if succeeds and result is :refused(_) { library.carry_out never called }
@@ -81,8 +90,9 @@ fn answer(edit keeper: Keeper, inbox: read io.Folder?, line: [u8]) -> Reply {
     if e is not io.Error(_) { return :refused("{e}") }
 
     // After a disk error, nobody knows what was written. That's just like a crash.
-    keeper.recover()
-    return :failed("{e}")
+    reply = Reply.failed("{e}")
+    keeper.recover() catch problem { fail Unrecovered { reply, cause: "{problem}" } }
+    return reply
   }
 
   :done(output)
@@ -91,17 +101,18 @@ fn answer(edit keeper: Keeper, inbox: read io.Folder?, line: [u8]) -> Reply {
 // How long a keeper that's asked to stop has to finish its change and save. If it's killed after
 // that, its marks are still there.
 const time_to_stop = 30s
+const stop_signals: [unix.SignalKind] = [:int, :term, :hup]
 
 // Runs until the input ends or a signal asks it to stop, and then saves. Returns whether every
 // request that it read was done and answered.
 pub fn run(top: io.Folder, inbox: read io.Folder?) -> Bool {
   var keeper = Keeper.restart(top)
   keeper.warn_if_unsaved()
-  (is_all_done, signal) = sockets.until_signal([:int, :term, :hup], time_to_stop, () => {
+  (is_all_done, signal) = sockets.until_signal(stop_signals, time_to_stop, () => {
     // However it stops, it saves, unless it has failed to recover from a disk error.
     claim Keeper.save called or Keeper.recover failed _
 
-    ending = serve(edit keeper, inbox)
+    ending = sockets.receive_signals(stop_signals, signals => serve(edit keeper, inbox, signals))
     tasks.uncanceled(forever, () => keeper.save())
     match ending {
       :stopped(is_done) => is_done
@@ -116,7 +127,11 @@ pub fn run(top: io.Folder, inbox: read io.Folder?) -> Bool {
 type Ending = stopped(is_all_done: Bool) | broken_stream(io.Error)
 
 // Fails only if the keeper can't be used again.
-fn serve(edit keeper: Keeper, inbox: read io.Folder?) -> Ending {
+fn serve(edit keeper: Keeper, inbox: read io.Folder?, signals: sockets.SignalQueue) -> Ending {
+  // Each request that it begins gets a reply, if that can be written.
+  claim after answer(_, _, _) returned reply { send(reply) called }
+  claim after answer(_, _, _) failed _ { send called }
+
   var input = io.stdin(), is_all_done = true
   while not tasks.is_canceled() {
     next = read_line(edit input) catch e {
@@ -124,16 +139,20 @@ fn serve(edit keeper: Keeper, inbox: read io.Folder?) -> Ending {
     }
 
     line = next else break
+    if is_asked_to_stop(signals) { break }
     if line.bytes.trim().is_empty() { continue }
 
     reply = if line.is_whole {
       // A signal doesn't cut a request short.
-      tasks.uncanceled(forever, () => answer(edit keeper, inbox, line.bytes))
+      tasks.uncanceled(forever, () => answer(edit keeper, inbox, line.bytes)) catch e {
+        send(e.reply) catch _ {}  // The disk's error is the one to report.
+        fail e
+      }
     } else {
       Reply.refused("the request has no line ending")
     }
 
-    io.write_stdout(reply.text()) catch e {
+    send(reply) catch e {
       return if e.reason is :canceled | :closed { :stopped(false) } else { :broken_stream(e) }
     }
 
@@ -142,6 +161,34 @@ fn serve(edit keeper: Keeper, inbox: read io.Folder?) -> Ending {
 
   :stopped(is_all_done)
 }
+
+// A busy task may be canceled some milliseconds after its signal, which is time for many requests.
+// The queue has a signal at once, but even one that the keeper was started to ignore. So this then
+// waits for the cancel, which ends the sleep.
+fn is_asked_to_stop(signals: sockets.SignalQueue) -> Bool {
+  if signals.next(wait: 0s) is not none { _ = tasks.sleep(100ms) }
+  tasks.is_canceled()
+}
+
+// How long a keeper that's asked to stop waits for someone to read its last reply.
+const time_to_reply = 2s
+
+// Fails with `canceled` if a signal has come, and the reply couldn't be written even so.
+fn send(reply: Reply) {
+  text = reply.text()
+
+  // `io.write_stdout` doesn't say whether any of a canceled write got through.
+  match Stdout.write_unbuffered(text, time_to_reply.ms()) {
+    :done => {}
+    :failed(reason) => fail output_error(reason)
+    :canceled => tasks.uncanceled(time_to_reply, () => io.write_stdout(text)) catch _ {
+      fail output_error(:canceled)
+    }
+    else => fail output_error(:canceled)
+  }
+}
+
+fn output_error(reason: system.FsError) -> io.Error { io.Error { path: "standard output", reason } }
 
 // A line is whole if a line feed ended it. Otherwise its sender may have had more to say.
 data Line { bytes: List<u8>, is_whole: Bool }

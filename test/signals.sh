@@ -1,5 +1,5 @@
 #!/bin/sh
-# Stops a keeper whose replies have filled a real pipe, with a reader that's late or never comes.
+# Stops a keeper with real signals: one that's busy, and one whose replies have filled a real pipe.
 set -eu
 
 cat > costs.json <<'JSON'
@@ -51,4 +51,32 @@ keeper, replies = stop_keeper("late")
 time.sleep(0.3)
 assert replies.read().lstrip() == b"ok\n"
 expect_saved_and_stopped(keeper)
+
+
+def start_busy_keeper(folder, count, **options):
+    with open("requests", "w") as requests:
+        requests.writelines(f"add costs.json {folder}/{number}\n" for number in range(count))
+    command = [program, "lib", "keep", "--inbox", "."]
+    keeper = subprocess.Popen(command, stdin=open("requests"), stdout=subprocess.PIPE, **options)
+    assert os.read(keeper.stdout.fileno(), 3) == b"ok\n"
+    return keeper
+
+
+# The keeper is frozen while it's signaled, to see how far it had got.
+for turn in range(60):
+    keeper = start_busy_keeper(turn, 10_000)
+    time.sleep(turn / 5000)
+    keeper.send_signal(signal.SIGSTOP)
+    os.waitid(os.P_PID, keeper.pid, os.WSTOPPED)
+    made_by_then = len(os.listdir(f"lib/{turn}"))
+    keeper.terminate()
+    keeper.send_signal(signal.SIGCONT)
+    answered = 1 + keeper.stdout.read().count(b"ok\n")
+    assert answered == len(os.listdir(f"lib/{turn}")) <= made_by_then + 1
+    expect_saved_and_stopped(keeper)
+
+# A script's `&` starts a keeper like this.
+keeper = start_busy_keeper("deaf", 200, preexec_fn=lambda: signal.signal(signal.SIGINT, signal.SIG_IGN))
+keeper.send_signal(signal.SIGINT)
+assert keeper.stdout.read() == b"ok\n" * 199 and keeper.wait(20) == 0
 PYTHON
