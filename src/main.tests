@@ -1038,6 +1038,37 @@ test "a last request with no line feed is refused, unless it's only blanks" with
   })
 }
 
+fn wont_take(label: Str) -> Text { "refused: this disk won't take a name in {label}\n" }
+
+test "a name that's too long is refused, and nothing is marked, made or rechecked" with scenarios {
+  with_two_shelves(() => {
+    (books, report) = (shelves("scan"), shelves("report"))
+    long = "x".repeat(256)
+    paths = ["New/{long}", "Other/{long}/n", "'Read later/{long}'", "A/{long}"]
+    requests =
+      "add n {paths[0]}\nadd n {paths[1]}\nmove A/a.epub {paths[2]}\nmove A/a.epub {paths[3]}\n"
+    expect run_command(keep, input: "{requests}list\n") == CommandResult {
+      exit_code: 3,
+      stdout: "{paths.map(path => wont_take(path)).join("")}{books}ok\n",
+    }
+
+    expect shelves("scan") == books and shelves("report") == report
+
+    // This disk takes any 255 bytes.
+    longest = "New/{long[1..]}"
+    requests_taken =
+      "add n {longest}\nadd n 'Dick/Do Androids Dream?.epub'\nmove A/a.epub 'Dune: Messiah/a'\n"
+    expect run_command(keep, input: requests_taken) == CommandResult { stdout: "ok\nok\nok\n" }
+    listing = shelves("list")
+    expect listing == shelves("scan")
+    for label in [longest, "'Dick/Do Androids Dream?.epub'"] {
+      expect listing.contains(book_line(label, "new\n"))
+    }
+
+    expect listing.contains(book_line("'Dune: Messiah/a'", "one\n"))
+  })
+}
+
 // Many beginnings of these lines would make sense as requests too.
 const script =
   "\u{feff}remove A/a.epub.bak\r\n \t\nmove B/b.epub 'C/b c'.epub\nadd n A/new\nlist\nsave\n"
