@@ -16,6 +16,7 @@ import ./ledger { Ledger }
 import ./marks { Marks }
 import ./outages { FailingDisk, Outage, OutagePlan, Outages }
 import ./places { Folder, Place }
+import ./quoting
 import ./samples { book_marks, plain_costs }
 
 const starting_files: [(Str, [u8])] = [
@@ -1066,6 +1067,74 @@ test "a name that's too long is refused, and nothing is marked, made or rechecke
     }
 
     expect listing.contains(book_line("'Dune: Messiah/a'", "one\n"))
+  })
+}
+
+// Names for a path. The first is a folder that's there.
+type Name = shelf | plain | own_file | question | longest | too_long | too_many_bytes
+type Names = List<Name> where 1 <= it.size <= 3
+
+fn Name.spelling(self) -> Text {
+  match self {
+    :shelf => "A"
+    :plain => "Read later"
+    :own_file => "catalog"
+    :question => "Dream?"
+    :longest => "x".repeat(255)
+    :too_long => "x".repeat(256)
+    :too_many_bytes => "é".repeat(128)
+  }
+}
+
+fn own_files() -> List<(Text, List<u8>?)> {
+  names = main_host().run_function(() => io.list_names("lib/.shelves"))
+  names.map(name => (name, read_file_bytes("lib/.shelves/{name}")))
+}
+
+test "a book goes to any path that the disk takes, and any other changes nothing" (
+  names: Names,
+  is_add: Bool,
+) with scenarios {
+  set_time_limit(300s)
+  if names == [:shelf] { return }
+  with_two_shelves(() => {
+    // Linux's own driver for FAT says that such a name is invalid, and exfat-fuse that it's
+    // missing.
+    objection: system.FsError? = each(none, :invalid, :missing)
+    Outages.at_question_mark = objection
+    (books, files) = (shelves("scan"), own_files())
+    label = quoting.quoted(names.map(name => name.spelling()).join("/"))
+    (verb, contents) = if is_add { ("add n", "new\n") } else { ("move B/b.epub", "b\n") }
+    result = run_command(keep, input: "{verb} {label}\n")
+    if names.any(
+      name => name.spelling().size > 255 or (name is :question and objection is not none)
+    ) {
+      expect result == CommandResult { exit_code: 3, stdout: wont_take(label) }
+      expect shelves("scan") == books and own_files() == files
+    } else {
+      expect result == CommandResult { stdout: "ok\n" }
+      expect shelves("list").contains(book_line(label, contents))
+    }
+  })
+}
+
+test "at whichever write the disk falters, a name that it won't take changes nothing"
+    with scenarios {
+  set_time_limit(300s)
+  with_two_shelves(() => {
+    Outages.at_question_mark = :invalid
+    books = shelves("scan")
+    process = start_keeper(["save"])
+    delay = each(0..=most_writes)
+    Outages.outage = Outage { reason: each(:full, :read_only, :other), delay, length: 1 }
+    request = "{each("add n", "move B/b.epub")} New/Dream?"
+    expect ask(process, request) != "ok\n" and shelves("scan") == books
+    if delay == most_writes { expect Outages.failed_writes == 0 }  // So no write was left out.
+
+    // Nor does it get in the way of the next request.
+    Outages.outage = none
+    expect ask(process, request) == wont_take("'New/Dream?'")
+    expect ask(process, "add n New/Dream") == "ok\n"
   })
 }
 

@@ -1,4 +1,5 @@
-// A simulated disk can't turn read-only, or be too full for a sync or a removal. This adds that.
+// A simulated disk can't turn read-only, be too full for a sync or a removal, or forbid a character
+// in a name. This adds that.
 import system { At, FileAccess, FolderAccess, FsError, OpenFile, OpenMode, Overwrite }
 import unix
 
@@ -7,6 +8,9 @@ pub port Outages {
   next_write(is_sync: Bool) -> FsError?
 
   has_room_for(file_name: [u8]) -> Bool
+
+  // Why nothing can be given this name, if so.
+  objection_to(name: [u8]) -> FsError?
 }
 
 pub const endless = 1_000_000
@@ -23,6 +27,10 @@ pub shared type OutagePlan {
   pub outage: Outage? = none,
   pub failed_writes: Int = 0,
   pub too_large: List<Text> = [],  // The names of files that there's no room to save.
+
+  // What it answers to a new name with a question mark. As on FAT, looking for one just finds
+  // nothing.
+  pub at_question_mark: FsError? = none,
 }
 
 pub OutagePlan is Outages {
@@ -42,6 +50,10 @@ pub OutagePlan is Outages {
   fn has_room_for(self, file_name: [u8]) -> Bool {
     not @too_large.any(name => name.bytes == file_name)
   }
+
+  fn objection_to(self, name: [u8]) -> FsError? {
+    if name.has('?') { @at_question_mark } else { none }
+  }
 }
 
 pub data FailingDisk {}
@@ -50,7 +62,7 @@ pub FailingDisk is Fs {
   forward begin, read, write, list, list_with_stat, stat_path, prefetch, mkdir_above, rename, remove
 
   fn mkdir(self, at: At, access: FolderAccess) -> Fs.mkdir {
-    :failed(write_error() else return Fs.mkdir(at, access))
+    :failed(write_error() else name_error(at) else return Fs.mkdir(at, access))
   }
 }
 
@@ -62,6 +74,10 @@ pub FailingDisk is Disk {
 
   fn open(self, at: At, mode: OpenMode, access: FileAccess) -> Disk.open {
     if mode is not :read | :manage and write_error() is some(reason) { return :failed(reason) }
+    if mode is :create_new | :open_or_create and name_error(at) is some(reason) {
+      return :failed(reason)
+    }
+
     Disk.open(at, mode, access)
   }
 
@@ -103,6 +119,7 @@ pub FailingDisk is FileControl {
     to_folder: OpenFile,
     to: [u8],
   ) -> FileControl.rename_new_in {
+    if Outages.objection_to(to) is some(reason) { return :failed(reason) }
     :failed(write_error() else return FileControl.rename_new_in(from_folder, from, to_folder, to))
   }
 
@@ -114,3 +131,8 @@ pub FailingDisk is FileControl {
 fn write_error() -> FsError? { Outages.next_write(is_sync: false) }
 
 fn sync_error() -> FsError? { Outages.next_write(is_sync: true) }
+
+fn name_error(at: At) -> FsError? {
+  :below(_, path) = at else return none
+  Outages.objection_to(path[(path.find_last('/') else -1) + 1..])
+}
