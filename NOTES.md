@@ -18,6 +18,7 @@ None.
 9. After I rescan a folder, `list` shows it and all below it exactly as `scan` does.
 10. A rescan never changes a book or folder on the disk.
 11. Unless the keeper is killed or can't write its replies, every change that it makes is answered.
+12. A name that the disk won't take never changes my library.
 
 ## Other rules
 - The limit never gives way to a change. One is refused if its own book marks, and the shelf marks
@@ -54,6 +55,9 @@ None.
   it makes that folder in another case of letters. Rule 2 needs that on a disk that ignores case.
 - A name that's taken is refused, even if it's taken by another spelling on a disk that ignores case.
   So is a name that ends in a dot, on a disk that would drop the dot.
+- An add or a move first tries its new names as empty files in `.shelves/trial`, and removes them. That
+  comes after the check for room and before the copy, and stays out of the report. If the disk is too
+  full for it, or read-only, the change is refused.
 - A book isn't read again before it's moved or removed, and only its size is checked. One that's gone,
   or whose size isn't the catalog's, can't be moved or removed until a rescan.
 - A book in the inbox is refused if it changes while it's copied, or if a program has it open for

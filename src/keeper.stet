@@ -7,6 +7,7 @@ import ./incoming
 import ./ledger { Ledger }
 import ./library
 import ./marks { Marks, are_apart, is_book_marked, is_listed, is_marked, is_within }
+import ./naming
 import ./places { Folder, Place }
 import ./policy
 import ./rescanning
@@ -342,6 +343,10 @@ pub fn Keeper.add(edit self, inbox: io.Folder, source: Str, to: Place) {
     other == to or @catalog.book_at(other) == (old @catalog).book_at(other)
   }
 
+  // Nothing is marked or made for it until the disk has taken its names.
+  claim before Keeper.make(_, _) { naming.check(_, to) returned _ }
+  claim succeeds or (fails io.Error(_)) or library.carry_out never called
+
   @check_free(to)
   @make_firm()
   if @has_misleading_mark(to) { @save() }
@@ -349,6 +354,7 @@ pub fn Keeper.add(edit self, inbox: io.Folder, source: Str, to: Place) {
     @top,
     inbox,
     source,
+    to,
     @room_needed(to) + add_margin_bytes,
   ) catch io.Error(e) {
     incoming.discard(@top)
@@ -373,11 +379,16 @@ pub fn Keeper.move(edit self, from: Place, to: Place) {
     other == from or other == to or @catalog.book_at(other) == (old @catalog).book_at(other)
   }
 
+  // Nothing is marked or made for it until the disk has taken its names.
+  claim before Keeper.make(_, _) { naming.check(_, to) returned _ }
+  claim succeeds or (fails io.Error(_)) or library.carry_out never called
+
   book = @find(from)
   @check_free(to)
   @make_firm()
   if @has_misleading_mark(to) { @save() }
   if not store.has_room(@top, 0, @room_needed(to) + move_margin_bytes) { fail Refusal.no_room }
+  naming.check(@top, to) catch io.Error(e) { fail_write(e) }
   @make(:move(book, from, to))
 }
 
@@ -462,6 +473,9 @@ fn Keeper.make(edit self, change: Change) {
   }
 
   claim before library.carry_out(_, _) { store.write_marks never failed _ }
+
+  // Once it has begun, only the disk can stop it.
+  claim succeeds or (fails io.Error(_)) or library.carry_out never called
 
   // No folder or book loses its mark unless the catalog has just been saved.
   claim before store.write_marks(_, marks, _) {
@@ -593,9 +607,16 @@ fn Keeper.check_free(self, place: Place) {
   }
 
   if @catalog.book_at(place) is not none { fail Refusal.taken(place.label()) }
-  if @catalog.missing_folders(place.folder).first() is some(first_new) {
-    if @top.exists(places.path_of(first_new)) { fail Refusal.taken(places.label_of(first_new)) }
-  } else if @top.exists(place.path()) {
-    fail Refusal.taken(place.label())
+  (path, label) = if @catalog.missing_folders(place.folder).first() is some(first_new) {
+    (places.path_of(first_new), places.label_of(first_new))
+  } else {
+    (place.path(), place.label())
   }
+
+  is_taken = @top.exists(path) catch e {
+    if naming.is_objection(e) { fail naming.Impossible { label: place.label() } }
+    fail e
+  }
+
+  if is_taken { fail Refusal.taken(label) }
 }

@@ -263,8 +263,8 @@ pub fn sync_everything(top: io.Folder, catalog: Catalog) {
   top.sync_all(paths)
 }
 
-fn is_folder(top: io.Folder, folder: Folder) -> Bool {
-  // A name that's invalid, as one that's too long is, can be marked but never made.
+pub fn is_folder(top: io.Folder, folder: Folder) -> Bool {
+  // A name that's invalid, as one that's too long is, can be asked for but never made.
   found = top.stat(places.path_of(folder)) catch io.Error { reason: :link | :invalid, .. } {
     return false
   }

@@ -6,6 +6,7 @@ import ./catalog { Catalog }
 import ./incoming
 import ./keeper { Keeper }
 import ./library
+import ./naming
 import ./places
 import ./session
 import ./store
@@ -22,6 +23,7 @@ claim never uses files except [
   library.sync_everything,
   incoming.receive,
   incoming.discard,
+  naming.check,
   store.lock,
   store.hold_off_scans,
   store.hold_off_changes,

@@ -399,10 +399,11 @@ test "a name may end in a dot, unless the disk would drop it" with scenarios {
 
 test "a keeper recovers from a change that fails halfway, and goes on" with scenarios {
   with_library(plain_costs, () => {
-    result = run_command(keep, input: "move guide.txt New/{"x".repeat(300)}/a\nlist\n")
+    main_host().edit_disk(disk => disk.denied = ["lib/New/Sub"])
+    result = run_command(keep, input: "move guide.txt New/Sub/a\nlist\n")
     (first, rest) = result.stdout.cut('\n')
     expect result.exit_code == 3 and first.starts_with("failed: ")
-    expect rest == "{shelves("scan")}ok\n"
+    expect rest == "{shelves("scan")}ok\n" and shelves("scan").contains("New/")
   })
 }
 
@@ -1235,7 +1236,7 @@ fn costs_on_disk() -> Costs {
 
 fn change_costs(costs: Costs) { write_file("lib/.shelves/costs.json", json.encode(costs)) }
 
-const most_writes = 20
+const most_writes = 30
 
 test "whenever the disk fills or turns read-only, a listing is exact" with scenarios {
   set_time_limit(120s)

@@ -43,6 +43,9 @@ fn parse(line: [u8]) -> Request {
 
 // Returns what to print before `ok`.
 fn perform(edit keeper: Keeper, inbox: read io.Folder?, request: Request) -> Text {
+  // Once it has begun to change the library, only the disk can stop it.
+  claim succeeds or (fails io.Error(_)) or library.carry_out never called
+
   match request {
     :add(source, to) => keeper.add(inbox else fail BadRequest.no_inbox, source, to)
     :move(from, to) => keeper.move(from, to)

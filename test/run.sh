@@ -48,6 +48,14 @@ printf 'add book out/a\nadd book pipe\n' | "$PROGRAM" lib keep --inbox inbox > r
 [ $code = 3 ]
 printf 'refused: the name out/ is taken\nrefused: the name pipe is taken\n' | diff - replies
 
+# This disk won't take a name of 300 bytes.
+long=$(printf '%0300d' 0)
+printf 'add book New/%s\nadd book %s/a\n' "$long" "$long" |
+  "$PROGRAM" lib keep --inbox inbox > replies || [ $? = 3 ]
+printf "refused: this disk won't take a name in %s\n" "New/$long" "$long/a" | diff - replies
+[ ! -e lib/New ]
+[ ! -e lib/.shelves/trial ]
+
 # A download that has paused isn't taken for a whole book.
 exec 3> inbox/download
 printf half >&3
