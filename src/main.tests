@@ -1849,6 +1849,21 @@ test "a folder is gone if a book or a link has taken its name" with scenarios {
   })
 }
 
+test "a deleted folder can be rescanned after a recheck has dropped just its own entry"
+    with scenarios {
+  with_library(plain_costs, () => {
+    start_keeper(["add new.epub Fiction/n"]).signal(:kill)
+    expect shelves("marks") == "shelf Fiction/\n"
+    remove_folder("Fiction")
+    _ = shelves(each("rescan Poetry", "list", "recover"))
+    expect shelves("list").contains("Fiction/Austen/emma.epub")
+
+    expect shelves("rescan {each("Fiction", "Fiction/Austen")}") == "scanned 0 books in 0 folders\n"
+    expect shelves("list") == shelves("scan") and not shelves("list").contains("Fiction")
+    expect run_command("lib rescan Fiction") == no_folder("Fiction/")
+  })
+}
+
 test "a rescan of what isn't a folder of the library changes nothing" with scenarios {
   with_library(plain_costs, () => {
     start_keeper(["remove Poetry/odes.epub"]).signal(:kill)
