@@ -2066,6 +2066,34 @@ fn Event.happen(self, top: io.Folder) {
   }
 }
 
+test "whatever was marked and then deleted, all that's listed can be rescanned" with scenarios {
+  set_time_limit(300s)
+  with_library(plain_costs, () => {
+    write_file("lib/Fiction/Austen/Early/susan.epub", "susan")
+    _ = shelves("rescan")
+    folders = ["Fiction", "Fiction/Austen", "Fiction/Austen/Early"]
+    marked = samples.folder_at(each(folders))
+    leave_marks(
+      each(
+        Marks {}.covering([marked]),
+        Marks {}.covering([["Fiction"], marked]),
+        Marks {}.widened(marked),
+        book_marks(["{marked.join("/")}/new"]),
+      )
+    )
+
+    remove_folder(each(folders))
+    named = each(folders)
+    if not shelves("list").contains("\n{named}/") { return }
+    _ = shelves("rescan {named}")
+    expect lines_below(named, shelves("list")) == lines_below(named, shelves("scan"))
+  })
+}
+
+fn lines_below(folder: Str, listing: Str) -> List<Text> {
+  listing.lines().filter(line => line.starts_with("{folder}/")).map(line => Text(line))
+}
+
 test "a rescan follows a folder whose name has changed its case" with scenarios {
   with_library(plain_costs, () => {
     ignores_case = each(true, false)

@@ -58,11 +58,12 @@ pub fn read_part(top: io.Folder, folder: Folder) -> (Catalog, Text) {
       or (last starting_folder returned start and place.folder.starts_with(start))
   }
 
-  // It says that there's no such folder only if neither the disk nor the catalog has it.
-  claim every actual: Catalog {
-    if fails NoFolder(_) and library.holds(actual) {
-      not actual.shelves.has(folder)
-        and every store.read_catalog(_) returned stored { stored?.shelves.has(folder) != true }
+  // It says that there's no such folder only if neither the disk nor the catalog has it, or
+  // anything below it.
+  claim every actual: Catalog, other: Folder {
+    if fails NoFolder(_) and library.holds(actual) and other.starts_with(folder) {
+      not actual.shelves.has(other)
+        and every store.read_catalog(_) returned stored { stored?.shelves.has(other) != true }
     }
   }
 
