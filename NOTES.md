@@ -19,6 +19,7 @@ None.
 10. A rescan never changes a book or folder on the disk.
 11. Unless the keeper is killed or can't write its replies, every change that it makes is answered.
 12. A name that the disk won't take never changes my library.
+13. If `list` shows anything below a folder, a rescan of that folder never says `no folder`.
 
 ## Other rules
 - The limit never gives way to a change. One is refused if its own book marks, and the shelf marks
@@ -36,6 +37,7 @@ None.
   a restart rechecks them all.
 - The rules above are about the keeper's own changes. Other programs' changes need `rescan`, even
   beside a marked book. So if one removes a folder that has book marks, its other books stay listed.
+  If it has a shelf mark, the folders below it do.
 - `rescan FOLDER` clears every mark, so rule 2 has it recheck the marks outside FOLDER too, as a restart
   would. If the catalog or the marks are missing or damaged, it warns and reads every book. Neither is
   in the count that it prints, or in the report.

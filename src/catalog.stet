@@ -245,6 +245,14 @@ fn Catalog.replace_books(edit self, folder: Folder, names: Set<Text>, found: Cat
   }
 }
 
+// Whether it has this folder, or any below it. A recheck of a shelf that's gone drops just that
+// folder, so a catalog may have a folder and lack the one above.
+pub fn Catalog.has_within(self, tree: Folder) -> Bool {
+  claim result == any folder, _ in @shelves { folder.starts_with(tree) }
+
+  @shelves.any((folder, _) => folder.starts_with(tree))
+}
+
 // Returns the part that's at or below `tree`.
 pub fn Catalog.within(self, tree: Folder) -> Catalog {
   Catalog { shelves: @shelves.filter((folder, _) => folder.starts_with(tree)) }

@@ -2120,6 +2120,32 @@ test "a rescan follows a folder whose name has changed its case" with scenarios 
   })
 }
 
+test "a rescan replaces an older spelling that's left only in the folders below it" with scenarios {
+  with_library(plain_costs, () => {
+    leave_marks(Marks {}.covering([["Fiction"]]))
+    main_host().run_function(() => io.rename("lib/Fiction", "lib/Novels"))
+    _ = shelves("recover")
+    main_host().run_function(() => io.rename("lib/Novels", "lib/fiction"))
+    main_host().edit_disk(disk => disk.ignores_case = true)
+    expect shelves("rescan fiction") == "scanned 3 books in 3 folders\n"
+    expect shelves("list") == shelves("scan")
+  })
+}
+
+test "a folder that's listed only as an old mark spells it can be rescanned" with scenarios {
+  with_frail_library(plain_costs, () => {
+    main_host().edit_disk(disk => disk.ignores_case = true)
+    leave_marks(Marks {}.widened(["Drama"]))
+    write_file("lib/drama/Greek/medea.epub", "medea")
+    Outages.too_large = ["catalog"]
+    expect run_command("lib list").stdout.contains("Drama/Greek/medea.epub")
+    Outages.too_large = []
+    expect run_command("lib rescan fiction") == no_folder("fiction/")
+    expect shelves("rescan {each("Drama", "Drama/Greek")}") == "scanned 0 books in 0 folders\n"
+    expect not shelves("list").contains("Drama/")
+  })
+}
+
 test "a rescan doesn't list its folder again as an old mark spells it" with scenarios {
   with_library(plain_costs, () => {
     main_host().edit_disk(disk => disk.ignores_case = true)

@@ -71,7 +71,9 @@ pub fn read_part(top: io.Folder, folder: Folder) -> (Catalog, Text) {
   is_lost = stored is none or file is none
   saved = stored else Catalog {}
   existing = library.existing_part(top, folder)
-  if existing != folder and not saved.shelves.has(folder) {
+  if existing != folder
+      and not saved.has_within(folder)
+      and not (file is some(kept) and is_listed_misspelled(top, kept.marks, folder)) {
     fail NoFolder { path: "{places.path_of(folder)}/" }
   }
 
@@ -102,6 +104,10 @@ pub fn read_part(top: io.Folder, folder: Folder) -> (Catalog, Text) {
     if library.holds(actual) { spoils_nothing(catalog, on_disk, marks, actual) }
   }
 
+  prove every actual: Catalog {
+    if library.holds(actual) { is_same_within(catalog, actual, tree) }
+  }
+
   remove_other_spellings(top, edit catalog, tree)
   prove every actual: Catalog {
     if library.holds(actual) and is_lost { is_same(catalog, actual) }
@@ -114,13 +120,22 @@ pub fn read_part(top: io.Folder, folder: Folder) -> (Catalog, Text) {
   (catalog, summary)
 }
 
+// On a disk that ignores case, a restart lists a folder as its mark spells it.
+fn is_listed_misspelled(top: io.Folder, marks: Marks, folder: Folder) -> Bool {
+  claim every actual: Catalog {
+    if succeeds and library.holds(actual) { not result }
+  }
+
+  library.is_misspelled(top, folder) and library.scan_marked(top, marks).has_within(folder)
+}
+
 // On a disk that ignores case, the catalog or a mark may have had another spelling of this folder.
 fn remove_other_spellings(top: io.Folder, edit catalog: Catalog, tree: Folder) {
   claim every actual: Catalog {
     if succeeds and library.holds(actual) { identical(catalog, old catalog) }
   }
 
-  for other in catalog.shelves.keys() {
+  for other in Set.of(catalog.shelves.map((folder, _) => copy folder.first_items(tree.size))) {
     if places.are_alike(other, tree) and library.is_misspelled(top, other) {
       catalog.remove_tree(other)
     }
