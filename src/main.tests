@@ -1917,6 +1917,29 @@ test "a folder that a keeper made isn't new to a rescan, saved or not" with scen
   })
 }
 
+test "a rescan starts from a new folder that a killed keeper had only marked" with scenarios {
+  with_library(plain_costs, () => {
+    leave_marks(Marks {}.covering([["New"]]))
+    write_books([("New/X/x", "x"), ("New/Y/y", "y")])
+    expect shelves("rescan New/X") == "scanned 2 books in 3 folders\n"
+    expect shelves("list") == shelves("scan")
+  })
+}
+
+test "a folder under a tree mark is new to a rescan, whoever made it" with scenarios {
+  with_library(plain_costs, () => {
+    if each(true, false) {
+      start_keeper(["add new.epub Fiction/New/n", "add new.epub Fiction/New/Sub/s"]).signal(:kill)
+    } else {
+      write_books([("Fiction/New/n", "n"), ("Fiction/New/Sub/s", "s")])
+    }
+
+    leave_marks(Marks {}.widened([]))
+    expect shelves("rescan Fiction/New/Sub") == "scanned 2 books in 2 folders\n"
+    expect shelves("list") == shelves("scan")
+  })
+}
+
 test "a rescan of a folder reads every book if the catalog or the marks were lost" with scenarios {
   with_library(plain_costs, () => {
     start_keeper(["remove guide.txt"]).signal(:kill)
