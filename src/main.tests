@@ -2008,8 +2008,17 @@ table Nook  | path: Str {
   index     | "guide.txt/index"
 }
 
-// The first three are another program's doing, and replace whatever is in their way.
-type Event = put_book(Nook, u8) | make_folder(Nook) | delete(Nook) | rescan(Nook)
+// The first three are another program's doing, and replace whatever is in their way. A killed
+// keeper leaves a mark, in place of any others.
+type Event =
+  | put_book(Nook, u8)
+  | make_folder(Nook)
+  | delete(Nook)
+  | leave_shelf(Nook)
+  | leave_tree(Nook)
+  | recover
+  | rescan(Nook)
+
 type Events = List<Event> where it.size <= 10
 
 // Returns the folders on the way to this one, outermost first, and then itself. Each ends in a
@@ -2028,17 +2037,24 @@ fn Nook.clear(self, top: io.Folder) {
   if top.exists(@path) { top.remove_tree(@path) }
 }
 
-// A plain model of a rescan, on the lines of two listings. Returns what `list` should show and what
-// the rescan should print, or none if there's no such folder.
-fn Nook.rescanned(self, listed: Text, scanned: Text) -> (Set<Text>, Text)? {
+fn is_line_under(marks: Marks, line: Str) -> Bool {
+  is_under(marks, samples.folder_at(if line.cut_last('/') is (path, some(_)) { path } else { "" }))
+}
+
+// A plain model of a rescan, on the lines of the saved catalog and of a scan. Returns what `list`
+// should show and what the rescan should print, or none if there's no such folder.
+fn Nook.rescanned(self, saved: Text, marks: Marks, scanned: Text) -> (Set<Text>, Text)? {
   (before, actual) =
-    (listed.lines().map(line => Text(line)), scanned.lines().map(line => Text(line)))
+    (saved.lines().map(line => Text(line)), scanned.lines().map(line => Text(line)))
   named = "{@path}/"
-  if not before.has(named) and not actual.has(named) { return none }
-  start = @trail().first_where(folder => before.has(folder) != actual.has(folder)) else named
+  if not (before + actual).any(line => line.starts_with(named)) { return none }
+  start =
+    @trail().first_where(folder => not before.has(folder) or not actual.has(folder)) else named
+  rechecked = before.filter(line => not is_line_under(marks, line))
+    + actual.filter(line => is_line_under(marks, line))
   found = actual.filter(line => line.starts_with(start))
   namesake = "{start.trim_suffix("/")}\t"
-  kept = before.filter(line => {
+  kept = rechecked.filter(line => {
     not line.starts_with(start) and not (actual.has(start) and line.starts_with(namesake))
   })
 
@@ -2047,25 +2063,44 @@ fn Nook.rescanned(self, listed: Text, scanned: Text) -> (Set<Text>, Text)? {
   (Set.of(kept + found), "scanned {books} in {folders.with_noun("folder", "folders")}\n")
 }
 
-test "whatever others change, a rescan of a folder matches a plain model" (events: Events)
+test "whatever is changed or marked, a rescan of a folder matches a plain model" (events: Events)
     with scenarios {
   set_time_limit(300s)
+  compare_with_model(events)
+}
 
+// Random events seldom line these three up.
+test "each mark, change and rescan together match that model" with scenarios {
+  set_time_limit(300s)
+  marked = each(Nook.fiction, :wells, :early, :guide)
+  change: Event =
+    each(:make_folder(:early), :put_book(:early, 0), :make_folder(:index), :delete(:fiction))
+  compare_with_model([
+    each(:leave_shelf(marked), :leave_tree(marked)),
+    change,
+    :rescan(each(Nook.all)),
+  ])
+}
+
+fn compare_with_model(events: [Event]) {
   // A rescan ignores the limit.
   with_library(Costs { ..plain_costs, recheck_limit: 0 }, () => {
     for event in events {
+      if event is :recover { _ = shelves("recover") }
       :rescan(nook) = event else {
         main_host().run_function(() => event.happen(io.Folder.open_to_edit("lib")))
         continue
       }
 
-      (listed, scanned) = (shelves("list"), shelves("scan"))
+      (saved, marks, _) = state_of_disk()
+      scanned = shelves("scan")
       result = run_command("lib rescan {nook.path}")
-      if nook.rescanned(listed, scanned) is some((lines, message)) {
+      if nook.rescanned(saved.listing(), marks, scanned) is some((lines, message)) {
         expect result == CommandResult { stdout: message }
         expect Set.of(shelves("list").lines().map(line => Text(line))) == lines
       } else {
-        expect result == no_folder("{nook.path}/") and shelves("list") == listed
+        expect result == no_folder("{nook.path}/")
+        expect state_of_disk() is (catalog, left, _) and (catalog, left) == (saved, marks)
       }
 
       expect shelves("scan") == scanned
@@ -2085,7 +2120,11 @@ fn Event.happen(self, top: io.Folder) {
       top.make_folders(nook.path)
     }
     :delete(nook) => nook.clear(top)
-    :rescan(_) => {}
+    :leave_shelf(nook) =>
+      store.write_marks(top, Marks {}.covering([samples.folder_at(nook.path)]), Ledger {})
+    :leave_tree(nook) =>
+      store.write_marks(top, Marks {}.widened(samples.folder_at(nook.path)), Ledger {})
+    :recover | :rescan(_) => {}
   }
 }
 

@@ -7,7 +7,8 @@ import ./marks { Marks, is_book_marked, is_marked, is_within }
 import ./places { Folder, NoFolder, Place }
 import ./store
 
-// `folder` and all below it are exactly as a scan would give them, and the marks can be cleared.
+// `folder` and all below it are exactly as a scan would give them, and the marks can be cleared. So
+// is each new folder on the way.
 pub spec fn is_rescanned(catalog: Catalog, folder: Folder) -> Bool {
   (every actual: Catalog {
     if library.holds(actual) { is_same_within(catalog, actual, folder) }
@@ -15,8 +16,22 @@ pub spec fn is_rescanned(catalog: Catalog, folder: Folder) -> Bool {
     and every saved: Catalog, marks: Marks, actual: Catalog {
       if store.holds(saved, marks) and library.holds(actual) {
         spoils_nothing(catalog, saved, marks, actual)
+          and has_new_folders_whole(catalog, saved, actual, folder)
       }
     }
+}
+
+spec fn has_new_folders_whole(
+  catalog: Catalog,
+  saved: Catalog,
+  actual: Catalog,
+  folder: Folder,
+) -> Bool {
+  every other: Folder {
+    if other.size > 0 and folder.starts_with(other) and not saved.shelves.has(other) {
+      is_same_within(catalog, actual, other)
+    }
+  }
 }
 
 // Whatever was right in the saved catalog, or under a mark, is right in `catalog`. A keeper gives
