@@ -1,7 +1,9 @@
 # Notes
 
 ## Open questions about the spec
-None.
+- A folder is new to a rescan if the saved catalog lacks it. Is every folder new when the catalog is
+  missing or damaged? For now none is, so `rescan Fiction/Austen` counts just that folder. Every book
+  is read either way, and only the count would differ.
 
 ## Rules that must always hold
 1. Whenever the battery dies, and however many saves fail, every book and folder that differs from the
@@ -41,7 +43,6 @@ None.
 - `rescan FOLDER` clears every mark, so rule 2 has it recheck the marks outside FOLDER too, as a restart
   would. If the catalog or the marks are missing or damaged, it warns and reads every book. Neither is
   in the count that it prints, or in the report.
-- A folder that a keeper made under a mark, and didn't get to save, isn't new to a rescan.
 - FOLDER is spelled as `scan` prints it, even on a disk that ignores case, and like a request's path it
   has no `./` in front. Any other spelling, or a hidden name or a link, gets `no folder`.
 - On a disk that ignores case, a rescanned folder also takes the place of that same folder under an

@@ -1908,11 +1908,12 @@ test "a rescan of a folder rechecks the other marks, and doesn't count them" wit
   })
 }
 
-test "a folder that a keeper made isn't new to a rescan, saved or not" with scenarios {
+test "a folder that a keeper made is new to a rescan until it's saved" with scenarios {
   with_library(plain_costs, () => {
-    start_keeper(["add new.epub Drama/Greek/a"]).signal(each(:kill, :term))
+    (signal, folders): (unix.SignalKind, Str) = each((:kill, "2 folders"), (:term, "1 folder"))
+    start_keeper(["add new.epub Drama/Greek/a"]).signal(signal)
     scenarios.wait(1m)
-    expect shelves("rescan Drama/Greek") == "scanned 1 book in 1 folder\n"
+    expect shelves("rescan Drama/Greek") == "scanned 1 book in {folders}\n"
     expect_exact_recovery()
   })
 }
@@ -1952,6 +1953,15 @@ test "a rescan of a folder reads every book if the catalog or the marks were los
       == CommandResult { stdout: "scanned 2 books in 1 folder\n", stderr: loss_warning }
     power_loss()
     expect shelves("list") == books and shelves("scan") == books
+  })
+}
+
+test "the saved catalog says what's new to a rescan, even if the marks were lost" with scenarios {
+  with_library(plain_costs, () => {
+    write_books([("New/X/x", "x"), ("New/Y/y", "y")])
+    damage("lib/.shelves/marks", :missing)
+    expect run_command("lib rescan New/X")
+      == CommandResult { stdout: "scanned 2 books in 3 folders\n", stderr: loss_warning }
   })
 }
 

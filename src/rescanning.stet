@@ -84,8 +84,9 @@ pub fn read_part(top: io.Folder, folder: Folder) -> (Catalog, Text) {
 
   (stored, file) = (store.read_catalog(top), store.read_marks(top))
   is_lost = stored is none or file is none
-  saved = stored else Catalog {}
   existing = library.existing_part(top, folder)
+  tree = starting_folder(stored, existing, folder)
+  saved = stored else Catalog {}
   if existing != folder
       and not saved.has_within(folder)
       and not (file is some(kept) and is_listed_misspelled(top, kept.marks, folder)) {
@@ -94,7 +95,6 @@ pub fn read_part(top: io.Folder, folder: Folder) -> (Catalog, Text) {
 
   if is_lost { store.warn_of_loss() }
   marks = if not is_lost and file is some(kept) { kept.marks } else { Marks {}.widened([]) }
-  tree = starting_folder(saved, marks, existing, folder)
   wanted = if marks.trees.any(wider => tree.starts_with(wider)) {
     marks
   } else {
@@ -158,15 +158,20 @@ fn remove_other_spellings(top: io.Folder, edit catalog: Catalog, tree: Folder) {
 }
 
 // Returns the outermost folder on the way to `folder` that's new or gone, or else `folder` itself.
-// One that's marked isn't new, since a keeper may have made it.
-fn starting_folder(saved: Catalog, marks: Marks, existing: Folder, folder: Folder) -> Folder {
+// If the catalog was lost, none is known to be new.
+fn starting_folder(saved: Catalog?, existing: Folder, folder: Folder) -> Folder {
   require not folder.is_empty()
   claim folder.starts_with(result) and 1 <= result.size <= existing.size + 1
+  claim every other: Folder {
+    if other.size > 0 and folder.starts_with(other) and saved?.shelves.has(other) == false {
+      other.starts_with(result)
+    }
+  }
 
   var depth = 1
   while depth < folder.size
       and depth <= existing.size
-      and (saved.shelves.has(folder[..depth]) or marks.covers(copy folder[..depth])) {
+      and saved?.shelves.has(folder[..depth]) != false {
     depth += 1
   }
 
