@@ -1,7 +1,10 @@
 // What a scan of the library finds.
 import bytes { Bytes }
 import codec
-import ./energy { Costs, arrival_energy, recheck_energy }
+import ./energy {
+  Costs, arrival_energy, book_energy_within, new_folders_energy, recheck_energy, save_energy,
+  tree_energy,
+}
 import ./marks { Marks, has_book_mark, is_book_marked, is_listed, is_marked }
 import ./places { Folder, Place }
 
@@ -25,8 +28,11 @@ pub fn Catalog.missing_folders(self, folder: Folder) -> List<Folder> {
     result.has(other) == (folder.starts_with(other) and not @shelves.has(other))
   }
 
+  claim every at in 0..result.size { not result[..at].has(result[at]) }
+
   var missing = List<Folder>()
   for depth in 0..folder.size + 1 {
+    invariant every at in 0..missing.size { not missing[..at].has(missing[at]) }
     invariant every other: Folder {
       missing.has(other)
         == (other.size < depth and folder.starts_with(other) and not @shelves.has(other))
@@ -61,8 +67,34 @@ pub fn Catalog.put(edit self, place: Place, book: Book) {
     @shelves.has(other) == ((old @shelves).has(other) or place.folder.starts_with(other))
   }
 
+  claim every costs: Costs, top: Folder {
+    if (old self).book_at(place) is none {
+      tree_energy(costs, self, top)
+        == tree_energy(costs, old self, top)
+          + new_folders_energy(costs, (old self).missing_folders(place.folder), top)
+          + book_energy_within(costs, book, place, top)
+    }
+  }
+
+  claim every costs: Costs {
+    if (old self).book_at(place) is none {
+      save_energy(costs, self)
+        == save_energy(costs, old self)
+          + ((old self).missing_folders(place.folder).size + 1) * costs.save_entry
+    }
+  }
+
   missing = @missing_folders(place.folder)
   for made, folder in missing {
+    invariant every costs: Costs, top: Folder {
+      tree_energy(costs, self, top)
+        == tree_energy(costs, old self, top) + new_folders_energy(costs, missing[..made], top)
+    }
+
+    invariant every costs: Costs {
+      save_energy(costs, self) == save_energy(costs, old self) + made * costs.save_entry
+    }
+
     invariant every costs: Costs, marks: Marks {
       recheck_energy(costs, marks, self)
         <= recheck_energy(costs, marks, old self) + made * costs.scan_folder
@@ -90,6 +122,18 @@ pub fn Catalog.remove(edit self, place: Place) {
 
   claim every other: Place {
     @book_at(other) == if other == place { none } else { (old self).book_at(other) }
+  }
+
+  claim every costs: Costs, top: Folder {
+    tree_energy(costs, self, top)
+      == tree_energy(costs, old self, top)
+        - book_energy_within(costs, (old self).book_at(place), place, top)
+  }
+
+  claim every costs: Costs {
+    save_energy(costs, self)
+      == save_energy(costs, old self)
+        - if (old self).book_at(place) is none { 0 } else { costs.save_entry }
   }
 
   if edit @shelves.get(place.folder) is some(shelf) { shelf.swap_remove(place.name) }

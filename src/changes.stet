@@ -1,6 +1,9 @@
 // The changes that the keeper makes, and what they do to the catalog.
 import ./catalog { Book, Catalog }
-import ./energy { Costs, growth_energy, recheck_energy }
+import ./energy {
+  Costs, book_energy_within, growth_energy, new_folders_energy, recheck_energy, save_energy,
+  tree_energy,
+}
 import ./marks { Marks, are_apart, is_book_marked, is_marked }
 import ./places { Folder, Place }
 
@@ -98,6 +101,31 @@ pub spec fn book_after(change: Change, catalog: Catalog, place: Place) -> Book? 
   }
 }
 
+// The book that leaves is there, and the place that it goes to is free.
+pub spec fn is_possible(change: Change, catalog: Catalog) -> Bool {
+  (if change is :add(_, to) | :move(_, _, to) { catalog.book_at(to) is none })
+    and if change is :move(_, from, _) | :remove(from) { catalog.book_at(from) is not none }
+}
+
+// How much more it costs, after the change, to recheck `top` and all below it.
+pub spec fn tree_gain(costs: Costs, catalog: Catalog, change: Change, top: Folder) -> Int {
+  new_folders_energy(costs, change.new_folders(catalog), top) + match change {
+    :add(book, to) => book_energy_within(costs, book, to, top)
+    :move(book, from, to) => book_energy_within(costs, book, to, top)
+      - book_energy_within(costs, catalog.book_at(from), from, top)
+    :remove(from) => -book_energy_within(costs, catalog.book_at(from), from, top)
+  }
+}
+
+// How much more it costs to save the catalog.
+pub spec fn save_gain(costs: Costs, catalog: Catalog, change: Change) -> Int {
+  change.new_folders(catalog).size * costs.save_entry + match change {
+    :add(_, _) => Int(costs.save_entry)
+    :move(_, _, _) => 0
+    :remove(_) => -Int(costs.save_entry)
+  }
+}
+
 pub fn Change.apply(self, edit catalog: Catalog) {
   // The book arrives or leaves, and every other book stays as it was.
   claim every place: Place {
@@ -115,6 +143,20 @@ pub fn Change.apply(self, edit catalog: Catalog) {
   claim every costs: Costs, marks: Marks {
     recheck_energy(costs, marks, catalog)
       <= recheck_energy(costs, marks, old catalog) + growth_energy(costs, old catalog, self)
+  }
+
+  claim every costs: Costs, top: Folder {
+    if is_possible(self, old catalog) {
+      tree_energy(costs, catalog, top)
+        == tree_energy(costs, old catalog, top) + tree_gain(costs, old catalog, self, top)
+    }
+  }
+
+  claim every costs: Costs {
+    if is_possible(self, old catalog) {
+      save_energy(costs, catalog)
+        == save_energy(costs, old catalog) + save_gain(costs, old catalog, self)
+    }
   }
 
   match self {

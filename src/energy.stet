@@ -29,6 +29,26 @@ pub spec fn recheck_energy(costs: Costs, marks: Marks, catalog: Catalog) -> Int 
   catalog.shelves.entry_list().sum(entry => folder_energy(costs, marks, entry.key, entry.value))
 }
 
+// What it costs to recheck `top` and all below it.
+pub spec fn tree_energy(costs: Costs, catalog: Catalog, top: Folder) -> Int {
+  catalog.shelves.entry_list()
+    .sum(entry => if entry.key.starts_with(top) { shelf_energy(costs, entry.value) } else { 0 })
+}
+
+pub spec fn save_energy(costs: Costs, catalog: Catalog) -> Int {
+  costs.save_catalog + catalog.shelves.values().sum(shelf => (1 + shelf.size) * costs.save_entry)
+}
+
+// What it costs to list those of these folders that are at or below `top`.
+pub spec fn new_folders_energy(costs: Costs, folders: [Folder], top: Folder) -> Int {
+  folders.sum(folder => if folder.starts_with(top) { Int(costs.scan_folder) } else { 0 })
+}
+
+// What a book at this place adds to the tree at `top`.
+pub spec fn book_energy_within(costs: Costs, book: Book?, place: Place, top: Folder) -> Int {
+  if book is some(found) and place.folder.starts_with(top) { book_energy(costs, found) } else { 0 }
+}
+
 pub spec fn folder_energy(costs: Costs, marks: Marks, folder: Folder, shelf: Shelf) -> Int {
   claim result >= 0
 
@@ -150,7 +170,7 @@ pub fn Costs.of_shelf(self, shelf: Shelf) -> Int {
 }
 
 // What it costs to list a folder, and read just the books that have these names.
-fn Costs.of_named(self, names: Set<Text>, shelf: Shelf) -> Int {
+pub fn Costs.of_named(self, names: Set<Text>, shelf: Shelf) -> Int {
   claim result == @scan_folder + named_energy(self, names, shelf)
 
   var total: Int = @scan_folder
@@ -203,6 +223,8 @@ pub fn Costs.of_full_scan(self, catalog: Catalog) -> Int {
 }
 
 pub fn Costs.of_save(self, catalog: Catalog) -> Int {
+  claim result == save_energy(self, catalog)
+
   var total: Int = @save_catalog
   for _, shelf in catalog.shelves { total += (1 + shelf.size) * @save_entry }
   total

@@ -1,7 +1,7 @@
 // Keeps the catalog in step with the library.
 import io
 import ./catalog { Book, Catalog, differs_only_under, is_same }
-import ./changes { Change, book_after, is_covered }
+import ./changes { Change, book_after, is_covered, is_possible }
 import ./energy { Costs, growth_energy, recheck_energy }
 import ./incoming
 import ./ledger { Ledger }
@@ -12,6 +12,7 @@ import ./places { Folder, Place }
 import ./policy
 import ./rescanning
 import ./store { was_lost }
+import ./totals { Totals, are_totals_of }
 
 // What a keeper had to read before it could trust its catalog.
 pub type Recovery = nothing | rechecked(summary: Text) | scanned(summary: Text)
@@ -74,9 +75,10 @@ pub type Keeper {
   top: read io.Folder,
   costs: Costs,
   pub readonly catalog: Catalog,  // It's up to date, while the saved one lags behind.
-  saved: ProofOnly<Catalog>,      // The one that was last saved.
-  marks: Marks,                   // The ones that were last written.
-  gained_bytes: Int = 0,          // The most that the next save adds to the catalog's file.
+  totals: Totals,
+  saved: ProofOnly<Catalog>,  // The one that was last saved.
+  marks: Marks,               // The ones that were last written.
+  gained_bytes: Int = 0,      // The most that the next save adds to the catalog's file.
   standing: Standing,
   ledger: Ledger,
   pub readonly recovery: Recovery,
@@ -87,6 +89,9 @@ pub type Keeper {
 
   // Rechecking the marks costs no more than the limit.
   claim @standing.needs_save() or recheck_energy(@costs, @marks, @catalog) <= @costs.recheck_limit
+
+  // The running totals are never out of date.
+  claim are_totals_of(@totals, @costs, @catalog)
 
   // Nothing would be rechecked twice.
   claim @standing.needs_save() or are_apart(@marks)
@@ -239,6 +244,7 @@ fn Keeper.load(top: io.Folder) -> Keeper {
   Keeper {
     top,
     costs,
+    totals: Totals(costs, catalog),
     saved: proof_only(on_disk),
     marks: file.marks,
     standing: if fits { :unsynced } else { :over_limit },
@@ -316,6 +322,7 @@ fn Keeper.unmarked(
   Keeper {
     top,
     costs,
+    totals: Totals(costs, catalog),
     saved: proof_only(catalog),
     catalog,
     marks: Marks {},
@@ -398,6 +405,8 @@ pub fn Keeper.remove(edit self, from: Place) {
     other == from or @catalog.book_at(other) == (old @catalog).book_at(other)
   }
 
+  claim succeeds or (fails io.Error(_)) or library.carry_out never called
+
   _ = @find(from)
   @make_firm()
   @make(:remove(from))
@@ -455,6 +464,7 @@ fn Keeper.sync(edit self) {
 
 fn Keeper.make(edit self, change: Change) {
   proved require @standing is :firm
+  proved require is_possible(change, @catalog)
   claim every place: Place {
     @catalog.book_at(place)
       == if succeeds {
@@ -483,13 +493,13 @@ fn Keeper.make(edit self, change: Change) {
       or is_within(old @marks, marks)
   }
 
-  plan = policy.plan(@costs, @catalog, @marks, change)
+  plan = policy.plan(@costs, @catalog, @totals, @marks, change)
 
   // This is counted now, so that it's stored along with the change's mark.
   eager_saves = @ledger.eager_saves
-  @ledger.eager_saves.add(@costs.of_save(@catalog))
+  @ledger.eager_saves.add(@totals.save)
   {
-    match plan {
+    match take plan {
       :go_ahead => {}
       :mark(marks) => @mark(marks)
       :save_then_mark(marks) => @save_then_mark(marks, change)
@@ -510,7 +520,7 @@ fn Keeper.save_then_mark(edit self, marks: Marks, change: Change) {
 
   @save_catalog() catch Unwritable(problem) {
     // A save that would only spare energy doesn't hold up the change.
-    kept = policy.marks_without_save(@costs, @catalog, @marks, change) else fail problem
+    kept = policy.marks_without_save(@costs, @catalog, @totals, @marks, change) else fail problem
     return @mark(kept)
   }
 
@@ -521,6 +531,7 @@ fn Keeper.save_then_mark(edit self, marks: Marks, change: Change) {
 fn Keeper.carry_out(edit self, change: Change) {
   // However far the change gets, it's under marks that were written first, and within the limit.
   proved require @standing is :firm
+  proved require is_possible(change, @catalog)
   proved require is_covered(change, @catalog, @marks)
   proved require recheck_energy(@costs, @marks, @catalog) + growth_energy(@costs, @catalog, change)
     <= @costs.recheck_limit
@@ -528,10 +539,11 @@ fn Keeper.carry_out(edit self, change: Change) {
   _lock = store.hold_off_scans(@top)
   library.carry_out(@top, change)
   if change is :add(_, to) | :move(_, _, to) { @gained_bytes += store.gain_in_bytes(@catalog, to) }
+  @totals.count(@costs, @catalog, change)
   change.apply(edit @catalog)
 }
 
-fn Keeper.mark(edit self, marks: Marks) {
+fn Keeper.mark(edit self, take marks: Marks) {
   // The rules hold for the new marks as well as the old, so it's safe to lose power at any point.
   proved require differs_only_under(marks, @saved, @catalog)
   proved require recheck_energy(@costs, marks, @catalog) <= @costs.recheck_limit
@@ -584,9 +596,12 @@ fn Keeper.room_needed(self, to: Place) -> Int {
 fn Keeper.has_misleading_mark(self, to: Place) -> Bool {
   made = @catalog.missing_folders(to.folder)
   if made.is_empty() { return false }
-  (@marks.shelves.keys() + @marks.trees.keys()).any(marked => {
-    not @catalog.shelves.has(marked) and made.any(folder => places.are_alike(marked, folder))
-  })
+  @marks.shelves.any(marked => @is_misleading(marked, made))
+    or @marks.trees.any(marked => @is_misleading(marked, made))
+}
+
+fn Keeper.is_misleading(self, marked: Folder, made: [Folder]) -> Bool {
+  not @catalog.shelves.has(marked) and made.any(folder => places.are_alike(marked, folder))
 }
 
 fn Keeper.find(self, place: Place) -> Book {

@@ -4,6 +4,7 @@ import ./changes { Change, is_covered }
 import ./energy { Costs, growth_energy, own_energy, recheck_energy }
 import ./marks { Marks, are_apart, is_marked, is_within }
 import ./places { Folder }
+import ./totals { Totals, are_totals_of }
 
 pub type Plan =
   | go_ahead               // The marks on the disk already cover the change.
@@ -27,7 +28,9 @@ pub spec fn marks_after(plan: Plan, marks: Marks) -> Marks {
   }
 }
 
-pub fn plan(costs: Costs, catalog: Catalog, marks: Marks, change: Change) -> Plan {
+pub fn plan(costs: Costs, catalog: Catalog, totals: Totals, marks: Marks, change: Change) -> Plan {
+  proved require are_totals_of(totals, costs, catalog), are_apart(marks)
+
   // Each folder that the change makes is marked, and each name that it fills or empties.
   claim if succeeds { is_covered(change, catalog, marks_after(result, marks)) }
 
@@ -35,7 +38,7 @@ pub fn plan(costs: Costs, catalog: Catalog, marks: Marks, change: Change) -> Pla
   claim if succeeds and result is :mark(written) { is_within(marks, written) }
 
   // Nothing gets a second mark.
-  claim if succeeds and are_apart(marks) { are_apart(marks_after(result, marks)) }
+  claim if succeeds { are_apart(marks_after(result, marks)) }
 
   // The marks are within the limit, with room for what the change adds.
   claim if succeeds {
@@ -54,67 +57,113 @@ pub fn plan(costs: Costs, catalog: Catalog, marks: Marks, change: Change) -> Pla
   // So it's never refused because of other books, however many its folders hold.
   claim if fails { own_energy(costs, catalog, change) > costs.recheck_limit }
 
-  growth = costs.of_growth(catalog, change)
-  kept_cost = costs.of_recheck(change.added_to(marks, catalog), catalog) + growth
-  fits = kept_cost <= costs.recheck_limit
-  if fits and change.unmarked_folders(marks, catalog).is_empty() { return :go_ahead }
+  kept = narrowest(costs, catalog, totals, marks, change)
+  fits = kept.cost <= costs.recheck_limit
+  if fits and kept.newly_marked.is_empty() { return :go_ahead }
 
-  fresh = change.added_to(Marks {}, catalog)
-  fresh_cost = costs.of_recheck(fresh, catalog) + growth
-  prove fresh_cost <= own_energy(costs, catalog, change) by {
+  fresh = narrowest(costs, catalog, totals, Marks {}, change)
+  prove fresh.cost <= own_energy(costs, catalog, change) by {
     match change {
       :add(_, place) | :remove(place) =>
-        energy.other_books_cost_nothing(costs, fresh, catalog, place, place)
-      :move(_, from, to) => energy.other_books_cost_nothing(costs, fresh, catalog, from, to)
+        energy.other_books_cost_nothing(costs, fresh.marks, catalog, place, place)
+      :move(_, from, to) => energy.other_books_cost_nothing(costs, fresh.marks, catalog, from, to)
     }
   }
 
-  if fresh_cost > costs.recheck_limit {
-    fail OverLimit { needed: fresh_cost, limit: costs.recheck_limit }
+  if fresh.cost > costs.recheck_limit {
+    fail OverLimit { needed: fresh.cost, limit: costs.recheck_limit }
   }
 
-  if not fits or saving_pays(costs, costs.of_save(catalog), kept_cost - fresh_cost) {
-    return :save_then_mark(marks_to_write(costs, catalog, Marks {}, change))
+  if not fits or saving_pays(costs, totals.save, kept.cost - fresh.cost) {
+    return :save_then_mark(marks_to_write(costs, catalog, totals, change, fresh))
   }
 
-  :mark(marks_to_write(costs, catalog, marks, change))
+  :mark(marks_to_write(costs, catalog, totals, change, kept))
 }
 
 // The marks to write in place of a save that can't be made, or none if the limit calls for the
 // save.
-pub fn marks_without_save(costs: Costs, catalog: Catalog, marks: Marks, change: Change) -> Marks? {
-  kept = change.added_to(marks, catalog)
-  cost = costs.of_recheck(kept, catalog) + costs.of_growth(catalog, change)
-  if cost <= costs.recheck_limit { marks_to_write(costs, catalog, marks, change) } else { none }
+pub fn marks_without_save(
+  costs: Costs,
+  catalog: Catalog,
+  totals: Totals,
+  marks: Marks,
+  change: Change,
+) -> Marks? {
+  proved require are_totals_of(totals, costs, catalog), are_apart(marks)
+
+  kept = narrowest(costs, catalog, totals, marks, change)
+  if kept.cost > costs.recheck_limit { return none }
+  marks_to_write(costs, catalog, totals, change, kept)
 }
 
-// Adds the marks that the change needs, and widens them where that fits and pays.
-fn marks_to_write(costs: Costs, catalog: Catalog, marks: Marks, change: Change) -> Marks {
-  proved require recheck_energy(costs, change.added_to(marks, catalog), catalog)
+// The marks for a change, before any is widened.
+data Draft {
+  marks: Marks,
+  cost: Int,                   // rechecking them, along with what the change adds
+  newly_marked: List<Folder>,  // the folders in which the change needed a mark
+}
+
+// Returns `marks`, with just those that the change needs besides.
+fn narrowest(
+  costs: Costs,
+  catalog: Catalog,
+  totals: Totals,
+  marks: Marks,
+  change: Change,
+) -> Draft {
+  proved require are_totals_of(totals, costs, catalog), are_apart(marks)
+
+  needed = change.added_to(marks, catalog)
+  cost = totals.of_recheck(costs, needed, catalog) + costs.of_growth(catalog, change)
+  Draft { marks: needed, cost, newly_marked: change.unmarked_folders(marks, catalog) }
+}
+
+// Widens a draft's marks where that fits and pays.
+fn marks_to_write(
+  costs: Costs,
+  catalog: Catalog,
+  totals: Totals,
+  change: Change,
+  take narrow: Draft,
+) -> Marks {
+  proved require are_totals_of(totals, costs, catalog), are_apart(narrow.marks)
+  proved require every folder in narrow.newly_marked, tree in narrow.marks.trees {
+    not folder.starts_with(tree)
+  }
+
+  proved require recheck_energy(costs, narrow.marks, catalog)
       + growth_energy(costs, catalog, change)
     <= costs.recheck_limit
-  claim is_covered(change, catalog, result) and is_within(marks, result)
-  claim if are_apart(marks) { are_apart(result) }
+  claim is_within(old narrow.marks, result) and are_apart(result)
   claim recheck_energy(costs, result, catalog) + growth_energy(costs, catalog, change)
     <= costs.recheck_limit
 
   growth = costs.of_growth(catalog, change)
-  var written = change.added_to(marks, catalog)
-  var recheck = costs.of_recheck(written, catalog)
+  var recheck = narrow.cost - growth, written = take narrow.marks
   for place in change.places() {
-    invariant identical(written.trees, marks.trees)
+    invariant identical(written.trees, old narrow.marks.trees)
 
     replaced = (written.books.get(place.folder) else continue).size
+
+    // A change may have thousands of marks beside it, so don't copy them for one that can't fit.
+    if catalog.shelves.get(place.folder) is some(shelf)
+        and costs.of_shelf(shelf) > costs.recheck_limit {
+      continue
+    }
+
     wide = written.covering([place.folder])
-    wide_recheck = costs.of_recheck(wide, catalog)
+    wide_recheck = totals.of_recheck(costs, wide, catalog)
     if wide_recheck + growth <= costs.recheck_limit
-        and widening_pays(costs, replaced, wide_recheck - recheck, costs.of_save(catalog)) {
+        and widening_pays(costs, replaced, wide_recheck - recheck, totals.save) {
       (written, recheck) = (wide, wide_recheck)
     }
   }
 
-  for folder in change.unmarked_folders(marks, catalog) {
-    if widen_above(costs, catalog, written, folder, recheck, growth) is some(wide) { return wide }
+  for folder in narrow.newly_marked {
+    if widen_above(costs, catalog, totals, written, folder, recheck, growth) is some(wide) {
+      return wide
+    }
   }
 
   written
@@ -124,28 +173,30 @@ fn marks_to_write(costs: Costs, catalog: Catalog, marks: Marks, change: Change) 
 fn widen_above(
   costs: Costs,
   catalog: Catalog,
+  totals: Totals,
   marks: Marks,
   folder: Folder,
   recheck_now: Int,
   growth: Int,
 ) -> Marks? {
+  proved require are_totals_of(totals, costs, catalog), are_apart(marks)
+  proved require every tree in marks.trees { not folder.starts_with(tree) }
   claim if result is some(wide) {
     recheck_energy(costs, wide, catalog) + growth <= costs.recheck_limit and is_within(marks, wide)
   }
 
-  claim if result is some(wide) and are_apart(marks) {
-    are_apart(wide) or any tree in marks.trees { folder.starts_with(tree) }
-  }
+  claim if result is some(wide) { are_apart(wide) }
 
   for depth in 0..folder.size + 1 {
     top = copy folder[..depth]
     replaced = marks.count_within(top)
     if replaced < 2 { break }
 
+    if totals.of_tree(top) + growth > costs.recheck_limit { continue }
     wide = marks.widened(top)
-    recheck = costs.of_recheck(wide, catalog)
+    recheck = totals.of_recheck(costs, wide, catalog)
     if recheck + growth > costs.recheck_limit { continue }
-    if widening_pays(costs, replaced, recheck - recheck_now, costs.of_save(catalog)) { return wide }
+    if widening_pays(costs, replaced, recheck - recheck_now, totals.save) { return wide }
   }
 
   none

@@ -14,9 +14,13 @@ fn limited_to(recheck_limit: energy.Limit) -> Costs { Costs { ..plain_costs, rec
 // Rechecking a costs 21, b 31 and c 201.
 fn three_shelves() -> Catalog { catalog_of([("", 0), ("a", 2), ("b", 3), ("c", 20)]) }
 
+fn plan_afresh(costs: Costs, catalog: Catalog, marks: Marks, change: Change) -> Plan {
+  plan(costs, catalog, Totals(costs, catalog), marks, change)
+}
+
 // Returns what the plan writes, in a line.
 fn planned(costs: Costs, catalog: Catalog, marks: Marks, change: Change) -> Text {
-  match plan(costs, catalog, marks, change) {
+  match plan_afresh(costs, catalog, marks, change) {
     :go_ahead => "nothing"
     :mark(written) => written.listing().lines().join(", ")
     :save_then_mark(written) => "save, {written.listing().lines().join(", ")}"
@@ -25,7 +29,7 @@ fn planned(costs: Costs, catalog: Catalog, marks: Marks, change: Change) -> Text
 
 test "a book is marked once" {
   expect planned(plain_costs, three_shelves(), Marks {}, add_to("a")) == "book a/new"
-  expect plan(
+  expect plan_afresh(
     plain_costs,
     three_shelves(),
     each(book_marks(["a/new"]), marks_on(["a"])),
@@ -47,7 +51,7 @@ test "marks may reach the limit, and are cleared before they pass it" {
 
 test "a new book counts toward the limit, even in a folder that's marked" {
   marks = marks_on(["a", "b"])
-  expect plan(limited_to(62), three_shelves(), marks, add_to("a")) == :go_ahead
+  expect plan_afresh(limited_to(62), three_shelves(), marks, add_to("a")) == :go_ahead
   expect planned(limited_to(61), three_shelves(), marks, add_to("a")) == "save, book a/new"
 }
 
@@ -61,11 +65,13 @@ test "a change that can't fit by itself is refused, and the other books don't co
   )
 
   marks = each(Marks {}, marks_on(["c"]))
-  expect plan(limited_to(needed), three_shelves(), marks, change) succeeds
-  expect plan(limited_to(max(needed - 1, 0)), three_shelves(), marks, change) fails OverLimit {
-    needed,
-    limit: needed - 1,
-  }
+  expect plan_afresh(limited_to(needed), three_shelves(), marks, change) succeeds
+  expect plan_afresh(
+    limited_to(max(needed - 1, 0)),
+    three_shelves(),
+    marks,
+    change,
+  ) fails OverLimit { needed, limit: needed - 1 }
 }
 
 test "the catalog is saved early if that's cheaper than the likely recheck" {
@@ -114,11 +120,16 @@ test "a shelf mark has to fit with the change, and the destination has the first
 
 test "marks are widened in any write, and never cause one" {
   costs = Costs { ..limited_to(210), write_marks: 1_000_000 }
-  expect plan(costs, three_shelves(), book_marks(["a/0"]), remove_from("a")) == :go_ahead
+  expect plan_afresh(costs, three_shelves(), book_marks(["a/0"]), remove_from("a")) == :go_ahead
   expect planned(costs, three_shelves(), marks_on(["c"]), remove_from("a")) == "save, shelf a/"
   expect planned(costs, three_shelves(), marks_on(["c"]), add_to("x/y")) == "save, tree x/"
-  expect marks_without_save(costs, three_shelves(), marks_on(["b"]), remove_from("a"))
-    == marks_on(["a", "b"])
+  expect marks_without_save(
+    costs,
+    three_shelves(),
+    Totals(costs, three_shelves()),
+    marks_on(["b"]),
+    remove_from("a"),
+  ) == marks_on(["a", "b"])
 }
 
 // Four authors, who each cost 11 to recheck, beside a large folder.
@@ -128,20 +139,28 @@ fn authors() -> Catalog {
 
 test "marks are widened once they've cost as much as the wide one will" {
   // Two marks have cost 10, and f's other 23 would bring a save of 100 nearer by 23%.
-  expect plan(plain_costs, authors(), marks_on(["f/a"]), remove_from("f/b"))
+  expect plan_afresh(plain_costs, authors(), marks_on(["f/a"]), remove_from("f/b"))
     == :mark(marks_on(["f/a", "f/b"]))
 
   // Three have cost 15, and the other 12 would bring it nearer by 12%.
   two = marks_on(["f/a", "f/b"])
   wide = Marks {}.widened(["f"])
-  expect plan(plain_costs, authors(), two, remove_from("f/c")) == :mark(wide)
-  expect plan(plain_costs, authors(), wide, remove_from("f/d")) == :go_ahead
+  expect plan_afresh(plain_costs, authors(), two, remove_from("f/c")) == :mark(wide)
+  expect plan_afresh(plain_costs, authors(), wide, remove_from("f/d")) == :go_ahead
 
   // With a risk of 25%, those 12 cost 3 more, which is a tie.
-  expect plan(Costs { ..plain_costs, power_loss_percent: 25 }, authors(), two, remove_from("f/c"))
-    == :mark(wide)
-  expect plan(Costs { ..plain_costs, power_loss_percent: 26 }, authors(), two, remove_from("f/c"))
-    == :mark(marks_on(["f/a", "f/b", "f/c"]))
+  expect plan_afresh(
+    Costs { ..plain_costs, power_loss_percent: 25 },
+    authors(),
+    two,
+    remove_from("f/c"),
+  ) == :mark(wide)
+  expect plan_afresh(
+    Costs { ..plain_costs, power_loss_percent: 26 },
+    authors(),
+    two,
+    remove_from("f/c"),
+  ) == :mark(marks_on(["f/a", "f/b", "f/c"]))
 }
 
 test "a folder's book marks count as one mark toward a tree" {
@@ -163,7 +182,7 @@ test "however dear marks are, they're only widened as far as the limit allows" {
   )
 
   costs = Costs { ..limited_to(limit), write_marks: 1_000_000 }
-  expect plan(costs, authors(), marks_on(["f/a"]), add_to("f/b")) is :mark(marks)
+  expect plan_afresh(costs, authors(), marks_on(["f/a"]), add_to("f/b")) is :mark(marks)
     and marks.listing() == expected
 }
 
@@ -287,7 +306,7 @@ test "each plan is the one that a slow model chooses" (
 ) {
   costs = Costs { ..plain_costs, recheck_limit, write_marks, save_catalog, power_loss_percent }
   var catalog = catalog_of([("", 1), ("big", 12), ("f", 0), ("f/a", 2), ("f/b", 4)])
-  var marks = Marks {}
+  var marks = Marks {}, totals = Totals(costs, catalog)
   for (first, second) in steps {
     place = first.place()
     (change, names): (Change, List<Place>) = if catalog.book_at(place) is not some(_) {
@@ -305,14 +324,20 @@ test "each plan is the one that a slow model chooses" (
     model = Model { costs, catalog: copy catalog, made, names, growth }
     (saves, expected) = model.choose(as_set(marks).keys()) else {
       needed = model.cost(model.with_needed([]))
-      expect plan(costs, catalog, marks, change) fails OverLimit { needed, limit: recheck_limit }
+      expect plan(costs, catalog, totals, marks, change) fails OverLimit {
+        needed,
+        limit: recheck_limit,
+      }
+
       continue
     }
 
-    chosen = plan(costs, catalog, marks, change)
+    chosen = plan(costs, catalog, totals, marks, change)
     expect (chosen is :go_ahead) == (not saves and Set.of(expected) == as_set(marks))
     if chosen is :mark(written) | :save_then_mark(written) { marks = written }
     expect (chosen is :save_then_mark(_), as_set(marks)) == (saves, Set.of(expected))
+    totals.count(costs, catalog, change)
     catalog = after
+    expect totals == Totals(costs, catalog)
   }
 }
