@@ -32,7 +32,6 @@ pub fn Catalog.missing_folders(self, folder: Folder) -> List<Folder> {
 
   var missing = List<Folder>()
   for depth in 0..folder.size + 1 {
-    invariant every at in 0..missing.size { not missing[..at].has(missing[at]) }
     invariant every other: Folder {
       missing.has(other)
         == (other.size < depth and folder.starts_with(other) and not @shelves.has(other))

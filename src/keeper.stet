@@ -75,10 +75,10 @@ pub type Keeper {
   top: read io.Folder,
   costs: Costs,
   pub readonly catalog: Catalog,  // It's up to date, while the saved one lags behind.
-  totals: Totals,
-  saved: ProofOnly<Catalog>,  // The one that was last saved.
-  marks: Marks,               // The ones that were last written.
-  gained_bytes: Int = 0,      // The most that the next save adds to the catalog's file.
+  totals: Totals,                 // What that catalog costs to recheck and to save.
+  saved: ProofOnly<Catalog>,      // The one that was last saved.
+  marks: Marks,                   // The ones that were last written.
+  gained_bytes: Int = 0,          // The most that the next save adds to the catalog's file.
   standing: Standing,
   ledger: Ledger,
   pub readonly recovery: Recovery,

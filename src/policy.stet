@@ -146,7 +146,7 @@ fn marks_to_write(
 
     replaced = (written.books.get(place.folder) else continue).size
 
-    // A change may have thousands of marks beside it, so don't copy them for one that can't fit.
+    // There may be thousands of marks, so don't copy them to try a shelf that can't fit.
     if catalog.shelves.get(place.folder) is some(shelf)
         and costs.of_shelf(shelf) > costs.recheck_limit {
       continue

@@ -53,11 +53,11 @@ assert replies.read().lstrip() == b"ok\n"
 expect_saved_and_stopped(keeper)
 
 
-def start_busy_keeper(folder, count, **options):
+def start_busy_keeper(folder, count):
     with open("requests", "w") as requests:
         requests.writelines(f"add costs.json {folder}/{number}\n" for number in range(count))
     command = [program, "lib", "keep", "--inbox", "."]
-    keeper = subprocess.Popen(command, stdin=open("requests"), stdout=subprocess.PIPE, **options)
+    keeper = subprocess.Popen(command, stdin=open("requests"), stdout=subprocess.PIPE)
     assert os.read(keeper.stdout.fileno(), 3) == b"ok\n"
     return keeper
 
@@ -76,7 +76,8 @@ for turn in range(60):
     expect_saved_and_stopped(keeper)
 
 # A script's `&` starts a keeper like this.
-keeper = start_busy_keeper("deaf", 200, preexec_fn=lambda: signal.signal(signal.SIGINT, signal.SIG_IGN))
+signal.signal(signal.SIGINT, signal.SIG_IGN)
+keeper = start_busy_keeper("deaf", 200)
 keeper.send_signal(signal.SIGINT)
 assert keeper.stdout.read() == b"ok\n" * 199 and keeper.wait(20) == 0
 PYTHON
