@@ -43,8 +43,8 @@
 - `rescan FOLDER` clears every mark, so rule 2 has it recheck the marks outside FOLDER too, as a restart
   would. If the catalog or the marks are missing or damaged, it warns and reads every book. Neither is
   in the count that it prints, or in the report.
-- FOLDER is spelled as `scan` prints it, even on a disk that ignores case, and like a request's path it
-  has no `./` in front. Any other spelling, or a hidden name or a link, gets `no folder`.
+- FOLDER is spelled as `scan` or `list` prints it, even on a disk that ignores case, and like a request's
+  path it has no `./` in front. Any other spelling, or a hidden name or a link, gets `no folder`.
 - On a disk that ignores case, a rescanned folder also takes the place of that same folder under an
   older spelling.
 - If a book has taken the name of a folder that's gone, a rescan of that folder only drops it. The book
