@@ -19,7 +19,11 @@ import ./places { Folder, Place }
 import ./quoting
 import ./samples { book_marks, plain_costs }
 
-const starting_files: [(Str, [u8])] = [
+// A machine's files, each with its path and its contents.
+type Files = [(Str, [u8])]
+
+// The library that a test has unless it asks for another.
+const classics: Files = [
   ("inbox/new.epub", "a new book"),
   ("lib/guide.txt", "guide"),
   ("lib/Fiction/Austen/emma.epub", "emma"),
@@ -28,10 +32,57 @@ const starting_files: [(Str, [u8])] = [
   ("lib/Poetry/odes.epub", "odes"),
 ]
 
+// One book's name is the beginning of another's, so a request that's cut short would make sense.
+const two_shelves: Files = [
+  ("inbox/n", "new\n"),
+  ("lib/A/a.epub", "one\n"),
+  ("lib/A/a.epub.bak", "two\n"),
+  ("lib/B/b.epub", "b\n"),
+]
+
+// One folder, which costs more to recheck than `round_costs` allow.
+const docs: Files = [
+  ("inbox/n", "new\n"),
+  ("lib/docs/a", "book a\n"),
+  ("lib/docs/b", "book b\n"),
+  ("lib/docs/c", "book c\n"),
+  ("lib/docs/d", "book d\n"),
+  ("lib/docs/e", "book e\n"),
+  ("lib/docs/f", "book f\n"),
+]
+
+// Rechecking a small book costs 110, and a folder 5.
+const round_costs = Costs {
+  write_marks: 100,
+  save_catalog: 1000,
+  save_entry: 10,
+  scan_folder: 5,
+  scan_book: 100,
+  scan_kib: 10,
+  recheck_limit: 400,
+  power_loss_percent: 10,
+}
+
+const example_costs_file: [u8] = embed "../costs.example.json"
+
+fn example_costs() -> Costs { store.parse_costs("costs.example.json", example_costs_file) }
+
 const keep = "lib keep --inbox inbox"
 
-fn with_files(scene: fn()) {
-  scenarios.run(main, autostart: false, files: starting_files, scene)
+with Outages = OutagePlan {}
+
+fn main_with_outages() -> u8 {
+  with Fs = FailingDisk {}, Disk = FailingDisk {}, FileControl = FailingDisk {} { main() }
+}
+
+// Plays a scene on a machine whose library isn't set up yet. Its disk obeys `Outages` only if
+// `has_outages`, since that makes each simulation slower.
+fn with_files(files: Files = classics, has_outages: Bool = false, scene: fn()) {
+  if has_outages {
+    scenarios.run(main_with_outages, autostart: false, files: files, scene)
+  } else {
+    scenarios.run(main, autostart: false, files: files, scene)
+  }
 }
 
 // Runs a command that has to succeed, and returns what it printed.
@@ -46,8 +97,9 @@ fn set_up(costs: Costs) {
   _ = shelves("init --costs costs.json")
 }
 
-fn with_library(costs: Costs, scene: fn()) {
-  with_files(() => {
+// Plays a scene once `init` has set the library up.
+fn with_library(costs: Costs, files: Files = classics, has_outages: Bool = false, scene: fn()) {
+  with_files(files, has_outages, () => {
     set_up(costs)
     scene()
   })
@@ -98,6 +150,15 @@ test "the catalog is saved, and only a rescan takes in what others have changed"
     expect shelves("list") == before
     expect shelves("rescan") == "scanned 6 books in 5 folders\n"
     expect shelves("list") == shelves("scan")
+  })
+}
+
+test "init says how much it has scanned" with scenarios {
+  (files, summary): (Files, Str) =
+    each((two_shelves, "3 books in 3 folders"), (docs, "6 books in 2 folders"))
+  with_files(files, () => {
+    write_file("costs.json", example_costs_file)
+    expect shelves("init --costs costs.json") == "scanned {summary}\n"
   })
 }
 
@@ -1001,33 +1062,10 @@ test "the rules hold after every step, whatever the costs" (
   })
 }
 
-with Outages = OutagePlan {}
-
-fn main_with_outages() -> u8 {
-  with Fs = FailingDisk {}, Disk = FailingDisk {}, FileControl = FailingDisk {} { main() }
-}
-
-// The library of the owner's cases, with the example costs.
-fn with_two_shelves(scene: fn()) {
-  files: [(Str, [u8])] = [
-    ("inbox/n", "new\n"),
-    ("lib/A/a.epub", "one\n"),
-    ("lib/A/a.epub.bak", "two\n"),
-    ("lib/B/b.epub", "b\n"),
-    ("costs.json", example_costs),
-  ]
-
-  scenarios.run(main_with_outages, autostart: false, files: files, () => {
-    expect shelves("init --costs costs.json") == "scanned 3 books in 3 folders\n"
-    scene()
-  })
-}
-
-const example_costs: [u8] = embed "../costs.example.json"
 const no_line_ending = "refused: the request has no line ending\n"
 
 test "a last request with no line feed is refused, unless it's only blanks" with scenarios {
-  with_two_shelves(() => {
+  with_library(example_costs(), two_shelves, () => {
     expect run_command("lib keep", input: "move B/b.epub Read/b.epub\nremove A/a.epub")
       == CommandResult { exit_code: 3, stdout: "ok\n{no_line_ending}" }
     expect shelves("marks") == ""
@@ -1043,7 +1081,7 @@ test "a last request with no line feed is refused, unless it's only blanks" with
 fn wont_take(label: Str) -> Text { "refused: this disk won't take a name in {label}\n" }
 
 test "a name that's too long is refused, and nothing is marked, made or rechecked" with scenarios {
-  with_two_shelves(() => {
+  with_library(example_costs(), two_shelves, () => {
     (books, report) = (shelves("scan"), shelves("report"))
     long = "x".repeat(256)
     paths = ["New/{long}", "Other/{long}/n", "'Read later/{long}'", "A/{long}"]
@@ -1098,7 +1136,7 @@ test "a book goes to any path that the disk takes, and any other changes nothing
 ) with scenarios {
   set_time_limit(300s)
   if names == [:shelf] { return }
-  with_two_shelves(() => {
+  with_library(example_costs(), two_shelves, has_outages: true, () => {
     // Linux's own driver for FAT says that such a name is invalid, and exfat-fuse that it's
     // missing.
     objection: system.FsError? = each(none, :invalid, :missing)
@@ -1122,7 +1160,7 @@ test "a book goes to any path that the disk takes, and any other changes nothing
 test "at whichever write the disk falters, a name that it won't take changes nothing"
     with scenarios {
   set_time_limit(300s)
-  with_two_shelves(() => {
+  with_library(example_costs(), two_shelves, has_outages: true, () => {
     Outages.at_question_mark = :invalid
     books = shelves("scan")
     process = start_keeper(["save"])
@@ -1148,12 +1186,12 @@ test "wherever the input stops, just its whole lines are done" with scenarios {
   sent = script.bytes[..each(0..=script.size)]
   whole = sent[..(sent.find_last('\n') else -1) + 1]
   var expected = CommandResult {}, books = ""
-  with_two_shelves(() => {
+  with_library(example_costs(), two_shelves, () => {
     expected = run_command(keep, input: whole)
     books = shelves("scan")
   })
 
-  with_two_shelves(() => {
+  with_library(example_costs(), two_shelves, () => {
     // A pause in the middle of a line doesn't end it.
     process = start_command(keep)
     for piece in sent.chunks(5) {
@@ -1176,13 +1214,10 @@ test "wherever the input stops, just its whole lines are done" with scenarios {
   })
 }
 
-// As above, after a keeper has added a book and been killed.
-fn with_mark_left(scene: fn()) {
-  with_two_shelves(() => {
-    start_keeper(["add n A/n.epub"]).signal(:kill)
-    expect shelves("marks") == "shelf A/\n"
-    scene()
-  })
+// Leaves a new book in A, under a shelf mark.
+fn add_book_and_kill() {
+  start_keeper(["add n A/n.epub"]).signal(:kill)
+  expect shelves("marks") == "shelf A/\n"
 }
 
 fn set_free_bytes(count: Int) { main_host().edit_disk(disk => disk.free_bytes = count) }
@@ -1195,7 +1230,8 @@ const loss_warning =
   "shelves: the catalog or the marks are missing or damaged, so every book will be read\n"
 
 test "a library with marks is listed on a disk that's full or read-only" with scenarios {
-  with_mark_left(() => {
+  with_library(example_costs(), two_shelves, has_outages: true, () => {
+    add_book_and_kill()
     state = each("read-only", "full")
     if state == "full" { set_free_bytes(0) } else { Outages.outage = Outage { reason: :read_only } }
     books = shelves("scan")
@@ -1240,7 +1276,8 @@ const most_writes = 30
 
 test "whenever the disk fills or turns read-only, a listing is exact" with scenarios {
   set_time_limit(120s)
-  with_mark_left(() => {
+  with_library(example_costs(), two_shelves, has_outages: true, () => {
+    add_book_and_kill()
     mishap = each(Mishap.all)
     mishap.happen()
     books = shelves("scan")
@@ -1268,7 +1305,8 @@ test "whenever the disk fills or turns read-only, a listing is exact" with scena
 }
 
 test "any other disk error in a restart's save is still an error" with scenarios {
-  with_mark_left(() => {
+  with_library(example_costs(), two_shelves, has_outages: true, () => {
+    add_book_and_kill()
     Outages.outage = Outage {
       reason: each(:other, :denied),
       delay: 1,
@@ -1289,7 +1327,8 @@ fn finish(process: HostProcess) -> Int? {
 }
 
 test "on a full disk, a book can be removed from a folder that's marked" with scenarios {
-  with_mark_left(() => {
+  with_library(example_costs(), two_shelves, () => {
+    add_book_and_kill()
     set_free_bytes(0)
     process = start_command(keep)
     expect ask(process, "remove A/n.epub") == "ok\n"
@@ -1314,7 +1353,9 @@ test "on a full disk, a book can be removed from a folder that's marked" with sc
 }
 
 test "with room for a mark but not a save, a book can be removed from any folder" with scenarios {
-  with_mark_left(() => {
+  with_library(example_costs(), two_shelves, () => {
+    add_book_and_kill()
+
     // At 100%, the keeper would rather save than keep the mark on A.
     costs = Costs { ..costs_on_disk(), save_catalog: 0, power_loss_percent: each(5, 100) }
     change_costs(costs)
@@ -1332,7 +1373,8 @@ test "with room for a mark but not a save, a book can be removed from any folder
 }
 
 test "a keeper goes on as usual once there's room, and reports only what it wrote" with scenarios {
-  with_mark_left(() => {
+  with_library(example_costs(), two_shelves, () => {
+    add_book_and_kill()
     set_free_bytes(0)
     process = start_command(keep)
     expect ask(process, "remove B/b.epub") == no_room_for("marks")
@@ -1350,7 +1392,8 @@ test "a keeper goes on as usual once there's room, and reports only what it wrot
 
 test "if the files were lost or the marks are over the limit, a change needs a save"
     with scenarios {
-  with_mark_left(() => {
+  with_library(example_costs(), two_shelves, has_outages: true, () => {
+    add_book_and_kill()
     each(Mishap.lost_catalog, :lost_marks, :lowered_limit).happen()
     Outages.too_large = ["catalog"]
     process = start_command(keep)
@@ -1368,7 +1411,8 @@ test "if the files were lost or the marks are over the limit, a change needs a s
 }
 
 test "a keeper goes on when its disk is read-only" with scenarios {
-  with_mark_left(() => {
+  with_library(example_costs(), two_shelves, has_outages: true, () => {
+    add_book_and_kill()
     write_file("lib/.shelves/incoming", "half a book")
     books = shelves("scan")
     Outages.outage = Outage { reason: :read_only }
@@ -1388,24 +1432,16 @@ test "a keeper goes on when its disk is read-only" with scenarios {
 }
 
 test "a keeper with no marks has nothing to save on a full disk" with scenarios {
-  with_two_shelves(() => {
+  with_library(example_costs(), two_shelves, () => {
     set_free_bytes(0)
     expect run_command(keep, input: "remove B/b.epub\nsave\n")
       == CommandResult { exit_code: 3, stdout: "{no_room_for("marks")}ok\n" }
   })
 }
 
-// Like `with_library`, on a disk that can have outages.
-fn with_frail_library(costs: Costs, scene: fn()) {
-  scenarios.run(main_with_outages, autostart: false, files: starting_files, () => {
-    set_up(costs)
-    scene()
-  })
-}
-
 test "at whichever write the disk fills, the next removal is under a durable mark" with scenarios {
   set_time_limit(300s)
-  with_frail_library(tight_costs, () => {
+  with_library(tight_costs, has_outages: true, () => {
     if each(false, true) { crowd_folders() }
     at = each(0..Errand.all.size)
     errand = Errand.all[at]
@@ -1449,7 +1485,7 @@ test "at whichever write the disk fills, the next removal is under a durable mar
 
 test "at whichever write the disk breaks for good, the request is answered" with scenarios {
   set_time_limit(300s)
-  with_frail_library(tight_costs, () => {
+  with_library(tight_costs, has_outages: true, () => {
     at = each(0..Errand.all.size)
     process = start_keeper(["save"] + Errand.all[..at].map(earlier => earlier.request))
     delay = each(0..=most_writes)
@@ -1500,7 +1536,7 @@ test "however many saves fail, the rules hold, and a removal is done if it can b
 ) with scenarios {
   set_time_limit(300s)
   costs = Costs { ..plain_costs, recheck_limit, write_marks, save_catalog, power_loss_percent }
-  with_frail_library(costs, () => {
+  with_library(costs, has_outages: true, () => {
     for book in Arrival.all { write_file("inbox/{book.name}", book.contents()) }
     var books = books_on_disk(), process = start_command(keep)
     for (room, step) in steps {
@@ -1533,32 +1569,8 @@ test "however many saves fail, the rules hold, and a removal is done if it can b
   })
 }
 
-// The costs of the owner's cases for book marks. Rechecking a book costs 110, and a folder 5.
-const docs_costs = Costs {
-  write_marks: 100,
-  save_catalog: 1000,
-  save_entry: 10,
-  scan_folder: 5,
-  scan_book: 100,
-  scan_kib: 10,
-  recheck_limit: 400,
-  power_loss_percent: 10,
-}
-
-// Their library, which has the books a to f in one folder.
-fn with_docs(costs: Costs, scene: fn()) {
-  scenarios.run(main_with_outages, autostart: false, () => {
-    for name in "abcdef".chars { write_file("lib/docs/{name}", "book {name}\n") }
-    write_file("inbox/n", "new\n")
-    write_file("inbox/big", "x".repeat(1024) + "\n")
-    write_file("costs.json", json.encode(costs))
-    expect shelves("init --costs costs.json") == "scanned 6 books in 2 folders\n"
-    scene()
-  })
-}
-
 test "marks from before there were book marks still open, with their report" with scenarios {
-  with_docs(docs_costs, () => {
+  with_library(round_costs, docs, () => {
     // The program wrote these files as it was then.
     (file, marks, total, recovery) = each(
       (
@@ -1584,7 +1596,7 @@ test "marks from before there were book marks still open, with their report" wit
 }
 
 test "a restart rechecks the marked books, and takes the others from the catalog" with scenarios {
-  with_docs(docs_costs, () => {
+  with_library(round_costs, docs, () => {
     leave_marks(book_marks(["docs/a", "docs/b", "docs/c", "docs/n"]))
     remove_file("lib/docs/a")
     write_file("lib/docs/b", "BOOK B\n")
@@ -1604,7 +1616,7 @@ test "a restart rechecks the marked books, and takes the others from the catalog
 }
 
 test "a restart goes on if another program has removed a folder with book marks" with scenarios {
-  with_docs(docs_costs, () => {
+  with_library(round_costs, docs, () => {
     leave_marks(book_marks(["docs/a"]))
     remove_file("lib/docs/a")
     expected = shelves("scan")
@@ -1614,7 +1626,7 @@ test "a restart goes on if another program has removed a folder with book marks"
 }
 
 test "a restart saves nothing under a book mark that a power cut can take away" with scenarios {
-  with_docs(docs_costs, () => {
+  with_library(round_costs, docs, () => {
     // As if a keeper was killed just before its sync.
     leave_marks(book_marks(["docs/a"]))
     main_host().run_function(() => io.remove("lib/docs/a", durable: false))
@@ -1634,7 +1646,7 @@ const first_changes: [Str] = ["remove docs/a", "add n docs/n", "move docs/b Read
 const first_marks = "shelf Read/\nbook docs/a\nbook docs/b\nbook docs/n\n"
 
 test "a folder that's too large for the limit is kept by book marks" with scenarios {
-  with_docs(docs_costs, () => {
+  with_library(round_costs, docs, () => {
     requests =
       "{first_changes.join("\n")}\nremove docs/n\nadd n docs/o\nadd n docs/p\nadd n docs/q\n"
     expect run_command(keep, input: "{requests}list\n")
@@ -1652,7 +1664,8 @@ test "a folder that's too large for the limit is kept by book marks" with scenar
 
       """
 
-    change_costs(Costs { ..docs_costs, recheck_limit: 115 })
+    change_costs(Costs { ..round_costs, recheck_limit: 115 })
+    write_file("inbox/big", "x".repeat(1024) + "\n")
     too_large = "move docs/c docs/z\nmove docs/c New/c\nadd big docs/big\n"
     refusals = [225, 230, 125].map(needed => {
       "refused: this change needs a recheck_limit of at least {needed}, and it's set to 115\n"
@@ -1667,7 +1680,7 @@ test "a folder that's too large for the limit is kept by book marks" with scenar
 }
 
 test "after a kill, a restart opens only the books that were changed" with scenarios {
-  with_docs(docs_costs, () => {
+  with_library(round_costs, docs, () => {
     start_keeper(first_changes).signal(:kill)
     expect shelves("marks") == first_marks
     books = shelves("scan")
@@ -1683,14 +1696,14 @@ test "book marks become a shelf mark at a tie, and not before" with scenarios {
   (write_marks, second): (energy.Price, Str) =
     each((110, "shelf docs/\n"), (109, "book docs/a\nbook docs/b\n"))
   costs = Costs {
-    ..docs_costs,
+    ..round_costs,
     write_marks,
     save_entry: 0,
     recheck_limit: 10_000,
     power_loss_percent: 40,
   }
 
-  with_docs(costs, () => {
+  with_library(costs, docs, () => {
     process = start_keeper(["remove docs/a"])
     expect shelves("marks") == "book docs/a\n"
     expect ask(process, "remove docs/b") == "ok\n" and shelves("marks") == second
@@ -1700,7 +1713,7 @@ test "book marks become a shelf mark at a tie, and not before" with scenarios {
 
 test "recovery is exact where a marked name has changed its case, or become a folder"
     with scenarios {
-  with_docs(docs_costs, () => {
+  with_library(round_costs, docs, () => {
     main_host().edit_disk(disk => disk.ignores_case = true)
     _ = start_keeper(["remove docs/a", "add n docs/A", "remove docs/b", "add n docs/b/x"])
     power_loss()
@@ -1713,7 +1726,7 @@ test "recovery is exact where a marked name has changed its case, or become a fo
 }
 
 test "on a full disk, a removal needs a mark on its own book" with scenarios {
-  with_docs(docs_costs, () => {
+  with_library(round_costs, docs, has_outages: true, () => {
     start_keeper(first_changes).signal(:kill)
     set_free_bytes(0)
 
@@ -1728,7 +1741,7 @@ test "on a full disk, a removal needs a mark on its own book" with scenarios {
 
 test "a mark on a folder that was never made doesn't list it under a second spelling"
     with scenarios {
-  with_docs(docs_costs, () => {
+  with_library(round_costs, docs, has_outages: true, () => {
     main_host().edit_disk(disk => disk.ignores_case = true)
 
     // A keeper was killed before it made the folder, and the next one can't save at first.
@@ -1755,7 +1768,7 @@ fn remove_folder(path: Str) {
 }
 
 test "a rescan of a folder takes in just what has changed there" with scenarios {
-  scenarios.run(main, autostart: false, () => {
+  with_files([], () => {
     write_books([
       ("Fiction/a", "book a\n"),
       ("Fiction/Austen/emma", "first\n"),
@@ -1763,7 +1776,7 @@ test "a rescan of a folder takes in just what has changed there" with scenarios 
       ("Poetry/p", "book p\n"),
     ])
 
-    write_file("costs.json", json.encode(Costs { ..docs_costs, recheck_limit: 200 }))
+    write_file("costs.json", json.encode(Costs { ..round_costs, recheck_limit: 200 }))
     expect shelves("init --costs costs.json") == "scanned 4 books in 5 folders\n"
 
     write_books([
@@ -2205,7 +2218,7 @@ test "a rescan replaces an older spelling that's left only in the folders below 
 }
 
 test "a folder that's listed only as an old mark spells it can be rescanned" with scenarios {
-  with_frail_library(plain_costs, () => {
+  with_library(plain_costs, has_outages: true, () => {
     main_host().edit_disk(disk => disk.ignores_case = true)
     leave_marks(Marks {}.widened(["Drama"]))
     write_file("lib/drama/Greek/medea.epub", "medea")
