@@ -796,19 +796,24 @@ test "a scan shows the library before a change or after it, and never in between
 const most_operations = 100
 
 // Runs `interfere` just before one of the file operations that `work` leads to. The test is run
-// again for each of them. Returns the result of `work`, and that of `interfere` if it got to run.
+// again for each of them. Returns the result of `work`, and that of `interfere`. That's none if
+// there were no more operations, or if `interfere` itself says that it came too late.
 fn at_each_file_operation<A, B>(
-  interfere: concurrent fn() -> B,
+  interfere: concurrent fn() -> B?,
   work: concurrent fn() -> A,
 ) -> (A, B?) {
   operation = each(1..=most_operations)
-  results = sim.pause_at_file_operation(operation, 1m, work, _ => interfere())
-  if operation == most_operations { expect results.1 is none }  // So none was left out.
-  results
+  (worked, if_run) = sim.pause_at_file_operation(operation, 1m, work, _ => interfere())
+  interfered = if_run else none
+
+  // So the first and the last operation were both tried.
+  if operation == 1 { expect interfered is not none }
+  if operation == most_operations { expect interfered is none }
+  (worked, interfered)
 }
 
 // Gives a new keeper a request, and plays another program while it's being done.
-fn ask_with_interference<R>(request: Str, interfere: concurrent fn() -> R) -> (Text, R?) {
+fn ask_with_interference(request: Str, interfere: concurrent fn() -> Bool?) -> (Text, Bool?) {
   process = start_keeper(["save"])
   at_each_file_operation(interfere, () => ask(process, request))
 }
@@ -877,11 +882,10 @@ test "a signal in the middle of a change lets it finish, and be saved" with scen
   with_library(plain_costs, () => {
     process = start_keeper(["save"])
     _ = at_each_file_operation(
-      () => process.signal(:term),
+      () => some(process.signal(:term)),
       () => {
         process.type_text("add new.epub Drama/a\n")
-        process.close_input()
-        process.wait_for_exit(1m)
+        finish(process)
       },
     )
 
@@ -891,28 +895,16 @@ test "a signal in the middle of a change lets it finish, and be saved" with scen
   })
 }
 
-// Sends the requests together, and the signal at one of the first's file operations. The test is
-// run again for each of them. Returns false once there are no more.
+// Sends the requests together, and the signal while the first is under way. The test is run again
+// for each of its file operations. Returns false once there are no more.
 fn interrupt_first(process: HostProcess, requests: [Str], signal: unix.SignalKind) -> Bool {
   earlier = process.stdout()
-  operation = each(1..=most_operations)
-  (_, was_sent) = sim.pause_at_file_operation(
-    operation,
-    1m,
-    () => {
-      process.type_text("{requests.join("\n")}\n")
-      becomes_true(1m, () => process.stdout() != earlier)
-    },
-    _ => {
-      is_under_way = process.stdout() == earlier
-      if is_under_way { process.signal(signal) }
-      is_under_way
-    },
+  (_, sent) = at_each_file_operation(
+    () => if process.stdout() == earlier { some(process.signal(signal)) } else { none },
+    () => ask(process, requests.join("\n")),
   )
 
-  if operation == 1 { expect was_sent == true }
-  if operation == most_operations { expect was_sent != true }  // So none was left out.
-  was_sent == true
+  sent is not none
 }
 
 test "a signal while a book is copied lets that request be answered, and no later one"
