@@ -3,27 +3,37 @@ import codec
 import file_details
 import io
 import json
-import sha256
-import sim
 import system
 import unix
 import server/scenarios {
-  CommandResult, HostProcess, becomes_true, check_concurrent, read_file, power_loss, start_command,
-  main_host, read_file_bytes, remove_file, run_command, write_file,
+  CommandResult, HostProcess, check_concurrent, main_host, power_loss, read_file, read_file_bytes,
+  remove_file, run_command, start_command, write_file,
 }
 import ./energy { Costs }
 import ./ledger { Ledger }
 import ./marks { Marks }
-import ./outages { FailingDisk, Outage, OutagePlan, Outages }
-import ./places { Folder, Place }
+import ./outages { FailingDisk, Outage, OutagePlan, Outages, most_writes }
+import ./places { Place }
 import ./quoting
-import ./samples { book_marks, plain_costs }
+import ./samples { book_marks, folder_at, plain_costs }
+import ./scenes/helpers/commands {
+  ask, at_each_file_operation, book_line, expect_refusal, finish, keep, loss_warning, no_folder,
+  start_keeper,
+}
+import ./scenes/helpers/disk {
+  Damage, change_costs, costs_on_disk, damage, leave_marks, remove_folder, set_free_bytes,
+  state_of_disk, write_books,
+}
+import ./scenes/helpers/errands { Errand, crowd_folders, tight_costs }
+import ./scenes/helpers/rules {
+  expect_exact_recovery, expect_marks_suffice, is_book_under, is_under, recheck_cost,
+}
 
 // A machine's files, each with its path and its contents.
-type Files = [(Str, [u8])]
+pub type Files = [(Str, [u8])]
 
 // The library that a test has unless it asks for another.
-const classics: Files = [
+pub const classics: Files = [
   ("inbox/new.epub", "a new book"),
   ("lib/guide.txt", "guide"),
   ("lib/Fiction/Austen/emma.epub", "emma"),
@@ -33,7 +43,7 @@ const classics: Files = [
 ]
 
 // One book's name is the beginning of another's, so a request that's cut short would make sense.
-const two_shelves: Files = [
+pub const two_shelves: Files = [
   ("inbox/n", "new\n"),
   ("lib/A/a.epub", "one\n"),
   ("lib/A/a.epub.bak", "two\n"),
@@ -41,7 +51,7 @@ const two_shelves: Files = [
 ]
 
 // One folder, which costs more to recheck than `round_costs` allow.
-const docs: Files = [
+pub const docs: Files = [
   ("inbox/n", "new\n"),
   ("lib/docs/a", "book a\n"),
   ("lib/docs/b", "book b\n"),
@@ -52,7 +62,7 @@ const docs: Files = [
 ]
 
 // Rechecking a small book costs 110, and a folder 5.
-const round_costs = Costs {
+pub const round_costs = Costs {
   write_marks: 100,
   save_catalog: 1000,
   save_entry: 10,
@@ -63,11 +73,9 @@ const round_costs = Costs {
   power_loss_percent: 10,
 }
 
-const example_costs_file: [u8] = embed "../costs.example.json"
+pub const example_costs_file: [u8] = embed "../costs.example.json"
 
-fn example_costs() -> Costs { store.parse_costs("costs.example.json", example_costs_file) }
-
-const keep = "lib keep --inbox inbox"
+pub fn example_costs() -> Costs { store.parse_costs("costs.example.json", example_costs_file) }
 
 with Outages = OutagePlan {}
 
@@ -77,7 +85,7 @@ fn main_with_outages() -> u8 {
 
 // Plays a scene on a machine whose library isn't set up yet. Its disk obeys `Outages` only if
 // `has_outages`, since that makes each simulation slower.
-fn with_files(files: Files = classics, has_outages: Bool = false, scene: fn()) {
+pub fn with_files(files: Files = classics, has_outages: Bool = false, scene: fn()) {
   if has_outages {
     scenarios.run(main_with_outages, autostart: false, files: files, scene)
   } else {
@@ -86,27 +94,23 @@ fn with_files(files: Files = classics, has_outages: Bool = false, scene: fn()) {
 }
 
 // Runs a command that has to succeed, and returns what it printed.
-fn shelves(arguments: Str) -> Text {
+pub fn shelves(arguments: Str) -> Text {
   result = run_command("lib {arguments}")
   expect (result.exit_code, result.stderr) == (0, "")
   result.stdout
 }
 
-fn set_up(costs: Costs) {
+pub fn set_up(costs: Costs) {
   write_file("costs.json", json.encode(costs))
   _ = shelves("init --costs costs.json")
 }
 
 // Plays a scene once `init` has set the library up.
-fn with_library(costs: Costs, files: Files = classics, has_outages: Bool = false, scene: fn()) {
+pub fn with_library(costs: Costs, files: Files = classics, has_outages: Bool = false, scene: fn()) {
   with_files(files, has_outages, () => {
     set_up(costs)
     scene()
   })
-}
-
-fn book_line(label: Str, contents: Str) -> Text {
-  "{label}\t{contents.size}\t{codec.hex(sha256.sha256(contents))}\n"
 }
 
 test "a scan lists every folder and book in order" with scenarios {
@@ -183,20 +187,6 @@ test "a library has to be set up, with every cost in range" with scenarios {
   })
 }
 
-type Damage = missing | empty | cut_short | one_bit
-
-fn damage(file: Str, how: Damage) {
-  var contents = read_file_bytes(file) else panic("the file was saved")
-  match how {
-    :missing => return remove_file(file)
-    :empty => contents.clear()
-    :cut_short => contents.truncate(contents.size - 1)
-    :one_bit => contents[contents.size / 2] ^= 1
-  }
-
-  write_file(file, contents)
-}
-
 test "a damaged catalog or file of marks leads to a full scan" with scenarios {
   with_library(plain_costs, () => {
     write_file("lib/Poetry/sonnets.epub", "sonnets")
@@ -241,11 +231,6 @@ test "a full scan syncs a large library too, on ext4 and on FAT" with scenarios 
     power_loss()
     expect shelves("list") == scanned and shelves("scan") == scanned
   })
-}
-
-// Leaves marks on the disk, as a keeper does when its battery dies.
-fn leave_marks(marks: Marks) {
-  main_host().run_function(() => store.write_marks(io.Folder.open_to_edit("lib"), marks, Ledger {}))
 }
 
 test "a restart rechecks the marked folders and clears their marks" with scenarios {
@@ -306,7 +291,7 @@ test "no command depends on anything that's hidden" with scenarios {
 
 test "a restart doesn't follow a link that has taken a marked folder's place" with scenarios {
   with_library(plain_costs, () => {
-    folder = samples.folder_at(each("Novels", "Novels/Austen"))
+    folder = folder_at(each("Novels", "Novels/Austen"))
     leave_marks(each(Marks {}.covering([folder]), Marks {}.widened(folder)))
     main_host().run_function(() => file_details.make_symlink("Fiction", "lib/Novels"))
     expect shelves("recover") == "rechecked 0 books in 0 folders\n"
@@ -321,15 +306,6 @@ test "a catalog or marks that can't be opened are an error, and cause no full sc
     expect run_command("lib recover")
       == CommandResult { exit_code: 1, stderr: "shelves: \"{file}\": access is denied\n" }
   })
-}
-
-// Starts a keeper, and leaves it running once it has done these requests.
-fn start_keeper(requests: [Str]) -> HostProcess {
-  process = start_command(keep)
-  for request in requests { process.type_text("{request}\n") }
-  _ = becomes_true(1m, () => process.stdout().count("\n") == requests.size)
-  expect process.stdout() == "ok\n".repeat(requests.size)
-  process
 }
 
 test "changes leave marks and an old catalog, which a restart brings up to date" with scenarios {
@@ -368,14 +344,6 @@ test "a keeper saves when it's asked to, and at the end of its input" with scena
     expect shelves("recover") == "nothing to recheck\n"
     expect shelves("list") == shelves("scan")
   })
-}
-
-fn expect_refusal(request: Str, reason: Str) {
-  before = shelves("scan")
-  expect run_command(keep, input: "{request}\n")
-    == CommandResult { exit_code: 3, stdout: "refused: {reason}\n" }
-  expect shelves("scan") == before
-  expect read_file_bytes("lib/.shelves/incoming") is none
 }
 
 test "a refused request changes nothing" with scenarios {
@@ -562,70 +530,6 @@ test "a keeper whose replies nobody reads saves and stops" with scenarios {
   })
 }
 
-// What README.md says that it costs to open a book of this many bytes, and read it.
-fn reading_cost(costs: Costs, size: Int) -> Int {
-  costs.scan_book + (size + 1023) / 1024 * costs.scan_kib
-}
-
-// These stand in for the code's own `covers`, `covers_book` and costs.
-fn is_under(marks: Marks, folder: Folder) -> Bool {
-  path = "/{folder.join("/")}/"
-  marks.shelves.has(folder)
-    or marks.trees.any(tree => tree.is_empty() or path.starts_with("/{tree.join("/")}/"))
-}
-
-fn is_book_under(marks: Marks, folder: Folder, name: Str) -> Bool {
-  is_under(marks, folder) or marks.books.get(folder)?.has(name) == true
-}
-
-fn recheck_cost(costs: Costs, marks: Marks, actual: Catalog) -> Int {
-  var total = 0
-  for folder, shelf in actual.shelves {
-    if is_under(marks, folder) or marks.books.has(folder) { total += costs.scan_folder }
-    for name, book in shelf {
-      if is_book_under(marks, folder, name) { total += reading_cost(costs, book.size) }
-    }
-  }
-
-  total
-}
-
-// Returns the saved catalog, the marks, and what's really in the library.
-fn state_of_disk() -> (Catalog, Marks, Catalog) {
-  (saved, marks, actual) = main_host().run_function(() => {
-    top = io.Folder.open_to_read("lib")
-    (store.read_catalog(top), store.read_marks(top)?.marks, library.scan(top))
-  })
-
-  (some(catalog), some(on_disk)) = (saved, marks) else panic("the keeper's files are damaged")
-  (catalog, on_disk, actual)
-}
-
-// Checks rules 1 and 3 on what's on the disk now.
-fn expect_marks_suffice(costs: Costs) {
-  (saved, marks, actual) = state_of_disk()
-  for folder in Set.of(saved.shelves.keys() + actual.shelves.keys()) {
-    if is_under(marks, folder) { continue }
-    expect saved.shelves.has(folder) and actual.shelves.has(folder)
-    (before, now) = (saved.shelves[folder], actual.shelves[folder])
-    for name in before.keys() + now.keys() {
-      expect is_book_under(marks, folder, name) or before.get(name) == now.get(name)
-    }
-  }
-
-  expect not marks.books.any((folder, _) => is_under(marks, folder))
-  expect recheck_cost(costs, marks, actual) <= costs.recheck_limit
-}
-
-// Checks rule 2, and that it still holds if the power fails right after the recovery. That may
-// bring back marks whose clearing wasn't synced, which only costs their recheck again.
-fn expect_exact_recovery() {
-  expect shelves("list") == shelves("scan")
-  power_loss()
-  expect shelves("list") == shelves("scan")
-  expect shelves("marks") == ""
-}
-
 test "a book's size counts toward the limit, to the byte" with scenarios {
   // This is enough for one folder that holds 300 KiB, which takes several reads.
   costs = Costs { ..plain_costs, scan_kib: 1, recheck_limit: 311 }
@@ -646,35 +550,6 @@ test "a book's size counts toward the limit, to the byte" with scenarios {
   })
 }
 
-// With `tight_costs`, the second of these widens the marks on Fiction, and the fourth needs a save.
-table Errand  | request: Str                                   | from: Str?                 | to: Str?                 | contents: Str {
-  remove_emma | "remove Fiction/Austen/emma.epub"              | "Fiction/Austen/emma.epub" | none                     | "emma"
-  rename_moon | "move Fiction/Verne/moon.epub Fiction/Verne/m" | "Fiction/Verne/moon.epub"  | "Fiction/Verne/m"        | "moon"
-  add_wells   | "add new.epub Fiction/Wells/new.epub"          | none                       | "Fiction/Wells/new.epub" | "a new book"
-  move_odes   | "move Poetry/odes.epub Old/Greek/odes.epub"    | "Poetry/odes.epub"         | "Old/Greek/odes.epub"    | "odes"
-}
-
-// Each of these books costs 10 to recheck, and most of that is for its size.
-const tight_costs = Costs {
-  ..plain_costs,
-  write_marks: 50,
-  scan_book: 2,
-  scan_kib: 8,
-  recheck_limit: 50,
-}
-
-// Checks rules 4 and 5 for one request, given its reply if it got one.
-fn Errand.expect_outcome(self, reply: Str?) {
-  source = @from.map(path => read_file("lib/{path}")) else none
-  target = @to.map(path => read_file("lib/{path}")) else none
-  for found in [source, target] { expect found is none or found == @contents }
-  if @from is not none and @to is not none { expect source is not none or target is not none }
-  if reply == "ok" { expect source is none and (target is none) == (@to is none) }
-  if reply is some(text) and text.starts_with("refused") {
-    expect target is none and (source is none) == (@from is none)
-  }
-}
-
 test "the errands go through a narrow mark, a wide one and a save" with scenarios {
   with_library(tight_costs, () => {
     (count, marks) = each(
@@ -687,17 +562,6 @@ test "the errands go through a narrow mark, a wide one and a save" with scenario
     _ = start_keeper(Errand.all[..count].map(errand => errand.request))
     expect shelves("marks") == marks
   })
-}
-
-// Puts a book in each folder that costs more to recheck than `tight_costs` allow, so that those
-// folders can only get book marks. Those cost less, so it takes a lower limit to need a save.
-fn crowd_folders() {
-  for folder in ["", "Fiction/", "Fiction/Austen/", "Fiction/Verne/", "Poetry/"] {
-    write_file("lib/{folder}atlas", "x".repeat(8 * 1024))
-  }
-
-  change_costs(Costs { ..tight_costs, recheck_limit: 45 })
-  _ = shelves("rescan")
 }
 
 test "in crowded folders, the errands go through book marks and a save" with scenarios {
@@ -791,25 +655,6 @@ test "a scan shows the library before a change or after it, and never in between
       check_concurrent(keep, "lib scan", reads: ["lib list"], first_input: request)
     }
   })
-}
-
-const most_operations = 100
-
-// Runs `interfere` just before one of the file operations that `work` leads to. The test is run
-// again for each of them. Returns the result of `work`, and that of `interfere`. That's none if
-// there were no more operations, or if `interfere` itself says that it came too late.
-fn at_each_file_operation<A, B>(
-  interfere: concurrent fn() -> B?,
-  work: concurrent fn() -> A,
-) -> (A, B?) {
-  operation = each(1..=most_operations)
-  (worked, if_run) = sim.pause_at_file_operation(operation, 1m, work, _ => interfere())
-  interfered = if_run else none
-
-  // So the first and the last operation were both tried.
-  if operation == 1 { expect interfered is not none }
-  if operation == most_operations { expect interfered is none }
-  (worked, interfered)
 }
 
 // Gives a new keeper a request, and plays another program while it's being done.
@@ -998,13 +843,6 @@ fn books_on_disk() -> Map<Text, List<u8>> {
   Map.of_pairs(
     Spot.all.filter_map(spot => (Text(spot.path), try read_file_bytes("lib/{spot.path}")))
   )
-}
-
-fn ask(process: HostProcess, request: Str) -> Text {
-  start = process.stdout().size
-  process.type_text("{request}\n")
-  expect becomes_true(1m, () => process.stdout().size > start)
-  process.stdout()[start..]
 }
 
 test "the rules hold after every step, whatever the costs" (
@@ -1206,20 +1044,15 @@ test "wherever the input stops, just its whole lines are done" with scenarios {
   })
 }
 
-// Leaves a new book in A, under a shelf mark.
+// Leaves a new book in the folder A of `two_shelves`, under a shelf mark.
 fn add_book_and_kill() {
   start_keeper(["add n A/n.epub"]).signal(:kill)
   expect shelves("marks") == "shelf A/\n"
 }
 
-fn set_free_bytes(count: Int) { main_host().edit_disk(disk => disk.free_bytes = count) }
-
 fn unsaved_warning(state: Str) -> Text {
   "shelves: the catalog wasn't saved: \"lib/.shelves/catalog\": the disk is {state}\n"
 }
-
-const loss_warning =
-  "shelves: the catalog or the marks are missing or damaged, so every book will be read\n"
 
 test "a library with marks is listed on a disk that's full or read-only" with scenarios {
   with_library(example_costs(), two_shelves, has_outages: true, () => {
@@ -1257,14 +1090,6 @@ fn Mishap.happen(self) {
     :lowered_limit => change_costs(Costs { ..costs_on_disk(), recheck_limit: lowered_limit })
   }
 }
-
-fn costs_on_disk() -> Costs {
-  main_host().run_function(() => store.read_costs(io.Folder.open_to_read("lib")))
-}
-
-fn change_costs(costs: Costs) { write_file("lib/.shelves/costs.json", json.encode(costs)) }
-
-const most_writes = 30
 
 test "whenever the disk fills or turns read-only, a listing is exact" with scenarios {
   set_time_limit(120s)
@@ -1311,12 +1136,6 @@ test "any other disk error in a restart's save is still an error" with scenarios
 }
 
 fn no_room_for(file: Str) -> Text { "refused: \"lib/.shelves/{file}\": the disk is full\n" }
-
-// Ends a keeper's input, and returns its exit code.
-fn finish(process: HostProcess) -> Int? {
-  process.close_input()
-  process.wait_for_exit(1m)
-}
 
 test "on a full disk, a book can be removed from a folder that's marked" with scenarios {
   with_library(example_costs(), two_shelves, () => {
@@ -1747,18 +1566,6 @@ test "a mark on a folder that was never made doesn't list it under a second spel
   })
 }
 
-fn no_folder(path: Str) -> CommandResult {
-  CommandResult { exit_code: 1, stderr: "shelves: the library has no folder {path}\n" }
-}
-
-fn write_books(books: [(Str, Str)]) {
-  for (path, contents) in books { write_file("lib/{path}", contents) }
-}
-
-fn remove_folder(path: Str) {
-  main_host().run_function(() => io.Folder.open_to_edit("lib").remove_tree(path))
-}
-
 test "a rescan of a folder takes in just what has changed there" with scenarios {
   with_files([], () => {
     write_books([
@@ -2039,7 +1846,7 @@ type Events = List<Event> where it.size <= 10
 // Returns the folders on the way to this one, outermost first, and then itself. Each ends in a
 // slash.
 fn Nook.trail(self) -> List<Text> {
-  names = samples.folder_at(@path)
+  names = folder_at(@path)
   List.filled_by(names.size, at => "{names[..at + 1].join("/")}/")
 }
 
@@ -2053,7 +1860,7 @@ fn Nook.clear(self, top: io.Folder) {
 }
 
 fn is_line_under(marks: Marks, line: Str) -> Bool {
-  is_under(marks, samples.folder_at(if line.cut_last('/') is (path, some(_)) { path } else { "" }))
+  is_under(marks, folder_at(if line.cut_last('/') is (path, some(_)) { path } else { "" }))
 }
 
 // A plain model of a rescan, on the lines of the saved catalog and of a scan. Returns what `list`
@@ -2136,9 +1943,8 @@ fn Event.happen(self, top: io.Folder) {
     }
     :delete(nook) => nook.clear(top)
     :leave_shelf(nook) =>
-      store.write_marks(top, Marks {}.covering([samples.folder_at(nook.path)]), Ledger {})
-    :leave_tree(nook) =>
-      store.write_marks(top, Marks {}.widened(samples.folder_at(nook.path)), Ledger {})
+      store.write_marks(top, Marks {}.covering([folder_at(nook.path)]), Ledger {})
+    :leave_tree(nook) => store.write_marks(top, Marks {}.widened(folder_at(nook.path)), Ledger {})
     :recover | :rescan(_) => {}
   }
 }
@@ -2149,7 +1955,7 @@ test "whatever was marked and then deleted, all that's listed can be rescanned" 
     write_file("lib/Fiction/Austen/Early/susan.epub", "susan")
     _ = shelves("rescan")
     folders = ["Fiction", "Fiction/Austen", "Fiction/Austen/Early"]
-    marked = samples.folder_at(each(folders))
+    marked = folder_at(each(folders))
     leave_marks(
       each(
         Marks {}.covering([marked]),

@@ -15,6 +15,9 @@ pub port Outages {
 
 pub const endless = 1_000_000
 
+// More writes than a restart or a request makes, for tests that begin an outage at each of them.
+pub const most_writes = 30
+
 // Lets `delay` writes through, and then fails `length` of them. Any change to the disk is a write.
 pub data Outage {
   reason: FsError,
