@@ -1,5 +1,4 @@
 // These tests run the real main on a simulated machine, whose library is the folder lib.
-import codec
 import file_details
 import io
 import json
@@ -24,7 +23,7 @@ import ./scenes/helpers/disk {
   Damage, change_costs, costs_on_disk, damage, leave_marks, remove_folder, set_free_bytes,
   state_of_disk, write_books,
 }
-import ./scenes/helpers/errands { Errand, crowd_folders, tight_costs }
+import ./scenes/helpers/errands { Errand, crowd_folders, docs_changes, docs_marks, tight_costs }
 import ./scenes/helpers/rules {
   expect_exact_recovery, expect_marks_suffice, is_book_under, is_under, recheck_cost,
 }
@@ -113,40 +112,6 @@ pub fn with_library(costs: Costs, files: Files = classics, has_outages: Bool = f
   })
 }
 
-test "a scan lists every folder and book in order" with scenarios {
-  with_files(() => {
-    expect shelves("scan")
-      == [
-        "./\n",
-        book_line("guide.txt", "guide"),
-        "Fiction/\nFiction/Austen/\n",
-        book_line("Fiction/Austen/emma.epub", "emma"),
-        book_line("Fiction/Austen/persuasion.epub", "persuasion"),
-        "Fiction/Verne/\n",
-        book_line("Fiction/Verne/moon.epub", "moon"),
-        "Poetry/\n",
-        book_line("Poetry/odes.epub", "odes"),
-      ].join("")
-  })
-}
-
-test "hidden names and links aren't part of the library" with scenarios {
-  with_files(() => {
-    before = shelves("scan")
-    write_file("lib/.covers/emma.png", "cover")
-    write_file("lib/Poetry/.position", "12")
-    main_host().run_function(() => file_details.make_symlink("Poetry", "lib/Verse"))
-    expect shelves("scan") == before
-  })
-}
-
-test "a missing library is an error" with scenarios {
-  with_files(() => {
-    expect run_command("nowhere scan")
-      == CommandResult { exit_code: 1, stderr: "shelves: \"nowhere\": no such file or folder\n" }
-  })
-}
-
 test "the catalog is saved, and only a rescan takes in what others have changed" with scenarios {
   with_library(plain_costs, () => {
     before = shelves("scan")
@@ -154,172 +119,6 @@ test "the catalog is saved, and only a rescan takes in what others have changed"
     expect shelves("list") == before
     expect shelves("rescan") == "scanned 6 books in 5 folders\n"
     expect shelves("list") == shelves("scan")
-  })
-}
-
-test "init says how much it has scanned" with scenarios {
-  (files, summary): (Files, Str) =
-    each((two_shelves, "3 books in 3 folders"), (docs, "6 books in 2 folders"))
-  with_files(files, () => {
-    write_file("costs.json", example_costs_file)
-    expect shelves("init --costs costs.json") == "scanned {summary}\n"
-  })
-}
-
-test "a library has to be set up, with every cost in range" with scenarios {
-  with_files(() => {
-    good = json.encode(plain_costs)
-    write_file(
-      "costs.json",
-      each(
-        good.replace(`"scan_book":10`, `"scan_book":-1`),
-        good.replace(`"scan_book":10,`, ""),
-        good.replace(`"scan_book":10`, `"scan_book":10,"scan_bok":1`),
-      ),
-    )
-
-    result = run_command("lib init --costs costs.json")
-    expect result.exit_code == 1 and result.stderr.contains("scan_bo")
-    expect run_command("lib list") == CommandResult {
-      exit_code: 1,
-      stderr: "shelves: this library isn't set up yet, so run init first\n",
-    }
-  })
-}
-
-test "a damaged catalog or file of marks leads to a full scan" with scenarios {
-  with_library(plain_costs, () => {
-    write_file("lib/Poetry/sonnets.epub", "sonnets")
-    damage(each("lib/.shelves/catalog", "lib/.shelves/marks"), each(Damage.all))
-    result = run_command("lib list")
-    expect result.stdout == shelves("scan") and result.stderr.contains("missing or damaged")
-    expect shelves("list") == result.stdout
-  })
-}
-
-test "a full scan saves nothing in the catalog that a power cut can take away" with scenarios {
-  with_library(plain_costs, () => {
-    command = each("init --costs costs.json", "rescan", "recover")
-    if command == "recover" { damage("lib/.shelves/catalog", :missing) }
-
-    // As after a copy over USB, none of this has reached the disk yet.
-    main_host().run_function(() => {
-      io.make_folders("lib/Drama/Greek", durable: false)
-      io.save("lib/Drama/Greek/medea.epub", "medea", durable: false)
-      io.open_to_write("lib/Poetry/odes.epub").write_at(0, "ODES")
-      io.remove("lib/Fiction/Verne/moon.epub", durable: false)
-    })
-
-    scanned = shelves("scan")
-    expect run_command("lib {command}").stdout == "scanned 5 books in 7 folders\n"
-    power_loss()
-    expect shelves("list") == scanned and shelves("scan") == scanned
-  })
-}
-
-// Beyond 32 paths, std syncs the whole disk in their place, if it's of a kind that allows that.
-test "a full scan syncs a large library too, on ext4 and on FAT" with scenarios {
-  with_library(plain_costs, () => {
-    file_system = each(0xef53, 0x4d44)
-    main_host().edit_disk(disk => disk.file_system = file_system)
-    main_host().run_function(() => {
-      for number in 0..40 { io.save("lib/Poetry/{number}", "verse", durable: false) }
-    })
-
-    scanned = shelves("scan")
-    expect shelves("rescan") == "scanned 45 books in 5 folders\n"
-    power_loss()
-    expect shelves("list") == scanned and shelves("scan") == scanned
-  })
-}
-
-test "a restart rechecks the marked folders and clears their marks" with scenarios {
-  with_library(plain_costs, () => {
-    leave_marks(Marks {}.widened(["Fiction"]).covering([["Drama"], ["Never", "Made"]]))
-    expect shelves("marks") == "tree Fiction/\nshelf Drama/\nshelf Never/Made/\n"
-    remove_file("lib/Fiction/Verne/moon.epub")
-    write_file("lib/Fiction/Austen/emma.epub", "EMMA")
-    write_file("lib/Fiction/Wells/machine.epub", "machine")
-    write_file("lib/Drama/hamlet.epub", "hamlet")
-
-    expect shelves("recover") == "rechecked 4 books in 5 folders\n"
-    expect shelves("marks") == ""
-    expect shelves("list") == shelves("scan")
-    expect shelves("recover") == "nothing to recheck\n"
-  })
-}
-
-test "a restart doesn't look at any other folder" with scenarios {
-  with_library(plain_costs, () => {
-    before = shelves("list")
-    narrow = Marks {}.covering([["Fiction"], ["Fiction", "Verne"]])
-    leave_marks(each(narrow, narrow.widened(["Fiction", "Verne"])))
-    main_host().edit_disk(disk => {
-      disk.denied = ["lib/guide.txt", "lib/Poetry", "lib/Fiction/Austen/emma.epub"]
-    })
-
-    expect run_command("lib scan").exit_code == 1
-    expect shelves("recover") == "rechecked 1 book in 2 folders\n"
-    expect shelves("list") == before
-  })
-}
-
-test "a hidden file that can't be looked at doesn't stop a recovery" with scenarios {
-  with_library(plain_costs, () => {
-    write_file("lib/Poetry/.position", "12")
-    leave_marks(Marks {}.covering([["Poetry"]]))
-    main_host().edit_disk(disk => disk.denied = ["lib/Poetry/.position"])
-    expect shelves("recover") == "rechecked 1 book in 1 folder\n"
-  })
-}
-
-test "no command depends on anything that's hidden" with scenarios {
-  with_library(plain_costs, () => {
-    listing = shelves("list")
-    hidden = ["lib/.Trash/old.epub", "lib/Fiction/Austen/.position"]
-    for path in hidden { write_file(path, "12") }
-    leave_marks(Marks {}.widened([]))
-    unreachable = each("lib/.Trash", hidden[0], hidden[1])
-    main_host().edit_disk(disk => disk.denied = [unreachable])
-
-    _ = shelves(
-      each("init --costs costs.json", "keep", "recover", "rescan", "rescan Fiction/Austen", "scan")
-    )
-    expect shelves("list") == listing
-  })
-}
-
-test "a restart doesn't follow a link that has taken a marked folder's place" with scenarios {
-  with_library(plain_costs, () => {
-    folder = folder_at(each("Novels", "Novels/Austen"))
-    leave_marks(each(Marks {}.covering([folder]), Marks {}.widened(folder)))
-    main_host().run_function(() => file_details.make_symlink("Fiction", "lib/Novels"))
-    expect shelves("recover") == "rechecked 0 books in 0 folders\n"
-    expect shelves("list") == shelves("scan")
-  })
-}
-
-test "a catalog or marks that can't be opened are an error, and cause no full scan" with scenarios {
-  with_library(plain_costs, () => {
-    file = each("lib/.shelves/catalog", "lib/.shelves/marks")
-    main_host().edit_disk(disk => disk.denied = [file])
-    expect run_command("lib recover")
-      == CommandResult { exit_code: 1, stderr: "shelves: \"{file}\": access is denied\n" }
-  })
-}
-
-test "changes leave marks and an old catalog, which a restart brings up to date" with scenarios {
-  with_library(plain_costs, () => {
-    saved = read_file_bytes("lib/.shelves/catalog")
-    _ = start_keeper(["remove Poetry/odes.epub", "move guide.txt 'Help/My Reader/guide.txt'"])
-    expect shelves("marks") == "tree Help/\nshelf ./\nshelf Poetry/\n"
-    expect read_file_bytes("lib/.shelves/catalog") == saved
-    expect run_command("lib list").stderr == "shelves: another keeper is using this library\n"
-
-    power_loss()
-    expect shelves("recover") == "rechecked 1 book in 4 folders\n"
-    expect shelves("list") == shelves("scan")
-    expect shelves("list").contains(book_line("'Help/My Reader/guide.txt'", "guide"))
   })
 }
 
@@ -1380,71 +1179,6 @@ test "however many saves fail, the rules hold, and a removal is done if it can b
   })
 }
 
-test "marks from before there were book marks still open, with their report" with scenarios {
-  with_library(round_costs, docs, () => {
-    // The program wrote these files as it was then.
-    (file, marks, total, recovery) = each(
-      (
-        "825fe1f0f282f2b871f96060859605d2471fa99ccc5fe182a7e245e4000082a7e245e4192e040182a7e245e4"
-          + "1938040182a7e245e4000082a7e245e418c80214642ebd",
-        "",
-        "0.001270",
-        "nothing to recheck\n",
-      ),
-      (
-        "825fe1f0f282f2b871f9606160859605d2471fa99ccc5fe182a7e245e4000082a7e245e4192e040182a7e245"
-          + "e4198a0c0382a7e245e4000082a7e245e419900104d21eb0ae",
-        "tree ./\n",
-        "0.001470",
-        "rechecked 6 books in 2 folders\n",
-      ),
-    )
-
-    write_file("lib/.shelves/marks", codec.from_hex(file) else panic("it's hex"))
-    expect shelves("marks") == marks and shelves("report").contains(" {total}\n")
-    expect shelves("recover") == recovery
-  })
-}
-
-test "a restart rechecks the marked books, and takes the others from the catalog" with scenarios {
-  with_library(round_costs, docs, () => {
-    leave_marks(book_marks(["docs/a", "docs/b", "docs/c", "docs/n"]))
-    remove_file("lib/docs/a")
-    write_file("lib/docs/b", "BOOK B\n")
-    write_file("lib/docs/n", "new\n")
-    remove_file("lib/docs/c")
-    main_host().run_function(() => file_details.make_symlink("d", "lib/docs/c"))
-    expected = shelves("scan")
-
-    // These are another program's doing.
-    remove_file("lib/docs/d")
-    write_file("lib/docs/z", "unmarked")
-    main_host().edit_disk(disk => disk.denied = ["lib/docs/e", "lib/docs/z"])
-
-    expect shelves("recover") == "rechecked 2 books in 1 folder\n"
-    expect shelves("marks") == "" and shelves("list") == expected
-  })
-}
-
-test "a restart goes on if another program has removed a folder with book marks" with scenarios {
-  with_library(round_costs, docs, () => {
-    leave_marks(book_marks(["docs/a"]))
-    remove_file("lib/docs/a")
-    expected = shelves("scan")
-    main_host().run_function(() => io.remove_tree("lib/docs"))
-    expect shelves("recover") == "rechecked 0 books in 0 folders\n" and shelves("list") == expected
-  })
-}
-
-test "a restart saves nothing under a book mark that a power cut can take away" with scenarios {
-  with_library(round_costs, docs, () => {
-    // As if a keeper was killed just before its sync.
-    leave_marks(book_marks(["docs/a"]))
-    main_host().run_function(() => io.remove("lib/docs/a", durable: false))
-    expect_exact_recovery()
-  })
-}
-
 // Returns the listing of a library that has docs/b in Read, these of its books, and these new ones.
 fn docs_listing(kept: Str, added: Str) -> Text {
   var text = "./\nRead/\n{book_line("Read/b", "book b\n")}docs/\n"
@@ -1453,13 +1187,10 @@ fn docs_listing(kept: Str, added: Str) -> Text {
   text
 }
 
-const first_changes: [Str] = ["remove docs/a", "add n docs/n", "move docs/b Read/b"]
-const first_marks = "shelf Read/\nbook docs/a\nbook docs/b\nbook docs/n\n"
-
 test "a folder that's too large for the limit is kept by book marks" with scenarios {
   with_library(round_costs, docs, () => {
     requests =
-      "{first_changes.join("\n")}\nremove docs/n\nadd n docs/o\nadd n docs/p\nadd n docs/q\n"
+      "{docs_changes.join("\n")}\nremove docs/n\nadd n docs/o\nadd n docs/p\nadd n docs/q\n"
     expect run_command(keep, input: "{requests}list\n")
       == CommandResult { stdout: "{"ok\n".repeat(7)}{docs_listing("cdef", "opq")}ok\n" }
     expect shelves("report") == """
@@ -1487,19 +1218,6 @@ test "a folder that's too large for the limit is kept by book marks" with scenar
         exit_code: 3,
         stdout: "{refusals.join("")}ok\nok\nok\n{docs_listing("ef", "nopq")}ok\n",
       }
-  })
-}
-
-test "after a kill, a restart opens only the books that were changed" with scenarios {
-  with_library(round_costs, docs, () => {
-    start_keeper(first_changes).signal(:kill)
-    expect shelves("marks") == first_marks
-    books = shelves("scan")
-    main_host()
-      .edit_disk(disk => disk.denied = ["lib/docs/c", "lib/docs/d", "lib/docs/e", "lib/docs/f"])
-    expect shelves("recover") == "rechecked 2 books in 2 folders\n"
-    expect shelves("report").contains("recovery                                   1  0.000230")
-    expect shelves("list") == books
   })
 }
 
@@ -1538,14 +1256,14 @@ test "recovery is exact where a marked name has changed its case, or become a fo
 
 test "on a full disk, a removal needs a mark on its own book" with scenarios {
   with_library(round_costs, docs, has_outages: true, () => {
-    start_keeper(first_changes).signal(:kill)
+    start_keeper(docs_changes).signal(:kill)
     set_free_bytes(0)
 
     // So that what the removals free is no use either.
     Outages.too_large = ["catalog", "marks"]
     expect run_command(keep, input: "remove docs/n\nremove Read/b\nremove docs/c\n").stdout
       == "ok\nok\n{no_room_for("marks")}"
-    expect shelves("marks") == first_marks
+    expect shelves("marks") == docs_marks
     expect run_command("lib list").stdout == shelves("scan")
   })
 }

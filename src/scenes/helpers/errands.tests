@@ -1,5 +1,6 @@
-// Four changes to the `classics`, which between them need each kind of mark and a save.
-// With `tight_costs`, the second of these widens the marks on Fiction, and the fourth needs a save.
+// Runs of changes that several scenes make.
+// Four changes to the `classics`. With `tight_costs`, the second widens the marks on Fiction, and
+// the fourth needs a save.
 import server/scenarios { read_file, write_file }
 import /src/energy { Costs }
 import /src/main { shelves }
@@ -45,3 +46,7 @@ pub fn crowd_folders() {
   change_costs(Costs { ..tight_costs, recheck_limit: 45 })
   _ = shelves("rescan")
 }
+
+// One change of each kind to the `docs`, and the marks that they leave with `round_costs`.
+pub const docs_changes: [Str] = ["remove docs/a", "add n docs/n", "move docs/b Read/b"]
+pub const docs_marks = "shelf Read/\nbook docs/a\nbook docs/b\nbook docs/n\n"
