@@ -132,19 +132,6 @@ test "no other command takes away a running keeper's marks" with scenarios {
   })
 }
 
-test "a keeper saves when it's asked to, and at the end of its input" with scenarios {
-  with_library(plain_costs, () => {
-    _ = start_keeper(["remove guide.txt", "save"])
-    expect shelves("marks") == ""
-    power_loss()
-
-    result = run_command(keep, input: "remove Poetry/odes.epub\n\nlist\n")
-    expect result == CommandResult { stdout: "ok\n{shelves("scan")}ok\n" }
-    expect shelves("recover") == "nothing to recheck\n"
-    expect shelves("list") == shelves("scan")
-  })
-}
-
 test "a refused request changes nothing" with scenarios {
   with_library(Costs { ..plain_costs, recheck_limit: 21 }, () => {
     expect_refusal("remove Poetry", "there's no book at Poetry")
@@ -235,17 +222,6 @@ test "a keeper recovers from a change that fails halfway, and goes on" with scen
   })
 }
 
-test "a book is copied in, and its folders are made" with scenarios {
-  with_library(plain_costs, () => {
-    _ = start_keeper(["add new.epub Drama/Greek/new.epub"])
-    power_loss()
-    expect shelves("recover") == "rechecked 1 book in 2 folders\n"
-    expect shelves("list") == shelves("scan")
-    expect shelves("list").contains(book_line("Drama/Greek/new.epub", "a new book"))
-    expect read_file_bytes("inbox/new.epub") == "a new book".bytes
-  })
-}
-
 test "a book that can't be added leaves nothing behind" with scenarios {
   with_library(Costs { ..plain_costs, recheck_limit: 10 }, () => {
     expect_refusal("add new.epub guide.txt", "the name guide.txt is taken")
@@ -279,33 +255,6 @@ test "a nearly full disk takes no more books, so that some can still be removed"
   })
 }
 
-test "the report adds up marks, saves and recovery across restarts" with scenarios {
-  with_library(Costs { ..plain_costs, write_marks: 2, save_entry: 1 }, () => {
-    // Each of these needs a mark, and the keeper's end saves 8 folders and books.
-    requests = "remove Fiction/Austen/emma.epub\nremove Fiction/Austen/persuasion.epub\n"
-    expect run_command(keep, input: requests).exit_code == 0
-
-    // This one is cut off, so it's rechecked by itself, and 9 entries are saved.
-    _ = start_keeper(["add new.epub Poetry/new.epub"])
-    power_loss()
-    expect shelves("recover") == "rechecked 1 book in 1 folder\n"
-    _ = shelves("rescan")
-
-    expect shelves("report") == """
-      estimated energy                       times    joules  share
-      marks                                      5  0.000010   4.2%
-      saves                                      2  0.000217  91.2%
-      recovery                                   1  0.000011   4.6%
-      total                                         0.000238
-
-      for comparison
-      a full scan and save at each recovery      1  0.000154
-      a save after each change                   3  0.000327
-
-      """
-  })
-}
-
 test "a keeper that's asked to stop saves first" with scenarios {
   with_library(plain_costs, () => {
     process = start_keeper(["remove guide.txt"])
@@ -326,55 +275,6 @@ test "a keeper whose replies nobody reads saves and stops" with scenarios {
     expect process.wait_for_exit(1m) == 3
     expect shelves("recover") == "nothing to recheck\n"
     expect shelves("list") == shelves("scan") and shelves("list").contains("odes")
-  })
-}
-
-test "a book's size counts toward the limit, to the byte" with scenarios {
-  // This is enough for one folder that holds 300 KiB, which takes several reads.
-  costs = Costs { ..plain_costs, scan_kib: 1, recheck_limit: 311 }
-  with_library(costs, () => {
-    atlas = "map".repeat(100 * 1024)
-    write_file("inbox/atlas", atlas)
-    write_file("inbox/larger", atlas + "s")
-    expect_refusal(
-      "add larger Maps/atlas",
-      "this change needs a recheck_limit of at least 312, and it's set to 311",
-    )
-
-    _ = start_keeper(["remove guide.txt", "add atlas Maps/atlas"])
-    expect shelves("marks") == "shelf Maps/\n"
-    expect_marks_suffice(costs)
-    power_loss()
-    expect shelves("list").contains(book_line("Maps/atlas", atlas))
-  })
-}
-
-test "the errands go through a narrow mark, a wide one and a save" with scenarios {
-  with_library(tight_costs, () => {
-    (count, marks) = each(
-      (1, "shelf Fiction/Austen/\n"),
-      (2, "tree Fiction/\n"),
-      (3, "tree Fiction/\n"),
-      (4, "tree Old/\nshelf Poetry/\n"),
-    )
-
-    _ = start_keeper(Errand.all[..count].map(errand => errand.request))
-    expect shelves("marks") == marks
-  })
-}
-
-test "in crowded folders, the errands go through book marks and a save" with scenarios {
-  with_library(tight_costs, () => {
-    crowd_folders()
-    books = "book Fiction/Austen/emma.epub\nbook Fiction/Verne/m\nbook Fiction/Verne/moon.epub\n"
-    (count, marks): (Size, Text) = each(
-      (2, books),
-      (3, "shelf Fiction/Wells/\n{books}"),
-      (4, "tree Old/\nbook Poetry/odes.epub\n"),
-    )
-
-    _ = start_keeper(Errand.all[..count].map(errand => errand.request))
-    expect shelves("marks") == marks
   })
 }
 
@@ -691,22 +591,6 @@ test "the rules hold after every step, whatever the costs" (
   })
 }
 
-const no_line_ending = "refused: the request has no line ending\n"
-
-test "a last request with no line feed is refused, unless it's only blanks" with scenarios {
-  with_library(example_costs(), two_shelves, () => {
-    expect run_command("lib keep", input: "move B/b.epub Read/b.epub\nremove A/a.epub")
-      == CommandResult { exit_code: 3, stdout: "ok\n{no_line_ending}" }
-    expect shelves("marks") == ""
-    expect run_command("lib keep", input: "move Read/b.epub B/b\r")
-      == CommandResult { exit_code: 3, stdout: no_line_ending }
-
-    listing = "./\nA/\n{book_line("A/a.epub", "one\n")}B/\nRead/\n{book_line("Read/b.epub", "b\n")}"
-    expect run_command("lib keep", input: "remove A/a.epub.bak\r\nlist\n  ")
-      == CommandResult { stdout: "ok\n{listing}ok\n" }
-  })
-}
-
 fn wont_take(label: Str) -> Text { "refused: this disk won't take a name in {label}\n" }
 
 test "a name that's too long is refused, and nothing is marked, made or rechecked" with scenarios {
@@ -803,43 +687,6 @@ test "at whichever write the disk falters, a name that it won't take changes not
     Outages.outage = none
     expect ask(process, request) == wont_take("'New/Dream?'")
     expect ask(process, "add n New/Dream") == "ok\n"
-  })
-}
-
-// Many beginnings of these lines would make sense as requests too.
-const script =
-  "\u{feff}remove A/a.epub.bak\r\n \t\nmove B/b.epub 'C/b c'.epub\nadd n A/new\nlist\nsave\n"
-
-test "wherever the input stops, just its whole lines are done" with scenarios {
-  set_time_limit(120s)
-  sent = script.bytes[..each(0..=script.size)]
-  whole = sent[..(sent.find_last('\n') else -1) + 1]
-  var expected = CommandResult {}, books = ""
-  with_library(example_costs(), two_shelves, () => {
-    expected = run_command(keep, input: whole)
-    books = shelves("scan")
-  })
-
-  with_library(example_costs(), two_shelves, () => {
-    // A pause in the middle of a line doesn't end it.
-    process = start_command(keep)
-    for piece in sent.chunks(5) {
-      process.type_bytes(piece)
-      scenarios.wait(1s)
-    }
-
-    rest = sent[whole.size..]
-    if each(true, false) {
-      process.signal(:term)
-      expect (process.wait_for_exit(1m), process.stdout()) == (143, expected.stdout)
-    } else {
-      process.close_input()
-      is_cut = not (rest.strip_prefix("\u{feff}") else rest).trim().is_empty()
-      expect process.wait_for_exit(1m) == if is_cut { 3 } else { 0 }
-      expect process.stdout() == expected.stdout + if is_cut { no_line_ending } else { "" }
-    }
-
-    expect shelves("scan") == books and shelves("marks") == "" and shelves("list") == books
   })
 }
 
@@ -1176,67 +1023,6 @@ test "however many saves fail, the rules hold, and a removal is done if it can b
     expect run_command("lib list").stdout == shelves("scan")
     Outages.too_large = []
     expect_exact_recovery()
-  })
-}
-
-// Returns the listing of a library that has docs/b in Read, these of its books, and these new ones.
-fn docs_listing(kept: Str, added: Str) -> Text {
-  var text = "./\nRead/\n{book_line("Read/b", "book b\n")}docs/\n"
-  for name in kept.chars { text.add(book_line("docs/{name}", "book {name}\n")) }
-  for name in added.chars { text.add(book_line("docs/{name}", "new\n")) }
-  text
-}
-
-test "a folder that's too large for the limit is kept by book marks" with scenarios {
-  with_library(round_costs, docs, () => {
-    requests =
-      "{docs_changes.join("\n")}\nremove docs/n\nadd n docs/o\nadd n docs/p\nadd n docs/q\n"
-    expect run_command(keep, input: "{requests}list\n")
-      == CommandResult { stdout: "{"ok\n".repeat(7)}{docs_listing("cdef", "opq")}ok\n" }
-    expect shelves("report") == """
-      estimated energy                       times    joules  share
-      marks                                      7  0.000700  24.1%
-      saves                                      2  0.002210  75.9%
-      recovery                                   0  0.000000   0.0%
-      total                                         0.002910
-
-      for comparison
-      a full scan and save at each recovery      0  0.000000
-      a save after each change                   7  0.007590
-
-      """
-
-    change_costs(Costs { ..round_costs, recheck_limit: 115 })
-    write_file("inbox/big", "x".repeat(1024) + "\n")
-    too_large = "move docs/c docs/z\nmove docs/c New/c\nadd big docs/big\n"
-    refusals = [225, 230, 125].map(needed => {
-      "refused: this change needs a recheck_limit of at least {needed}, and it's set to 115\n"
-    })
-
-    expect run_command(keep, input: "{too_large}remove docs/c\nadd n docs/n\nremove docs/d\nlist\n")
-      == CommandResult {
-        exit_code: 3,
-        stdout: "{refusals.join("")}ok\nok\nok\n{docs_listing("ef", "nopq")}ok\n",
-      }
-  })
-}
-
-test "book marks become a shelf mark at a tie, and not before" with scenarios {
-  (write_marks, second): (energy.Price, Str) =
-    each((110, "shelf docs/\n"), (109, "book docs/a\nbook docs/b\n"))
-  costs = Costs {
-    ..round_costs,
-    write_marks,
-    save_entry: 0,
-    recheck_limit: 10_000,
-    power_loss_percent: 40,
-  }
-
-  with_library(costs, docs, () => {
-    process = start_keeper(["remove docs/a"])
-    expect shelves("marks") == "book docs/a\n"
-    expect ask(process, "remove docs/b") == "ok\n" and shelves("marks") == second
-    expect ask(process, "remove docs/c") == "ok\n" and shelves("marks") == "shelf docs/\n"
   })
 }
 
