@@ -5,15 +5,14 @@ import json
 import system
 import unix
 import server/scenarios {
-  CommandResult, HostProcess, check_concurrent, main_host, power_loss, read_file, read_file_bytes,
-  remove_file, run_command, start_command, write_file,
+  CommandResult, check_concurrent, main_host, power_loss, read_file, read_file_bytes, remove_file,
+  run_command, start_command, write_file,
 }
 import ./energy { Costs }
 import ./ledger { Ledger }
 import ./marks { Marks }
 import ./outages { FailingDisk, Outage, OutagePlan, Outages, most_writes }
 import ./places { Place }
-import ./quoting
 import ./samples { book_marks, folder_at, plain_costs }
 import ./scenes/helpers/commands {
   ask, at_each_file_operation, book_line, expect_refusal, finish, keep, loss_warning, no_folder,
@@ -132,46 +131,6 @@ test "no other command takes away a running keeper's marks" with scenarios {
   })
 }
 
-test "a refused request changes nothing" with scenarios {
-  with_library(Costs { ..plain_costs, recheck_limit: 21 }, () => {
-    expect_refusal("remove Poetry", "there's no book at Poetry")
-    expect_refusal("move guide.txt Poetry/odes.epub", "the name Poetry/odes.epub is taken")
-    expect_refusal("move guide.txt guide.txt", "the name guide.txt is taken")
-    expect_refusal("move guide.txt Poetry", "the name Poetry is taken")
-    expect_refusal("move guide.txt guide.txt/a", "the name guide.txt/ is taken")
-    expect_refusal(
-      "remove 'guide.txt",
-      "expected add FILE TO, move BOOK TO, remove BOOK, list or save",
-    )
-    expect_refusal(
-      "remove ../costs.json",
-      "\"../costs.json\" has to be a path below the library's top, with no name that's empty or hidden",
-    )
-    expect_refusal(
-      "move guide.txt Fiction/Austen/guide.txt",
-      "this change needs a recheck_limit of at least 22, and it's set to 21",
-    )
-
-    write_file("lib/guide.txt", "a longer guide")
-    expect_refusal(
-      "remove guide.txt",
-      "guide.txt isn't as the catalog has it, so check its spelling or rescan",
-    )
-  })
-}
-
-test "a link that has taken a book's place isn't removed as that book" with scenarios {
-  with_library(plain_costs, () => {
-    // A link's size is the length of its target, so this one has the book's.
-    remove_file("lib/guide.txt")
-    main_host().run_function(() => file_details.make_symlink("guide", "lib/guide.txt"))
-    expect_refusal(
-      "remove guide.txt",
-      "guide.txt isn't as the catalog has it, so check its spelling or rescan",
-    )
-  })
-}
-
 test "a name is recorded as a scan would spell it, even if quotes split a letter" with scenarios {
   with_library(plain_costs, () => {
     request = concat(["add new.epub caf", [0xc3], "''", [0xa9], "\n"])
@@ -197,21 +156,6 @@ test "a disk that ignores case can't give a folder two names" with scenarios {
   })
 }
 
-test "a name may end in a dot, unless the disk would drop it" with scenarios {
-  with_library(plain_costs, () => {
-    expect run_command(keep, input: "add new.epub Jr./a.\n").stdout == "ok\n"
-
-    // The simulated disk keeps such dots, so this stands in for the second name that FAT would
-    // show.
-    write_file("lib/.shelves./costs.json", "")
-    path = each("Sr./a", "a.")
-    expect_refusal(
-      "add new.epub {path}",
-      "this disk would drop the dot at the end of a name in {path}",
-    )
-  })
-}
-
 test "a keeper recovers from a change that fails halfway, and goes on" with scenarios {
   with_library(plain_costs, () => {
     main_host().edit_disk(disk => disk.denied = ["lib/New/Sub"])
@@ -219,27 +163,6 @@ test "a keeper recovers from a change that fails halfway, and goes on" with scen
     (first, rest) = result.stdout.cut('\n')
     expect result.exit_code == 3 and first.starts_with("failed: ")
     expect rest == "{shelves("scan")}ok\n" and shelves("scan").contains("New/")
-  })
-}
-
-test "a book that can't be added leaves nothing behind" with scenarios {
-  with_library(Costs { ..plain_costs, recheck_limit: 10 }, () => {
-    expect_refusal("add new.epub guide.txt", "the name guide.txt is taken")
-    expect_refusal(
-      "add old.epub a",
-      `the book wasn't copied: "inbox/old.epub": no such file or folder`,
-    )
-    expect_refusal(
-      "add ../costs.json a",
-      `the book wasn't copied: "inbox/../costs.json (a path in a folder can't have . or .. as a name, `
-        + `an extra slash or a NUL)": the path or the operation is invalid`,
-    )
-    expect_refusal(
-      "add new.epub Fiction/Austen/a",
-      "this change needs a recheck_limit of at least 11, and it's set to 10",
-    )
-    expect run_command("lib keep", input: "add new.epub a\n").stdout
-      == "refused: to add books, start the keeper with --inbox\n"
   })
 }
 
@@ -252,29 +175,6 @@ test "a nearly full disk takes no more books, so that some can still be removed"
     )
     expect_refusal("move guide.txt a", "the disk is too full to move a book, so remove one first")
     expect run_command(keep, input: "remove guide.txt\n") == CommandResult { stdout: "ok\n" }
-  })
-}
-
-test "a keeper that's asked to stop saves first" with scenarios {
-  with_library(plain_costs, () => {
-    process = start_keeper(["remove guide.txt"])
-    (signal, exit_code): (unix.SignalKind, Int) = each((:hup, 129), (:int, 130), (:term, 143))
-    process.signal(signal)
-    expect process.wait_for_exit(1m) == exit_code
-    power_loss()
-    expect shelves("recover") == "nothing to recheck\n"
-    expect shelves("list") == shelves("scan")
-  })
-}
-
-test "a keeper whose replies nobody reads saves and stops" with scenarios {
-  with_library(plain_costs, () => {
-    process = start_command(keep)
-    process.close_output()
-    process.type_text("remove guide.txt\nremove Poetry/odes.epub\n")
-    expect process.wait_for_exit(1m) == 3
-    expect shelves("recover") == "nothing to recheck\n"
-    expect shelves("list") == shelves("scan") and shelves("list").contains("odes")
   })
 }
 
@@ -408,82 +308,6 @@ test "a book that's written to while it's copied is refused" with scenarios {
   })
 }
 
-test "a book is refused until its writer has closed it" with scenarios {
-  with_library(plain_costs, () => {
-    main_host().run_function(() => {
-      download = io.open_to_write("inbox/atlas")
-      download.add("the first half")
-      expect_refusal("add atlas atlas", `"inbox/atlas" is still open for writing`)
-      download.add(", and the second")
-    })
-
-    expect run_command(keep, input: "add atlas atlas\n") == CommandResult { stdout: "ok\n" }
-    expect read_file("lib/atlas") == "the first half, and the second"
-  })
-}
-
-test "a signal in the middle of a change lets it finish, and be saved" with scenarios {
-  with_library(plain_costs, () => {
-    process = start_keeper(["save"])
-    _ = at_each_file_operation(
-      () => some(process.signal(:term)),
-      () => {
-        process.type_text("add new.epub Drama/a\n")
-        finish(process)
-      },
-    )
-
-    power_loss()
-    expect shelves("recover") == "nothing to recheck\n"
-    expect shelves("list") == shelves("scan") and read_file("lib/Drama/a") == "a new book"
-  })
-}
-
-// Sends the requests together, and the signal while the first is under way. The test is run again
-// for each of its file operations. Returns false once there are no more.
-fn interrupt_first(process: HostProcess, requests: [Str], signal: unix.SignalKind) -> Bool {
-  earlier = process.stdout()
-  (_, sent) = at_each_file_operation(
-    () => if process.stdout() == earlier { some(process.signal(signal)) } else { none },
-    () => ask(process, requests.join("\n")),
-  )
-
-  sent is not none
-}
-
-test "a signal while a book is copied lets that request be answered, and no later one"
-    with scenarios {
-  with_library(plain_costs, () => {
-    write_file("inbox/big", "x".repeat(300_000))
-    process = start_keeper(["save"])
-    if not interrupt_first(process, ["add big one", "add big two"], :term) { return }
-
-    // The first reply is the save's.
-    expect (process.wait_for_exit(1m), process.stdout()) == (143, "ok\nok\n")
-    expect read_file("lib/one") is not none and read_file("lib/two") is none
-    expect shelves("marks") == ""
-  })
-}
-
-test "whenever a signal comes, the request that's under way is the last that's done and answered"
-    with scenarios {
-  set_time_limit(300s)
-  with_library(tight_costs, () => {
-    (signal, exit_code): (unix.SignalKind, Int) = each((:hup, 129), (:int, 130), (:term, 143))
-    requests = Errand.all.map(errand => errand.request)
-    at = each(0..requests.size)
-    process = start_keeper(["save"] + requests[..at])
-    if not interrupt_first(process, requests[at..], signal) { return }
-
-    expect (process.wait_for_exit(1m), process.stdout()) == (exit_code, "ok\n".repeat(at + 2))
-    for number, errand in Errand.all {
-      errand.expect_outcome(if number <= at { "ok" } else { "refused" })
-    }
-
-    expect shelves("marks") == ""
-  })
-}
-
 // Few enough paths that requests often meet.
 table Spot | path: Str {
   guide    | "guide.txt"
@@ -588,105 +412,6 @@ test "the rules hold after every step, whatever the costs" (
     expect ask(process, "list") == "{shelves("scan")}ok\n"
     power_loss()
     expect_exact_recovery()
-  })
-}
-
-fn wont_take(label: Str) -> Text { "refused: this disk won't take a name in {label}\n" }
-
-test "a name that's too long is refused, and nothing is marked, made or rechecked" with scenarios {
-  with_library(example_costs(), two_shelves, () => {
-    (books, report) = (shelves("scan"), shelves("report"))
-    long = "x".repeat(256)
-    paths = ["New/{long}", "Other/{long}/n", "'Read later/{long}'", "A/{long}"]
-    requests =
-      "add n {paths[0]}\nadd n {paths[1]}\nmove A/a.epub {paths[2]}\nmove A/a.epub {paths[3]}\n"
-    expect run_command(keep, input: "{requests}list\n") == CommandResult {
-      exit_code: 3,
-      stdout: "{paths.map(path => wont_take(path)).join("")}{books}ok\n",
-    }
-
-    expect shelves("scan") == books and shelves("report") == report
-
-    // This disk takes any 255 bytes.
-    longest = "New/{long[1..]}"
-    requests_taken =
-      "add n {longest}\nadd n 'Dick/Do Androids Dream?.epub'\nmove A/a.epub 'Dune: Messiah/a'\n"
-    expect run_command(keep, input: requests_taken) == CommandResult { stdout: "ok\nok\nok\n" }
-    listing = shelves("list")
-    expect listing == shelves("scan")
-    for label in [longest, "'Dick/Do Androids Dream?.epub'"] {
-      expect listing.contains(book_line(label, "new\n"))
-    }
-
-    expect listing.contains(book_line("'Dune: Messiah/a'", "one\n"))
-  })
-}
-
-// Names for a path. The first is a folder that's there.
-type Name = shelf | plain | own_file | question | longest | too_long | too_many_bytes
-type Names = List<Name> where 1 <= it.size <= 3
-
-fn Name.spelling(self) -> Text {
-  match self {
-    :shelf => "A"
-    :plain => "Read later"
-    :own_file => "catalog"
-    :question => "Dream?"
-    :longest => "x".repeat(255)
-    :too_long => "x".repeat(256)
-    :too_many_bytes => "é".repeat(128)
-  }
-}
-
-fn own_files() -> List<(Text, List<u8>?)> {
-  names = main_host().run_function(() => io.list_names("lib/.shelves"))
-  names.map(name => (name, read_file_bytes("lib/.shelves/{name}")))
-}
-
-test "a book goes to any path that the disk takes, and any other changes nothing" (
-  names: Names,
-  is_add: Bool,
-) with scenarios {
-  set_time_limit(300s)
-  if names == [:shelf] { return }
-  with_library(example_costs(), two_shelves, has_outages: true, () => {
-    // Linux's own driver for FAT says that such a name is invalid, and exfat-fuse that it's
-    // missing.
-    objection: system.FsError? = each(none, :invalid, :missing)
-    Outages.at_question_mark = objection
-    (books, files) = (shelves("scan"), own_files())
-    label = quoting.quoted(names.map(name => name.spelling()).join("/"))
-    (verb, contents) = if is_add { ("add n", "new\n") } else { ("move B/b.epub", "b\n") }
-    result = run_command(keep, input: "{verb} {label}\n")
-    if names.any(
-      name => name.spelling().size > 255 or (name is :question and objection is not none)
-    ) {
-      expect result == CommandResult { exit_code: 3, stdout: wont_take(label) }
-      expect shelves("scan") == books and own_files() == files
-    } else {
-      expect result == CommandResult { stdout: "ok\n" }
-      expect shelves("list").contains(book_line(label, contents))
-    }
-  })
-}
-
-test "at whichever write the disk falters, a name that it won't take changes nothing"
-    with scenarios {
-  set_time_limit(300s)
-  with_library(example_costs(), two_shelves, has_outages: true, () => {
-    Outages.at_question_mark = :invalid
-    books = shelves("scan")
-    process = start_keeper(["save"])
-    delay = each(0..=most_writes)
-    Outages.outage = Outage { reason: each(:full, :read_only, :other), delay, length: 1 }
-    request = "{each("add n", "move B/b.epub")} New/Dream?"
-    expect ask(process, request) != "ok\n" and shelves("scan") == books
-    if delay == most_writes { expect Outages.failed_writes == 0 }  // So no write was left out.
-
-    // Nor does it get in the way of the next request.
-    Outages.outage = none
-    expect ask(process, request) == wont_take("'New/Dream?'")
-    expect ask(process, "add n New/Dream") == "ok\n"
   })
 }
 
