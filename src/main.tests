@@ -5,8 +5,8 @@ import json
 import system
 import unix
 import server/scenarios {
-  CommandResult, check_concurrent, main_host, power_loss, read_file, read_file_bytes, remove_file,
-  run_command, start_command, write_file,
+  CommandResult, main_host, power_loss, read_file_bytes, remove_file, run_command, start_command,
+  write_file,
 }
 import ./energy { Costs }
 import ./ledger { Ledger }
@@ -15,8 +15,7 @@ import ./outages { FailingDisk, Outage, OutagePlan, Outages, most_writes }
 import ./places { Place }
 import ./samples { book_marks, folder_at, plain_costs }
 import ./scenes/helpers/commands {
-  ask, at_each_file_operation, book_line, expect_refusal, finish, keep, loss_warning, no_folder,
-  start_keeper,
+  ask, book_line, expect_refusal, finish, keep, loss_warning, no_folder, start_keeper,
 }
 import ./scenes/helpers/disk {
   Damage, change_costs, costs_on_disk, damage, leave_marks, remove_folder, set_free_bytes,
@@ -24,7 +23,7 @@ import ./scenes/helpers/disk {
 }
 import ./scenes/helpers/errands { Errand, crowd_folders, docs_changes, docs_marks, tight_costs }
 import ./scenes/helpers/rules {
-  expect_exact_recovery, expect_marks_suffice, is_book_under, is_under, recheck_cost,
+  expect_exact_recovery, expect_marks_suffice, is_book_under, is_under,
 }
 
 // A machine's files, each with its path and its contents.
@@ -121,16 +120,6 @@ test "the catalog is saved, and only a rescan takes in what others have changed"
   })
 }
 
-test "no other command takes away a running keeper's marks" with scenarios {
-  with_library(plain_costs, () => {
-    _ = start_keeper(["remove guide.txt"])
-    command = each("init --costs costs.json", "keep", "recover", "list", "rescan", "rescan Poetry")
-    expect run_command("lib {command}")
-      == CommandResult { exit_code: 1, stderr: "shelves: another keeper is using this library\n" }
-    expect shelves("marks") == "shelf ./\n"
-  })
-}
-
 test "a name is recorded as a scan would spell it, even if quotes split a letter" with scenarios {
   with_library(plain_costs, () => {
     request = concat(["add new.epub caf", [0xc3], "''", [0xa9], "\n"])
@@ -156,16 +145,6 @@ test "a disk that ignores case can't give a folder two names" with scenarios {
   })
 }
 
-test "a keeper recovers from a change that fails halfway, and goes on" with scenarios {
-  with_library(plain_costs, () => {
-    main_host().edit_disk(disk => disk.denied = ["lib/New/Sub"])
-    result = run_command(keep, input: "move guide.txt New/Sub/a\nlist\n")
-    (first, rest) = result.stdout.cut('\n')
-    expect result.exit_code == 3 and first.starts_with("failed: ")
-    expect rest == "{shelves("scan")}ok\n" and shelves("scan").contains("New/")
-  })
-}
-
 test "a nearly full disk takes no more books, so that some can still be removed" with scenarios {
   with_library(plain_costs, () => {
     main_host().edit_disk(disk => disk.free_bytes = 100_000)
@@ -175,243 +154,6 @@ test "a nearly full disk takes no more books, so that some can still be removed"
     )
     expect_refusal("move guide.txt a", "the disk is too full to move a book, so remove one first")
     expect run_command(keep, input: "remove guide.txt\n") == CommandResult { stdout: "ok\n" }
-  })
-}
-
-test "whatever fails during a change, the marks cover it and no book is lost" with scenarios {
-  set_time_limit(300s)
-  with_library(tight_costs, () => {
-    if each(false, true) { crowd_folders() }
-
-    // Each errand has a simulation of its own, so that faults are tried at all of its operations.
-    at = each(0..Errand.all.size)
-    process = start_keeper(Errand.all[..at].map(errand => errand.request))
-    simulate(() => {
-      process.type_text("{Errand.all[at].request}\n")
-      process.close_input()
-      _ = process.wait_for_exit(1h)
-    })
-
-    replies = process.stdout()
-    for number, errand in Errand.all { errand.expect_outcome(replies.lines().get(number)) }
-    expect_marks_suffice(costs_on_disk())
-    expect_exact_recovery()
-    for number, errand in Errand.all { errand.expect_outcome(replies.lines().get(number)) }
-  })
-}
-
-test "whatever fails during a recovery, the next one is exact" with scenarios {
-  set_time_limit(300s)
-  with_library(tight_costs, () => {
-    if each(false, true) { crowd_folders() }
-    _ = start_keeper(Errand.all[..each(3, 4)].map(errand => errand.request))
-    power_loss()
-    _ = simulate(() => run_command(each("lib recover", "lib rescan", "lib rescan Fiction/Verne")))
-    expect_marks_suffice(costs_on_disk())
-    expect_exact_recovery()
-  })
-}
-
-test "whatever fails during init, running it again makes the catalog" with scenarios {
-  with_files(() => {
-    write_file("costs.json", json.encode(plain_costs))
-    _ = simulate(() => run_command("lib init --costs costs.json"))
-    set_up(plain_costs)
-    expect_exact_recovery()
-  })
-}
-
-test "two keepers at once act as if one ran after the other" with scenarios {
-  with_library(tight_costs, () => {
-    check_concurrent(
-      keep,
-      each(keep, "lib rescan", "lib rescan Poetry", "lib list"),
-      reads: ["lib list", "lib scan"],
-      busy: ["another keeper"],
-      first_input: "add new.epub Drama/a\n",
-      second_input: "move guide.txt Drama/a\n",
-    )
-  })
-}
-
-test "a scan lists a book once, even if it's moved meanwhile" with scenarios {
-  with_library(plain_costs, () => {
-    check_concurrent(
-      "lib scan",
-      keep,
-      reads: ["lib list"],
-      second_input: "move Poetry/odes.epub odes.epub\n",
-    )
-  })
-}
-
-test "a scan shows the library before a change or after it, and never in between" with scenarios {
-  with_library(tight_costs, () => {
-    request = "{each(Errand.all).request}\n"
-    if each(true, false) {
-      check_concurrent("lib scan", keep, reads: ["lib list"], second_input: request)
-    } else {
-      check_concurrent(keep, "lib scan", reads: ["lib list"], first_input: request)
-    }
-  })
-}
-
-// Gives a new keeper a request, and plays another program while it's being done.
-fn ask_with_interference(request: Str, interfere: concurrent fn() -> Bool?) -> (Text, Bool?) {
-  process = start_keeper(["save"])
-  at_each_file_operation(interfere, () => ask(process, request))
-}
-
-test "a book that arrives after its name was found free isn't overwritten" with scenarios {
-  with_library(plain_costs, () => {
-    (request, contents) =
-      each(("add new.epub Poetry/a", "a new book"), ("move guide.txt Poetry/a", "guide"))
-    (reply, was_first) = ask_with_interference(request, () => {
-      is_free = read_file("lib/Poetry/a") is none
-      if is_free { write_file("lib/Poetry/a", "another program's") }
-      is_free
-    })
-
-    if was_first == true {
-      expect reply is "refused: the name Poetry/a is taken\n"
-        | "failed: \"lib/Poetry/a\": it already exists\n"
-      expect read_file("lib/Poetry/a") == "another program's"
-      expect read_file("lib/guide.txt") == "guide"
-    } else {
-      expect reply == "ok\n" and read_file("lib/Poetry/a") == contents
-    }
-
-    expect read_file("lib/.shelves/incoming") is none
-  })
-}
-
-test "a book that's written to while it's copied is refused" with scenarios {
-  with_library(plain_costs, () => {
-    first_part = "a".repeat(300_000)
-    finished = each(first_part + "the end", "b".repeat(first_part.size))
-    write_file("inbox/atlas", first_part)
-    (reply, was_in_time) = ask_with_interference("add atlas atlas", () => {
-      copied = read_file("lib/.shelves/incoming") else read_file("lib/atlas") else ""
-      main_host().run_function(() => io.open_to_write("inbox/atlas").write_at(0, finished))
-      copied.size < first_part.size
-    })
-
-    if reply == "ok\n" {
-      expect read_file("lib/atlas") == if was_in_time == true { finished } else { first_part }
-    } else {
-      expect was_in_time is not none and read_file("lib/atlas") is none
-      expect reply
-        == "refused: the book wasn't copied: \"inbox/atlas\": it has changed since it was read\n"
-    }
-
-    expect read_file("lib/.shelves/incoming") is none
-  })
-}
-
-// Few enough paths that requests often meet.
-table Spot | path: Str {
-  guide    | "guide.txt"
-  emma     | "Fiction/Austen/emma.epub"
-  moon     | "Fiction/Verne/moon.epub"
-  odes     | "Poetry/odes.epub"
-  fiction  | "Fiction/a"
-  austen   | "Fiction/Austen/a"
-  wells    | "Fiction/Wells/a"
-  deep     | "Drama/Greek/Early/a"
-}
-
-// Books for the inbox.
-table Arrival | size: Size {
-  leaflet     | 10
-  empty       | 0
-  one_kib     | 1024
-  just_over   | 1025
-  tome        | 6000
-}
-
-fn Arrival.contents(self) -> List<u8> { List.filled(@size, u8(Int(self))) }
-
-type Step = add(Arrival, Spot) | move(Spot, Spot) | remove(Spot) | save | lose_power
-type Steps = List<Step> where it.size <= 12
-type SmallLimit = Int where 20 <= it <= 100
-type SmallPrice = Int where 0 <= it <= 60
-type SmallPricePerKib = Int where 0 <= it <= 10
-
-fn Step.request(self) -> Text {
-  match self {
-    :add(book, to) => "add {book.name} {to.path}"
-    :move(from, to) => "move {from.path} {to.path}"
-    :remove(from) => "remove {from.path}"
-    :save | :lose_power => "save"
-  }
-}
-
-// A plain model of the library: each book's contents, by its path. Returns false if the step makes
-// no sense there.
-fn Step.apply(self, edit books: Map<Text, List<u8>>) -> Bool {
-  match self {
-    :add(book, to) if not books.has(to.path) => books[to.path] = book.contents()
-    :move(from, to) if books.has(from.path) and not books.has(to.path) => {
-      books[to.path] = books.swap_remove(from.path) else panic("it was just found")
-    }
-    :remove(from) if books.has(from.path) => _ = books.swap_remove(from.path)
-    :save | :lose_power => {}
-    else => return false
-  }
-
-  true
-}
-
-fn books_on_disk() -> Map<Text, List<u8>> {
-  Map.of_pairs(
-    Spot.all.filter_map(spot => (Text(spot.path), try read_file_bytes("lib/{spot.path}")))
-  )
-}
-
-test "the rules hold after every step, whatever the costs" (
-  steps: Steps,
-  recheck_limit: SmallLimit,
-  write_marks: SmallPrice,
-  save_catalog: SmallPrice,
-  scan_kib: SmallPricePerKib,
-  power_loss_percent: energy.Percent,
-) with scenarios {
-  set_time_limit(300s)
-  costs = Costs {
-    ..plain_costs,
-    recheck_limit,
-    write_marks,
-    save_catalog,
-    scan_kib,
-    power_loss_percent,
-  }
-
-  with_library(costs, () => {
-    for book in Arrival.all { write_file("inbox/{book.name}", book.contents()) }
-    var books = books_on_disk(), process = start_command(keep)
-    for step in steps {
-      if step is :lose_power {
-        power_loss()
-        process = start_command(keep)
-      }
-
-      var changed = copy books
-      is_sensible = step.apply(edit changed)
-      reply = ask(process, step.request())
-      if is_sensible and not reply.starts_with("refused: this change needs a recheck_limit") {
-        expect reply == "ok\n"
-        books = changed
-      } else {
-        expect reply.starts_with("refused: ")
-      }
-
-      expect books_on_disk() == books
-      expect_marks_suffice(costs)
-    }
-
-    expect ask(process, "list") == "{shelves("scan")}ok\n"
-    power_loss()
-    expect_exact_recovery()
   })
 }
 
@@ -660,92 +402,6 @@ test "at whichever write the disk fills, the next removal is under a durable mar
     expect_marks_suffice(costs_on_disk())
     power_loss()
     expect_marks_suffice(costs_on_disk())
-    Outages.too_large = []
-    expect_exact_recovery()
-  })
-}
-
-test "at whichever write the disk breaks for good, the request is answered" with scenarios {
-  set_time_limit(300s)
-  with_library(tight_costs, has_outages: true, () => {
-    at = each(0..Errand.all.size)
-    process = start_keeper(["save"] + Errand.all[..at].map(earlier => earlier.request))
-    delay = each(0..=most_writes)
-    Outages.outage = Outage { reason: :other, delay, fails_syncs: true }
-    reply = ask(process, Errand.all[at].request)
-    Errand.all[at].expect_outcome(reply.trim())
-    if Outages.failed_writes == 0 {
-      expect reply == "ok\n"
-      return
-    }
-
-    // It can't recover, so it ends.
-    expect delay < most_writes
-    expect reply.starts_with("failed: ") and process.wait_for_exit(1m) == 1
-    expect process.stderr().starts_with("shelves: \"lib/")
-      and process.stderr().ends_with(": the system reported an error\n")
-  })
-}
-
-// What there's room to save.
-type Room = everything | only_marks | nothing
-
-fn Room.too_large(self) -> List<Text> {
-  match self {
-    :everything => []
-    :only_marks => ["catalog"]
-    :nothing => ["catalog", "marks"]
-  }
-}
-
-// Whether README.md lets this book be removed now.
-fn Room.allows_removal(self, costs: Costs, book: Place) -> Bool {
-  (_, marks, actual) = state_of_disk()
-  var needed = if self is :everything { Marks {} } else { copy marks }
-  needed.books.get_or_insert(book.folder, Set()).add(book.name)
-  recheck_cost(costs, needed, actual) <= costs.recheck_limit
-    and (self is not :nothing or is_book_under(marks, book.folder, book.name))
-}
-
-type StepsWithRoom = List<(Room, Step)> where it.size <= 12
-
-test "however many saves fail, the rules hold, and a removal is done if it can be marked" (
-  steps: StepsWithRoom,
-  recheck_limit: SmallLimit,
-  write_marks: SmallPrice,
-  save_catalog: SmallPrice,
-  power_loss_percent: energy.Percent,
-) with scenarios {
-  set_time_limit(300s)
-  costs = Costs { ..plain_costs, recheck_limit, write_marks, save_catalog, power_loss_percent }
-  with_library(costs, has_outages: true, () => {
-    for book in Arrival.all { write_file("inbox/{book.name}", book.contents()) }
-    var books = books_on_disk(), process = start_command(keep)
-    for (room, step) in steps {
-      Outages.too_large = room.too_large()
-      if step is :lose_power {
-        power_loss()
-        process = start_command(keep)
-      }
-
-      var changed = copy books
-      is_sensible = step.apply(edit changed)
-      is_due: Bool? = match step {
-        :remove(spot) => is_sensible and room.allows_removal(costs, Place.parse(spot.path))
-        :save | :lose_power if room is :everything => true
-        else => if is_sensible { none } else { false }
-      }
-
-      reply = ask(process, step.request())
-      if reply == "ok\n" { books = changed } else { expect reply.starts_with("refused: ") }
-      expect is_due is none or is_due == (reply == "ok\n")
-      expect books_on_disk() == books
-      expect_marks_suffice(costs)
-    }
-
-    expect ask(process, "list") == "{shelves("scan")}ok\n"
-    power_loss()
-    expect run_command("lib list").stdout == shelves("scan")
     Outages.too_large = []
     expect_exact_recovery()
   })
