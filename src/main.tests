@@ -3,13 +3,13 @@
 import json
 import server/scenarios { run_command, write_file }
 import ./energy { Costs }
-import ./outages { FailingDisk, OutagePlan, Outages }
+import ./outages { FailingDisk }
 
 // A machine's files, each with its path and its contents.
 pub type Files = [(Str, [u8])]
 
 // The library that a test has unless it asks for another.
-pub const classics: Files = [
+const classics: Files = [
   ("inbox/new.epub", "a new book"),
   ("lib/guide.txt", "guide"),
   ("lib/Fiction/Austen/emma.epub", "emma"),
@@ -52,8 +52,6 @@ pub const round_costs = Costs {
 pub const example_costs_file: [u8] = embed "../costs.example.json"
 
 pub fn example_costs() -> Costs { store.parse_costs("costs.example.json", example_costs_file) }
-
-with Outages = OutagePlan {}
 
 fn main_with_outages() -> u8 {
   with Fs = FailingDisk {}, Disk = FailingDisk {}, FileControl = FailingDisk {} { main() }

@@ -1,5 +1,4 @@
 // Random runs of requests and power cuts, beside a plain model of the library.
-// Few enough paths that requests often meet.
 import server/scenarios { power_loss, read_file_bytes, run_command, start_command, write_file }
 import /src/energy { Costs }
 import /src/main { shelves, with_library }
@@ -13,6 +12,7 @@ import ./helpers/rules { expect_exact_recovery, expect_marks_suffice, is_book_un
 
 with Outages = OutagePlan {}
 
+// Few enough paths that requests often meet.
 table Spot | path: Str {
   guide    | "guide.txt"
   emma     | "Fiction/Austen/emma.epub"

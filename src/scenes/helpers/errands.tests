@@ -1,12 +1,12 @@
 // Runs of changes that several scenes make.
-// Four changes to the `classics`. With `tight_costs`, the second widens the marks on Fiction, and
-// the fourth needs a save.
 import server/scenarios { read_file, write_file }
 import /src/energy { Costs }
 import /src/main { shelves }
 import /src/samples { plain_costs }
 import ./disk { change_costs }
 
+// Four changes to the `classics`. With `tight_costs`, the second widens the marks on Fiction, and
+// the fourth needs a save.
 pub table Errand | request: Str                                   | from: Str?                 | to: Str?                 | contents: Str {
   remove_emma    | "remove Fiction/Austen/emma.epub"              | "Fiction/Austen/emma.epub" | none                     | "emma"
   rename_moon    | "move Fiction/Verne/moon.epub Fiction/Verne/m" | "Fiction/Verne/moon.epub"  | "Fiction/Verne/m"        | "moon"

@@ -1,5 +1,4 @@
 // Checks the rules that must always hold, without the program's own code for marks and costs.
-// What README.md says that it costs to open a book of this many bytes, and read it.
 import server/scenarios { power_loss }
 import /src/catalog { Catalog }
 import /src/energy { Costs }
@@ -8,6 +7,7 @@ import /src/marks { Marks }
 import /src/places { Folder }
 import ./disk { state_of_disk }
 
+// What README.md says that it costs to open a book of this many bytes, and read it.
 fn reading_cost(costs: Costs, size: Int) -> Int {
   costs.scan_book + (size + 1023) / 1024 * costs.scan_kib
 }
