@@ -3,7 +3,8 @@ import file_details
 import io
 import system
 import server/scenarios {
-  CommandResult, main_host, read_file, read_file_bytes, remove_file, run_command, write_file,
+  CommandResult, main_host, read_file, read_file_bytes, remove_file, run_command, start_command,
+  write_file,
 }
 import /src/energy { Costs }
 import /src/main { example_costs, shelves, two_shelves, with_library }
@@ -11,6 +12,7 @@ import /src/outages { Outage, OutagePlan, Outages, most_writes }
 import /src/quoting
 import /src/samples { plain_costs }
 import ./helpers/commands { ask, book_line, expect_refusal, keep, start_keeper }
+import ./helpers/disk { change_costs, set_free_bytes }
 
 with Outages = OutagePlan {}
 
@@ -200,5 +202,67 @@ test "at whichever write the disk falters, a name that it won't take changes not
     Outages.outage = none
     expect ask(process, request) == wont_take("'New/Dream?'")
     expect ask(process, "add n New/Dream") == "ok\n"
+  })
+}
+
+test "a request with several faults is refused for the first that the keeper looks for"
+    with scenarios {
+  with_library(plain_costs, has_outages: true, () => {
+    expect run_command(keep, input: "add new.epub Jr.\n").stdout == "ok\n"
+
+    // Every change is over this limit, and this disk drops final dots and forbids question marks.
+    change_costs(Costs { ..plain_costs, recheck_limit: 0 })
+    write_file("lib/.shelves./costs.json", "")
+    Outages.at_question_mark = :invalid
+    for start in ["add new.epub", "move guide.txt"] {
+      expect_refusal("{start} New/Dream?", "this disk won't take a name in 'New/Dream?'")
+    }
+
+    // Room and the source come before the trial of names.
+    set_free_bytes(100_000)
+    expect_refusal(
+      "add new.epub New/Dream?",
+      `the book wasn't copied: "lib/.shelves/incoming": the disk is full`,
+    )
+    expect_refusal(
+      "move guide.txt New/Dream?",
+      "the disk is too full to move a book, so remove one first",
+    )
+    expect_refusal(
+      "add old.epub New/Dream?",
+      `the book wasn't copied: "inbox/old.epub": no such file or folder`,
+    )
+    main_host().run_function(() => {
+      download = io.open_to_write("inbox/atlas")
+      expect_refusal("add atlas New/Dream?", `"inbox/atlas" is still open for writing`)
+      download.add("the rest")
+    })
+
+    // A save that's needed comes before those, and a look at the destination before that.
+    remove_file("lib/.shelves/catalog")
+    Outages.too_large = ["catalog"]
+    process = start_command(keep)
+    long = "x".repeat(256)
+    for start in ["add old.epub", "move guide.txt"] {
+      expect ask(process, "{start} New/Dream?")
+        == "refused: \"lib/.shelves/catalog\": the disk is full\n"
+      expect ask(process, "{start} {long}") == wont_take(long)
+      expect ask(process, "{start} guide.txt/{long}") == "refused: the name guide.txt/ is taken\n"
+      expect ask(process, "{start} Jr.")
+        == "refused: this disk would drop the dot at the end of a name in Jr.\n"
+    }
+
+    // A move looks for its book first of all.
+    expect ask(process, "move gone Jr.") == "refused: there's no book at gone\n"
+  })
+}
+
+test "a disk that can't try a name refuses an add as a failed copy, and a move as it is"
+    with scenarios {
+  with_library(plain_costs, has_outages: true, () => {
+    Outages.outage = Outage { reason: :read_only }
+    problem = `"lib/.shelves/trial": the disk is read-only`
+    expect_refusal("add new.epub a", "the book wasn't copied: {problem}")
+    expect_refusal("move guide.txt a", problem)
   })
 }
