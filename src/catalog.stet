@@ -5,7 +5,7 @@ import ./energy {
   Costs, arrival_energy, book_energy_within, new_folders_energy, recheck_energy, save_energy,
   tree_energy,
 }
-import ./marks { Marks, has_book_mark, is_book_marked, is_listed, is_marked }
+import ./marks { Marks, has_book_mark, is_book_covered, is_any_covered_in, is_folder_covered }
 import ./places { Folder, Place }
 
 pub data Book { size: Size, sha256: [u8; 32] }
@@ -169,20 +169,20 @@ pub spec fn is_same_within(a: Catalog, b: Catalog, tree: Folder) -> Bool {
 // Each folder that only one of them has is marked, and so is each book in which they differ.
 pub spec fn differs_only_under(marks: Marks, saved: Catalog, actual: Catalog) -> Bool {
   (every folder: Folder {
-    is_marked(marks, folder) or saved.shelves.has(folder) == actual.shelves.has(folder)
+    is_folder_covered(marks, folder) or saved.shelves.has(folder) == actual.shelves.has(folder)
   })
     and every place: Place {
-      is_book_marked(marks, place) or saved.book_at(place) == actual.book_at(place)
+      is_book_covered(marks, place) or saved.book_at(place) == actual.book_at(place)
     }
 }
 
 // `part` has just the folders of `whole` that a restart lists, and just its marked books.
 pub spec fn is_marked_part(part: Catalog, marks: Marks, whole: Catalog) -> Bool {
   (every folder: Folder {
-    part.shelves.has(folder) == (is_listed(marks, folder) and whole.shelves.has(folder))
+    part.shelves.has(folder) == (is_any_covered_in(marks, folder) and whole.shelves.has(folder))
   })
     and every place: Place {
-      part.book_at(place) == if is_book_marked(marks, place) { whole.book_at(place) } else { none }
+      part.book_at(place) == if is_book_covered(marks, place) { whole.book_at(place) } else { none }
     }
 }
 
@@ -201,11 +201,11 @@ pub fn Catalog.rechecked(take self, marks: Marks, found: Catalog) -> Catalog {
 
   // A folder that's marked is as it was found, even if the library differs elsewhere too.
   claim every folder: Folder {
-    if is_marked(marks, folder) { result.shelves.has(folder) == found.shelves.has(folder) }
+    if is_folder_covered(marks, folder) { result.shelves.has(folder) == found.shelves.has(folder) }
   }
 
   claim every place: Place {
-    if is_book_marked(marks, place) and result.shelves.has(place.folder) {
+    if is_book_covered(marks, place) and result.shelves.has(place.folder) {
       result.book_at(place) == found.book_at(place)
     }
   }
@@ -215,7 +215,7 @@ pub fn Catalog.rechecked(take self, marks: Marks, found: Catalog) -> Catalog {
   for folder, names in marks.books {
     invariant every other: Folder {
       catalog.shelves.has(other)
-        == if is_marked(marks, other) {
+        == if is_folder_covered(marks, other) {
           found.shelves.has(other)
         } else {
           (old @shelves).has(other)
@@ -223,7 +223,7 @@ pub fn Catalog.rechecked(take self, marks: Marks, found: Catalog) -> Catalog {
     }
 
     invariant every place: Place {
-      is_replaced = is_marked(marks, place.folder)
+      is_replaced = is_folder_covered(marks, place.folder)
         or (has_book_mark(marks, place)
           and not _rest.has(place.folder)
           and catalog.shelves.has(place.folder))
@@ -241,17 +241,21 @@ fn Catalog.replace_marked_folders(edit self, marks: Marks, found: Catalog) {
   claim every folder: Folder {
     identical(
       @shelves.get(folder),
-      if is_marked(marks, folder) { found.shelves.get(folder) } else { (old @shelves).get(folder) },
+      if is_folder_covered(marks, folder) {
+        found.shelves.get(folder)
+      } else {
+        (old @shelves).get(folder)
+      },
     )
   }
 
-  @shelves.retain((folder, _) => not marks.covers(folder))
+  @shelves.retain((folder, _) => not marks.covers_folder(folder))
   spec unmarked = @shelves
   for folder, shelf in found.shelves {
     invariant every other: Folder {
       identical(
         @shelves.get(other),
-        if is_marked(marks, other) and found.shelves.has(other) and not _rest.has(other) {
+        if is_folder_covered(marks, other) and found.shelves.has(other) and not _rest.has(other) {
           found.shelves.get(other)
         } else {
           unmarked.get(other)
@@ -259,7 +263,7 @@ fn Catalog.replace_marked_folders(edit self, marks: Marks, found: Catalog) {
       )
     }
 
-    if marks.covers(folder) { @shelves[folder] = shelf }
+    if marks.covers_folder(folder) { @shelves[folder] = shelf }
   }
 }
 

@@ -4,7 +4,7 @@ import ./energy {
   Costs, book_energy_within, growth_energy, new_folders_energy, recheck_energy, save_energy,
   tree_energy,
 }
-import ./marks { Marks, are_apart, is_book_marked, is_marked }
+import ./marks { Marks, has_no_overlap, is_book_covered, is_folder_covered }
 import ./places { Folder, Place }
 
 pub type Change =
@@ -31,10 +31,10 @@ pub spec fn touches(change: Change, place: Place) -> Bool {
 // Each folder that the change makes is under these marks, and so is each place that it touches.
 pub spec fn is_covered(change: Change, catalog: Catalog, marks: Marks) -> Bool {
   (every folder: Folder {
-    if makes(change, catalog, folder) { is_marked(marks, folder) }
+    if makes(change, catalog, folder) { is_folder_covered(marks, folder) }
   })
     and every place: Place {
-      if touches(change, place) { is_book_marked(marks, place) }
+      if touches(change, place) { is_book_covered(marks, place) }
     }
 }
 
@@ -62,12 +62,13 @@ pub fn Change.places(self) -> List<Place> {
 // Returns `marks`, with the narrowest that the change needs besides.
 pub fn Change.added_to(self, marks: Marks, catalog: Catalog) -> Marks {
   claim every folder: Folder {
-    is_marked(result, folder) == (is_marked(marks, folder) or makes(self, catalog, folder))
+    is_folder_covered(result, folder)
+      == (is_folder_covered(marks, folder) or makes(self, catalog, folder))
   }
 
   claim every place: Place {
-    is_book_marked(result, place)
-      == (is_book_marked(marks, place)
+    is_book_covered(result, place)
+      == (is_book_covered(marks, place)
         or makes(self, catalog, place.folder)
         or touches(self, place))
   }
@@ -78,17 +79,17 @@ pub fn Change.added_to(self, marks: Marks, catalog: Catalog) -> Marks {
 
   claim identical(result.trees, marks.trees)
   claim if is_covered(self, catalog, marks) { identical(result, marks) }
-  claim if are_apart(marks) { are_apart(result) }
+  claim if has_no_overlap(marks) { has_no_overlap(result) }
 
-  marks.covering(@new_folders(catalog)).covering_books(@places())
+  marks.with_shelves(@new_folders(catalog)).with_books(@places())
 }
 
 // Returns the folders in which the change needs a mark besides these.
 pub fn Change.unmarked_folders(self, marks: Marks, catalog: Catalog) -> List<Folder> {
   claim if result.is_empty() { is_covered(self, catalog, marks) }
-  claim every folder in result { not is_marked(marks, folder) }
+  claim every folder in result { not is_folder_covered(marks, folder) }
 
-  @new_folders(catalog).filter(folder => not marks.covers(folder))
+  @new_folders(catalog).filter(folder => not marks.covers_folder(folder))
     + @places().filter(place => not marks.covers_book(place)).map(place => place.folder)
 }
 

@@ -2,7 +2,7 @@
 import json { Json }
 import ./catalog { Book, Catalog, Shelf }
 import ./changes { Change }
-import ./marks { Marks, has_book_mark, is_marked }
+import ./marks { Marks, has_book_mark, is_folder_covered }
 import ./places { Folder, Place }
 
 // These ranges are far beyond any battery, and keep a library's totals within an Int.
@@ -52,7 +52,7 @@ pub spec fn book_energy_within(costs: Costs, book: Book?, place: Place, top: Fol
 pub spec fn folder_energy(costs: Costs, marks: Marks, folder: Folder, shelf: Shelf) -> Int {
   claim result >= 0
 
-  if is_marked(marks, folder) { return shelf_energy(costs, shelf) }
+  if is_folder_covered(marks, folder) { return shelf_energy(costs, shelf) }
   names = marks.books.get(folder) else return 0
   costs.scan_folder + named_energy(costs, names, shelf)
 }
@@ -111,7 +111,7 @@ pub proof fn other_books_cost_nothing(
   a: Place,
   b: Place,
 ) {
-  require every folder, _ in catalog.shelves { not is_marked(marks, folder) }
+  require every folder, _ in catalog.shelves { not is_folder_covered(marks, folder) }
   require every folder, _ in marks.books { folder == a.folder or folder == b.folder }
   require every place: Place {
     if has_book_mark(marks, place) { place == a or place == b }
@@ -196,7 +196,7 @@ pub fn Costs.of_recheck(self, marks: Marks, catalog: Catalog) -> Int {
 
   var total = 0
   for folder, shelf in catalog.shelves {
-    if marks.covers(folder) {
+    if marks.covers_folder(folder) {
       total += @of_shelf(shelf)
     } else if marks.books.get(folder) is some(names) {
       total += @of_named(names, shelf)
@@ -219,7 +219,7 @@ pub fn Costs.of_growth(self, catalog: Catalog, change: Change) -> Int {
 }
 
 pub fn Costs.of_full_scan(self, catalog: Catalog) -> Int {
-  @of_recheck(Marks {}.widened([]), catalog)
+  @of_recheck(Marks.whole_library(), catalog)
 }
 
 pub fn Costs.of_save(self, catalog: Catalog) -> Int {

@@ -8,8 +8,8 @@ test "a book is charged for each KiB that it has begun" {
 test "a recheck costs only what's marked" {
   catalog = catalog_of([("", 1), ("a", 2), ("a/b", 3), ("a/c", 0), ("d", 4)])
   expect plain_costs.of_recheck(Marks {}, catalog) == 0
-  expect plain_costs.of_recheck(Marks {}.covering([["a"], ["d"]]), catalog) == 21 + 41
-  expect plain_costs.of_recheck(Marks {}.widened(["a"]), catalog) == 21 + 31 + 1
+  expect plain_costs.of_recheck(Marks {}.with_shelves([["a"], ["d"]]), catalog) == 21 + 41
+  expect plain_costs.of_recheck(Marks {}.with_tree(["a"]), catalog) == 21 + 31 + 1
   expect plain_costs.of_full_scan(catalog) == 105
 }
 
@@ -17,7 +17,8 @@ test "book marks cost their folder once, and each marked book that's there" {
   catalog = catalog_of([("", 1), ("a", 5), ("b", 3)])
   expect plain_costs.of_recheck(book_marks(["a/gone"]), catalog) == 1
   expect plain_costs.of_recheck(book_marks(["a/0", "a/4", "a/gone", "b/1"]), catalog) == 21 + 11
-  expect plain_costs.of_recheck(book_marks(["a/0", "b/1"]).covering([["b"]]), catalog) == 11 + 31
+  expect plain_costs.of_recheck(book_marks(["a/0", "b/1"]).with_shelves([["b"]]), catalog)
+    == 11 + 31
 }
 
 test "a save costs more for each folder and book" {

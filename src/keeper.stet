@@ -6,7 +6,9 @@ import ./energy { Costs, growth_energy, recheck_energy }
 import ./incoming
 import ./ledger { Ledger }
 import ./library
-import ./marks { Marks, are_apart, is_book_marked, is_listed, is_marked, is_within }
+import ./marks {
+  Marks, has_no_overlap, is_book_covered, is_any_covered_in, is_folder_covered, is_still_covered,
+}
 import ./naming
 import ./places { Folder, Place }
 import ./policy
@@ -94,7 +96,7 @@ pub type Keeper {
   claim are_totals_of(@totals, @costs, @catalog)
 
   // Nothing would be rechecked twice.
-  claim @standing.needs_save() or are_apart(@marks)
+  claim @standing.needs_save() or has_no_overlap(@marks)
 
   // `marks` and `saved` are what's on the disk, so neither changes without a write.
   claim every method except [recover] {
@@ -144,14 +146,14 @@ spec fn starts_in_step(keeper: Keeper) -> Bool {
   is_as_found = store.write_catalog never called
     and store.write_marks never called
     and (last store.read_catalog(_) returned some(found) and identical(found, keeper.saved))
-    and (last store.read_marks(_) returned some(file) and file.marks.count() == 0)
+    and (last store.read_marks(_) returned some(file) and file.marks.is_empty())
 
-  keeper.standing is :firm and keeper.marks.count() == 0 and (is_as_found or is_newly_saved(keeper))
+  keeper.standing is :firm and keeper.marks.is_empty() and (is_as_found or is_newly_saved(keeper))
 }
 
 spec fn is_newly_saved(keeper: Keeper) -> Bool {
   (last store.write_catalog(_, written) returned _ and identical(written, keeper.saved))
-    and (last store.write_marks(_, left, _) returned _ and left.count() == 0)
+    and (last store.write_marks(_, left, _) returned _ and left.is_empty())
 }
 
 // Starts from the saved catalog, rechecks what's marked, and saves unless the disk is full or
@@ -174,16 +176,17 @@ pub fn Keeper.restart(top: io.Folder) -> Keeper {
   // It lists only folders that have marks and opens only marked books, unless the catalog or the
   // marks have been lost.
   claim before library.read_folder(_, folder) {
-    was_lost() or (last store.read_marks(_) returned some(file) and is_marked(file.marks, folder))
+    was_lost()
+      or (last store.read_marks(_) returned some(file) and is_folder_covered(file.marks, folder))
   }
 
   claim before library.read_named(_, folder, _) {
-    last store.read_marks(_) returned some(file) and is_listed(file.marks, folder)
+    last store.read_marks(_) returned some(file) and is_any_covered_in(file.marks, folder)
   }
 
   claim before library.open_book(_, place) {
     was_lost()
-      or (last store.read_marks(_) returned some(file) and is_book_marked(file.marks, place))
+      or (last store.read_marks(_) returned some(file) and is_book_covered(file.marks, place))
   }
 
   claim before library.sync_everything(_, _) { was_lost() }
@@ -215,8 +218,8 @@ fn Keeper.load(top: io.Folder) -> Keeper {
   claim if succeeds and result.standing is not :lost {
     (last store.read_catalog(_) returned some(found) and identical(found, result.saved))
       and last store.read_marks(_) returned some(file)
-      and file.marks.count() == result.marks.count()
-      and (file.marks.count() == 0
+      and file.marks.is_empty() == result.marks.is_empty()
+      and (file.marks.is_empty()
         or identical(file.marks, result.marks) and result.standing is not :firm)
   }
 
@@ -229,7 +232,7 @@ fn Keeper.load(top: io.Folder) -> Keeper {
     return Keeper.unmarked(top, costs, :lost, ledger, :scanned(catalog.summary()), catalog)
   }
 
-  if file.marks.count() == 0 {
+  if file.marks.is_empty() {
     return Keeper.unmarked(top, costs, :firm, file.ledger, :nothing, saved)
   }
 
@@ -240,7 +243,8 @@ fn Keeper.load(top: io.Folder) -> Keeper {
 
   // The limit or the costs may have been edited since these marks were written. Marks that overlap
   // cost more than their estimate, and no keeper writes such marks.
-  fits = costs.of_recheck(file.marks, catalog) <= costs.recheck_limit and not file.marks.overlap()
+  fits =
+    costs.of_recheck(file.marks, catalog) <= costs.recheck_limit and not file.marks.has_overlap()
   Keeper {
     top,
     costs,
@@ -418,8 +422,8 @@ pub fn Keeper.save(edit self) {
     last store.write_catalog(_, written) returned _ and identical(written, old @catalog)
   }
 
-  claim if succeeds { @marks.count() == 0 and @standing is :firm }
-  claim if succeeds and ((old @marks).count() > 0 or (old @standing).needs_save()) {
+  claim if succeeds { @marks.is_empty() and @standing is :firm }
+  claim if succeeds and (not (old @marks).is_empty() or (old @standing).needs_save()) {
     is_newly_saved(self)
   }
 
@@ -428,7 +432,7 @@ pub fn Keeper.save(edit self) {
   }
 
   @sync()
-  if @marks.count() > 0 or @standing.needs_save() {
+  if not @marks.is_empty() or @standing.needs_save() {
     @save_catalog()
     prove recheck_energy(@costs, Marks {}, @catalog) == 0
     @mark(Marks {})
@@ -451,7 +455,10 @@ fn Keeper.sync(edit self) {
       :firm => {}
       :lost => library.sync_everything(@top, @catalog)
       :unsynced | :over_limit => {
-        library.sync_folders(@top, @catalog.shelves.keys().filter(folder => @marks.reaches(folder)))
+        library.sync_folders(
+          @top,
+          @catalog.shelves.keys().filter(folder => @marks.covers_any_in(folder)),
+        )
         store.sync(@top)
       }
     }
@@ -490,7 +497,7 @@ fn Keeper.make(edit self, change: Change) {
   // No folder or book loses its mark unless the catalog has just been saved.
   claim before store.write_marks(_, marks, _) {
     (last store.write_catalog(_, written) returned _ and identical(written, old @catalog))
-      or is_within(old @marks, marks)
+      or is_still_covered(old @marks, marks)
   }
 
   plan = policy.plan(@costs, @catalog, @totals, @marks, change)
@@ -516,7 +523,7 @@ fn Keeper.make(edit self, change: Change) {
 fn Keeper.save_then_mark(edit self, marks: Marks, change: Change) {
   proved require @standing is :firm
   proved require recheck_energy(@costs, marks, @catalog) <= @costs.recheck_limit
-  proved require are_apart(marks)
+  proved require has_no_overlap(marks)
 
   @save_catalog() catch Unwritable(problem) {
     // A save that would only spare energy doesn't hold up the change.
@@ -547,7 +554,7 @@ fn Keeper.mark(edit self, take marks: Marks) {
   // The rules hold for the new marks as well as the old, so it's safe to lose power at any point.
   proved require differs_only_under(marks, @saved, @catalog)
   proved require recheck_energy(@costs, marks, @catalog) <= @costs.recheck_limit
-  proved require are_apart(marks)
+  proved require has_no_overlap(marks)
   claim if succeeds {
     last store.write_marks(_, written, _) returned _ and identical(written, @marks)
   }

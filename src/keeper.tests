@@ -57,8 +57,8 @@ test "a restart reads each marked folder and book once, and no others" {
   )
 
   top = set_up(plain_costs)
-  var marks = Marks {}.covering(shelves.map(folder_at))
-  for tree in trees { marks = marks.widened(folder_at(tree)) }
+  var marks = Marks {}.with_shelves(shelves.map(folder_at))
+  for tree in trees { marks = marks.with_tree(folder_at(tree)) }
   store.write_marks(top, marks, Ledger {})
 
   (folders_before, bytes_before) = (folders_listed(), book_bytes_read())
@@ -242,9 +242,9 @@ test "a rescan reads each book in its folder or under a mark once, and no others
   (marks, folders, bytes): (Marks, Int, Int) = each(
     (Marks {}, 2, 1100),
     (book_marks(["guide", "Fiction/Austen/emma"]), 3, 1101),
-    (Marks {}.covering([["Fiction"], ["Fiction", "Austen", "Early"]]), 3, 1110),
-    (Marks {}.widened(["Fiction", "Austen"]), 2, 1100),
-    (Marks {}.widened(["Fiction"]), 3, 1110),
+    (Marks {}.with_shelves([["Fiction"], ["Fiction", "Austen", "Early"]]), 3, 1110),
+    (Marks {}.with_tree(["Fiction", "Austen"]), 2, 1100),
+    (Marks {}.with_tree(["Fiction"]), 3, 1110),
   )
 
   top = set_up(plain_costs)

@@ -4,7 +4,7 @@ import sha256
 import ./catalog { Book, Catalog, Shelf, is_marked_part, is_same }
 import ./changes { Change }
 import ./incoming
-import ./marks { Marks, is_book_marked, is_listed, is_marked }
+import ./marks { Marks, is_book_covered, is_any_covered_in, is_folder_covered }
 import ./places { Folder, Place }
 
 // What the proofs assume of the disk: each look at a folder has agreed with the library `actual`.
@@ -67,17 +67,17 @@ pub fn scan(top: io.Folder) -> Catalog {
 pub fn scan_marked(top: io.Folder, marks: Marks) -> Catalog {
   // It looks at no folder that has no mark, and reads one whole only if all of it is marked.
   claim never uses files except [is_folder, read_folder, read_named]
-  claim before is_folder(_, folder) { is_listed(marks, folder) }
-  claim before read_named(_, folder, _) { is_listed(marks, folder) }
-  claim before read_folder(_, folder) { is_marked(marks, folder) }
+  claim before is_folder(_, folder) { is_any_covered_in(marks, folder) }
+  claim before read_named(_, folder, _) { is_any_covered_in(marks, folder) }
+  claim before read_folder(_, folder) { is_folder_covered(marks, folder) }
 
   // It opens no book that isn't marked.
   claim never uses io.Folder.open except [open_book]
-  claim before open_book(_, place) { is_book_marked(marks, place) }
+  claim before open_book(_, place) { is_book_covered(marks, place) }
 
   // It finds all that's under the marks, and nothing else.
   claim every folder: Folder {
-    if succeeds and result.shelves.has(folder) { is_listed(marks, folder) }
+    if succeeds and result.shelves.has(folder) { is_any_covered_in(marks, folder) }
   }
 
   claim every actual: Catalog {
@@ -86,10 +86,10 @@ pub fn scan_marked(top: io.Folder, marks: Marks) -> Catalog {
 
   var found = scan_marked_folders(top, marks)
   for folder, names in marks.books {
-    invariant every other, _ in found.shelves { is_listed(marks, other) }
+    invariant every other, _ in found.shelves { is_any_covered_in(marks, other) }
     invariant every actual: Catalog, other: Folder {
       if holds(actual) {
-        if is_marked(marks, other) {
+        if is_folder_covered(marks, other) {
           identical(found.shelves.get(other), actual.shelves.get(other))
         } else if marks.books.get(other) is some(wanted)
             and not _rest.has(other)
@@ -101,7 +101,7 @@ pub fn scan_marked(top: io.Folder, marks: Marks) -> Catalog {
       }
     }
 
-    if not marks.covers(folder) and is_folder(top, folder) {
+    if not marks.covers_folder(folder) and is_folder(top, folder) {
       found.shelves[folder] = read_named(top, folder, names)
     }
   }
@@ -112,22 +112,22 @@ pub fn scan_marked(top: io.Folder, marks: Marks) -> Catalog {
 // Reads the folders that are under a shelf or a tree. A mark is saved before its folder is made, so
 // the folder may not be there.
 fn scan_marked_folders(top: io.Folder, marks: Marks) -> Catalog {
-  claim before is_folder(_, folder) { is_marked(marks, folder) }
-  claim before read_folder(_, folder) { is_marked(marks, folder) }
-  claim before open_book(_, place) { is_marked(marks, place.folder) }
+  claim before is_folder(_, folder) { is_folder_covered(marks, folder) }
+  claim before read_folder(_, folder) { is_folder_covered(marks, folder) }
+  claim before open_book(_, place) { is_folder_covered(marks, place.folder) }
   claim every folder: Folder {
-    if succeeds and result.shelves.has(folder) { is_marked(marks, folder) }
+    if succeeds and result.shelves.has(folder) { is_folder_covered(marks, folder) }
   }
 
   claim every actual: Catalog, folder: Folder {
-    if succeeds and holds(actual) and is_marked(marks, folder) {
+    if succeeds and holds(actual) and is_folder_covered(marks, folder) {
       identical(result.shelves.get(folder), actual.shelves.get(folder))
     }
   }
 
   var found = Catalog {}
   for tree in marks.trees {
-    invariant every other, _ in found.shelves { is_marked(marks, other) }
+    invariant every other, _ in found.shelves { is_folder_covered(marks, other) }
     invariant every actual: Catalog, other: Folder {
       if holds(actual) {
         is_read = any done in marks.trees { not _rest.has(done) and other.starts_with(done) }
@@ -139,7 +139,7 @@ fn scan_marked_folders(top: io.Folder, marks: Marks) -> Catalog {
   }
 
   for folder in marks.shelves {
-    invariant every other, _ in found.shelves { is_marked(marks, other) }
+    invariant every other, _ in found.shelves { is_folder_covered(marks, other) }
     invariant every actual: Catalog, other: Folder {
       if holds(actual) {
         is_read = (marks.shelves.has(other) and not _rest.has(other))

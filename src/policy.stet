@@ -1,8 +1,9 @@
 // Decides what to write before a change, so as to spend little energy and stay within the limit.
+// To widen is to replace marks with one that covers more, which is either a shelf or a tree.
 import ./catalog { Catalog }
 import ./changes { Change, is_covered }
 import ./energy { Costs, growth_energy, own_energy, recheck_energy }
-import ./marks { Marks, are_apart, is_marked, is_within }
+import ./marks { Marks, has_no_overlap, is_folder_covered, is_still_covered }
 import ./places { Folder }
 import ./totals { Totals, are_totals_of }
 
@@ -29,16 +30,16 @@ pub spec fn marks_after(plan: Plan, marks: Marks) -> Marks {
 }
 
 pub fn plan(costs: Costs, catalog: Catalog, totals: Totals, marks: Marks, change: Change) -> Plan {
-  proved require are_totals_of(totals, costs, catalog), are_apart(marks)
+  proved require are_totals_of(totals, costs, catalog), has_no_overlap(marks)
 
   // Each folder that the change makes is marked, and each name that it fills or empties.
   claim if succeeds { is_covered(change, catalog, marks_after(result, marks)) }
 
   // No folder or book loses its mark without a save.
-  claim if succeeds and result is :mark(written) { is_within(marks, written) }
+  claim if succeeds and result is :mark(written) { is_still_covered(marks, written) }
 
   // Nothing gets a second mark.
-  claim if succeeds { are_apart(marks_after(result, marks)) }
+  claim if succeeds { has_no_overlap(marks_after(result, marks)) }
 
   // The marks are within the limit, with room for what the change adds.
   claim if succeeds {
@@ -90,7 +91,7 @@ pub fn marks_without_save(
   marks: Marks,
   change: Change,
 ) -> Marks? {
-  proved require are_totals_of(totals, costs, catalog), are_apart(marks)
+  proved require are_totals_of(totals, costs, catalog), has_no_overlap(marks)
 
   kept = narrowest(costs, catalog, totals, marks, change)
   if kept.cost > costs.recheck_limit { return none }
@@ -112,7 +113,7 @@ fn narrowest(
   marks: Marks,
   change: Change,
 ) -> Draft {
-  proved require are_totals_of(totals, costs, catalog), are_apart(marks)
+  proved require are_totals_of(totals, costs, catalog), has_no_overlap(marks)
 
   needed = change.added_to(marks, catalog)
   cost = totals.of_recheck(costs, needed, catalog) + costs.of_growth(catalog, change)
@@ -127,7 +128,7 @@ fn marks_to_write(
   change: Change,
   take narrow: Draft,
 ) -> Marks {
-  proved require are_totals_of(totals, costs, catalog), are_apart(narrow.marks)
+  proved require are_totals_of(totals, costs, catalog), has_no_overlap(narrow.marks)
   proved require every folder in narrow.newly_marked, tree in narrow.marks.trees {
     not folder.starts_with(tree)
   }
@@ -135,7 +136,7 @@ fn marks_to_write(
   proved require recheck_energy(costs, narrow.marks, catalog)
       + growth_energy(costs, catalog, change)
     <= costs.recheck_limit
-  claim is_within(old narrow.marks, result) and are_apart(result)
+  claim is_still_covered(old narrow.marks, result) and has_no_overlap(result)
   claim recheck_energy(costs, result, catalog) + growth_energy(costs, catalog, change)
     <= costs.recheck_limit
 
@@ -152,7 +153,7 @@ fn marks_to_write(
       continue
     }
 
-    wide = written.covering([place.folder])
+    wide = written.with_shelves([place.folder])
     wide_recheck = totals.of_recheck(costs, wide, catalog)
     if wide_recheck + growth <= costs.recheck_limit
         and widening_pays(costs, replaced, wide_recheck - recheck, totals.save) {
@@ -179,21 +180,22 @@ fn widen_above(
   recheck_now: Int,
   growth: Int,
 ) -> Marks? {
-  proved require are_totals_of(totals, costs, catalog), are_apart(marks)
+  proved require are_totals_of(totals, costs, catalog), has_no_overlap(marks)
   proved require every tree in marks.trees { not folder.starts_with(tree) }
   claim if result is some(wide) {
-    recheck_energy(costs, wide, catalog) + growth <= costs.recheck_limit and is_within(marks, wide)
+    recheck_energy(costs, wide, catalog) + growth <= costs.recheck_limit
+      and is_still_covered(marks, wide)
   }
 
-  claim if result is some(wide) { are_apart(wide) }
+  claim if result is some(wide) { has_no_overlap(wide) }
 
   for depth in 0..folder.size + 1 {
     top = copy folder[..depth]
-    replaced = marks.count_within(top)
+    replaced = marks.count_folders_within(top)
     if replaced < 2 { break }
 
     if totals.of_tree(top) + growth > costs.recheck_limit { continue }
-    wide = marks.widened(top)
+    wide = marks.with_tree(top)
     recheck = totals.of_recheck(costs, wide, catalog)
     if recheck + growth > costs.recheck_limit { continue }
     if widening_pays(costs, replaced, recheck - recheck_now, totals.save) { return wide }
@@ -202,9 +204,9 @@ fn widen_above(
   none
 }
 
-// A wide mark makes later changes below it free to mark, but nobody knows how many will come. So,
-// as with renting or buying, widen once the narrow marks have cost as much as the wide one will.
-// Its extra recheck costs twice: it's done if the battery dies, and it uses up a share of the
+// A shelf or a tree makes later changes under it free to mark, but nobody knows how many will come.
+// So, as with renting or buying, widen once the marks that it replaces have cost as much as it
+// will. Its extra recheck costs twice: it's done if the battery dies, and it uses up a share of the
 // limit, which brings the next save that much nearer.
 fn widening_pays(costs: Costs, replaced: Int, extra_recheck: Int, save_cost: Int) -> Bool {
   // Both sides are multiplied by 100 times the limit, so that nothing is divided.

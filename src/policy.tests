@@ -7,7 +7,7 @@ fn remove_from(path: Str) -> Change { :remove(place_in(path)) }
 
 fn add_to(path: Str) -> Change { :add(book_of(1), Place { ..place_in(path), name: "new" }) }
 
-fn marks_on(paths: [Str]) -> Marks { Marks {}.covering(paths.map(path => folder_at(path))) }
+fn marks_on(paths: [Str]) -> Marks { Marks {}.with_shelves(paths.map(path => folder_at(path))) }
 
 fn limited_to(recheck_limit: energy.Limit) -> Costs { Costs { ..plain_costs, recheck_limit } }
 
@@ -137,16 +137,16 @@ fn authors() -> Catalog {
   catalog_of([("", 0), ("big", 50), ("f", 0), ("f/a", 1), ("f/b", 1), ("f/c", 1), ("f/d", 1)])
 }
 
-test "marks are widened once they've cost as much as the wide one will" {
+test "marks become a tree once they've cost as much as it will" {
   // Two marks have cost 10, and f's other 23 would bring a save of 100 nearer by 23%.
   expect plan_afresh(plain_costs, authors(), marks_on(["f/a"]), remove_from("f/b"))
     == :mark(marks_on(["f/a", "f/b"]))
 
   // Three have cost 15, and the other 12 would bring it nearer by 12%.
   two = marks_on(["f/a", "f/b"])
-  wide = Marks {}.widened(["f"])
-  expect plan_afresh(plain_costs, authors(), two, remove_from("f/c")) == :mark(wide)
-  expect plan_afresh(plain_costs, authors(), wide, remove_from("f/d")) == :go_ahead
+  tree = Marks {}.with_tree(["f"])
+  expect plan_afresh(plain_costs, authors(), two, remove_from("f/c")) == :mark(tree)
+  expect plan_afresh(plain_costs, authors(), tree, remove_from("f/d")) == :go_ahead
 
   // With a risk of 25%, those 12 cost 3 more, which is a tie.
   expect plan_afresh(
@@ -154,7 +154,7 @@ test "marks are widened once they've cost as much as the wide one will" {
     authors(),
     two,
     remove_from("f/c"),
-  ) == :mark(wide)
+  ) == :mark(tree)
   expect plan_afresh(
     Costs { ..plain_costs, power_loss_percent: 26 },
     authors(),

@@ -3,7 +3,7 @@
 import io
 import ./catalog { Catalog, is_same, is_same_within }
 import ./library
-import ./marks { Marks, is_book_marked, is_marked, is_within }
+import ./marks { Marks, is_book_covered, is_folder_covered, is_still_covered }
 import ./places { Folder, NoFolder, Place }
 import ./store
 
@@ -38,13 +38,13 @@ spec fn has_new_folders_whole(
 // book marks only to a folder that's in the saved catalog.
 spec fn spoils_nothing(catalog: Catalog, saved: Catalog, marks: Marks, actual: Catalog) -> Bool {
   (every folder: Folder {
-    if is_marked(marks, folder) or saved.shelves.has(folder) == actual.shelves.has(folder) {
+    if is_folder_covered(marks, folder) or saved.shelves.has(folder) == actual.shelves.has(folder) {
       catalog.shelves.has(folder) == actual.shelves.has(folder)
     }
   })
     and every place: Place {
-      if is_marked(marks, place.folder)
-          or (is_book_marked(marks, place) and saved.shelves.has(place.folder))
+      if is_folder_covered(marks, place.folder)
+          or (is_book_covered(marks, place) and saved.shelves.has(place.folder))
           or saved.book_at(place) == actual.book_at(place) {
         catalog.book_at(place) == actual.book_at(place)
       }
@@ -69,7 +69,7 @@ pub fn read_part(top: io.Folder, folder: Folder) -> (Catalog, Text) {
   // It opens no book that's neither marked nor in the folder where it starts.
   claim before library.open_book(_, place) {
     store.was_lost()
-      or (last store.read_marks(_) returned some(file) and is_book_marked(file.marks, place))
+      or (last store.read_marks(_) returned some(file) and is_book_covered(file.marks, place))
       or (last starting_folder returned start and place.folder.starts_with(start))
   }
 
@@ -94,14 +94,14 @@ pub fn read_part(top: io.Folder, folder: Folder) -> (Catalog, Text) {
   }
 
   if is_lost { store.warn_of_loss() }
-  marks = if not is_lost and file is some(kept) { kept.marks } else { Marks {}.widened([]) }
+  marks = if not is_lost and file is some(kept) { kept.marks } else { Marks.whole_library() }
   wanted = if marks.trees.any(wider => tree.starts_with(wider)) {
     marks
   } else {
-    marks.widened(tree)
+    marks.with_tree(tree)
   }
 
-  prove is_within(marks, wanted)
+  prove is_still_covered(marks, wanted)
   found = library.scan_marked(top, wanted)
   spec on_disk = saved
   var catalog = saved.rechecked(wanted, found)
@@ -130,7 +130,10 @@ pub fn read_part(top: io.Folder, folder: Folder) -> (Catalog, Text) {
 
   library.sync_everything(top, found)
   on_the_way = List.filled_by(tree.size, depth => copy tree[..depth])
-  library.sync_folders(top, on_the_way + found.shelves.keys().filter(other => marks.reaches(other)))
+  library.sync_folders(
+    top,
+    on_the_way + found.shelves.keys().filter(other => marks.covers_any_in(other)),
+  )
   summary = catalog.within(tree).summary()
   (catalog, summary)
 }

@@ -23,7 +23,7 @@ pub fn folder_at(path: Str) -> Folder {
 }
 
 pub fn book_marks(paths: [Str]) -> Marks {
-  Marks {}.covering_books(paths.map(path => Place.parse(path) catch _ { panic("it's a path") }))
+  Marks {}.with_books(paths.map(path => Place.parse(path) catch _ { panic("it's a path") }))
 }
 
 // Takes each folder's path and its number of books, which are named 0, 1 and so on.

@@ -8,7 +8,7 @@ import json
 import ./catalog { Catalog }
 import ./energy { Costs }
 import ./ledger { Ledger }
-import ./marks { Marks, are_apart }
+import ./marks { Marks, has_no_overlap }
 import ./places { Folder, Place }
 
 const own_folder = ".shelves"
@@ -144,7 +144,7 @@ pub fn read_marks(top: io.Folder) -> MarksFile? {
 }
 
 pub fn write_marks(top: io.Folder, marks: Marks, ledger: Ledger) {
-  proved require are_apart(marks)
+  proved require has_no_overlap(marks)
 
   write_checked(top, marks_file, bytes.encode(MarksFile { marks, ledger }))
 }
@@ -192,6 +192,6 @@ test "the catalog's file gains no more than is allowed for" (
 }
 
 test "it gains no more than is allowed for from a recheck" (before: Catalog, found: Catalog) {
-  after = before.rechecked(Marks {}.covering(found.shelves.keys()), found)
+  after = before.rechecked(Marks {}.with_shelves(found.shelves.keys()), found)
   expect bytes.encode(after).size <= bytes.encode(before).size + gain_from_recheck(before, found)
 }

@@ -2,7 +2,7 @@
 import ./catalog { Catalog }
 import ./changes { Change, is_possible, save_gain, tree_gain }
 import ./energy { Costs, folder_energy, recheck_energy, save_energy, shelf_energy, tree_energy }
-import ./marks { Marks, are_apart, is_marked }
+import ./marks { Marks, has_no_overlap, is_folder_covered }
 import ./places { Folder }
 
 pub data Totals {
@@ -88,7 +88,7 @@ pub fn Totals.count(edit self, costs: Costs, catalog: Catalog, change: Change) {
 // What a restart would spend on the marked folders and books. This visits only the marks.
 pub fn Totals.of_recheck(self, costs: Costs, marks: Marks, catalog: Catalog) -> Int {
   proved require are_totals_of(self, costs, catalog)
-  proved require are_apart(marks)
+  proved require has_no_overlap(marks)
   claim result == recheck_energy(costs, marks, catalog)
 
   spec entries = catalog.shelves.entry_list()
@@ -109,7 +109,7 @@ pub fn Totals.of_recheck(self, costs: Costs, marks: Marks, catalog: Catalog) -> 
 
   for folder in marks.shelves {
     invariant total == entries.sum(entry => {
-      if is_marked(marks, entry.key) and not _rest.has(entry.key) {
+      if is_folder_covered(marks, entry.key) and not _rest.has(entry.key) {
         shelf_energy(costs, entry.value)
       } else {
         0

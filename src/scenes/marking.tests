@@ -8,7 +8,7 @@ import ./helpers/disk { change_costs }
 import ./helpers/errands { Errand, crowd_folders, docs_changes, tight_costs }
 import ./helpers/rules { expect_marks_suffice }
 
-test "the errands go through a narrow mark, a wide one and a save" with scenarios {
+test "the errands go through a shelf mark, a tree and a save" with scenarios {
   with_library(tight_costs, () => {
     (count, marks) = each(
       (1, "shelf Fiction/Austen/\n"),

@@ -65,8 +65,8 @@ fn Event.happen(self, top: io.Folder) {
     }
     :delete(nook) => nook.clear(top)
     :leave_shelf(nook) =>
-      store.write_marks(top, Marks {}.covering([folder_at(nook.path)]), Ledger {})
-    :leave_tree(nook) => store.write_marks(top, Marks {}.widened(folder_at(nook.path)), Ledger {})
+      store.write_marks(top, Marks {}.with_shelves([folder_at(nook.path)]), Ledger {})
+    :leave_tree(nook) => store.write_marks(top, Marks {}.with_tree(folder_at(nook.path)), Ledger {})
     :recover | :rescan(_) => {}
   }
 }

@@ -148,9 +148,9 @@ test "whatever was marked and then deleted, all that's listed can be rescanned" 
     marked = folder_at(each(folders))
     leave_marks(
       each(
-        Marks {}.covering([marked]),
-        Marks {}.covering([["Fiction"], marked]),
-        Marks {}.widened(marked),
+        Marks {}.with_shelves([marked]),
+        Marks {}.with_shelves([["Fiction"], marked]),
+        Marks {}.with_tree(marked),
         book_marks(["{marked.join("/")}/new"]),
       )
     )
@@ -219,7 +219,7 @@ test "a folder that a keeper made is new to a rescan until it's saved" with scen
 
 test "a rescan starts from a new folder that a killed keeper had only marked" with scenarios {
   with_library(plain_costs, () => {
-    leave_marks(Marks {}.covering([["New"]]))
+    leave_marks(Marks {}.with_shelves([["New"]]))
     write_books([("New/X/x", "x"), ("New/Y/y", "y")])
     expect shelves("rescan New/X") == "scanned 2 books in 3 folders\n"
     expect shelves("list") == shelves("scan")
@@ -234,7 +234,7 @@ test "a folder under a tree mark is new to a rescan, whoever made it" with scena
       write_books([("Fiction/New/n", "n"), ("Fiction/New/Sub/s", "s")])
     }
 
-    leave_marks(Marks {}.widened([]))
+    leave_marks(Marks.whole_library())
     expect shelves("rescan Fiction/New/Sub") == "scanned 2 books in 2 folders\n"
     expect shelves("list") == shelves("scan")
   })

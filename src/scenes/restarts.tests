@@ -30,7 +30,7 @@ test "changes leave marks and an old catalog, which a restart brings up to date"
 
 test "a restart rechecks the marked folders and clears their marks" with scenarios {
   with_library(plain_costs, () => {
-    leave_marks(Marks {}.widened(["Fiction"]).covering([["Drama"], ["Never", "Made"]]))
+    leave_marks(Marks {}.with_tree(["Fiction"]).with_shelves([["Drama"], ["Never", "Made"]]))
     expect shelves("marks") == "tree Fiction/\nshelf Drama/\nshelf Never/Made/\n"
     remove_file("lib/Fiction/Verne/moon.epub")
     write_file("lib/Fiction/Austen/emma.epub", "EMMA")
@@ -47,8 +47,8 @@ test "a restart rechecks the marked folders and clears their marks" with scenari
 test "a restart doesn't look at any other folder" with scenarios {
   with_library(plain_costs, () => {
     before = shelves("list")
-    narrow = Marks {}.covering([["Fiction"], ["Fiction", "Verne"]])
-    leave_marks(each(narrow, narrow.widened(["Fiction", "Verne"])))
+    narrow = Marks {}.with_shelves([["Fiction"], ["Fiction", "Verne"]])
+    leave_marks(each(narrow, narrow.with_tree(["Fiction", "Verne"])))
     main_host().edit_disk(disk => {
       disk.denied = ["lib/guide.txt", "lib/Poetry", "lib/Fiction/Austen/emma.epub"]
     })
@@ -95,7 +95,7 @@ test "after a kill, a restart opens only the books that were changed" with scena
 test "a hidden file that can't be looked at doesn't stop a recovery" with scenarios {
   with_library(plain_costs, () => {
     write_file("lib/Poetry/.position", "12")
-    leave_marks(Marks {}.covering([["Poetry"]]))
+    leave_marks(Marks {}.with_shelves([["Poetry"]]))
     main_host().edit_disk(disk => disk.denied = ["lib/Poetry/.position"])
     expect shelves("recover") == "rechecked 1 book in 1 folder\n"
   })
@@ -104,7 +104,7 @@ test "a hidden file that can't be looked at doesn't stop a recovery" with scenar
 test "a restart doesn't follow a link that has taken a marked folder's place" with scenarios {
   with_library(plain_costs, () => {
     folder = folder_at(each("Novels", "Novels/Austen"))
-    leave_marks(each(Marks {}.covering([folder]), Marks {}.widened(folder)))
+    leave_marks(each(Marks {}.with_shelves([folder]), Marks {}.with_tree(folder)))
     main_host().run_function(() => file_details.make_symlink("Fiction", "lib/Novels"))
     expect shelves("recover") == "rechecked 0 books in 0 folders\n"
     expect shelves("list") == shelves("scan")

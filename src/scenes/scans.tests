@@ -41,7 +41,7 @@ test "no command depends on anything that's hidden" with scenarios {
     listing = shelves("list")
     hidden = ["lib/.Trash/old.epub", "lib/Fiction/Austen/.position"]
     for path in hidden { write_file(path, "12") }
-    leave_marks(Marks {}.widened([]))
+    leave_marks(Marks.whole_library())
     unreachable = each("lib/.Trash", hidden[0], hidden[1])
     main_host().edit_disk(disk => disk.denied = [unreachable])
 

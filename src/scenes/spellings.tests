@@ -56,7 +56,7 @@ test "a mark on a folder that was never made doesn't list it under a second spel
     main_host().edit_disk(disk => disk.ignores_case = true)
 
     // A keeper was killed before it made the folder, and the next one can't save at first.
-    leave_marks(each(Marks {}.covering([["docs", "Été"]]), Marks {}.widened(["docs", "Été"])))
+    leave_marks(each(Marks {}.with_shelves([["docs", "Été"]]), Marks {}.with_tree(["docs", "Été"])))
     Outages.too_large = ["catalog"]
     process = start_keeper(["remove docs/a"])
     Outages.too_large = []
@@ -69,7 +69,7 @@ test "a mark on a folder that was never made doesn't list it under a second spel
 test "a rescan follows a folder whose name has changed its case" with scenarios {
   with_library(plain_costs, () => {
     ignores_case = each(true, false)
-    if each(true, false) { leave_marks(Marks {}.widened(["Fiction", "Verne"])) }
+    if each(true, false) { leave_marks(Marks {}.with_tree(["Fiction", "Verne"])) }
     main_host().run_function(() => io.rename("lib/Fiction", "lib/fiction"))
     main_host().edit_disk(disk => disk.ignores_case = ignores_case)
 
@@ -94,7 +94,7 @@ test "a rescan follows a folder whose name has changed its case" with scenarios 
 
 test "a rescan replaces an older spelling that's left only in the folders below it" with scenarios {
   with_library(plain_costs, () => {
-    leave_marks(Marks {}.covering([["Fiction"]]))
+    leave_marks(Marks {}.with_shelves([["Fiction"]]))
     main_host().run_function(() => io.rename("lib/Fiction", "lib/Novels"))
     _ = shelves("recover")
     main_host().run_function(() => io.rename("lib/Novels", "lib/fiction"))
@@ -107,7 +107,7 @@ test "a rescan replaces an older spelling that's left only in the folders below 
 test "a folder that's listed only as an old mark spells it can be rescanned" with scenarios {
   with_library(plain_costs, has_outages: true, () => {
     main_host().edit_disk(disk => disk.ignores_case = true)
-    leave_marks(Marks {}.widened(["Drama"]))
+    leave_marks(Marks {}.with_tree(["Drama"]))
     write_file("lib/drama/Greek/medea.epub", "medea")
     Outages.too_large = ["catalog"]
     expect run_command("lib list").stdout.contains("Drama/Greek/medea.epub")
@@ -124,7 +124,7 @@ test "a rescan doesn't list its folder again as an old mark spells it" with scen
 
     // A keeper was killed before it made the folder.
     leave_marks(
-      each(Marks {}.covering([["Drama"], ["Drama", "Greek"]]), Marks {}.widened(["Drama"]))
+      each(Marks {}.with_shelves([["Drama"], ["Drama", "Greek"]]), Marks {}.with_tree(["Drama"]))
     )
     write_file("lib/drama/Greek/medea.epub", "medea")
     expect shelves("rescan drama/Greek") == "scanned 1 book in 2 folders\n"

@@ -12,7 +12,7 @@ fn reading_cost(costs: Costs, size: Int) -> Int {
   costs.scan_book + (size + 1023) / 1024 * costs.scan_kib
 }
 
-// These stand in for the code's own `covers`, `covers_book` and costs.
+// These stand in for the code's own `covers_folder`, `covers_book` and costs.
 pub fn is_under(marks: Marks, folder: Folder) -> Bool {
   path = "/{folder.join("/")}/"
   marks.shelves.has(folder)
