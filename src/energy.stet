@@ -1,4 +1,7 @@
 // Estimates of energy, from the costs that the user supplies. All amounts are in microjoules.
+//
+// The spec functions say in claims what each estimate is. Code asks `Costs` about one book or
+// folder, and a `PricedCatalog` about anything larger.
 import json { Json }
 import ./catalog { Book, Catalog, Shelf }
 import ./changes { Change }
@@ -187,45 +190,5 @@ pub fn Costs.of_named(self, names: Set<Text>, shelf: Shelf) -> Int {
     if shelf.get(name) is some(book) { total += @of_book(book) }
   }
 
-  total
-}
-
-// What a restart would spend on the marked folders and books.
-pub fn Costs.of_recheck(self, marks: Marks, catalog: Catalog) -> Int {
-  claim result == recheck_energy(self, marks, catalog)
-
-  var total = 0
-  for folder, shelf in catalog.shelves {
-    if marks.covers_folder(folder) {
-      total += @of_shelf(shelf)
-    } else if marks.books.get(folder) is some(names) {
-      total += @of_named(names, shelf)
-    }
-  }
-
-  total
-}
-
-// The most that a change can add to a recheck. A move gets no credit for the place that it leaves,
-// since a power cut in the middle may leave the book in both.
-pub fn Costs.of_growth(self, catalog: Catalog, change: Change) -> Int {
-  claim result == growth_energy(self, catalog, change)
-
-  match change {
-    :add(book, to) | :move(book, _, to) =>
-      @of_book(book) + catalog.missing_folders(to.folder).size * @scan_folder
-    :remove(_) => 0
-  }
-}
-
-pub fn Costs.of_full_scan(self, catalog: Catalog) -> Int {
-  @of_recheck(Marks.whole_library(), catalog)
-}
-
-pub fn Costs.of_save(self, catalog: Catalog) -> Int {
-  claim result == save_energy(self, catalog)
-
-  var total: Int = @save_catalog
-  for _, shelf in catalog.shelves { total += (1 + shelf.size) * @save_entry }
   total
 }

@@ -2,7 +2,7 @@
 import io
 import ./catalog { Book, Catalog, differs_only_under, is_same }
 import ./changes { Change, book_after, is_covered, is_possible }
-import ./energy { Costs, growth_energy, recheck_energy }
+import ./energy { growth_energy, recheck_energy }
 import ./incoming
 import ./ledger { Ledger }
 import ./library
@@ -12,9 +12,9 @@ import ./marks {
 import ./naming
 import ./places { Folder, Place }
 import ./policy
+import ./pricing { PricedCatalog }
 import ./rescanning
 import ./store { was_lost }
-import ./totals { Totals, are_totals_of }
 
 // What a keeper had to read before it could trust its catalog.
 pub type Recovery = nothing | rechecked(summary: Text) | scanned(summary: Text)
@@ -75,25 +75,21 @@ fn Standing.needs_save(self) -> Bool { self is :over_limit | :lost }
 // fails with an `io.Error`, it has to call `recover` before any other.
 pub type Keeper {
   top: read io.Folder,
-  costs: Costs,
-  pub readonly catalog: Catalog,  // It's up to date, while the saved one lags behind.
-  totals: Totals,                 // What that catalog costs to recheck and to save.
-  saved: ProofOnly<Catalog>,      // The one that was last saved.
-  marks: Marks,                   // The ones that were last written.
-  gained_bytes: Int = 0,          // The most that the next save adds to the catalog's file.
+  pub readonly priced: PricedCatalog,  // It's up to date, while the saved one lags behind.
+  saved: ProofOnly<Catalog>,           // The one that was last saved.
+  marks: Marks,                        // The ones that were last written.
+  gained_bytes: Int = 0,               // The most that the next save adds to the catalog's file.
   standing: Standing,
   ledger: Ledger,
   pub readonly recovery: Recovery,
   pub readonly why_unsaved: Unwritable? = none,  // If the restart couldn't save.
 }
   // Any folder or book that differs from the saved catalog is marked.
-  claim @standing is :lost or differs_only_under(@marks, @saved, @catalog)
+  claim @standing is :lost or differs_only_under(@marks, @saved, @priced.catalog)
 
   // Rechecking the marks costs no more than the limit.
-  claim @standing.needs_save() or recheck_energy(@costs, @marks, @catalog) <= @costs.recheck_limit
-
-  // The running totals are never out of date.
-  claim are_totals_of(@totals, @costs, @catalog)
+  claim @standing.needs_save()
+    or recheck_energy(@priced.costs, @marks, @priced.catalog) <= @priced.costs.recheck_limit
 
   // Nothing would be rechecked twice.
   claim @standing.needs_save() or has_no_overlap(@marks)
@@ -160,9 +156,9 @@ spec fn is_newly_saved(keeper: Keeper) -> Bool {
 // read-only.
 pub fn Keeper.restart(top: io.Folder) -> Keeper {
   // The catalog is exactly what a full scan would give, and the limit is the one that was set.
-  claim if succeeds { is_recovered(result.catalog) }
+  claim if succeeds { is_recovered(result.priced.catalog) }
   claim if succeeds {
-    last store.read_costs(_) returned costs and costs == result.costs
+    last store.read_costs(_) returned costs and costs == result.priced.costs
   }
 
   claim if succeeds and result.why_unsaved is none { starts_in_step(result) }
@@ -227,35 +223,32 @@ fn Keeper.load(top: io.Folder) -> Keeper {
   incoming.discard(top)
   (some(saved), some(file)) = (store.read_catalog(top), store.read_marks(top)) else {
     store.warn_of_loss()
-    catalog = library.scan(top)
-    ledger = surviving_ledger(top).with_recovery(costs, catalog, catalog)
-    return Keeper.unmarked(top, costs, :lost, ledger, :scanned(catalog.summary()), catalog)
+    priced = PricedCatalog(costs, library.scan(top))
+    ledger = surviving_ledger(top).with_recovery(priced.catalog, priced)
+    return Keeper.unmarked(top, :lost, ledger, :scanned(priced.catalog.summary()), priced)
   }
 
   if file.marks.is_empty() {
-    return Keeper.unmarked(top, costs, :firm, file.ledger, :nothing, saved)
+    return Keeper.unmarked(top, :firm, file.ledger, :nothing, PricedCatalog(costs, saved))
   }
 
   found = library.scan_marked(top, file.marks)
   gained_bytes = store.gain_from_recheck(saved, found)
   spec on_disk = saved
-  catalog = saved.rechecked(file.marks, found)
+  priced = PricedCatalog(costs, saved.rechecked(file.marks, found))
 
   // The limit or the costs may have been edited since these marks were written. Marks that overlap
   // cost more than their estimate, and no keeper writes such marks.
-  fits =
-    costs.of_recheck(file.marks, catalog) <= costs.recheck_limit and not file.marks.has_overlap()
+  fits = not file.marks.has_overlap() and priced.recheck_cost(file.marks) <= costs.recheck_limit
   Keeper {
     top,
-    costs,
-    totals: Totals(costs, catalog),
     saved: proof_only(on_disk),
     marks: file.marks,
     standing: if fits { :unsynced } else { :over_limit },
     gained_bytes,
-    ledger: file.ledger.with_recovery(costs, found, catalog),
+    ledger: file.ledger.with_recovery(found, priced),
     recovery: :rechecked(found.summary()),
-    catalog,
+    priced,
   }
 }
 
@@ -265,7 +258,7 @@ pub fn Keeper.warn_if_unsaved(self) {
 
 // Forgets what's in memory, and restarts. If this fails too, the keeper mustn't be used again.
 pub fn Keeper.recover(edit self) {
-  claim if succeeds { is_recovered(@catalog) }
+  claim if succeeds { is_recovered(@priced.catalog) }
   claim if succeeds and @why_unsaved is none { starts_in_step(self) }
 
   self = Keeper.restart(@top)
@@ -274,9 +267,9 @@ pub fn Keeper.recover(edit self) {
 // Starts from a scan of `folder` and all below it, which also finds what other programs have
 // changed there. Any keeper would have to do the same, so it stays out of the ledger.
 pub fn Keeper.rescan(top: io.Folder, folder: Folder = []) -> Keeper {
-  claim if succeeds { rescanning.is_rescanned(result.catalog, folder) }
+  claim if succeeds { rescanning.is_rescanned(result.priced.catalog, folder) }
   claim if succeeds {
-    starts_in_step(result) and identical(result.saved, result.catalog)
+    starts_in_step(result) and identical(result.saved, result.priced.catalog)
   }
 
   // The marks are cleared only once the catalog has been saved.
@@ -307,28 +300,25 @@ pub fn Keeper.rescan(top: io.Folder, folder: Folder = []) -> Keeper {
   ledger = surviving_ledger(top)
   store.write_catalog(top, catalog)
   store.write_marks(top, Marks {}, ledger)
-  Keeper.unmarked(top, costs, :firm, ledger, :scanned(summary), catalog)
+  Keeper.unmarked(top, :firm, ledger, :scanned(summary), PricedCatalog(costs, catalog))
 }
 
 fn surviving_ledger(top: io.Folder) -> Ledger { store.read_marks(top)?.ledger else Ledger {} }
 
-// Unless they were lost, `catalog` is the one on the disk, and there are no marks.
+// Unless they were lost, this catalog is the one on the disk, and there are no marks.
 fn Keeper.unmarked(
   top: io.Folder,
-  costs: Costs,
   take standing: Standing,
   take ledger: Ledger,
   take recovery: Recovery,
-  take catalog: Catalog,
+  take priced: PricedCatalog,
 ) -> Keeper {
   from top
 
   Keeper {
     top,
-    costs,
-    totals: Totals(costs, catalog),
-    saved: proof_only(catalog),
-    catalog,
+    saved: proof_only(priced.catalog),
+    priced,
     marks: Marks {},
     standing,
     ledger,
@@ -345,13 +335,13 @@ const move_margin_bytes = 512 * 1024
 pub fn Keeper.add(edit self, inbox: io.Folder, source: Str, to: Place) {
   // The copy takes a place that was free, and no other book changes.
   claim if succeeds {
-    (old @catalog).book_at(to) is none
+    (old @priced.catalog).book_at(to) is none
       and last incoming.receive returned book
-      and @catalog.book_at(to) == book
+      and @priced.catalog.book_at(to) == book
   }
 
   claim every other: Place {
-    other == to or @catalog.book_at(other) == (old @catalog).book_at(other)
+    other == to or @priced.catalog.book_at(other) == (old @priced.catalog).book_at(other)
   }
 
   // Nothing is marked or made for it until the disk has taken its names.
@@ -381,13 +371,15 @@ pub fn Keeper.add(edit self, inbox: io.Folder, source: Str, to: Place) {
 pub fn Keeper.move(edit self, from: Place, to: Place) {
   // The same book goes to a place that was free, and no other book changes.
   claim if succeeds {
-    (old @catalog).book_at(to) is none
-      and @catalog.book_at(to) == (old @catalog).book_at(from)
-      and @catalog.book_at(from) is none
+    (old @priced.catalog).book_at(to) is none
+      and @priced.catalog.book_at(to) == (old @priced.catalog).book_at(from)
+      and @priced.catalog.book_at(from) is none
   }
 
   claim every other: Place {
-    other == from or other == to or @catalog.book_at(other) == (old @catalog).book_at(other)
+    other == from
+      or other == to
+      or @priced.catalog.book_at(other) == (old @priced.catalog).book_at(other)
   }
 
   // Nothing is marked or made for it until the disk has taken its names.
@@ -404,9 +396,9 @@ pub fn Keeper.move(edit self, from: Place, to: Place) {
 }
 
 pub fn Keeper.remove(edit self, from: Place) {
-  claim if succeeds { @catalog.book_at(from) is none }
+  claim if succeeds { @priced.catalog.book_at(from) is none }
   claim every other: Place {
-    other == from or @catalog.book_at(other) == (old @catalog).book_at(other)
+    other == from or @priced.catalog.book_at(other) == (old @priced.catalog).book_at(other)
   }
 
   claim succeeds or (fails io.Error(_)) or library.carry_out never called
@@ -419,7 +411,7 @@ pub fn Keeper.remove(edit self, from: Place) {
 // Saves the catalog and clears the marks, unless there's nothing to save.
 pub fn Keeper.save(edit self) {
   claim before store.write_marks(_, _, _) {
-    last store.write_catalog(_, written) returned _ and identical(written, old @catalog)
+    last store.write_catalog(_, written) returned _ and identical(written, old @priced.catalog)
   }
 
   claim if succeeds { @marks.is_empty() and @standing is :firm }
@@ -434,7 +426,7 @@ pub fn Keeper.save(edit self) {
   @sync()
   if not @marks.is_empty() or @standing.needs_save() {
     @save_catalog()
-    prove recheck_energy(@costs, Marks {}, @catalog) == 0
+    prove recheck_energy(@priced.costs, Marks {}, @priced.catalog) == 0
     @mark(Marks {})
   }
 }
@@ -453,11 +445,11 @@ fn Keeper.sync(edit self) {
   {
     match @standing {
       :firm => {}
-      :lost => library.sync_everything(@top, @catalog)
+      :lost => library.sync_everything(@top, @priced.catalog)
       :unsynced | :over_limit => {
         library.sync_folders(
           @top,
-          @catalog.shelves.keys().filter(folder => @marks.covers_any_in(folder)),
+          @priced.catalog.shelves.keys().filter(folder => @marks.covers_any_in(folder)),
         )
         store.sync(@top)
       }
@@ -471,13 +463,13 @@ fn Keeper.sync(edit self) {
 
 fn Keeper.make(edit self, change: Change) {
   proved require @standing is :firm
-  proved require is_possible(change, @catalog)
+  proved require is_possible(change, @priced.catalog)
   claim every place: Place {
-    @catalog.book_at(place)
+    @priced.catalog.book_at(place)
       == if succeeds {
-        book_after(change, old @catalog, place)
+        book_after(change, old @priced.catalog, place)
       } else {
-        (old @catalog).book_at(place)
+        (old @priced.catalog).book_at(place)
       }
   }
 
@@ -485,7 +477,7 @@ fn Keeper.make(edit self, change: Change) {
   // affects.
   claim before library.carry_out(_, begun) {
     every marks: Marks {
-      if are_marks_on_disk(marks, old @marks) { is_covered(begun, old @catalog, marks) }
+      if are_marks_on_disk(marks, old @marks) { is_covered(begun, old @priced.catalog, marks) }
     }
   }
 
@@ -496,15 +488,15 @@ fn Keeper.make(edit self, change: Change) {
 
   // No folder or book loses its mark unless the catalog has just been saved.
   claim before store.write_marks(_, marks, _) {
-    (last store.write_catalog(_, written) returned _ and identical(written, old @catalog))
+    (last store.write_catalog(_, written) returned _ and identical(written, old @priced.catalog))
       or is_still_covered(old @marks, marks)
   }
 
-  plan = policy.plan(@costs, @catalog, @totals, @marks, change)
+  plan = policy.plan(@priced, @marks, change)
 
   // This is counted now, so that it's stored along with the change's mark.
   eager_saves = @ledger.eager_saves
-  @ledger.eager_saves.add(@totals.save)
+  @ledger.eager_saves.add(@priced.save_cost)
   {
     match take plan {
       :go_ahead => {}
@@ -522,12 +514,13 @@ fn Keeper.make(edit self, change: Change) {
 // One write both clears the old marks and sets the new ones.
 fn Keeper.save_then_mark(edit self, marks: Marks, change: Change) {
   proved require @standing is :firm
-  proved require recheck_energy(@costs, marks, @catalog) <= @costs.recheck_limit
+  proved require recheck_energy(@priced.costs, marks, @priced.catalog)
+    <= @priced.costs.recheck_limit
   proved require has_no_overlap(marks)
 
   @save_catalog() catch Unwritable(problem) {
     // A save that would only spare energy doesn't hold up the change.
-    kept = policy.marks_without_save(@costs, @catalog, @totals, @marks, change) else fail problem
+    kept = policy.marks_without_save(@priced, @marks, change) else fail problem
     return @mark(kept)
   }
 
@@ -538,22 +531,26 @@ fn Keeper.save_then_mark(edit self, marks: Marks, change: Change) {
 fn Keeper.carry_out(edit self, change: Change) {
   // However far the change gets, it's under marks that were written first, and within the limit.
   proved require @standing is :firm
-  proved require is_possible(change, @catalog)
-  proved require is_covered(change, @catalog, @marks)
-  proved require recheck_energy(@costs, @marks, @catalog) + growth_energy(@costs, @catalog, change)
-    <= @costs.recheck_limit
+  proved require is_possible(change, @priced.catalog)
+  proved require is_covered(change, @priced.catalog, @marks)
+  proved require recheck_energy(@priced.costs, @marks, @priced.catalog)
+      + growth_energy(@priced.costs, @priced.catalog, change)
+    <= @priced.costs.recheck_limit
 
   _lock = store.hold_off_scans(@top)
   library.carry_out(@top, change)
-  if change is :add(_, to) | :move(_, _, to) { @gained_bytes += store.gain_in_bytes(@catalog, to) }
-  @totals.count(@costs, @catalog, change)
-  change.apply(edit @catalog)
+  if change is :add(_, to) | :move(_, _, to) {
+    @gained_bytes += store.gain_in_bytes(@priced.catalog, to)
+  }
+
+  @priced.apply(change)
 }
 
 fn Keeper.mark(edit self, take marks: Marks) {
   // The rules hold for the new marks as well as the old, so it's safe to lose power at any point.
-  proved require differs_only_under(marks, @saved, @catalog)
-  proved require recheck_energy(@costs, marks, @catalog) <= @costs.recheck_limit
+  proved require differs_only_under(marks, @saved, @priced.catalog)
+  proved require recheck_energy(@priced.costs, marks, @priced.catalog)
+    <= @priced.costs.recheck_limit
   proved require has_no_overlap(marks)
   claim if succeeds {
     last store.write_marks(_, written, _) returned _ and identical(written, @marks)
@@ -571,7 +568,7 @@ fn Keeper.mark(edit self, take marks: Marks) {
   claim if store.has_marks returned true { @standing is :unsynced }
 
   var ledger = @ledger
-  ledger.marks.add(@costs.write_marks)
+  ledger.marks.add(@priced.costs.write_marks)
   store.write_marks(@top, marks, ledger) catch e {
     // If only its last sync failed, the new file has taken the old one's place.
     if store.is_unwritable(e) and store.has_marks(@top, marks, ledger) {
@@ -586,33 +583,33 @@ fn Keeper.mark(edit self, take marks: Marks) {
 
 // If this fails, the disk has the old catalog or the new one, and the marks suffice for either.
 fn Keeper.save_catalog(edit self) {
-  store.write_catalog(@top, @catalog) catch e { fail_write(e) }
-  @saved = proof_only(@catalog)
+  store.write_catalog(@top, @priced.catalog) catch e { fail_write(e) }
+  @saved = proof_only(@priced.catalog)
   @gained_bytes = 0
-  @ledger.saves.add(@costs.of_save(@catalog))
+  @ledger.saves.add(@priced.save_cost)
 }
 
 // The free space that it takes to make the folders for a book at `to`, and still be able to save.
 fn Keeper.room_needed(self, to: Place) -> Int {
-  @catalog.missing_folders(to.folder).size * store.folder_bytes(@top)
-    + store.spare_bytes(@top, @gained_bytes + store.gain_in_bytes(@catalog, to))
+  @priced.catalog.missing_folders(to.folder).size * store.folder_bytes(@top)
+    + store.spare_bytes(@top, @gained_bytes + store.gain_in_bytes(@priced.catalog, to))
 }
 
 // A change that was cut short may have left a mark on a folder that it never made. If that folder
 // were now made with another spelling, a restart on a disk that ignores case would find it twice.
 fn Keeper.has_misleading_mark(self, to: Place) -> Bool {
-  made = @catalog.missing_folders(to.folder)
+  made = @priced.catalog.missing_folders(to.folder)
   if made.is_empty() { return false }
   @marks.shelves.any(marked => @is_misleading(marked, made))
     or @marks.trees.any(marked => @is_misleading(marked, made))
 }
 
 fn Keeper.is_misleading(self, marked: Folder, made: [Folder]) -> Bool {
-  not @catalog.shelves.has(marked) and made.any(folder => places.are_alike(marked, folder))
+  not @priced.catalog.shelves.has(marked) and made.any(folder => places.are_alike(marked, folder))
 }
 
 fn Keeper.find(self, place: Place) -> Book {
-  book = @catalog.book_at(place) else fail Refusal.no_such_book(place.label())
+  book = @priced.catalog.book_at(place) else fail Refusal.no_such_book(place.label())
   if not (@top.stat(place.path()) is some(file) and file.kind is :file and file.size == book.size) {
     fail Refusal.out_of_date(place.label())
   }
@@ -622,14 +619,14 @@ fn Keeper.find(self, place: Place) -> Book {
 
 // Asks the disk too, since it may hold a link by that name, or ignore the case of letters.
 fn Keeper.check_free(self, place: Place) {
-  claim if succeeds { @catalog.book_at(place) is none }
+  claim if succeeds { @priced.catalog.book_at(place) is none }
 
   if "{place.path()}/".contains("./") and store.drops_final_dots(@top) {
     fail Refusal.final_dot(place.label())
   }
 
-  if @catalog.book_at(place) is not none { fail Refusal.taken(place.label()) }
-  (path, label) = if @catalog.missing_folders(place.folder).first() is some(first_new) {
+  if @priced.catalog.book_at(place) is not none { fail Refusal.taken(place.label()) }
+  (path, label) = if @priced.catalog.missing_folders(place.folder).first() is some(first_new) {
     (places.path_of(first_new), places.label_of(first_new))
   } else {
     (place.path(), place.label())

@@ -1,6 +1,7 @@
 // These tests run a keeper on a fake disk, where they can see each call that it makes.
 import file_details
 import system { FakeDisk }
+import ./energy { Costs }
 import ./samples { book_marks, folder_at, plain_costs }
 
 // Each size is a different power of ten, so a total of bytes shows how often each book was read.
@@ -64,7 +65,7 @@ test "a restart reads each marked folder and book once, and no others" {
   (folders_before, bytes_before) = (folders_listed(), book_bytes_read())
   keeper = Keeper.restart(top)
   expect (folders_listed() - folders_before, book_bytes_read() - bytes_before) == (folders, bytes)
-  expect keeper.catalog == library.scan(top)
+  expect keeper.priced.catalog == library.scan(top)
 }
 
 test "a restart lists a folder with book marks once, and reads just those books" {
@@ -80,7 +81,7 @@ test "a restart lists a folder with book marks once, and reads just those books"
   (folders_before, bytes_before) = (folders_listed(), book_bytes_read())
   keeper = Keeper.restart(top)
   expect (folders_listed() - folders_before, book_bytes_read() - bytes_before) == (folders, bytes)
-  expect keeper.catalog == library.scan(top)
+  expect keeper.priced.catalog == library.scan(top)
 }
 
 test "an add doesn't write over a book that a leftover copy is a second name of" {
@@ -95,7 +96,7 @@ test "an add doesn't write over a book that a leftover copy is a second name of"
 test "a library with no marks can be listed on a read-only disk" {
   top = set_up(plain_costs)
   FileControl.remove_in.answer_next(:failed(:read_only))
-  expect Keeper.restart(top).catalog == library.scan(top)
+  expect Keeper.restart(top).priced.catalog == library.scan(top)
 }
 
 test "a keeper that has no marks and makes no change doesn't need to write" {
@@ -107,7 +108,7 @@ test "a keeper that has no marks and makes no change doesn't need to write" {
   var keeper = Keeper.restart(top)
   keeper.save()
   keeper.recover()
-  expect keeper.catalog == library.scan(top) and Fs.changes_tried == changes_before
+  expect keeper.priced.catalog == library.scan(top) and Fs.changes_tried == changes_before
 }
 
 test "an add has to leave the catalog's size and 1 MiB free" {
@@ -130,8 +131,9 @@ test "a move has to leave 512 KiB, and each new folder counts as a block" {
   top = set_up(plain_costs)
   var keeper = Keeper.restart(top)
   (from, to) = (Place.parse("guide"), Place.parse("a/b/c"))
-  needed =
-    2 * 4096 + top.read(".shelves/catalog").size + 2 * store.gain_in_bytes(keeper.catalog, to)
+  needed = 2 * 4096
+    + top.read(".shelves/catalog").size
+    + 2 * store.gain_in_bytes(keeper.priced.catalog, to)
 
   Fs.free_bytes = needed + new_book.size + 1024 * 1024 - 1
   expect keeper.add_new_book("a/b/c") fails Refusal.not_copied(io.Error { reason: :full, .. })
@@ -253,5 +255,5 @@ test "a rescan reads each book in its folder or under a mark once, and no others
   keeper = Keeper.rescan(top, ["Fiction", "Austen"])
   expect (folders_listed() - folders_before, book_bytes_read() - bytes_before)
     == (2 + folders, bytes)
-  expect keeper.catalog == library.scan(top)
+  expect keeper.priced.catalog == library.scan(top)
 }

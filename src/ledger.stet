@@ -1,7 +1,7 @@
 // Totals of the estimated energy that's been spent, and the report on them.
 import unicode
 import ./catalog { Catalog }
-import ./energy { Costs }
+import ./pricing { PricedCatalog }
 
 pub data Tally { count: Int = 0, microjoules: Int = 0 }
 
@@ -20,11 +20,11 @@ pub data Ledger {
   eager_saves: Tally = Tally {},  // a save for each change
 }
 
-// Adds a recovery that read `found`, and ended with `catalog`. Its save is counted once it's made.
-pub fn Ledger.with_recovery(self, costs: Costs, found: Catalog, catalog: Catalog) -> Ledger {
+// Adds a recovery that read `found`, and ended with `priced`. Its save is counted once it's made.
+pub fn Ledger.with_recovery(self, found: Catalog, priced: PricedCatalog) -> Ledger {
   var ledger = self
-  ledger.recoveries.add(costs.of_full_scan(found))
-  ledger.full_scans.add(costs.of_full_scan(catalog) + costs.of_save(catalog))
+  ledger.recoveries.add(found.shelves.map((_, shelf) => priced.costs.of_shelf(shelf)).sum())
+  ledger.full_scans.add(priced.tree_cost([]) + priced.save_cost)
   ledger
 }
 

@@ -109,7 +109,7 @@ fn run(options: Options) -> u8 {
     :list => with_lock(path, top => {
       keeper = Keeper.restart(top)
       keeper.warn_if_unsaved()
-      io.write_stdout(keeper.catalog.listing())
+      io.write_stdout(keeper.priced.catalog.listing())
     })
     :rescan(folder) => with_lock(path, top => {
       print_recovery(Keeper.rescan(top, places.parse_folder(folder else ".")))

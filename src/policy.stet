@@ -1,11 +1,10 @@
 // Decides what to write before a change, so as to spend little energy and stay within the limit.
 // To widen is to replace marks with one that covers more, which is either a shelf or a tree.
-import ./catalog { Catalog }
 import ./changes { Change, is_covered }
 import ./energy { Costs, growth_energy, own_energy, recheck_energy }
 import ./marks { Marks, has_no_overlap, is_folder_covered, is_still_covered }
 import ./places { Folder }
-import ./totals { Totals, are_totals_of }
+import ./pricing { PricedCatalog }
 
 pub type Plan =
   | go_ahead               // The marks on the disk already cover the change.
@@ -29,11 +28,13 @@ pub spec fn marks_after(plan: Plan, marks: Marks) -> Marks {
   }
 }
 
-pub fn plan(costs: Costs, catalog: Catalog, totals: Totals, marks: Marks, change: Change) -> Plan {
-  proved require are_totals_of(totals, costs, catalog), has_no_overlap(marks)
+pub fn plan(priced: PricedCatalog, marks: Marks, change: Change) -> Plan {
+  proved require has_no_overlap(marks)
 
   // Each folder that the change makes is marked, and each name that it fills or empties.
-  claim if succeeds { is_covered(change, catalog, marks_after(result, marks)) }
+  claim if succeeds {
+    is_covered(change, priced.catalog, marks_after(result, marks))
+  }
 
   // No folder or book loses its mark without a save.
   claim if succeeds and result is :mark(written) { is_still_covered(marks, written) }
@@ -43,59 +44,56 @@ pub fn plan(costs: Costs, catalog: Catalog, totals: Totals, marks: Marks, change
 
   // The marks are within the limit, with room for what the change adds.
   claim if succeeds {
-    recheck_energy(costs, marks_after(result, marks), catalog)
-        + growth_energy(costs, catalog, change)
-      <= costs.recheck_limit
+    recheck_energy(priced.costs, marks_after(result, marks), priced.catalog)
+        + growth_energy(priced.costs, priced.catalog, change)
+      <= priced.costs.recheck_limit
   }
 
   // A change is refused only if just its own marks would be over the limit.
   claim if fails {
-    recheck_energy(costs, change.added_to(Marks {}, catalog), catalog)
-        + growth_energy(costs, catalog, change)
-      > costs.recheck_limit
+    recheck_energy(priced.costs, change.added_to(Marks {}, priced.catalog), priced.catalog)
+        + growth_energy(priced.costs, priced.catalog, change)
+      > priced.costs.recheck_limit
   }
 
   // So it's never refused because of other books, however many its folders hold.
-  claim if fails { own_energy(costs, catalog, change) > costs.recheck_limit }
+  claim if fails {
+    own_energy(priced.costs, priced.catalog, change) > priced.costs.recheck_limit
+  }
 
-  kept = narrowest(costs, catalog, totals, marks, change)
-  fits = kept.cost <= costs.recheck_limit
+  kept = narrowest(priced, marks, change)
+  fits = kept.cost <= priced.costs.recheck_limit
   if fits and kept.newly_marked.is_empty() { return :go_ahead }
 
-  fresh = narrowest(costs, catalog, totals, Marks {}, change)
-  prove fresh.cost <= own_energy(costs, catalog, change) by {
+  fresh = narrowest(priced, Marks {}, change)
+  prove fresh.cost <= own_energy(priced.costs, priced.catalog, change) by {
     match change {
       :add(_, place) | :remove(place) =>
-        energy.other_books_cost_nothing(costs, fresh.marks, catalog, place, place)
-      :move(_, from, to) => energy.other_books_cost_nothing(costs, fresh.marks, catalog, from, to)
+        energy.other_books_cost_nothing(priced.costs, fresh.marks, priced.catalog, place, place)
+      :move(_, from, to) =>
+        energy.other_books_cost_nothing(priced.costs, fresh.marks, priced.catalog, from, to)
     }
   }
 
-  if fresh.cost > costs.recheck_limit {
-    fail OverLimit { needed: fresh.cost, limit: costs.recheck_limit }
+  if fresh.cost > priced.costs.recheck_limit {
+    fail OverLimit { needed: fresh.cost, limit: priced.costs.recheck_limit }
   }
 
-  if not fits or saving_pays(costs, totals.save, kept.cost - fresh.cost) {
-    return :save_then_mark(marks_to_write(costs, catalog, totals, change, fresh))
+  if not fits or saving_pays(priced.costs, priced.save_cost, kept.cost - fresh.cost) {
+    return :save_then_mark(marks_to_write(priced, change, fresh))
   }
 
-  :mark(marks_to_write(costs, catalog, totals, change, kept))
+  :mark(marks_to_write(priced, change, kept))
 }
 
 // The marks to write in place of a save that can't be made, or none if the limit calls for the
 // save.
-pub fn marks_without_save(
-  costs: Costs,
-  catalog: Catalog,
-  totals: Totals,
-  marks: Marks,
-  change: Change,
-) -> Marks? {
-  proved require are_totals_of(totals, costs, catalog), has_no_overlap(marks)
+pub fn marks_without_save(priced: PricedCatalog, marks: Marks, change: Change) -> Marks? {
+  proved require has_no_overlap(marks)
 
-  kept = narrowest(costs, catalog, totals, marks, change)
-  if kept.cost > costs.recheck_limit { return none }
-  marks_to_write(costs, catalog, totals, change, kept)
+  kept = narrowest(priced, marks, change)
+  if kept.cost > priced.costs.recheck_limit { return none }
+  marks_to_write(priced, change, kept)
 }
 
 // The marks for a change, before any is widened.
@@ -106,41 +104,30 @@ data Draft {
 }
 
 // Returns `marks`, with just those that the change needs besides.
-fn narrowest(
-  costs: Costs,
-  catalog: Catalog,
-  totals: Totals,
-  marks: Marks,
-  change: Change,
-) -> Draft {
-  proved require are_totals_of(totals, costs, catalog), has_no_overlap(marks)
+fn narrowest(priced: PricedCatalog, marks: Marks, change: Change) -> Draft {
+  proved require has_no_overlap(marks)
 
-  needed = change.added_to(marks, catalog)
-  cost = totals.of_recheck(costs, needed, catalog) + costs.of_growth(catalog, change)
-  Draft { marks: needed, cost, newly_marked: change.unmarked_folders(marks, catalog) }
+  needed = change.added_to(marks, priced.catalog)
+  cost = priced.recheck_cost(needed) + priced.growth_cost(change)
+  Draft { marks: needed, cost, newly_marked: change.unmarked_folders(marks, priced.catalog) }
 }
 
 // Widens a draft's marks where that fits and pays.
-fn marks_to_write(
-  costs: Costs,
-  catalog: Catalog,
-  totals: Totals,
-  change: Change,
-  take narrow: Draft,
-) -> Marks {
-  proved require are_totals_of(totals, costs, catalog), has_no_overlap(narrow.marks)
+fn marks_to_write(priced: PricedCatalog, change: Change, take narrow: Draft) -> Marks {
+  proved require has_no_overlap(narrow.marks)
   proved require every folder in narrow.newly_marked, tree in narrow.marks.trees {
     not folder.starts_with(tree)
   }
 
-  proved require recheck_energy(costs, narrow.marks, catalog)
-      + growth_energy(costs, catalog, change)
-    <= costs.recheck_limit
+  proved require recheck_energy(priced.costs, narrow.marks, priced.catalog)
+      + growth_energy(priced.costs, priced.catalog, change)
+    <= priced.costs.recheck_limit
   claim is_still_covered(old narrow.marks, result) and has_no_overlap(result)
-  claim recheck_energy(costs, result, catalog) + growth_energy(costs, catalog, change)
-    <= costs.recheck_limit
+  claim recheck_energy(priced.costs, result, priced.catalog)
+      + growth_energy(priced.costs, priced.catalog, change)
+    <= priced.costs.recheck_limit
 
-  growth = costs.of_growth(catalog, change)
+  growth = priced.growth_cost(change)
   var recheck = narrow.cost - growth, written = take narrow.marks
   for place in change.places() {
     invariant identical(written.trees, old narrow.marks.trees)
@@ -148,23 +135,21 @@ fn marks_to_write(
     replaced = (written.books.get(place.folder) else continue).size
 
     // There may be thousands of marks, so don't copy them to try a shelf that can't fit.
-    if catalog.shelves.get(place.folder) is some(shelf)
-        and costs.of_shelf(shelf) > costs.recheck_limit {
+    if priced.catalog.shelves.get(place.folder) is some(shelf)
+        and priced.costs.of_shelf(shelf) > priced.costs.recheck_limit {
       continue
     }
 
     wide = written.with_shelves([place.folder])
-    wide_recheck = totals.of_recheck(costs, wide, catalog)
-    if wide_recheck + growth <= costs.recheck_limit
-        and widening_pays(costs, replaced, wide_recheck - recheck, totals.save) {
+    wide_recheck = priced.recheck_cost(wide)
+    if wide_recheck + growth <= priced.costs.recheck_limit
+        and widening_pays(priced.costs, replaced, wide_recheck - recheck, priced.save_cost) {
       (written, recheck) = (wide, wide_recheck)
     }
   }
 
   for folder in narrow.newly_marked {
-    if widen_above(costs, catalog, totals, written, folder, recheck, growth) is some(wide) {
-      return wide
-    }
+    if widen_above(priced, written, folder, recheck, growth) is some(wide) { return wide }
   }
 
   written
@@ -172,18 +157,16 @@ fn marks_to_write(
 
 // Finds the outermost folder, on the way down to `folder`, whose marks are worth making into one.
 fn widen_above(
-  costs: Costs,
-  catalog: Catalog,
-  totals: Totals,
+  priced: PricedCatalog,
   marks: Marks,
   folder: Folder,
   recheck_now: Int,
   growth: Int,
 ) -> Marks? {
-  proved require are_totals_of(totals, costs, catalog), has_no_overlap(marks)
+  proved require has_no_overlap(marks)
   proved require every tree in marks.trees { not folder.starts_with(tree) }
   claim if result is some(wide) {
-    recheck_energy(costs, wide, catalog) + growth <= costs.recheck_limit
+    recheck_energy(priced.costs, wide, priced.catalog) + growth <= priced.costs.recheck_limit
       and is_still_covered(marks, wide)
   }
 
@@ -194,11 +177,13 @@ fn widen_above(
     replaced = marks.count_folders_within(top)
     if replaced < 2 { break }
 
-    if totals.of_tree(top) + growth > costs.recheck_limit { continue }
+    if priced.tree_cost(top) + growth > priced.costs.recheck_limit { continue }
     wide = marks.with_tree(top)
-    recheck = totals.of_recheck(costs, wide, catalog)
-    if recheck + growth > costs.recheck_limit { continue }
-    if widening_pays(costs, replaced, recheck - recheck_now, totals.save) { return wide }
+    recheck = priced.recheck_cost(wide)
+    if recheck + growth > priced.costs.recheck_limit { continue }
+    if widening_pays(priced.costs, replaced, recheck - recheck_now, priced.save_cost) {
+      return wide
+    }
   }
 
   none

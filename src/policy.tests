@@ -1,3 +1,4 @@
+import ./catalog { Catalog }
 import ./places { Place }
 import ./samples { book_marks, book_of, catalog_of, folder_at, plain_costs }
 
@@ -15,7 +16,7 @@ fn limited_to(recheck_limit: energy.Limit) -> Costs { Costs { ..plain_costs, rec
 fn three_shelves() -> Catalog { catalog_of([("", 0), ("a", 2), ("b", 3), ("c", 20)]) }
 
 fn plan_afresh(costs: Costs, catalog: Catalog, marks: Marks, change: Change) -> Plan {
-  plan(costs, catalog, Totals(costs, catalog), marks, change)
+  plan(PricedCatalog(costs, catalog), marks, change)
 }
 
 // Returns what the plan writes, in a line.
@@ -124,9 +125,7 @@ test "marks are widened in any write, and never cause one" {
   expect planned(costs, three_shelves(), marks_on(["c"]), remove_from("a")) == "save, shelf a/"
   expect planned(costs, three_shelves(), marks_on(["c"]), add_to("x/y")) == "save, tree x/"
   expect marks_without_save(
-    costs,
-    three_shelves(),
-    Totals(costs, three_shelves()),
+    PricedCatalog(costs, three_shelves()),
     marks_on(["b"]),
     remove_from("a"),
   ) == marks_on(["a", "b"])
@@ -306,7 +305,7 @@ test "each plan is the one that a slow model chooses" (
 ) {
   costs = Costs { ..plain_costs, recheck_limit, write_marks, save_catalog, power_loss_percent }
   var catalog = catalog_of([("", 1), ("big", 12), ("f", 0), ("f/a", 2), ("f/b", 4)])
-  var marks = Marks {}, totals = Totals(costs, catalog)
+  var marks = Marks {}, priced = PricedCatalog(costs, catalog)
   for (first, second) in steps {
     place = first.place()
     (change, names): (Change, List<Place>) = if catalog.book_at(place) is not some(_) {
@@ -324,20 +323,17 @@ test "each plan is the one that a slow model chooses" (
     model = Model { costs, catalog: copy catalog, made, names, growth }
     (saves, expected) = model.choose(as_set(marks).keys()) else {
       needed = model.cost(model.with_needed([]))
-      expect plan(costs, catalog, totals, marks, change) fails OverLimit {
-        needed,
-        limit: recheck_limit,
-      }
+      expect plan(priced, marks, change) fails OverLimit { needed, limit: recheck_limit }
 
       continue
     }
 
-    chosen = plan(costs, catalog, totals, marks, change)
+    chosen = plan(priced, marks, change)
     expect (chosen is :go_ahead) == (not saves and Set.of(expected) == as_set(marks))
     if chosen is :mark(written) | :save_then_mark(written) { marks = written }
     expect (chosen is :save_then_mark(_), as_set(marks)) == (saves, Set.of(expected))
-    totals.count(costs, catalog, change)
+    priced.apply(change)
     catalog = after
-    expect totals == Totals(costs, catalog)
+    expect priced == PricedCatalog(costs, catalog)
   }
 }

@@ -50,7 +50,7 @@ fn perform(edit keeper: Keeper, inbox: read io.Folder?, request: Request) -> Tex
     :add(source, to) => keeper.add(inbox else fail BadRequest.no_inbox, source, to)
     :move(from, to) => keeper.move(from, to)
     :remove(place) => keeper.remove(place)
-    :list => return keeper.catalog.listing()
+    :list => return keeper.priced.catalog.listing()
     :save => keeper.save()
   }
 
