@@ -2,7 +2,7 @@
 import io
 import ./catalog { Book, Catalog, differs_only_under, is_same }
 import ./changes { Change, book_after, is_covered, is_possible }
-import ./energy { growth_energy, recheck_energy }
+import ./energy { recheck_energy }
 import ./incoming
 import ./ledger { Ledger }
 import ./library
@@ -533,9 +533,7 @@ fn Keeper.carry_out(edit self, change: Change) {
   proved require @standing is :firm
   proved require is_possible(change, @priced.catalog)
   proved require is_covered(change, @priced.catalog, @marks)
-  proved require recheck_energy(@priced.costs, @marks, @priced.catalog)
-      + growth_energy(@priced.costs, @priced.catalog, change)
-    <= @priced.costs.recheck_limit
+  proved require policy.is_within_limit(@priced, @marks, change)
 
   _lock = store.hold_off_scans(@top)
   library.carry_out(@top, change)

@@ -1,7 +1,7 @@
 // Decides what to write before a change, so as to spend little energy and stay within the limit.
 // To widen is to replace marks with one that covers more, which is either a shelf or a tree.
 import ./changes { Change, is_covered }
-import ./energy { Costs, growth_energy, own_energy, recheck_energy }
+import ./energy { growth_energy, own_energy, recheck_energy }
 import ./marks { Marks, has_no_overlap, is_folder_covered, is_still_covered }
 import ./places { Folder }
 import ./pricing { PricedCatalog }
@@ -28,6 +28,13 @@ pub spec fn marks_after(plan: Plan, marks: Marks) -> Marks {
   }
 }
 
+// Rechecking the marks fits in the limit, with room for what the change adds.
+pub spec fn is_within_limit(priced: PricedCatalog, marks: Marks, change: Change) -> Bool {
+  recheck_energy(priced.costs, marks, priced.catalog)
+      + growth_energy(priced.costs, priced.catalog, change)
+    <= priced.costs.recheck_limit
+}
+
 pub fn plan(priced: PricedCatalog, marks: Marks, change: Change) -> Plan {
   proved require has_no_overlap(marks)
 
@@ -39,21 +46,13 @@ pub fn plan(priced: PricedCatalog, marks: Marks, change: Change) -> Plan {
   // No folder or book loses its mark without a save.
   claim if succeeds and result is :mark(written) { is_still_covered(marks, written) }
 
-  // Nothing gets a second mark.
+  // Nothing gets a second mark, and the marks never pass the limit.
   claim if succeeds { has_no_overlap(marks_after(result, marks)) }
-
-  // The marks are within the limit, with room for what the change adds.
-  claim if succeeds {
-    recheck_energy(priced.costs, marks_after(result, marks), priced.catalog)
-        + growth_energy(priced.costs, priced.catalog, change)
-      <= priced.costs.recheck_limit
-  }
+  claim if succeeds { is_within_limit(priced, marks_after(result, marks), change) }
 
   // A change is refused only if just its own marks would be over the limit.
   claim if fails {
-    recheck_energy(priced.costs, change.added_to(Marks {}, priced.catalog), priced.catalog)
-        + growth_energy(priced.costs, priced.catalog, change)
-      > priced.costs.recheck_limit
+    not is_within_limit(priced, change.added_to(Marks {}, priced.catalog), change)
   }
 
   // So it's never refused because of other books, however many its folders hold.
@@ -61,9 +60,9 @@ pub fn plan(priced: PricedCatalog, marks: Marks, change: Change) -> Plan {
     own_energy(priced.costs, priced.catalog, change) > priced.costs.recheck_limit
   }
 
+  limit = priced.costs.recheck_limit
   kept = narrowest(priced, marks, change)
-  fits = kept.cost <= priced.costs.recheck_limit
-  if fits and kept.newly_marked.is_empty() { return :go_ahead }
+  if kept.cost <= limit and kept.newly_marked.is_empty() { return :go_ahead }
 
   fresh = narrowest(priced, Marks {}, change)
   prove fresh.cost <= own_energy(priced.costs, priced.catalog, change) by {
@@ -75,11 +74,8 @@ pub fn plan(priced: PricedCatalog, marks: Marks, change: Change) -> Plan {
     }
   }
 
-  if fresh.cost > priced.costs.recheck_limit {
-    fail OverLimit { needed: fresh.cost, limit: priced.costs.recheck_limit }
-  }
-
-  if not fits or saving_pays(priced.costs, priced.save_cost, kept.cost - fresh.cost) {
+  if fresh.cost > limit { fail OverLimit { needed: fresh.cost, limit } }
+  if kept.cost > limit or saving_pays(priced, kept.cost - fresh.cost) {
     return :save_then_mark(marks_to_write(priced, change, fresh))
   }
 
@@ -96,10 +92,11 @@ pub fn marks_without_save(priced: PricedCatalog, marks: Marks, change: Change) -
   marks_to_write(priced, change, kept)
 }
 
-// The marks for a change, before any is widened.
+// Marks that cover a change, and that may yet be widened.
 data Draft {
   marks: Marks,
-  cost: Int,                   // rechecking them, along with what the change adds
+  growth: Int,                 // what the change adds to a recheck
+  cost: Int,                   // rechecking the marks, along with that growth
   newly_marked: List<Folder>,  // the folders in which the change needed a mark
 }
 
@@ -108,82 +105,79 @@ fn narrowest(priced: PricedCatalog, marks: Marks, change: Change) -> Draft {
   proved require has_no_overlap(marks)
 
   needed = change.added_to(marks, priced.catalog)
-  cost = priced.recheck_cost(needed) + priced.growth_cost(change)
-  Draft { marks: needed, cost, newly_marked: change.unmarked_folders(marks, priced.catalog) }
+  growth = priced.growth_cost(change)
+  cost = priced.recheck_cost(needed) + growth
+  Draft {
+    marks: needed,
+    growth,
+    cost,
+    newly_marked: change.unmarked_folders(marks, priced.catalog),
+  }
 }
 
-// Widens a draft's marks where that fits and pays.
-fn marks_to_write(priced: PricedCatalog, change: Change, take narrow: Draft) -> Marks {
-  proved require has_no_overlap(narrow.marks)
-  proved require every folder in narrow.newly_marked, tree in narrow.marks.trees {
+// Widens a draft's marks where that fits and pays: first to shelves, and then to at most one tree.
+fn marks_to_write(priced: PricedCatalog, change: Change, take draft: Draft) -> Marks {
+  proved require has_no_overlap(draft.marks), is_within_limit(priced, draft.marks, change)
+  proved require draft.growth == growth_energy(priced.costs, priced.catalog, change)
+  proved require every folder in draft.newly_marked, tree in draft.marks.trees {
     not folder.starts_with(tree)
   }
 
-  proved require recheck_energy(priced.costs, narrow.marks, priced.catalog)
-      + growth_energy(priced.costs, priced.catalog, change)
-    <= priced.costs.recheck_limit
-  claim is_still_covered(old narrow.marks, result) and has_no_overlap(result)
-  claim recheck_energy(priced.costs, result, priced.catalog)
-      + growth_energy(priced.costs, priced.catalog, change)
-    <= priced.costs.recheck_limit
+  claim is_still_covered(old draft.marks, result) and has_no_overlap(result)
+  claim is_within_limit(priced, result, change)
 
-  growth = priced.growth_cost(change)
-  var recheck = narrow.cost - growth, written = take narrow.marks
   for place in change.places() {
-    invariant identical(written.trees, old narrow.marks.trees)
+    invariant identical(draft.marks.trees, old draft.marks.trees)
 
-    replaced = (written.books.get(place.folder) else continue).size
-
-    // There may be thousands of marks, so don't copy them to try a shelf that can't fit.
-    if priced.catalog.shelves.get(place.folder) is some(shelf)
-        and priced.costs.of_shelf(shelf) > priced.costs.recheck_limit {
-      continue
-    }
-
-    wide = written.with_shelves([place.folder])
-    wide_recheck = priced.recheck_cost(wide)
-    if wide_recheck + growth <= priced.costs.recheck_limit
-        and widening_pays(priced.costs, replaced, wide_recheck - recheck, priced.save_cost) {
-      (written, recheck) = (wide, wide_recheck)
-    }
+    draft.widen_to_shelf(priced, place.folder)
   }
 
-  for folder in narrow.newly_marked {
-    if widen_above(priced, written, folder, recheck, growth) is some(wide) { return wide }
+  for folder in draft.newly_marked {
+    if draft.widened_to_tree(priced, folder) is some(wider) { return wider }
   }
 
-  written
+  draft.marks
 }
 
-// Finds the outermost folder, on the way down to `folder`, whose marks are worth making into one.
-fn widen_above(
-  priced: PricedCatalog,
-  marks: Marks,
-  folder: Folder,
-  recheck_now: Int,
-  growth: Int,
-) -> Marks? {
-  proved require has_no_overlap(marks)
-  proved require every tree in marks.trees { not folder.starts_with(tree) }
-  claim if result is some(wide) {
-    recheck_energy(priced.costs, wide, priced.catalog) + growth <= priced.costs.recheck_limit
-      and is_still_covered(marks, wide)
+// Replaces the folder's book marks with a shelf mark, if that's worth it.
+fn Draft.widen_to_shelf(edit self, priced: PricedCatalog, folder: Folder) {
+  proved require has_no_overlap(@marks)
+
+  replaced = (@marks.books.get(folder) else return).size
+
+  // There may be thousands of marks, so don't copy them to try a shelf that can't fit.
+  if priced.catalog.shelves.get(folder) is some(shelf)
+      and priced.costs.of_shelf(shelf) > priced.costs.recheck_limit {
+    return
   }
 
-  claim if result is some(wide) { has_no_overlap(wide) }
+  wider = @marks.with_shelves([folder])
+  cost = priced.recheck_cost(wider) + @growth
+  if cost <= priced.costs.recheck_limit and widening_pays(priced, replaced, cost - @cost) {
+    (@marks, @cost) = (wider, cost)
+  }
+}
 
+// Returns the marks with a tree on the outermost folder, on the way down to `folder`, where that's
+// worth it. Returns none if there's no such folder.
+fn Draft.widened_to_tree(self, priced: PricedCatalog, folder: Folder) -> Marks? {
+  proved require has_no_overlap(@marks)
+  proved require every tree in @marks.trees { not folder.starts_with(tree) }
+  claim if result is some(wider) { is_still_covered(@marks, wider) and has_no_overlap(wider) }
+  claim if result is some(wider) {
+    recheck_energy(priced.costs, wider, priced.catalog) + @growth <= priced.costs.recheck_limit
+  }
+
+  limit = priced.costs.recheck_limit
   for depth in 0..folder.size + 1 {
     top = copy folder[..depth]
-    replaced = marks.count_folders_within(top)
+    replaced = @marks.count_folders_within(top)
     if replaced < 2 { break }
 
-    if priced.tree_cost(top) + growth > priced.costs.recheck_limit { continue }
-    wide = marks.with_tree(top)
-    recheck = priced.recheck_cost(wide)
-    if recheck + growth > priced.costs.recheck_limit { continue }
-    if widening_pays(priced.costs, replaced, recheck - recheck_now, priced.save_cost) {
-      return wide
-    }
+    if priced.tree_cost(top) + @growth > limit { continue }
+    wider = @marks.with_tree(top)
+    cost = priced.recheck_cost(wider) + @growth
+    if cost <= limit and widening_pays(priced, replaced, cost - @cost) { return wider }
   }
 
   none
@@ -193,15 +187,16 @@ fn widen_above(
 // So, as with renting or buying, widen once the marks that it replaces have cost as much as it
 // will. Its extra recheck costs twice: it's done if the battery dies, and it uses up a share of the
 // limit, which brings the next save that much nearer.
-fn widening_pays(costs: Costs, replaced: Int, extra_recheck: Int, save_cost: Int) -> Bool {
+fn widening_pays(priced: PricedCatalog, replaced: Int, extra_recheck: Int) -> Bool {
   // Both sides are multiplied by 100 times the limit, so that nothing is divided.
+  costs = priced.costs
   limit = i128(costs.recheck_limit)
   spent = i128(replaced) * costs.write_marks * 100 * limit
-  spent >= i128(extra_recheck) * (limit * costs.power_loss_percent + i128(save_cost) * 100)
+  spent >= i128(extra_recheck) * (limit * costs.power_loss_percent + i128(priced.save_cost) * 100)
 }
 
 // An early save pays if it costs less than the recheck that it avoids, weighed by the chance that
 // the battery dies.
-fn saving_pays(costs: Costs, save_cost: Int, avoided_recheck: Int) -> Bool {
-  i128(save_cost) * 100 < i128(avoided_recheck) * costs.power_loss_percent
+fn saving_pays(priced: PricedCatalog, avoided_recheck: Int) -> Bool {
+  i128(priced.save_cost) * 100 < i128(avoided_recheck) * priced.costs.power_loss_percent
 }

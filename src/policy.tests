@@ -1,4 +1,5 @@
 import ./catalog { Catalog }
+import ./energy { Costs }
 import ./places { Place }
 import ./samples { book_marks, book_of, catalog_of, folder_at, plain_costs }
 
