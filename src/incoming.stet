@@ -3,8 +3,6 @@
 import io
 import ./catalog { Book }
 import ./library
-import ./naming
-import ./places { Place }
 import ./store
 
 pub const file = ".shelves/incoming"
@@ -16,14 +14,20 @@ pub StillOpen is Shown {
 }
 
 // Copies the book at `path` in the inbox to `file`, durably. Fails with `full` unless that leaves
-// `spare_bytes` free. It isn't copied unless the disk would take it at `to`.
-pub fn receive(top: io.Folder, inbox: io.Folder, path: Str, to: Place, spare_bytes: Int) -> Book {
+// `spare_bytes` free. Once the book is found fit to copy, `last_check` may still stop that.
+pub fn receive<E>(
+  top: io.Folder,
+  inbox: io.Folder,
+  path: Str,
+  spare_bytes: Int,
+  last_check: fn() fails E | io.Error,
+) -> Book {
   source = inbox.open(path)
   source.fail_if_changed(() => {
     // A download that's waiting for its next piece doesn't change while it's copied.
     if inbox.is_open_for_writing(path) == true { fail StillOpen { path: inbox.name_of(path) } }
     if not store.has_room(top, source.size(), spare_bytes) { fail top.error(file, :full) }
-    naming.check(top, to)
+    last_check()
     copy_in(top, source)
   })
 }

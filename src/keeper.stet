@@ -2,6 +2,7 @@
 import io
 import ./catalog { Book, Catalog, differs_only_under, is_same }
 import ./changes { Change, book_after, is_covered, is_possible }
+import ./destination
 import ./energy { recheck_energy }
 import ./incoming
 import ./ledger { Ledger }
@@ -9,7 +10,6 @@ import ./library
 import ./marks {
   Marks, has_no_overlap, is_book_covered, is_any_covered_in, is_folder_covered, is_still_covered,
 }
-import ./naming
 import ./places { Folder, Place }
 import ./policy
 import ./pricing { PricedCatalog }
@@ -27,12 +27,10 @@ pub fn Recovery.message(self) -> Text {
   }
 }
 
-// Why a change wasn't begun. A label names the book or folder that's at fault.
+// Why a change wasn't begun. Other modules have reasons of their own, such as `BadDestination`.
 pub type Refusal =
   | no_such_book(label: Text)
-  | taken(label: Text)
   | out_of_date(label: Text)
-  | final_dot(label: Text)
   | not_copied(io.Error)
   | no_room
 
@@ -40,9 +38,7 @@ pub Refusal is Shown {
   fn text(self) -> Text {
     match self {
       :no_such_book(label) => "there's no book at {label}"
-      :taken(label) => "the name {label} is taken"
       :out_of_date(label) => "{label} isn't as the catalog has it, so check its spelling or rescan"
-      :final_dot(label) => "this disk would drop the dot at the end of a name in {label}"
       :not_copied(problem) => "the book wasn't copied: {problem}"
       :no_room => "the disk is too full to move a book, so remove one first"
     }
@@ -345,18 +341,16 @@ pub fn Keeper.add(edit self, inbox: io.Folder, source: Str, to: Place) {
   }
 
   // Nothing is marked or made for it until the disk has taken its names.
-  claim before Keeper.make(_, _) { naming.check(_, to) returned _ }
+  claim before Keeper.make(_, _) { destination.try_names(_, to) returned _ }
   claim succeeds or (fails io.Error(_)) or library.carry_out never called
 
-  @check_free(to)
-  @make_firm()
-  if @has_misleading_mark(to) { @save() }
+  @prepare_for(to)
   book = incoming.receive(
     @top,
     inbox,
     source,
-    to,
     @room_needed(to) + add_margin_bytes,
+    () => destination.try_names(@top, to),
   ) catch io.Error(e) {
     incoming.discard(@top)
     fail Refusal.not_copied(e)
@@ -383,15 +377,13 @@ pub fn Keeper.move(edit self, from: Place, to: Place) {
   }
 
   // Nothing is marked or made for it until the disk has taken its names.
-  claim before Keeper.make(_, _) { naming.check(_, to) returned _ }
+  claim before Keeper.make(_, _) { destination.try_names(_, to) returned _ }
   claim succeeds or (fails io.Error(_)) or library.carry_out never called
 
   book = @find(from)
-  @check_free(to)
-  @make_firm()
-  if @has_misleading_mark(to) { @save() }
+  @prepare_for(to)
   if not store.has_room(@top, 0, @room_needed(to) + move_margin_bytes) { fail Refusal.no_room }
-  naming.check(@top, to) catch io.Error(e) { fail_write(e) }
+  destination.try_names(@top, to) catch io.Error(e) { fail_write(e) }
   @make(:move(book, from, to))
 }
 
@@ -587,23 +579,19 @@ fn Keeper.save_catalog(edit self) {
   @ledger.saves.add(@priced.save_cost)
 }
 
+// Vets the place that a book is going to, and then makes any save that has to come first.
+fn Keeper.prepare_for(edit self, to: Place) {
+  claim if succeeds { @standing is :firm and @priced.catalog.book_at(to) is none }
+
+  destination.vet(@top, @priced.catalog, to)
+  @make_firm()
+  if destination.has_misleading_mark(@priced.catalog, @marks, to) { @save() }
+}
+
 // The free space that it takes to make the folders for a book at `to`, and still be able to save.
 fn Keeper.room_needed(self, to: Place) -> Int {
   @priced.catalog.missing_folders(to.folder).size * store.folder_bytes(@top)
     + store.spare_bytes(@top, @gained_bytes + store.gain_in_bytes(@priced.catalog, to))
-}
-
-// A change that was cut short may have left a mark on a folder that it never made. If that folder
-// were now made with another spelling, a restart on a disk that ignores case would find it twice.
-fn Keeper.has_misleading_mark(self, to: Place) -> Bool {
-  made = @priced.catalog.missing_folders(to.folder)
-  if made.is_empty() { return false }
-  @marks.shelves.any(marked => @is_misleading(marked, made))
-    or @marks.trees.any(marked => @is_misleading(marked, made))
-}
-
-fn Keeper.is_misleading(self, marked: Folder, made: [Folder]) -> Bool {
-  not @priced.catalog.shelves.has(marked) and made.any(folder => places.are_alike(marked, folder))
 }
 
 fn Keeper.find(self, place: Place) -> Book {
@@ -613,27 +601,4 @@ fn Keeper.find(self, place: Place) -> Book {
   }
 
   book
-}
-
-// Asks the disk too, since it may hold a link by that name, or ignore the case of letters.
-fn Keeper.check_free(self, place: Place) {
-  claim if succeeds { @priced.catalog.book_at(place) is none }
-
-  if "{place.path()}/".contains("./") and store.drops_final_dots(@top) {
-    fail Refusal.final_dot(place.label())
-  }
-
-  if @priced.catalog.book_at(place) is not none { fail Refusal.taken(place.label()) }
-  (path, label) = if @priced.catalog.missing_folders(place.folder).first() is some(first_new) {
-    (places.path_of(first_new), places.label_of(first_new))
-  } else {
-    (place.path(), place.label())
-  }
-
-  is_taken = @top.exists(path) catch e {
-    if naming.is_objection(e) { fail naming.Impossible { label: place.label() } }
-    fail e
-  }
-
-  if is_taken { fail Refusal.taken(label) }
 }

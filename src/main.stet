@@ -3,10 +3,10 @@ import cli
 import error
 import io
 import ./catalog { Catalog }
+import ./destination
 import ./incoming
 import ./keeper { Keeper }
 import ./library
-import ./naming
 import ./places
 import ./session
 import ./store
@@ -23,7 +23,7 @@ claim never uses files except [
   library.sync_everything,
   incoming.receive,
   incoming.discard,
-  naming.check,
+  destination.try_names,
   store.lock,
   store.hold_off_scans,
   store.hold_off_changes,

@@ -11,7 +11,7 @@ import ./ledger { Ledger }
 import ./marks { Marks, has_no_overlap }
 import ./places { Folder, Place }
 
-const own_folder = ".shelves"
+pub const own_folder = ".shelves"
 const costs_file = ".shelves/costs.json"
 const catalog_file = ".shelves/catalog"
 const marks_file = ".shelves/marks"
@@ -47,9 +47,6 @@ pub fn hold_off_changes(top: io.Folder) -> io.Lock? {
   folder = top.subfolder(own_folder) catch io.Error { reason: :missing, .. } { return none }
   folder.lock(shared: true)
 }
-
-// FAT takes "Jr." to mean "Jr". On such a disk, the keeper's own folder answers to both spellings.
-pub fn drops_final_dots(top: io.Folder) -> Bool { top.exists("{own_folder}.") }
 
 pub fn parse_costs(file: Str, text: [u8]) -> Costs {
   json.decode_strict<Costs>(text) catch e { fail StoreError.bad_costs(file, e) }
