@@ -68,8 +68,9 @@ pub proof fn no_book_is_under_two_marks(marks: Marks, place: Place) {
   claim not is_folder_covered(marks, place.folder)
 }
 
-pub fn Marks.covers_folder(self, folder: Folder) -> Bool {
-  claim result == is_folder_covered(self, folder)
+// Whether there's a tree mark on this folder, or on one above it.
+fn Marks.has_tree_over(self, folder: Folder) -> Bool {
+  claim result == any tree in @trees { folder.starts_with(tree) }
 
   // There may be thousands of marks, but a folder has only a few others above it.
   for depth in 0..folder.size + 1 {
@@ -78,7 +79,13 @@ pub fn Marks.covers_folder(self, folder: Folder) -> Bool {
     if @trees.has(folder[..depth]) { return true }
   }
 
-  @shelves.has(folder)
+  false
+}
+
+pub fn Marks.covers_folder(self, folder: Folder) -> Bool {
+  claim result == is_folder_covered(self, folder)
+
+  @has_tree_over(folder) or @shelves.has(folder)
 }
 
 pub fn Marks.covers_book(self, place: Place) -> Bool {
@@ -97,9 +104,8 @@ pub fn Marks.covers_any_in(self, folder: Folder) -> Bool {
 pub fn Marks.has_overlap(self) -> Bool {
   claim result or has_no_overlap(self)
 
-  only_trees = Marks { trees: @trees }
-  @shelves.any(shelf => only_trees.covers_folder(shelf))
-    or @trees.any(tree => not tree.is_empty() and only_trees.covers_folder(tree[..tree.size - 1]))
+  @shelves.any(shelf => @has_tree_over(shelf))
+    or @trees.any(tree => not tree.is_empty() and @has_tree_over(tree[..tree.size - 1]))
     or @books.any((folder, _) => @covers_folder(folder))
 }
 
@@ -166,7 +172,7 @@ pub fn Marks.count_folders_within(self, top: Folder) -> Int {
     + @books.count((folder, _) => folder.starts_with(top))
 }
 
-// Adds a tree mark on `top`, in place of all the marks at or below it.
+// Adds a tree mark on `top`, in place of all the marks at or below it, unless a tree covers it.
 pub fn Marks.with_tree(self, top: Folder) -> Marks {
   claim every folder: Folder {
     is_folder_covered(result, folder)
@@ -174,10 +180,9 @@ pub fn Marks.with_tree(self, top: Folder) -> Marks {
   }
 
   claim is_still_covered(self, result)
-  claim if has_no_overlap(self) and every tree in @trees { not top.starts_with(tree) } {
-    has_no_overlap(result)
-  }
+  claim if has_no_overlap(self) { has_no_overlap(result) }
 
+  if @has_tree_over(top) { return self }
   var trees = @trees.filter(tree => not tree.starts_with(top))
   trees.add(top)
   Marks {

@@ -20,6 +20,7 @@ test "a tree mark replaces those below it, and goes by whole names" {
 test "a folder that's covered gets no second mark" {
   marks = Marks {}.with_tree(["a"])
   expect marks.with_shelves([["a", "b"]]) == marks
+  expect marks.with_tree(each(["a"], ["a", "b"])) == marks
 }
 
 test "marks overlap if one is under a tree" {

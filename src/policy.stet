@@ -119,19 +119,10 @@ fn narrowest(priced: PricedCatalog, marks: Marks, change: Change) -> Draft {
 fn marks_to_write(priced: PricedCatalog, change: Change, take draft: Draft) -> Marks {
   proved require has_no_overlap(draft.marks), is_within_limit(priced, draft.marks, change)
   proved require draft.growth == growth_energy(priced.costs, priced.catalog, change)
-  proved require every folder in draft.newly_marked, tree in draft.marks.trees {
-    not folder.starts_with(tree)
-  }
-
   claim is_still_covered(old draft.marks, result) and has_no_overlap(result)
   claim is_within_limit(priced, result, change)
 
-  for place in change.places() {
-    invariant identical(draft.marks.trees, old draft.marks.trees)
-
-    draft.widen_to_shelf(priced, place.folder)
-  }
-
+  for place in change.places() { draft.widen_to_shelf(priced, place.folder) }
   for folder in draft.newly_marked {
     if draft.widened_to_tree(priced, folder) is some(wider) { return wider }
   }
@@ -162,7 +153,6 @@ fn Draft.widen_to_shelf(edit self, priced: PricedCatalog, folder: Folder) {
 // worth it. Returns none if there's no such folder.
 fn Draft.widened_to_tree(self, priced: PricedCatalog, folder: Folder) -> Marks? {
   proved require has_no_overlap(@marks)
-  proved require every tree in @marks.trees { not folder.starts_with(tree) }
   claim if result is some(wider) { is_still_covered(@marks, wider) and has_no_overlap(wider) }
   claim if result is some(wider) {
     recheck_energy(priced.costs, wider, priced.catalog) + @growth <= priced.costs.recheck_limit

@@ -95,12 +95,7 @@ pub fn read_part(top: io.Folder, folder: Folder) -> (Catalog, Text) {
 
   if is_lost { store.warn_of_loss() }
   marks = if not is_lost and file is some(kept) { kept.marks } else { Marks.whole_library() }
-  wanted = if marks.trees.any(wider => tree.starts_with(wider)) {
-    marks
-  } else {
-    marks.with_tree(tree)
-  }
-
+  wanted = marks.with_tree(tree)
   prove is_still_covered(marks, wanted)
   found = library.scan_marked(top, wanted)
   spec on_disk = saved
