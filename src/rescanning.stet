@@ -78,81 +78,64 @@ pub fn read_part(top: io.Folder, folder: Folder) -> (Catalog, Text) {
   claim every actual: Catalog, other: Folder {
     if fails NoFolder(_) and library.holds(actual) and other.starts_with(folder) {
       not actual.shelves.has(other)
-        and every store.read_catalog(_) returned stored { stored?.shelves.has(other) != true }
+        and every store.read_catalog(_) returned saved { saved?.shelves.has(other) != true }
     }
   }
 
-  (stored, file) = (store.read_catalog(top), store.read_marks(top))
-  is_lost = stored is none or file is none
-  existing = library.existing_part(top, folder)
-  tree = starting_folder(stored, existing, folder)
-  saved = stored else Catalog {}
-  if existing != folder
-      and not saved.has_within(folder)
-      and not (file is some(kept) and is_listed_misspelled(top, kept.marks, folder)) {
-    fail NoFolder { path: "{places.path_of(folder)}/" }
-  }
-
-  if is_lost { store.warn_of_loss() }
-  marks = if not is_lost and file is some(kept) { kept.marks } else { Marks.whole_library() }
-  wanted = marks.with_tree(tree)
-  prove is_still_covered(marks, wanted)
-  found = library.scan_marked(top, wanted)
-  spec on_disk = saved
-  var catalog = saved.rechecked(wanted, found)
-  prove every actual: Catalog {
-    if library.holds(actual) { spoils_nothing(catalog, on_disk, wanted, actual) }
-  }
-
-  if existing.starts_with(tree) {
-    catalog.remove(places.place_of(tree))
-  } else {
-    catalog.remove_tree(tree)
-  }
-
-  prove every actual: Catalog {
-    if library.holds(actual) { spoils_nothing(catalog, on_disk, marks, actual) }
-  }
-
-  prove every actual: Catalog {
-    if library.holds(actual) { is_same_within(catalog, actual, tree) }
-  }
-
-  remove_other_spellings(top, edit catalog, tree)
-  prove every actual: Catalog {
-    if library.holds(actual) and is_lost { is_same(catalog, actual) }
-  }
-
-  library.sync_everything(top, found)
-  on_the_way = List.filled_by(tree.size, depth => copy tree[..depth])
-  library.sync_folders(
-    top,
-    on_the_way + found.shelves.keys().filter(other => marks.covers_any_in(other)),
-  )
-  summary = catalog.within(tree).summary()
+  Rescan { saved, marks, start, is_gone } = prepare(top, folder)
+  to_read = marks.with_tree(start)
+  found = library.scan_marked(top, to_read)
+  var catalog = saved.rechecked(to_read, found)
+  drop_what_is_stale(top, edit catalog, start, is_gone)
+  sync_what_was_read(top, found, marks, start)
+  summary = catalog.within(start).summary()
   (catalog, summary)
 }
 
-// On a disk that ignores case, a restart lists a folder as its mark spells it.
-fn is_listed_misspelled(top: io.Folder, marks: Marks, folder: Folder) -> Bool {
-  claim every actual: Catalog {
-    if succeeds and library.holds(actual) { not result }
-  }
-
-  library.is_misspelled(top, folder) and library.scan_marked(top, marks).has_within(folder)
+// What a rescan of a folder has to go on.
+data Rescan {
+  saved: Catalog,  // It's empty if it was lost.
+  marks: Marks,    // What has to be rechecked besides the folder.
+  start: Folder,   // The folder to read, which is the one that was named or one above it.
+  is_gone: Bool,   // Whether the disk no longer has that folder.
 }
 
-// On a disk that ignores case, the catalog or a mark may have had another spelling of this folder.
-fn remove_other_spellings(top: io.Folder, edit catalog: Catalog, tree: Folder) {
-  claim every actual: Catalog {
-    if succeeds and library.holds(actual) { identical(catalog, old catalog) }
+// Reads the keeper's own files, and finds the folder. Fails with `NoFolder` if there's none.
+fn prepare(top: io.Folder, folder: Folder) -> Rescan {
+  require not folder.is_empty()
+
+  saved = store.read_catalog(top)
+  var marks = store.read_marks(top)?.marks
+  existing = library.existing_part(top, folder)
+  if existing != folder and not is_in_listing(top, saved, marks, folder) {
+    fail NoFolder { path: "{places.path_of(folder)}/" }
   }
 
-  for other in Set.of(catalog.shelves.map((folder, _) => copy folder.first_items(tree.size))) {
-    if places.are_alike(other, tree) and library.is_misspelled(top, other) {
-      catalog.remove_tree(other)
-    }
+  start = starting_folder(saved, existing, folder)
+  is_gone = not existing.starts_with(start)
+
+  // Without both files, nothing says which of the other folders are up to date.
+  if saved is none or marks is none {
+    store.warn_of_loss()
+    marks = none
   }
+
+  Rescan { saved: saved else Catalog {}, marks: marks else Marks.whole_library(), start, is_gone }
+}
+
+// Whether `list` may show this folder or any below it, given that the disk has none that's spelled
+// so. A rescan is then the way to be rid of them.
+fn is_in_listing(top: io.Folder, saved: Catalog?, marks: Marks?, folder: Folder) -> Bool {
+  claim every actual: Catalog {
+    if succeeds and library.holds(actual) { result == (saved?.has_within(folder) == true) }
+  }
+
+  if saved?.has_within(folder) == true { return true }
+
+  // On a disk that ignores case, a restart also lists a folder as its mark spells it.
+  marks is some(left)
+    and library.is_misspelled(top, folder)
+    and library.scan_marked(top, left).has_within(folder)
 }
 
 // Returns the outermost folder on the way to `folder` that's new or gone, or else `folder` itself.
@@ -174,4 +157,42 @@ fn starting_folder(saved: Catalog?, existing: Folder, folder: Folder) -> Folder 
   }
 
   folder[..depth]
+}
+
+// Drops the entries that are wrong for `start`, though reading it didn't replace them.
+fn drop_what_is_stale(top: io.Folder, edit catalog: Catalog, start: Folder, is_gone: Bool) {
+  require not start.is_empty()
+
+  if is_gone {
+    // A disk that ignores case may have answered for it with a folder that's spelled another way.
+    catalog.remove_tree(start)
+  } else {
+    // A new folder may have taken a book's name. That book belongs to the folder above, which
+    // wasn't read.
+    catalog.remove(places.place_of(start))
+  }
+
+  drop_other_spellings(top, edit catalog, start)
+}
+
+// On a disk that ignores case, the catalog or a mark may have had another spelling of this folder.
+fn drop_other_spellings(top: io.Folder, edit catalog: Catalog, start: Folder) {
+  claim every actual: Catalog {
+    if succeeds and library.holds(actual) { identical(catalog, old catalog) }
+  }
+
+  for other in Set.of(catalog.shelves.map((folder, _) => copy folder.first_items(start.size))) {
+    if places.are_alike(other, start) and library.is_misspelled(top, other) {
+      catalog.remove_tree(other)
+    }
+  }
+}
+
+// Makes durable all that was found, and the absence of what wasn't. That takes the folders on the
+// way to `start`, and those that have marks.
+fn sync_what_was_read(top: io.Folder, found: Catalog, marks: Marks, start: Folder) {
+  library.sync_everything(top, found)
+  on_the_way = List.filled_by(start.size, depth => copy start[..depth])
+  marked = found.shelves.keys().filter(folder => marks.covers_any_in(folder))
+  library.sync_folders(top, on_the_way + marked)
 }
