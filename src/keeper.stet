@@ -57,7 +57,9 @@ pub type Keeper {
   }
 
   claim every method except [recover] {
-    store.write_catalog failed _ or is_catalog_on_disk(@saved, old @saved)
+    store.write_catalog failed _
+      or (store.write_catalog never called and identical(@saved, old @saved))
+      or (last store.write_catalog(_, written) returned _ and identical(@saved, written))
   }
 
   // Even after a write has failed, each is one that has reached the disk.
@@ -76,9 +78,4 @@ pub type Keeper {
 spec fn are_marks_on_disk(marks: Marks, at_first: Marks) -> Bool {
   (store.write_marks never called and identical(marks, at_first))
     or (last store.write_marks(_, written, _) returned _ and identical(marks, written))
-}
-
-spec fn is_catalog_on_disk(catalog: Catalog, at_first: Catalog) -> Bool {
-  (store.write_catalog never called and identical(catalog, at_first))
-    or (last store.write_catalog(_, written) returned _ and identical(catalog, written))
 }

@@ -20,6 +20,8 @@ pub type PricedCatalog {
 
 // This is the only step that visits every folder.
 pub fn PricedCatalog.new(costs: Costs, take catalog: Catalog) -> PricedCatalog {
+  claim result.costs == costs and identical(result.catalog, old catalog)
+
   var save_cost: Int = costs.save_catalog
   for _, shelf in catalog.shelves { save_cost += (1 + shelf.size) * costs.save_entry }
   tree_costs = TreeCosts(costs, catalog)

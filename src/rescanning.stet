@@ -85,8 +85,25 @@ pub fn read_part(top: io.Folder, folder: Folder) -> (Catalog, Text) {
   Rescan { saved, marks, start, is_gone } = prepare(top, folder)
   to_read = marks.with_tree(start)
   found = library.scan_marked(top, to_read)
+  spec before = saved
   var catalog = saved.rechecked(to_read, found)
+  prove every actual: Catalog {
+    if library.holds(actual) { spoils_nothing(catalog, before, to_read, actual) }
+  }
+
   drop_what_is_stale(top, edit catalog, start, is_gone)
+  prove every actual: Catalog {
+    if library.holds(actual) { spoils_nothing(catalog, before, marks, actual) }
+  }
+
+  prove every actual: Catalog {
+    if library.holds(actual) { is_same_within(catalog, actual, start) }
+  }
+
+  prove every actual: Catalog {
+    if library.holds(actual) and marks.trees.has([]) { is_same(catalog, actual) }
+  }
+
   sync_what_was_read(top, found, marks, start)
   summary = catalog.within(start).summary()
   (catalog, summary)
@@ -103,11 +120,44 @@ data Rescan {
 // Reads the keeper's own files, and finds the folder. Fails with `NoFolder` if there's none.
 fn prepare(top: io.Folder, folder: Folder) -> Rescan {
   require not folder.is_empty()
+  claim if succeeds {
+    not result.start.is_empty() and folder.starts_with(result.start)
+  }
+
+  claim if succeeds {
+    store.was_lost()
+      or (last store.read_marks(_) returned some(file) and identical(file.marks, result.marks))
+  }
+
+  // Unless everything is to be read, it has both files, and no folder above the start is new.
+  claim every saved: Catalog, marks: Marks {
+    if succeeds and store.holds(saved, marks) and not result.marks.trees.has([]) {
+      identical(result.saved, saved) and identical(result.marks, marks) and every other: Folder {
+        if other.size > 0 and folder.starts_with(other) and not saved.shelves.has(other) {
+          other.starts_with(result.start)
+        }
+      }
+    }
+  }
+
+  claim every actual: Catalog, other: Folder {
+    if succeeds and library.holds(actual) {
+      if result.is_gone {
+        not (other.starts_with(result.start) and actual.shelves.has(other))
+      } else {
+        actual.book_at(places.place_of(result.start)) is none
+      }
+    }
+  }
 
   saved = store.read_catalog(top)
   var marks = store.read_marks(top)?.marks
   existing = library.existing_part(top, folder)
   if existing != folder and not is_in_listing(top, saved, marks, folder) {
+    prove every actual: Catalog, other: Folder {
+      if library.holds(actual) and other.starts_with(folder) { not actual.shelves.has(other) }
+    }
+
     fail NoFolder { path: "{places.path_of(folder)}/" }
   }
 
