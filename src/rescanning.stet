@@ -51,6 +51,16 @@ spec fn spoils_nothing(catalog: Catalog, saved: Catalog, marks: Marks, actual: C
     }
 }
 
+// Neither the disk nor the saved catalog has this folder, or any below it.
+spec fn is_nowhere(folder: Folder) -> Bool {
+  every actual: Catalog, other: Folder {
+    if library.holds(actual) and other.starts_with(folder) {
+      not actual.shelves.has(other)
+        and every store.read_catalog(_) returned saved { saved?.shelves.has(other) != true }
+    }
+  }
+}
+
 pub fn read_all(top: io.Folder) -> (Catalog, Text) {
   claim if succeeds { is_rescanned(result.0, []) }
 
@@ -73,14 +83,7 @@ pub fn read_part(top: io.Folder, folder: Folder) -> (Catalog, Text) {
       or (last starting_folder returned start and place.folder.starts_with(start))
   }
 
-  // It says that there's no such folder only if neither the disk nor the catalog has it, or
-  // anything below it.
-  claim every actual: Catalog, other: Folder {
-    if fails NoFolder(_) and library.holds(actual) and other.starts_with(folder) {
-      not actual.shelves.has(other)
-        and every store.read_catalog(_) returned saved { saved?.shelves.has(other) != true }
-    }
-  }
+  claim if fails NoFolder(_) { is_nowhere(folder) }
 
   Rescan { saved, marks, start, is_gone } = prepare(top, folder)
   to_read = marks.with_tree(start)
@@ -93,15 +96,11 @@ pub fn read_part(top: io.Folder, folder: Folder) -> (Catalog, Text) {
 
   drop_what_is_stale(top, edit catalog, start, is_gone)
   prove every actual: Catalog {
-    if library.holds(actual) { spoils_nothing(catalog, before, marks, actual) }
-  }
-
-  prove every actual: Catalog {
-    if library.holds(actual) { is_same_within(catalog, actual, start) }
-  }
-
-  prove every actual: Catalog {
-    if library.holds(actual) and marks.trees.has([]) { is_same(catalog, actual) }
+    if library.holds(actual) {
+      is_same_within(catalog, actual, start)
+        and spoils_nothing(catalog, before, marks, actual)
+        and if marks.trees.has([]) { is_same(catalog, actual) }
+    }
   }
 
   sync_what_was_read(top, found, marks, start)
@@ -112,7 +111,7 @@ pub fn read_part(top: io.Folder, folder: Folder) -> (Catalog, Text) {
 // What a rescan of a folder has to go on.
 data Rescan {
   saved: Catalog,  // It's empty if it was lost.
-  marks: Marks,    // What has to be rechecked besides the folder.
+  marks: Marks,    // What else has to be rechecked. That's everything if either file was lost.
   start: Folder,   // The folder to read, which is the one that was named or one above it.
   is_gone: Bool,   // Whether the disk no longer has that folder.
 }
@@ -120,6 +119,7 @@ data Rescan {
 // Reads the keeper's own files, and finds the folder. Fails with `NoFolder` if there's none.
 fn prepare(top: io.Folder, folder: Folder) -> Rescan {
   require not folder.is_empty()
+  claim if fails NoFolder(_) { is_nowhere(folder) }
   claim if succeeds {
     not result.start.is_empty() and folder.starts_with(result.start)
   }
@@ -140,6 +140,7 @@ fn prepare(top: io.Folder, folder: Folder) -> Rescan {
     }
   }
 
+  // What `drop_what_is_stale` removes isn't on the disk.
   claim every actual: Catalog, other: Folder {
     if succeeds and library.holds(actual) {
       if result.is_gone {
@@ -154,10 +155,6 @@ fn prepare(top: io.Folder, folder: Folder) -> Rescan {
   var marks = store.read_marks(top)?.marks
   existing = library.existing_part(top, folder)
   if existing != folder and not is_in_listing(top, saved, marks, folder) {
-    prove every actual: Catalog, other: Folder {
-      if library.holds(actual) and other.starts_with(folder) { not actual.shelves.has(other) }
-    }
-
     fail NoFolder { path: "{places.path_of(folder)}/" }
   }
 
