@@ -1,9 +1,9 @@
 #!/bin/sh
-# Runs test/sorting.sh with 40,000 books, which takes over a minute, and checks what was spent. Run
-# it with the built program's full path in PROGRAM.
+# Runs test/sorting_speed.sh with 40,000 books, which takes over a minute, and checks what was spent
+# at the prices in costs.example.json. Run it with the built program's full path in PROGRAM.
 set -eu
 
-script=$(realpath "$(dirname "$0")/../test/sorting.sh")
+script=$(realpath "$(dirname "$0")/../test/sorting_speed.sh")
 work=$(mktemp -d)
 trap 'rm -r "$work"' EXIT
 cd "$work"

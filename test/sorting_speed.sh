@@ -1,13 +1,10 @@
 #!/bin/sh
-# Sorts BOOKS books into 26 folders, and then into a folder for each title. The second may take only
-# MOST_TIMES the computing. That's about 2, but a short run beside other scripts is noisy, so it's
-# slow/sorting.sh that holds it to that.
+# Sorts BOOKS books into 26 folders, and then into a folder for each title, with the example costs.
+# The second may take only MOST_TIMES the computing. That's about 2, but a short run beside other
+# scripts is noisy, so it's slow/sorting_speed.sh that holds it to that.
 set -eu
 
-cat > costs.json <<'JSON'
-{"write_marks": 30000, "save_catalog": 60000, "save_entry": 200, "scan_folder": 1000,
- "scan_book": 5000, "scan_kib": 20, "recheck_limit": 20000000, "power_loss_percent": 5}
-JSON
+cp "$(dirname "$0")/../costs.example.json" costs.json
 
 python3 - <<'PYTHON'
 import os, resource, subprocess, tempfile
