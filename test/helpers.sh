@@ -10,6 +10,21 @@ expect_exact_catalog() {
   [ -z "$(shelves marks)" ]
 }
 
+# Sets up a library of one book, beside a pipe and a link that aren't part of it. The inbox has a
+# file named book.
+init_small_library() {
+  mkdir -p lib/Poetry inbox
+  printf odes > lib/Poetry/odes.epub
+  mkfifo lib/pipe
+  ln -s /etc lib/link
+  head -c 20000 /dev/urandom > inbox/book
+  cat > costs.json <<'JSON'
+{"write_marks": 5, "save_catalog": 100, "save_entry": 1, "scan_folder": 1, "scan_book": 10,
+ "scan_kib": 1, "recheck_limit": 400, "power_loss_percent": 5}
+JSON
+  shelves init --costs costs.json > /dev/null
+}
+
 # Makes $1 books for each beginning of a path on standard input, as PATH0.epub, PATH1.epub and so
 # on. Then sets the library up with a limit that's worth 1,000 books, and prints what init does.
 init_large_library() {
