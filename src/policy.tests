@@ -186,7 +186,7 @@ test "however dear marks are, they're only widened as far as the limit allows" {
     and marks.listing() == expected
 }
 
-// A slow model of the choice of marks, written from the owner's rules.
+// A slow model of the choice of marks, written from the rules under Costs in README.md.
 type Mark = tree(Folder) | shelf(Folder) | book(Folder, Text)
 
 fn Mark.folder(self) -> Folder {

@@ -45,6 +45,7 @@ pub fn Keeper.save(edit self) {
 // Finishes as much of a restart's work as any change needs.
 fn Keeper.make_firm(edit self) {
   claim if succeeds { @standing is :firm }
+  claim if succeeds and (old @standing).needs_save() { is_newly_saved(self) }
 
   if @standing.needs_save() { @save() } else { @sync() }
 }
